@@ -78,3 +78,6 @@ pub fn YearEnd.date_in(self, year: time.Year) -> Date {
 
   Date { year, month: @month, day: 1 }.with_day(@day)
 }
+
+// The dates that start a client's periods.
+pub data Client { year_end: YearEnd, closed: Date? }

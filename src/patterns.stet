@@ -1,0 +1,133 @@
+// Patterns for paths, such as {client}/{year}/payroll*. A pattern is matched one name at a time, so
+// that a folder's progress is shared by everything in it, and can be carried through a link.
+import glob
+import time
+import unicode
+import ./terms { Client }
+
+pub type Pattern { steps: List<Step> } where steps.size > 0
+
+// A step that's `at_any_depth` came after **, so other names may come before its own.
+type Step { test: NameTest, at_any_depth: Bool }
+type NameTest = client | year(before: Text, after: Text) | wildcard(Text)
+
+pub table Problem  | message: Str {
+  not_relative     | "a path starts in the surveyed folder, and has no empty name, . or .."
+  unknown_braces   | "only \{client} and \{year} may be in braces"
+  client_not_alone | "\{client} has to be a whole name"
+  repeated         | "a path may have \{client} and \{year} only once each"
+}
+
+pub fn Pattern.read(text: Str) -> Pattern {
+  var steps = List<Step>(), at_any_depth = false
+  for name in text.trim_suffix("/").split('/') {
+    key = unicode.name_key(name)
+    if key == "" or key == "." or key == ".." { fail Problem.not_relative }
+    if key != "**" { steps.push(Step { test: read_name_test(key), at_any_depth }) }
+    at_any_depth = key == "**"
+  }
+
+  // A pattern covers all that's below a match, so a final ** adds nothing, and ** alone is *.
+  if steps.is_empty() {
+    steps.push(Step { test: :wildcard("*"), at_any_depth: false })
+  }
+
+  if steps.count(step => step.test is :client) > 1
+      or steps.count(step => step.test is :year(..)) > 1 {
+    fail Problem.repeated
+  }
+
+  Pattern { steps }
+}
+
+fn read_name_test(key: Str) -> NameTest {
+  if key == "\{client}" { return :client }
+  if key.contains("\{client}") { fail Problem.client_not_alone }
+  if key.count("\{year}") > 1 { fail Problem.repeated }
+  if key.replace("\{year}", "").bytes.any(byte => byte is '{' | '}') { fail Problem.unknown_braces }
+
+  (before, rest) = key.cut_text("\{year}")
+  if rest is some(after) { :year(before, after) } else { :wildcard(key) }
+}
+
+pub fn Pattern.has_client(self) -> Bool { @steps.any(step => step.test is :client) }
+pub fn Pattern.has_year(self) -> Bool { @steps.any(step => step.test is :year(..)) }
+
+// How many steps a path has matched so far, and what they found.
+pub data Progress { matched: Size = 0, client: Client? = none, year: time.Year? = none }
+
+pub fn Pattern.is_matched(self, progress: Progress) -> Bool { progress.matched == @steps.size }
+
+// Whether the next step may pass over a name, and match a later one.
+pub fn Pattern.can_skip(self, progress: Progress) -> Bool { @steps[progress.matched].at_any_depth }
+
+// Matches the next step against a name. `key` and the keys of `clients` come from
+// `unicode.name_key`, so that a folder can't escape a rule or a hold by its capitals.
+pub fn Pattern.advance(
+  self,
+  progress: Progress,
+  key: Str,
+  clients: Map<Text, Client>,
+) -> Progress? {
+  next = Progress { ..progress, matched: progress.matched + 1 }
+  match @steps[progress.matched].test {
+    :client => Progress { ..next, client: try clients.get(key) }
+    :year(before, after) => Progress { ..next, year: try match_year(key, before, after) }
+    :wildcard(wildcard) => if glob.matches_wildcard(wildcard, key) { next } else { none }
+  }
+}
+
+// A name that matches counts as the latest year in it, so "2015 to 2018" is kept as 2018 is.
+fn match_year(name: [u8], before: Str, after: Str) -> time.Year? {
+  mentions = years_in(name)
+  is_match = mentions.any(mention => {
+    glob.matches_wildcard(before, name[..mention.start])
+      and glob.matches_wildcard(after, name[mention.end..])
+  })
+
+  if not is_match { return none }
+
+  mentions.map(mention => mention.year).max()
+}
+
+// Any other four digits are more likely an invoice's number, and 1234 mustn't pass for long ago.
+type RecordYear = Int where 1900 <= it <= 2099
+type Mention { start: Int, end: Int, year: RecordYear }
+
+const digits = ascii_set("0123456789")
+
+// Finds each year, such as 2018, and each span, such as 2018-19, which counts as its last year.
+fn years_in(name: [u8]) -> List<Mention> {
+  var mentions = List<Mention>(), at = 0
+  while at < name.size {
+    end = name.skip(at, digits)
+    if read_year(name[at..end]) is some(year) {
+      mentions.push(Mention { start: at, end, year })
+      if read_span_end(name[end..], year) is some((size, last)) {
+        mentions.push(Mention { start: at, end: end + size, year: last })
+      }
+    }
+
+    at = end + 1
+  }
+
+  mentions
+}
+
+fn read_year(number: [u8]) -> RecordYear? {
+  if number.size != 4 { return none }
+  RecordYear.of(try number.to_int())
+}
+
+// Reads the "-19" or "-2019" that may follow a span's first year. Returns its size and its year.
+fn read_span_end(rest: [u8], first: RecordYear) -> (Int, RecordYear)? {
+  tail = try (rest.strip_prefix("-") else rest.strip_prefix("_") else rest.strip_prefix("–"))
+  number = tail[..tail.skip(0, digits)]
+  last = try if number.size == 2 {
+    RecordYear.of(first + (try number.to_int() - first).floor_mod(100))
+  } else {
+    read_year(number)
+  }
+
+  (rest.size - tail.size + number.size, last)
+}

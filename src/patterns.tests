@@ -1,0 +1,53 @@
+import ./terms { YearEnd }
+
+const acme = Client { year_end: YearEnd { month: 3, day: 31 }, closed: none }
+
+// Matches a pattern's first step.
+fn first_step(pattern: Str, name: Str) -> Progress? {
+  clients = Map.of_pairs([(unicode.name_key("Café Acme"), acme)])
+  Pattern.read(pattern).advance(Progress {}, unicode.name_key(name), clients)
+}
+
+fn year_of(pattern: Str, name: Str) -> Int? { try (try first_step(pattern, name)).year }
+
+test year_of {
+  `{year}`, "2018"               => 2018
+  `{year}`, "2018-19"            => 2019
+  `{year}`, "2018_2019"          => 2019
+  `{year}`, "2018–19"            => 2019
+  `{year}`, "1999-00"            => 2000
+  `{year}`, "2019-2018"          => 2019
+  `{year}`, "2018-06"            => none
+  `{year}`, "2018 old"           => none
+  `{year}`, "1234"               => none
+  `{year}`, "9999"               => none
+  `FY{year}`, "fy2018"           => 2018
+  `{year}*`, "2018-19 final"     => 2019
+  `{year}*`, "2015 to 2018"      => 2018
+  `{year}*`, "20181"             => none
+  `*{year}.pdf`, "no 12018.pdf"  => none
+  `*{year}.pdf`, "2021 2018.pdf" => 2021
+}
+
+test "names match whatever their capitals, and however an accent is stored" {
+  expect first_step("Payroll*", "PAYROLL runs") is not none
+  expect first_step("Payroll*", "old payroll") is none
+  expect first_step(`{client}`, "CAFE\u{301} ACME") == Progress { matched: 1, client: acme }
+  expect first_step(`{client}`, "Cafe Acme") is none
+}
+
+test "** lets the next step pass over names, and adds nothing at the end" {
+  pattern = Pattern.read("a/**/b")
+  expect not pattern.can_skip(Progress {}) and pattern.can_skip(Progress { matched: 1 })
+  expect Pattern.read("a/**") == Pattern.read("a/")
+  expect Pattern.read("**") == Pattern.read("*")
+}
+
+test "a pattern that can't mean what it says is refused" {
+  expect Pattern.read(each("", "/a", "a//b", "./a", "a/../b")) fails Problem.not_relative
+  expect Pattern.read(`{clinet}`) fails Problem.unknown_braces
+  expect Pattern.read(`old {client}`) fails Problem.client_not_alone
+  expect Pattern.read(`{year}/{year}`) fails Problem.repeated
+  expect Pattern.read(`{year}-{year}`) fails Problem.repeated
+  expect Pattern.read(`{client}/{client}`) fails Problem.repeated
+}
