@@ -1,0 +1,68 @@
+// What the survey knows of the folders. It has no field for a file's times, so that nothing can
+// come to depend on them.
+import system { FsError }
+
+// An entry's position in `Tree.entries`.
+pub type Id = Size
+
+// The surveyed folder.
+pub const top: Id = 0
+
+pub type Kind = file | folder | link | other
+
+// Why an entry doesn't count as readable.
+pub type Trouble =
+  | unopened(FsError)    // a file
+  | unlisted(FsError)    // a folder
+  | unexamined(FsError)  // a name whose kind couldn't be learned
+  | not_a_document       // a pipe, a socket or a device
+
+// One name in a folder.
+pub data Entry {
+  name: Text,
+  parent: Id?,
+  kind: Kind,
+  document: Id,  // the first entry for the same file, which differs for its other hard links
+  size: Int = 0,
+  trouble: Trouble? = none,
+  children: List<Id> = [],
+}
+
+// Each folder is followed directly by all that's in it.
+pub data Tree { entries: List<Entry> = [] }
+
+pub fn Tree.add(edit self, take entry: Entry) -> Id {
+  id = @entries.size
+  if entry.parent is some(parent) { @entries[parent].children.push(id) }
+  @entries.push(entry)
+  id
+}
+
+// The entry and all that's in it are `id..end_of(id)`.
+pub fn Tree.end_of(self, id: Id) -> Int {
+  var last = id
+  while @entries[last].children.last() is some(child) { last = child }
+  last + 1
+}
+
+// The path from the top, whose own is empty.
+pub fn Tree.path(self, id: Id) -> Text {
+  var names = List<Str>(), at = id
+  while @entries[at].parent is some(parent) {
+    names.push(@entries[at].name)
+    at = parent
+  }
+
+  names.reversed().join("/")
+}
+
+// Finds an entry by its path from the top, without following links.
+pub fn Tree.find(self, path: Str) -> Id? {
+  var at = top
+  for name in path.split('/') {
+    if name == "" or name == "." { continue }
+    at = try @entries[at].children.first_where(child => @entries[child].name == name)
+  }
+
+  at
+}
