@@ -1,0 +1,65 @@
+// Obligations, and how they pass from one entry to another.
+import ./terms { Term }
+import ./tree { Id }
+
+// A term, and the reason for it.
+pub data Obligation {
+  term: Term,
+  source: Id,          // the entry at which it arose
+  rule: Size? = none,  // its position in the schedule's rules, if it came from one
+}
+
+// `to` has to be kept for at least as long as `from`.
+pub data Tie { from: Id, to: Id }
+
+pub spec fn is_honored(obligations: [Obligation], tie: Tie) -> Bool {
+  tie.from < obligations.size and tie.to < obligations.size
+    and obligations[tie.from].term.rank() <= obligations[tie.to].term.rank()
+}
+
+// Gives each entry the longest obligation that can reach it along the ties, which may form cycles.
+pub fn spread(own: [Obligation], ties: [Tie]) -> List<Obligation> {
+  claim result.size == own.size
+  claim every id in 0..own.size { own[id].term.rank() <= result[id].term.rank() }
+  claim every tie in ties { is_honored(result, tie) }
+
+  outgoing = group_by_start(ties, own.size)
+  var longest = copy own
+
+  // The longest terms are taken first, so no entry's is raised twice.
+  var pending = List.filled_by(own.size, id => id)
+  prove every tie in ties { pending[tie.from] == tie.from and pending.has(tie.from) }
+  pending.sort_by_int(id => own[id].term.rank())
+  while pending.pop() is some(from) {
+    invariant longest.size == own.size
+    invariant every id in 0..own.size { own[id].term.rank() <= longest[id].term.rank() }
+    invariant every tie in ties { pending.has(tie.from) or is_honored(longest, tie) }
+
+    obligation = longest[from]
+    for at, tie in outgoing[from] {
+      invariant longest.size == own.size and longest[from] == obligation
+      invariant every id in 0..own.size { own[id].term.rank() <= longest[id].term.rank() }
+      invariant every done in outgoing[from][..at] { is_honored(longest, done) }
+      invariant every other in ties {
+        other.from == from or pending.has(other.from) or is_honored(longest, other)
+      }
+
+      if longest[tie.to].term.rank() < obligation.term.rank() {
+        longest[tie.to] = obligation
+        pending.push(tie.to)
+      }
+    }
+  }
+
+  longest
+}
+
+fn group_by_start(ties: [Tie], entry_count: Size) -> List<List<Tie>> {
+  claim result.size == entry_count
+  claim every tie in ties { tie.from < entry_count and result[tie.from].has(tie) }
+  claim every id in 0..entry_count { every tie in result[id] { tie.from == id } }
+
+  var outgoing = List.filled(entry_count, List<Tie>())
+  for tie in ties { outgoing[tie.from].push(tie) }
+  outgoing
+}
