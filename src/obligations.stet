@@ -13,7 +13,8 @@ pub data Obligation {
 pub data Tie { from: Id, to: Id }
 
 pub spec fn is_honored(obligations: [Obligation], tie: Tie) -> Bool {
-  tie.from < obligations.size and tie.to < obligations.size
+  tie.from < obligations.size
+    and tie.to < obligations.size
     and obligations[tie.from].term.rank() <= obligations[tie.to].term.rank()
 }
 
@@ -57,7 +58,9 @@ pub fn spread(own: [Obligation], ties: [Tie]) -> List<Obligation> {
 fn group_by_start(ties: [Tie], entry_count: Size) -> List<List<Tie>> {
   claim result.size == entry_count
   claim every tie in ties { tie.from < entry_count and result[tie.from].has(tie) }
-  claim every id in 0..entry_count { every tie in result[id] { tie.from == id } }
+  claim every id in 0..entry_count {
+    every tie in result[id] { tie.from == id }
+  }
 
   var outgoing = List.filled(entry_count, List<Tie>())
   for tie in ties { outgoing[tie.from].push(tie) }

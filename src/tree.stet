@@ -38,6 +38,8 @@ pub fn Tree.add(edit self, take entry: Entry) -> Id {
   id
 }
 
+pub fn Tree.ids(self) -> List<Id> { List.filled_by(@entries.size, id => Size(id)) }
+
 // The entry and all that's in it are `id..end_of(id)`.
 pub fn Tree.end_of(self, id: Id) -> Int {
   var last = id

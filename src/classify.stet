@@ -1,0 +1,75 @@
+// Works out what each entry has to be kept for on its own account, from its path.
+import unicode
+import ./obligations { Obligation }
+import ./patterns { Progress }
+import ./schedule { Schedule }
+import ./terms { Term }
+import ./tree { Id, Tree, top }
+
+// A rule that has matched a path, or may yet match something below it.
+type Attempt { rule: Size, progress: Progress }
+
+// `is_covered` says that a rule has matched the folder's path, or one above it.
+type Visit { folder: Id, attempts: List<Attempt>, is_covered: Bool }
+
+// `own` has an obligation for each entry. A rule's is on the entry whose path it matched, and isn't
+// repeated below. `matches` lists those entries for each rule.
+pub data Classification { own: List<Obligation>, matches: List<List<Id>> }
+
+pub fn classify(tree: Tree, schedule: Schedule) -> Classification {
+  var found = Classification {
+    own: List.filled_by(tree.entries.size, id => Obligation { term: :nothing, source: id }),
+    matches: List.filled(schedule.rules.size, List<Id>()),
+  }
+
+  all_rules = List.filled_by(schedule.rules.size, rule => Attempt { rule, progress: Progress {} })
+  var pending: List<Visit> = [Visit { folder: top, attempts: all_rules, is_covered: false }]
+  while pending.pop() is some(visit) {
+    for id in tree.entries[visit.folder].children {
+      entry = tree.entries[id]
+      (matched, attempts) = advance(schedule, visit.attempts, entry.name)
+      for attempt in matched { found.record(schedule, id, attempt) }
+
+      // A folder with no rule is judged by what's in it, but an empty one has nothing to go by.
+      is_covered = visit.is_covered or not matched.is_empty()
+      if not entry.children.is_empty() {
+        pending.push(Visit { folder: id, attempts, is_covered })
+      } else if not is_covered {
+        found.lengthen(id, :unclassified, none)
+      }
+    }
+  }
+
+  for id, entry in tree.entries {
+    if entry.trouble is not none { found.lengthen(id, :unreadable, none) }
+  }
+
+  found
+}
+
+// Takes each attempt one name further. Returns those that have now matched, and those that go on.
+fn advance(schedule: Schedule, attempts: [Attempt], name: Str) -> (List<Attempt>, List<Attempt>) {
+  var matched = List<Attempt>(), going_on = List<Attempt>()
+  if attempts.is_empty() { return (matched, going_on) }
+
+  key = unicode.name_key(name)
+  for attempt in attempts {
+    pattern = schedule.rules[attempt.rule].pattern
+    if pattern.can_skip(attempt.progress) { going_on.push(attempt) }
+    progress = pattern.advance(attempt.progress, key, schedule.clients) else continue
+    next = Attempt { rule: attempt.rule, progress }
+    if pattern.is_matched(progress) { matched.push(next) } else { going_on.push(next) }
+  }
+
+  // With several ** in a pattern, there can be very many ways to get equally far.
+  (matched, Set.of(going_on).keys())
+}
+
+fn Classification.record(edit self, schedule: Schedule, id: Id, attempt: Attempt) {
+  @lengthen(id, schedule.rules[attempt.rule].retention.term(attempt.progress), attempt.rule)
+  if @matches[attempt.rule].last() != id { @matches[attempt.rule].push(id) }
+}
+
+fn Classification.lengthen(edit self, id: Id, term: Term, rule: Size?) {
+  if @own[id].term.rank() < term.rank() { @own[id] = Obligation { term, source: id, rule } }
+}
