@@ -19,9 +19,9 @@ fn Tree.troubles(self) -> List<(Text, Trouble)> {
 test "every name is recorded, with each folder before its contents" {
   make_tree(["b/.hidden", "a/x/one", "a/y/", "c"])
   scanned = read_tree("t")
-  expect List.filled_by(scanned.entries.size, id => scanned.path(id))
+  expect scanned.ids().map(id => scanned.path(id))
     == ["", "a", "a/x", "a/x/one", "a/y", "b", "b/.hidden", "c"]
-  expect scanned.end_of(1) == 5
+  expect scanned.subtree(1) == [1, 2, 3, 4]
   expect scanned.at("a/x/one").size == 7 and scanned.at("a/y").kind == :folder
   expect scanned.troubles() == []
 }
@@ -31,6 +31,7 @@ test "hard links are names of one document" {
   scanned = read_tree("t")
   expect scanned.at("b/one").document == scanned.at("a/one").document
   expect scanned.at("a/two").document != scanned.at("a/one").document
+  expect scanned.measure(scanned.ids()) == tree.Amount { files: 3, bytes: 10 }
 }
 
 test "what can't be read is recorded, and the walk goes on" {

@@ -40,11 +40,11 @@ pub fn Tree.add(edit self, take entry: Entry) -> Id {
 
 pub fn Tree.ids(self) -> List<Id> { List.filled_by(@entries.size, id => Size(id)) }
 
-// The entry and all that's in it are `id..end_of(id)`.
-pub fn Tree.end_of(self, id: Id) -> Int {
+// The entry and all that's in it.
+pub fn Tree.subtree(self, id: Id) -> List<Id> {
   var last = id
   while @entries[last].children.last() is some(child) { last = child }
-  last + 1
+  List.filled_by(last - id + 1, offset => Size(id + offset))
 }
 
 // The path from the top, whose own is empty.
@@ -67,4 +67,21 @@ pub fn Tree.find(self, path: Str) -> Id? {
   }
 
   at
+}
+
+// A number of files, where anything but a folder counts as one. A few sparse files can have more
+// bytes than an Int holds.
+pub data Amount { files: Int = 0, bytes: i128 = 0 }
+
+// Adds up these entries, counting a document's bytes once however many names it has among them.
+pub fn Tree.measure(self, ids: [Id]) -> Amount {
+  var amount = Amount {}, counted = Set<Id>()
+  for id in ids {
+    entry = @entries[id]
+    if entry.kind is :folder { continue }
+    amount.files += 1
+    if counted.add(entry.document) { amount.bytes += entry.size }
+  }
+
+  amount
 }

@@ -1,0 +1,49 @@
+// The words for paths, sizes and troubles.
+import codec
+import printf
+import system
+import ./tree { Amount, Id, Tree, Trouble, top }
+
+// The entry's path, with a slash after a folder's.
+pub fn path(tree: Tree, id: Id) -> Text {
+  if id == top { return "./" }
+  slash = if tree.entries[id].kind is :folder { "/" } else { "" }
+  quoted(tree.path(id) + slash)
+}
+
+// Quotes a path that could be misread. Someone will delete by these paths, so no two may look the
+// same for want of a control character, and none may forge a line of the report.
+pub fn quoted(text: Str) -> Text {
+  is_plain = text == text.trim()
+    and not text.starts_with("\"")
+    and not text.char_list().any(char => char.is_unsafe_to_print())
+  if is_plain { return text }
+
+  var shown = "\""
+  for char in text.chars {
+    if char.is_unsafe_to_print() {
+      for byte in system.raw_name_bytes("{char}") { shown.add("\\x{codec.hex([byte])}") }
+    } else {
+      if char is '"' | '\\' { shown.push('\\') }
+      shown.push_char(char)
+    }
+  }
+
+  shown + "\""
+}
+
+pub fn files(amount: Amount) -> Text { amount.files.with_noun("file", "files") }
+
+pub fn size(amount: Amount) -> Text {
+  bytes = Int.of(amount.bytes) else return "over {printf.format_size(Int.max_value(), :decimal)}"
+  printf.format_size(bytes, :decimal)
+}
+
+pub fn trouble(found: Trouble) -> Text {
+  match found {
+    :unopened(reason) => "can't be opened: {reason}"
+    :unlisted(reason) => "can't be listed: {reason}"
+    :unexamined(reason) => "can't be examined: {reason}"
+    :not_a_document => "a pipe, socket or device"
+  }
+}

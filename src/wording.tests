@@ -1,0 +1,10 @@
+test quoted {
+  "O'Brien & Sons/Café" => "O'Brien & Sons/Café"
+  "a\n  b"              => `"a\x0a  b"`
+  "a "                  => `"a "`
+  `"a\x0a"`             => `"\"a\\x0a\""`
+}
+
+expect quoted(system.decode_file_name(['a', 0xff])) == `"a\xff"`
+expect size(Amount { bytes: 1500 }) == "1.5 kB"
+expect size(Amount { bytes: i128(Int.max_value()) * 2 }) == "over 9.2 EB"
