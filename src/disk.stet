@@ -4,10 +4,8 @@ import file_trees { WalkEntry }
 import io
 import system { FsError }
 import unix { Metadata }
-import ./tree { Entry, Id, Kind, Tree, Trouble }
-
-// A device and an inode, which are the same for all of a file's names.
-type Identity = (Int, Int)
+import ./links { Identity, Place }
+import ./tree { Entry, Id, Kind, Tree, Trouble, top }
 
 type Scan {
   tree: Tree = Tree {},
@@ -29,8 +27,32 @@ pub fn read_tree(path: Path) -> Tree {
     :enter
   })
 
+  top_place = links.place_of(io.real_path(path))
+  for id in scan.tree.ids() {
+    if scan.tree.entries[id].kind is :link { scan.trace_link(id, top_place) }
+  }
+
   scan.tree
 }
+
+fn Scan.trace_link(edit self, id: Id, top_place: Place) {
+  journey = links.follow(top_place + links.place_of(@tree.path(id)))
+  edit entry = @tree.entries[id]
+  entry.way = journey.passed.filter_map(passed => @documents.get(passed))
+  match journey.ending {
+    :arrives(place, identity) => if @documents.get(identity) is some(target) {
+      entry.target = target
+    } else if is_within(top_place, place) {
+      entry.target = top  // A folder above the tree has all of the tree in it.
+    } else if is_within(place, top_place) {
+      entry.trouble = :unseen_target
+    }
+    :broken => entry.trouble = :broken_link
+    :failed(reason) => entry.trouble = :unfollowed(reason)
+  }
+}
+
+fn is_within(inner: Place, outer: Place) -> Bool { inner.first_items(outer.size) == outer[..] }
 
 fn Scan.add_found(edit self, entry: WalkEntry) {
   found = file_trees.metadata_of(entry) catch e { return @add_unexamined(entry, e.reason) }
@@ -74,7 +96,7 @@ fn Scan.add(edit self, take name: Text, depth: Int, metadata: Metadata?) {
   var entry = Entry { name, parent: @trail.last(), kind: :other, document: id }
   if metadata is some(known) {
     entry.kind = kind_of(known.kind)
-    entry.document = @documents.get_or_insert((known.device, known.inode), id)
+    entry.document = @documents.get_or_insert(links.identity(known), id)
     if known.kind is :file { entry.size = known.size }
   }
 

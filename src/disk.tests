@@ -56,3 +56,54 @@ test "a failing disk never makes a folder look complete" {
     expect scanned.find(path) is not none or troubled.any(above => path.starts_with(above))
   }
 }
+
+fn Tree.target_of(self, link: Str) -> Text? { @path(try @at(link).target) }
+fn Tree.way_of(self, link: Str) -> List<Text> { @at(link).way.map(id => @path(id)) }
+
+test "a link is followed through other links, and .. starts from where they lead" {
+  make_tree(["a/x/", "a/doc", "b/doc", "b/hop -> ../a/x", "c -> b/hop/../doc"])
+  scanned = read_tree("t")
+  expect scanned.target_of("c") == "a/doc"
+  expect scanned.way_of("c") == ["c", "b", "b/hop", "a", "a/x", "a/doc"]
+}
+
+test "a link may leave the tree and come back" {
+  make_tree(["doc", "absolute -> /here/t/doc", "around -> ../t/doc", "aliased -> /here/alias/doc"])
+  make_tree(["twin -> ../outside"])
+  file_details.make_symlink("t", "alias")
+  file_details.make_hard_link("t/doc", "outside")
+  scanned = if each(false, true) { read_tree("t") } else { read_tree("alias") }
+  for link in ["absolute", "around", "aliased", "twin"] { expect scanned.target_of(link) == "doc" }
+}
+
+test "a link above the tree leads to all of it, and one beside it to none" {
+  make_tree(["above -> ..", "root -> /", "beside -> ../t2"])
+  io.make_folders("t2")
+  scanned = read_tree("t")
+  expect scanned.target_of("above") == "" and scanned.target_of("root") == ""
+  expect scanned.target_of("beside") is none
+  expect scanned.troubles() == []
+}
+
+test "a link is followed on a disk that ignores capitals" {
+  Fs.ignores_case = true
+  make_tree(["a/doc", "link -> A/DOC"])
+  expect read_tree("t").target_of("link") == "a/doc"
+}
+
+test "a link that can't be followed is unreadable, and its way is still known" {
+  make_tree(["a -> x/gone", "b -> b", "c -> x/doc/more", "d -> y/doc", "e -> z/doc"])
+  make_tree(["x/doc", "y/doc", "y!", "z/doc"])
+  file_details.chmod("t/z", 0o100)
+  scanned = read_tree("t")
+  expect scanned.troubles() == [
+    ("a", :broken_link),
+    ("b", :broken_link),
+    ("c", :broken_link),
+    ("d", :unfollowed(:denied)),
+    ("e", :unseen_target),
+    ("y", :unlisted(:denied)),
+    ("z", :unlisted(:denied)),
+  ]
+  expect scanned.way_of("a") == ["a", "x"]
+}

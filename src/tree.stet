@@ -16,6 +16,9 @@ pub type Trouble =
   | unlisted(FsError)    // a folder
   | unexamined(FsError)  // a name whose kind couldn't be learned
   | not_a_document       // a pipe, a socket or a device
+  | broken_link          // a link to nothing, or a loop of links
+  | unfollowed(FsError)  // a link that may lead anywhere
+  | unseen_target        // a link to something in the tree that's new, or in an unlisted folder
 
 // One name in a folder.
 pub data Entry {
@@ -26,6 +29,8 @@ pub data Entry {
   size: Int = 0,
   trouble: Trouble? = none,
   children: List<Id> = [],
+  target: Id? = none,  // where a link ends, if that's in the tree
+  way: List<Id> = [],  // the entries that a link passes, even if it's broken or ends outside
 }
 
 // Each folder is followed directly by all that's in it.

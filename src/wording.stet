@@ -45,5 +45,8 @@ pub fn trouble(found: Trouble) -> Text {
     :unlisted(reason) => "can't be listed: {reason}"
     :unexamined(reason) => "can't be examined: {reason}"
     :not_a_document => "a pipe, socket or device"
+    :broken_link => "a broken link"
+    :unfollowed(reason) => "a link that can't be followed: {reason}"
+    :unseen_target => "a link to something that the survey didn't find"
   }
 }

@@ -1,0 +1,64 @@
+// Follows a symbolic link one name at a time, as Linux does, to learn what it passes on its way as
+// well as where it ends. It asks the disk, and not the surveyed tree, since a link may leave the
+// tree and come back, or spell a name in other capitals on a disk that ignores them.
+import file_details
+import system { FsError }
+import unix { Metadata }
+
+// A device and an inode, which are the same for all of a file's names.
+pub type Identity = (Int, Int)
+
+pub fn identity(metadata: Metadata) -> Identity { (metadata.device, metadata.inode) }
+
+// The names of an absolute path that has no links before its last name.
+pub type Place = List<Text>
+
+pub type Ending = arrives(Place, Identity) | broken | failed(FsError)
+
+// `passed` has each folder, link and file that was looked up.
+pub data Journey { passed: List<Identity>, ending: Ending }
+
+const max_links = 40  // Linux gives up after this many.
+
+pub fn place_of(path: Str) -> Place {
+  path.split('/').filter(name => name != "").map(name => Text(name))
+}
+
+pub fn follow(link: Place) -> Journey {
+  var passed = List<Identity>()
+  ending = travel(link, edit passed) catch e { :failed(e.reason) }
+  Journey { passed, ending }
+}
+
+fn travel(link: Place, edit passed: List<Identity>) -> Ending {
+  var here = copy link, ahead = List<Text>(), links_followed = 0
+  ahead.push(here.pop() else panic("a link has a name"))
+  while ahead.pop() is some(name) {
+    if name == "" or name == "." { continue }
+    if name == ".." {
+      _ = here.pop()
+      continue
+    }
+
+    here.push(name)
+    metadata = examine(here) else return :broken
+    passed.push(identity(metadata))
+    if metadata.kind is :link {
+      links_followed += 1
+      if links_followed > max_links { return :broken }
+      target = system.decode_file_name(file_details.link_target(path_of(here)))
+      if target.starts_with("/") { here.clear() } else { _ = here.pop() }
+      for step in target.split('/').list().reversed() { ahead.push(step) }
+    } else if metadata.kind is not :folder and not ahead.is_empty() {
+      return :broken
+    }
+  }
+
+  destination = examine(here) else return :broken
+  :arrives(here, identity(destination))
+}
+
+fn examine(place: Place) -> Metadata? { file_details.metadata(path_of(place), false) }
+
+// A link's text chooses this path, which is only ever examined, and never opened.
+fn path_of(place: Place) -> Path { system.any_path("/" + place.join("/")) }
