@@ -7,10 +7,11 @@ pub data Obligation {
   term: Term,
   source: Id,          // the entry at which it arose
   rule: Size? = none,  // its position in the schedule's rules, if it came from one
+  link: Id? = none,    // the first link that carried it, if any has
 }
 
 // `to` has to be kept for at least as long as `from`.
-pub data Tie { from: Id, to: Id }
+pub data Tie { from: Id, to: Id, is_link: Bool = false }
 
 pub spec fn is_honored(obligations: [Obligation], tie: Tie) -> Bool {
   tie.from < obligations.size
@@ -46,13 +47,17 @@ pub fn spread(own: [Obligation], ties: [Tie]) -> List<Obligation> {
       }
 
       if longest[tie.to].term.rank() < obligation.term.rank() {
-        longest[tie.to] = obligation
+        longest[tie.to] = obligation.passed_along(tie)
         pending.push(tie.to)
       }
     }
   }
 
   longest
+}
+
+fn Obligation.passed_along(self, tie: Tie) -> Obligation {
+  if tie.is_link and @link is none { Obligation { ..self, link: tie.from } } else { self }
 }
 
 fn group_by_start(ties: [Tie], entry_count: Size) -> List<List<Tie>> {

@@ -17,25 +17,36 @@ pub fn Survey.new(take tree: Tree, take own: List<Obligation>) -> Survey {
   Survey { tree, own, carried, kept }
 }
 
-// What covers a folder covers its contents.
+// What covers a folder covers its contents, and what covers a link covers what it leads to.
 fn covering_ties(tree: Tree) -> List<Tie> {
   var ties = List<Tie>()
   for id, entry in tree.entries {
     if entry.parent is some(parent) { ties.push(Tie { from: parent, to: id }) }
+    if entry.target is some(target) { ties.push(Tie { from: id, to: target, is_link: true }) }
+    tie_names(edit ties, id, entry.document)
   }
 
   ties
 }
 
-// What stays needs its folder. That says nothing of the folder's other contents, which is why these
-// are spread apart from the covering ties, and after them.
+// What stays needs its folder, and a link needs all that it passes. That says nothing of what else
+// is in those folders, which is why these are spread apart from the covering ties, and after them.
 fn supporting_ties(tree: Tree) -> List<Tie> {
   var ties = List<Tie>()
   for id, entry in tree.entries {
     if entry.parent is some(parent) { ties.push(Tie { from: id, to: parent }) }
+    for passed in entry.way { ties.push(Tie { from: id, to: passed, is_link: true }) }
+    tie_names(edit ties, id, entry.document)
   }
 
   ties
+}
+
+// A document's names keep each other, by way of the first.
+fn tie_names(edit ties: List<Tie>, name: Id, first_name: Id) {
+  if name == first_name { return }
+  ties.push(Tie { from: name, to: first_name, is_link: true })
+  ties.push(Tie { from: first_name, to: name, is_link: true })
 }
 
 // Whether the entry can be removed on that day, with all that's in it.

@@ -63,3 +63,48 @@ test "what's unreadable is never due, and nor is its folder" {
   make_tree(["Acme/2011/x/a", "Acme/2011/x!", "Acme/2012/pipe|"])
   expect due() == ["Acme/2010/y"]
 }
+
+test "hard links keep each other, whichever is found first" {
+  make_tree(["Acme/2010/a", "Acme/2011/a", "Acme/2024/a = Acme/2010/a"])
+  make_tree(["Birch/2010/a = Acme/2010/a"])
+  expect due(on: "2031-03-31") == ["Acme/2011"]
+  expect due(on: "2031-04-01") == ["Acme", "Birch"]
+}
+
+test "a symbolic link keeps its document, and not the files beside it" {
+  make_tree(["Acme/2010/x/a", "Acme/2010/y/a", "Acme/2024/a -> ../2010/x/a"])
+  expect due() == ["Acme/2010/y"]
+}
+
+test "an old link to a document that's kept is due" {
+  make_tree(["Acme/2010/a -> ../2024/a", "Acme/2024/a"])
+  expect due() == ["Acme/2010"]
+}
+
+test "a link to a folder keeps all that's in it, and all that its links lead to" {
+  make_tree(["Acme/2024/prior -> ../2012", "Acme/2012/x/prior -> ../../2011", "Acme/2012/y/a"])
+  make_tree([
+    "Acme/2011/next -> ../2012",
+    "Acme/2011/a",
+    "Acme/2010/a = Acme/2011/a",
+    "Acme/2009/a",
+  ])
+  expect due() == ["Acme/2009"]
+}
+
+test "what a kept link passes through stays, but not the rest of it" {
+  make_tree(["Acme/2024/a -> ../2013/../2012/hop/x/a", "Acme/2013/z/a", "Acme/2012/hop -> ../2011"])
+  make_tree(["Acme/2011/x/a", "Acme/2011/y/a"])
+  expect due() == ["Acme/2011/y", "Acme/2013/z"]
+}
+
+test "a document isn't due while an unclassified place links to it" {
+  make_tree(["Acme/2010/a", "Acme/2011/a", "Acme/2012/a"])
+  make_tree(["misc/hard = Acme/2010/a", "misc/soft -> ../Acme/2011/a"])
+  expect due() == ["Acme/2012"]
+}
+
+test "a broken link keeps its folder, and the one where its document should be" {
+  make_tree(["Acme/2010/renamed", "Acme/2011/a -> ../2010/a", "Acme/2012/a"])
+  expect due() == ["Acme/2012"]
+}
