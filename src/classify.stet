@@ -12,8 +12,9 @@ type Attempt { rule: Size, progress: Progress }
 // `is_covered` says that a rule has matched the folder's path, or one above it.
 type Visit { folder: Id, attempts: List<Attempt>, is_covered: Bool }
 
-// `own` has an obligation for each entry. A rule's is on the entry whose path it matched, and isn't
-// repeated below. `matches` lists those entries for each rule.
+// `own` has an obligation for each entry. A rule's is on the entry whose path it matched, or on the
+// link that the path went through, and isn't repeated below. `matches` lists those entries for each
+// rule.
 pub data Classification { own: List<Obligation>, matches: List<List<Id>> }
 
 pub fn classify(tree: Tree, schedule: Schedule) -> Classification {
@@ -29,6 +30,11 @@ pub fn classify(tree: Tree, schedule: Schedule) -> Classification {
       entry = tree.entries[id]
       (matched, attempts) = advance(schedule, visit.attempts, entry.name)
       for attempt in matched { found.record(schedule, id, attempt) }
+      if entry.target is some(target) {
+        for attempt in matches_below(tree, schedule, target, attempts) {
+          found.record(schedule, id, attempt)
+        }
+      }
 
       // A folder with no rule is judged by what's in it, but an empty one has nothing to go by.
       is_covered = visit.is_covered or not matched.is_empty()
@@ -45,6 +51,31 @@ pub fn classify(tree: Tree, schedule: Schedule) -> Classification {
   }
 
   found
+}
+
+// Finds the rules that match a path through a link to `target`, given the attempts at the link's
+// own path. They're recorded for the link, which then keeps all that it leads to. Keeping only what
+// was matched would let the link be removed first, and the next survey would not see that
+// obligation.
+fn matches_below(tree: Tree, schedule: Schedule, target: Id, at_link: [Attempt]) -> List<Attempt> {
+  var found = Set<Attempt>(), entered = Set<(Id, Attempt)>()
+  var pending: List<(Id, List<Attempt>)> = [(target, copy at_link)]
+  while pending.pop() is some((folder, attempts)) {
+    // Links can form cycles, so each attempt enters a folder once.
+    fresh = attempts.filter(attempt => not entered.has((folder, attempt)))
+    if fresh.is_empty() { continue }
+    for attempt in fresh { entered.add((folder, attempt)) }
+
+    for id in tree.entries[folder].children {
+      entry = tree.entries[id]
+      (matched, going_on) = advance(schedule, fresh, entry.name)
+      found.extend(matched)
+      inner = entry.target else id
+      if tree.entries[inner].kind is :folder { pending.push((inner, going_on)) }
+    }
+  }
+
+  found.keys()
 }
 
 // Takes each attempt one name further. Returns those that have now matched, and those that go on.

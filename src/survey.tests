@@ -108,3 +108,16 @@ test "a broken link keeps its folder, and the one where its document should be" 
   make_tree(["Acme/2010/renamed", "Acme/2011/a -> ../2010/a", "Acme/2012/a"])
   expect due() == ["Acme/2012"]
 }
+
+test "a rule that matches a path through a link keeps the link and its folder" {
+  make_tree(["Acme/2018/books -> ../2010", "Acme/2010/inner -> ../2009", "Acme/2009/payroll/a"])
+  make_tree(["Acme/2009/cycle -> ../2010", "Acme/2008/payroll/a"])
+  payroll = `keep 10 years after year end: {client}/{year}/**/payroll`
+  expect due([payroll], on: "2028-03-31") == ["Acme/2008"]
+  expect due([payroll], on: "2028-04-01") == ["Acme"]
+}
+
+test "a linked folder that a rule matches only in part is unclassified" {
+  make_tree(["Birch -> Acme", "Acme/2010/a"])
+  expect due() == []
+}
