@@ -4,7 +4,7 @@ import ./obligations { Obligation }
 import ./patterns { Progress }
 import ./schedule { Schedule }
 import ./terms { Term }
-import ./tree { Id, Tree, top }
+import ./tree { Entry, Id, Tree, top }
 
 // A rule that has matched a path, or may yet match something below it.
 type Attempt { rule: Size, progress: Progress }
@@ -28,7 +28,7 @@ pub fn classify(tree: Tree, schedule: Schedule) -> Classification {
   while pending.pop() is some(visit) {
     for id in tree.entries[visit.folder].children {
       entry = tree.entries[id]
-      (matched, attempts) = advance(schedule, visit.attempts, entry.name)
+      (matched, attempts) = advance(schedule, visit.attempts, entry)
       for attempt in matched { found.record(schedule, id, attempt) }
       if entry.target is some(target) {
         for attempt in matches_below(tree, schedule, target, attempts) {
@@ -68,7 +68,7 @@ fn matches_below(tree: Tree, schedule: Schedule, target: Id, at_link: [Attempt])
 
     for id in tree.entries[folder].children {
       entry = tree.entries[id]
-      (matched, going_on) = advance(schedule, fresh, entry.name)
+      (matched, going_on) = advance(schedule, fresh, entry)
       found.extend(matched)
       inner = entry.target else id
       if tree.entries[inner].kind is :folder { pending.push((inner, going_on)) }
@@ -79,17 +79,26 @@ fn matches_below(tree: Tree, schedule: Schedule, target: Id, at_link: [Attempt])
 }
 
 // Takes each attempt one name further. Returns those that have now matched, and those that go on.
-fn advance(schedule: Schedule, attempts: [Attempt], name: Str) -> (List<Attempt>, List<Attempt>) {
+fn advance(
+  schedule: Schedule,
+  attempts: [Attempt],
+  entry: Entry,
+) -> (List<Attempt>, List<Attempt>) {
   var matched = List<Attempt>(), going_on = List<Attempt>()
   if attempts.is_empty() { return (matched, going_on) }
 
-  key = unicode.name_key(name)
+  key = unicode.name_key(entry.name)
   for attempt in attempts {
     pattern = schedule.rules[attempt.rule].pattern
     if pattern.can_skip(attempt.progress) { going_on.push(attempt) }
     progress = pattern.advance(attempt.progress, key, schedule.clients) else continue
     next = Attempt { rule: attempt.rule, progress }
     if pattern.is_matched(progress) { matched.push(next) } else { going_on.push(next) }
+  }
+
+  // A hold that could match something out of sight is taken to do so.
+  if entry.may_hide_links() {
+    matched.extend(going_on.filter(attempt => schedule.rules[attempt.rule].retention is :hold))
   }
 
   // With several ** in a pattern, there can be very many ways to get equally far.

@@ -8,9 +8,11 @@ import time { Date }
 import zone
 import ./classify { classify }
 import ./disk
+import ./holds { Doubt }
 import ./report { report }
 import ./schedule { Schedule }
 import ./survey { Survey }
+import ./wording
 
 // Lists the client folders that are due for disposal under a retention schedule. Changes nothing.
 data Options {
@@ -38,12 +40,27 @@ fn today() -> Date {
   local.to_local(Clock.now()).date
 }
 
+fn explain(doubt: Doubt, survey: Survey) -> Text {
+  match doubt.cause {
+    :matches_nothing => "this hold matches nothing, so it would protect nothing"
+    :may_miss_links(id) => {
+      path = wording.path(survey.tree, id)
+      "this hold reaches {path}, which can't be read and may link to any other document"
+    }
+  }
+}
+
 fn run(options: Options) -> u8 {
   schedule = read_schedule(options.schedule)
   day = options.on else today()
   tree = disk.read_tree(options.folder.path()) catch e { fail Refusal { message: "{e}" } }
   found = classify(tree, schedule)
   survey = Survey.new(tree, found.own)
+  if holds.find_doubt(schedule, found, survey) is some(doubt) {
+    line = schedule.rules[doubt.rule].line
+    fail Refusal { message: "{options.schedule.text()}:{line}: {explain(doubt, survey)}" }
+  }
+
   io.with_stdout(add => add(report(survey, day))) catch e {
     fail Refusal { message: "the report is incomplete: {e}" }
   }

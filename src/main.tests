@@ -58,3 +58,26 @@ test "a survey that can't be made prints no report" with scenarios {
     expect run_command("t s") == refusal(`s:2: only {client} and {year} may be in braces`)
   })
 }
+
+test "a hold that matches nothing stops the survey" with scenarios {
+  with_records(["Acme/2010/a"], ["hold for the enquiry: Acme Ltd"], () => {
+    expect run_command("t s")
+      == refusal("s:4: this hold matches nothing, so it would protect nothing")
+  })
+}
+
+test "a hold that reaches a folder which can't be listed stops the survey" with scenarios {
+  tree = ["Acme/2010/x/a", "Acme/2010/x!", "Birch/2010/a", "Birch/2011/l -> ../../Acme/2010"]
+  hold = each("Acme", "Acme/2010/x/a", "Birch/2011", "Birch/2011/l/x/a", "**/a")
+  with_records(tree, ["hold: {hold}"], () => {
+    expect run_command("t s") == refusal(
+      "s:4: this hold reaches Acme/2010/x/, which can't be read and may link to any other document"
+    )
+  })
+}
+
+test "a held file that can't be opened hides no links, so the survey goes on" with scenarios {
+  with_records(["Acme/2010/a", "Acme/2010/a!", "Birch/2010/a"], ["hold: Acme"], () => {
+    expect section("Folders") == ["12 B  1 file  Birch/"]
+  })
+}

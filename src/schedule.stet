@@ -1,5 +1,5 @@
-// The accountant's schedule: her retention periods and her clients. Each line says something before
-// a colon, and names what it's about after it, so names and paths never need quotes.
+// The accountant's schedule: her retention periods, clients and holds. Each line says something
+// before a colon, and names what it's about after it, so names and paths never need quotes.
 import time { Date }
 import unicode
 import ./patterns { Pattern, Progress }
@@ -11,12 +11,12 @@ pub data Schedule { rules: List<Rule> = [], clients: Map<Text, Client> = Map() }
 // `text` is the line as she wrote it.
 pub data Rule { line: Int, text: Text, pattern: Pattern, retention: Retention }
 
-pub type Retention = after_year_end(Months) | after_closing(Months) | forever
+pub type Retention = after_year_end(Months) | after_closing(Months) | forever | hold
 
 pub data Mistake { line: Int, message: Text }
 
 table Problem      | message: Str {
-  unknown_line     | "expected a line that starts with keep or year end, and has a colon"
+  unknown_line     | "expected a line that starts with keep, year end or hold, and has a colon"
   control_char     | "the line has a control character in it"
   bad_keep         | "expected keep forever, or as in keep 7 years after year end, or keep 18 months after closing"
   bad_length       | "expected a whole number of years or months, of at most 9999 years"
@@ -57,6 +57,7 @@ fn Schedule.add_line(edit self, line: Int, text: Str) {
   words = plain_head.words().list()
   match words[..] {
     ["keep", ..] => @add_rule(line, text, read_retention(words[1..]), subject.trim())
+    ["hold", ..] => @add_rule(line, text, :hold, subject.trim())
     ["year", "end", ..] => @add_client(subject.trim(), read_client(words[2..]))
     else => fail Problem.unknown_line
   }
@@ -125,6 +126,8 @@ fn read_year_end(day: Str, month: Str) -> YearEnd {
 
 // The term that this retention gives to a path in which its rule found this client and year.
 pub fn Retention.term(self, found: Progress) -> Term {
+  claim (result is :held) == (self is :hold)
+
   // A client who hasn't closed never loses what's kept until after closing.
   claim if self is :after_closing(_) and found.client is some(client) and client.closed is none {
     result == :until_closed
@@ -148,5 +151,6 @@ pub fn Retention.term(self, found: Progress) -> Term {
       if client.closed is some(closed) { terms.period(closed, months) } else { :until_closed }
     }
     :forever => :forever
+    :hold => :held
   }
 }

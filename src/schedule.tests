@@ -8,12 +8,13 @@ const sample = """
   keep forever: \{client}/deeds: originals #1
   year end 5 April: O'Brien & Sons
   year end 29 february, closed 2019-06-30: Acme
+  hold for enquiry 4471: Acme/2015
   """
 
-test "reads periods and clients" {
+test "reads periods, clients and holds" {
   schedule = Schedule.read(sample)
   expect schedule.rules.map(rule => (rule.line, rule.retention))
-    == [(2, :after_year_end(84)), (3, :after_closing(18)), (5, :forever)]
+    == [(2, :after_year_end(84)), (3, :after_closing(18)), (5, :forever), (8, :hold)]
   expect schedule.rules[2].pattern == Pattern.read(`{client}/deeds: originals #1`)
   expect schedule.clients == Map.of_pairs([
     ("o'brien & sons", Client { year_end: YearEnd { month: 4, day: 5 }, closed: none }),

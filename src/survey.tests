@@ -121,3 +121,15 @@ test "a linked folder that a rule matches only in part is unclassified" {
   make_tree(["Birch -> Acme", "Acme/2010/a"])
   expect due() == []
 }
+
+test "a hold protects its documents wherever their links lead" {
+  make_tree(["Acme/2009/a", "Acme/2010/x/a", "Acme/2011/a", "Acme/2012/a", "Acme/2013/a"])
+  make_tree(["Birch/2010/hard = Acme/2009/a", "Birch/2010/folder -> ../../Acme/2010"])
+  make_tree(["Acme/2010/x/onward -> /here/t/Acme/2011/a", "Birch/2011/a -> ../../Acme/2012/a"])
+  expect due(["hold: birch/2010"], on: "9999-12-31") == ["Acme/2012", "Acme/2013", "Birch/2011"]
+}
+
+test "a hold may name a document by a path through a link" {
+  make_tree(["Acme/2010/books -> ../2009", "Acme/2009/a", "Acme/2008/a"])
+  expect due(["hold: Acme/2010/books/a"]) == ["Acme/2008"]
+}

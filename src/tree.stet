@@ -33,6 +33,15 @@ pub data Entry {
   way: List<Id> = [],  // the entries that a link passes, even if it's broken or ends outside
 }
 
+// Whether there may be links at or below this entry whose targets the survey doesn't know.
+pub fn Entry.may_hide_links(self) -> Bool {
+  trouble = @trouble else return false
+  match trouble {
+    :unlisted(_) | :unexamined(_) | :unfollowed(_) | :unseen_target => true
+    :unopened(_) | :not_a_document | :broken_link => false
+  }
+}
+
 // Each folder is followed directly by all that's in it.
 pub data Tree { entries: List<Entry> = [] }
 

@@ -1,0 +1,30 @@
+// A hold is an order, so a survey that can't be sure of honoring one gives no report.
+import ./classify { Classification }
+import ./schedule { Schedule }
+import ./survey { Survey }
+import ./tree { Id }
+
+// `rule` is the hold's position in the schedule's rules.
+pub data Doubt { rule: Size, cause: Cause }
+
+pub type Cause =
+  | matches_nothing     // It's misspelled, or its folder was renamed.
+  | may_miss_links(Id)  // It reaches this entry, whose links could lead anywhere.
+
+pub fn find_doubt(schedule: Schedule, found: Classification, survey: Survey) -> Doubt? {
+  for id, entry in survey.tree.entries {
+    obligation = survey.carried[id]
+    if obligation.term is :held and entry.may_hide_links() {
+      rule = obligation.rule else panic("a hold comes from a rule")
+      return Doubt { rule, cause: :may_miss_links(id) }
+    }
+  }
+
+  for position, rule in schedule.rules {
+    if rule.retention is :hold and found.matches[position].is_empty() {
+      return Doubt { rule: position, cause: :matches_nothing }
+    }
+  }
+
+  none
+}
