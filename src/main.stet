@@ -1,6 +1,7 @@
 // disposal FOLDER SCHEDULE
 //
 // Surveys the client folders in FOLDER by a retention schedule, and prints what's due for disposal.
+// Exits with 1 if something is unreadable or unclassified, and with 2 if there's no report.
 import cli
 import io
 import system
@@ -9,7 +10,7 @@ import zone
 import ./classify { classify }
 import ./disk
 import ./holds { Doubt }
-import ./report { report }
+import ./report { Report }
 import ./schedule { Schedule }
 import ./survey { Survey }
 import ./wording
@@ -61,11 +62,12 @@ fn run(options: Options) -> u8 {
     fail Refusal { message: "{options.schedule.text()}:{line}: {explain(doubt, survey)}" }
   }
 
-  io.with_stdout(add => add(report(survey, day))) catch e {
+  report = Report { survey, rules: schedule.rules, matches: found.matches, day }
+  io.with_stdout(add => add(report.text())) catch e {
     fail Refusal { message: "the report is incomplete: {e}" }
   }
 
-  0
+  if report.needs_attention() { 1 } else { 0 }
 }
 
 fn main() -> u8 {

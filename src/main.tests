@@ -81,3 +81,41 @@ test "a held file that can't be opened hides no links, so the survey goes on" wi
     expect section("Folders") == ["12 B  1 file  Birch/"]
   })
 }
+
+test "what's unreadable or unclassified is listed, and the exit code is 1" with scenarios {
+  tree = [
+    "Acme/2010/a",
+    "Acme/2010/a!",
+    "Acme/2011/l -> gone",
+    "Acme/notes",
+    "Cole/2010/a",
+    "Cole/b",
+  ]
+  with_records(tree, () => {
+    expect section("Needs attention") == [
+      "can't be opened: access is denied  Acme/2010/a",
+      "a broken link                      Acme/2011/l",
+      "unclassified                       Acme/notes",
+      "unclassified                       Cole/",
+    ]
+    expect run_command("t s").exit_code == 1
+    expect not run_command("t s").stdout.contains("Warning")
+  })
+}
+
+test "a folder that can't be listed puts a warning above the due folders" with scenarios {
+  with_records(["Acme/2010/a", "Acme/2024/a", "Acme/2024!"], () => {
+    expect run_command("t s").stdout.lines()[2].starts_with("Warning: the survey couldn't look")
+    expect section("Folders") == ["11 B  1 file  Acme/2010/"]
+  })
+}
+
+test "an idle rule and a link out of the tree get a note" with scenarios {
+  with_records(["Acme/2010/l -> /here/s"], [`keep forever: {client}/deads`], () => {
+    expect section("Notes") == [
+      `line 4 (keep forever: {client}/deads) matches nothing`,
+      "Acme/2010/l leads out of the tree, where nothing was surveyed",
+    ]
+    expect run_command("t s").exit_code == 0
+  })
+}

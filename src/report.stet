@@ -1,23 +1,80 @@
 // Lays out a survey for the accountant to read.
 import time { Date }
 import unicode { Align }
+import ./attention
+import ./schedule { Rule }
 import ./survey { Survey }
+import ./tree { Id, Tree }
 import ./wording
 
-pub fn report(survey: Survey, day: Date) -> Text {
-  sections = ["Records due for disposal on {day}\n", due_section(survey, day)]
-  sections.join("\n")
+// `matches` lists the entries that each rule matched.
+pub data Report { survey: Survey, rules: List<Rule>, matches: List<List<Id>>, day: Date }
+
+pub fn Report.text(self) -> Text {
+  sections = [
+    "Records due for disposal on {@day}\n",
+    @hidden_links_warning(),
+    @due_section(),
+    @attention_section(),
+    @notes_section(),
+  ]
+
+  sections.filter(section => not section.is_empty()).join("\n")
 }
 
-fn due_section(survey: Survey, day: Date) -> Text {
-  tree = survey.tree
-  var due = survey.due_folders(day).map(id => (id, tree.measure(tree.subtree(id))))
+pub fn Report.needs_attention(self) -> Bool { not attention.needing_attention(@survey).is_empty() }
+
+fn Report.tree(self) -> read Tree { @survey.tree }
+fn Report.path(self, id: Id) -> Text { wording.path(@tree(), id) }
+
+fn Report.hidden_links_warning(self) -> Text {
+  count = @tree().entries.count(entry => entry.may_hide_links())
+  if count == 0 { return "" }
+
+  """
+    Warning: the survey couldn't look into {count.with_noun("place", "places")}, where a link could keep anything below.
+    Put right what needs attention, and survey again, before you dispose of anything.
+
+    """
+}
+
+fn Report.due_section(self) -> Text {
+  var due = @survey.due_folders(@day).map(id => (id, @tree().measure(@tree().subtree(id))))
   due.sort_by(((_, amount)) => -amount.bytes)
   rows = due.map(((id, amount)) => {
-    Row { cells: [wording.size(amount), wording.files(amount)], last: wording.path(tree, id) }
+    Row { cells: [wording.size(amount), wording.files(amount)], last: @path(id) }
   })
 
   "Folders that are wholly due, largest first\n" + table_of(rows, [:right, :right])
+}
+
+fn Report.attention_section(self) -> Text {
+  rows = attention.needing_attention(@survey).map(id => {
+    trouble = @tree().entries[id].trouble
+    problem = if trouble is some(found) { wording.trouble(found) } else { "unclassified" }
+    Row { cells: [problem], last: @path(id) }
+  })
+
+  if rows.is_empty() { "" } else { "Needs attention\n" + table_of(rows, []) }
+}
+
+fn Report.notes_section(self) -> Text {
+  var notes = ""
+  for position, rule in @rules {
+    if @matches[position].is_empty() { notes.add("  {describe(rule)} matches nothing\n") }
+  }
+
+  for id, entry in @tree().entries {
+    if entry.kind is :link and entry.target is none and entry.trouble is none {
+      notes.add("  {@path(id)} leads out of the tree, where nothing was surveyed\n")
+    }
+  }
+
+  if notes.is_empty() { "" } else { "Notes\n" + notes }
+}
+
+fn describe(rule: Rule) -> Text {
+  "line {rule.line} ({wording.quoted(rule.text.replace("\t", " "))})"
 }
 
 // `last` is printed exactly as it is, and isn't padded, so it's the place for a path.
