@@ -119,3 +119,50 @@ test "an idle rule and a link out of the tree get a note" with scenarios {
     expect run_command("t s").exit_code == 0
   })
 }
+
+test "a folder whose period is over lists what delays it, and why" with scenarios {
+  tree = [
+    "Acme/2010/a",
+    "Acme/2010/x/lease",
+    "Acme/2010/payroll/a",
+    "Acme/2010/payroll/b",
+    "Acme/2011/a",
+    "Acme/2011/b",
+    "Acme/2011/letter",
+    "Acme/2024/lease -> ../2010/x/lease",
+    "Birch/2010/letter = Acme/2011/letter",
+  ]
+  with_records(tree, [`keep forever: {client}/{year}/payroll`, "hold: Birch"], () => {
+    expect section("Files") == [
+      "Acme/2011/ has 2 files (22 B) due, but waits for:",
+      "  on hold  line 5  Acme/2011/letter  (linked from Birch/2010/letter)",
+      "Acme/2010/ has 1 file (11 B) due, but waits for:",
+      "  kept forever    line 4  Acme/2010/payroll/",
+      "  due 2031-04-01  line 1  Acme/2010/x/lease  (linked from Acme/2024/lease)",
+    ]
+  })
+}
+
+test "a stray file delays a client's folder once no year does" with scenarios {
+  with_records(["Acme/2010/a", "Acme/2024/a", "Acme/notes", "Birch/2010/a", "Birch/notes"], () => {
+    expect section("Files")
+      == ["Birch/ has 1 file (12 B) due, but waits for:", "  unclassified    Birch/notes"]
+  })
+}
+
+test "a folder that a kept link only passes is a cause of delay" with scenarios {
+  with_records(["Acme/2010/x/", "Acme/2024/a", "Acme/2024/l -> ../2010/x/../../2024/a"], () => {
+    expect section("Files")[1]
+      == "  due 2031-04-01  line 1  Acme/2010/x/  (linked from Acme/2024/l)"
+  })
+}
+
+test "a link that keeps a whole old folder is shown" with scenarios {
+  tree = ["Acme/2010/a", "Acme/2023/a", "Acme/2024/old -> ../2010", "Acme/2024/prior -> ../2023"]
+  with_records(tree, () => {
+    expect section("Files") == [
+      "Acme/2010/ waits for:",
+      "  due 2031-04-01  line 1  Acme/2010/  (linked from Acme/2024/old)",
+    ]
+  })
+}

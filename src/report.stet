@@ -2,6 +2,7 @@
 import time { Date }
 import unicode { Align }
 import ./attention
+import ./delays { delays }
 import ./schedule { Rule }
 import ./survey { Survey }
 import ./tree { Id, Tree }
@@ -15,6 +16,7 @@ pub fn Report.text(self) -> Text {
     "Records due for disposal on {@day}\n",
     @hidden_links_warning(),
     @due_section(),
+    @delays_section(),
     @attention_section(),
     @notes_section(),
   ]
@@ -46,6 +48,25 @@ fn Report.due_section(self) -> Text {
   })
 
   "Folders that are wholly due, largest first\n" + table_of(rows, [:right, :right])
+}
+
+fn Report.delays_section(self) -> Text {
+  blocks = delays(@survey, @day).map(delay => {
+    waiting = "{wording.files(delay.waiting)} ({wording.size(delay.waiting)})"
+    has_due = if delay.waiting.files > 0 { " has {waiting} due, but" } else { "" }
+    "  {@path(delay.folder)}{has_due} waits for:\n"
+      + table_of(delay.causes.map(id => @reason_row(id)), [], indent: "    ")
+  })
+
+  "Files that delay others\n" + if blocks.is_empty() { "  none\n" } else { blocks.join("") }
+}
+
+// Says how long an entry stays, by which line of the schedule, and which link brought that to it.
+fn Report.reason_row(self, id: Id) -> Row {
+  kept = @survey.kept[id]
+  line = if kept.rule is some(rule) { "line {@rules[rule].line}" } else { "" }
+  link = if kept.link is some(from) and from != id { "  (linked from {@path(from)})" } else { "" }
+  Row { cells: [wording.term(kept.term), line], last: @path(id) + link }
 }
 
 fn Report.attention_section(self) -> Text {
@@ -80,12 +101,15 @@ fn describe(rule: Rule) -> Text {
 // `last` is printed exactly as it is, and isn't padded, so it's the place for a path.
 type Row { cells: List<Text>, last: Text }
 
-fn table_of(rows: [Row], alignments: [Align]) -> Text {
-  if rows.is_empty() { return "  none\n" }
+fn table_of(rows: [Row], alignments: [Align], indent: Str = "  ") -> Text {
+  if rows.is_empty() { return "{indent}none\n" }
 
   // The mark at the end of each row has its other cells padded.
   aligned = unicode.format_table(rows.map(row => row.cells + ["|"]), alignments)
   var text = ""
-  for index, line in aligned.lines() { text.add("  {line.trim_suffix("|")}{rows[index].last}\n") }
+  for index, line in aligned.lines() {
+    text.add("{indent}{line.trim_suffix("|")}{rows[index].last}\n")
+  }
+
   text
 }

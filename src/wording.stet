@@ -1,7 +1,8 @@
-// The words for paths, sizes and troubles.
+// The words for paths, sizes, terms and troubles.
 import codec
 import printf
 import system
+import ./terms { Term }
 import ./tree { Amount, Id, Tree, Trouble, top }
 
 // The entry's path, with a slash after a folder's.
@@ -37,6 +38,18 @@ pub fn files(amount: Amount) -> Text { amount.files.with_noun("file", "files") }
 pub fn size(amount: Amount) -> Text {
   bytes = Int.of(amount.bytes) else return "over {printf.format_size(Int.max_value(), :decimal)}"
   printf.format_size(bytes, :decimal)
+}
+
+pub fn term(kept: Term) -> Text {
+  match kept {
+    :nothing => "no period"
+    :through(last) => if kept.due_date() is some(due) { "due {due}" } else { "kept through {last}" }
+    :until_closed => "client is open"
+    :unclassified => "unclassified"
+    :unreadable => "unreadable"
+    :forever => "kept forever"
+    :held => "on hold"
+  }
 }
 
 pub fn trouble(found: Trouble) -> Text {
