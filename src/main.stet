@@ -13,13 +13,15 @@ import ./holds { Doubt }
 import ./report { Report }
 import ./schedule { Schedule }
 import ./survey { Survey }
+import ./terms { Months }
 import ./wording
 
 // Lists the client folders that are due for disposal under a retention schedule. Changes nothing.
 data Options {
-  folder: cli.File,    // the folder that holds the clients' folders
-  schedule: cli.File,  // the retention periods, clients and holds
-  on: Date?,           // survey as of this day, written as 2027-04-01, in place of today
+  folder: cli.File,     // the folder that holds the clients' folders
+  schedule: cli.File,   // the retention periods, clients and holds
+  on: Date?,            // survey as of this day, written as 2027-04-01, in place of today
+  months: Months = 12,  // how many months the calendar looks ahead
 }
 
 Options is cli.Cli {
@@ -62,7 +64,14 @@ fn run(options: Options) -> u8 {
     fail Refusal { message: "{options.schedule.text()}:{line}: {explain(doubt, survey)}" }
   }
 
-  report = Report { survey, rules: schedule.rules, matches: found.matches, day }
+  report = Report {
+    survey,
+    rules: schedule.rules,
+    matches: found.matches,
+    day,
+    months: options.months,
+  }
+
   io.with_stdout(add => add(report.text())) catch e {
     fail Refusal { message: "the report is incomplete: {e}" }
   }

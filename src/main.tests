@@ -166,3 +166,24 @@ test "a link that keeps a whole old folder is shown" with scenarios {
     ]
   })
 }
+
+test "the calendar has each folder on the day that all of it is due" with scenarios {
+  tree = ["Acme/2019/a", "Acme/2020/a", "Acme/2021/x/a", "Acme/2022/a", "Birch/2020/a", "Birch/b"]
+  with_records(tree, () => {
+    expect section("Coming") == [
+      "2027-04-01  11 B  1 file  Acme/2020/",
+      "2028-01-01  12 B  1 file  Birch/2020/",
+      "and 2 more folders, from 2028-04-01",
+    ]
+    expect section("Coming", "--months 119988")[2..]
+      == ["2028-04-01  13 B   1 file  Acme/2021/", "2029-04-01  46 B  4 files  Acme/"]
+    expect section("Coming", "--months 0")
+      == ["2027-04-01  11 B  1 file  Acme/2020/", "and 3 more folders, from 2028-01-01"]
+  })
+}
+
+test "a held folder is never in the calendar" with scenarios {
+  with_records(["Acme/2020/a"], ["hold: Acme/2020/a"], () => {
+    expect section("Coming") == ["none"]
+  })
+}

@@ -2,14 +2,22 @@
 import time { Date }
 import unicode { Align }
 import ./attention
+import ./calendar
 import ./delays { delays }
 import ./schedule { Rule }
 import ./survey { Survey }
-import ./tree { Id, Tree }
+import ./terms { Months }
+import ./tree { Amount, Id, Tree }
 import ./wording
 
-// `matches` lists the entries that each rule matched.
-pub data Report { survey: Survey, rules: List<Rule>, matches: List<List<Id>>, day: Date }
+// `matches` lists the entries that each rule matched, and `months` is how far the calendar looks.
+pub data Report {
+  survey: Survey,
+  rules: List<Rule>,
+  matches: List<List<Id>>,
+  day: Date,
+  months: Months,
+}
 
 pub fn Report.text(self) -> Text {
   sections = [
@@ -17,6 +25,7 @@ pub fn Report.text(self) -> Text {
     @hidden_links_warning(),
     @due_section(),
     @delays_section(),
+    @calendar_section(),
     @attention_section(),
     @notes_section(),
   ]
@@ -28,6 +37,7 @@ pub fn Report.needs_attention(self) -> Bool { not attention.needing_attention(@s
 
 fn Report.tree(self) -> read Tree { @survey.tree }
 fn Report.path(self, id: Id) -> Text { wording.path(@tree(), id) }
+fn Report.measure(self, id: Id) -> Amount { @tree().measure(@tree().subtree(id)) }
 
 fn Report.hidden_links_warning(self) -> Text {
   count = @tree().entries.count(entry => entry.may_hide_links())
@@ -41,7 +51,7 @@ fn Report.hidden_links_warning(self) -> Text {
 }
 
 fn Report.due_section(self) -> Text {
-  var due = @survey.due_folders(@day).map(id => (id, @tree().measure(@tree().subtree(id))))
+  var due = @survey.due_folders(@day).map(id => (id, @measure(id)))
   due.sort_by(((_, amount)) => -amount.bytes)
   rows = due.map(((id, amount)) => {
     Row { cells: [wording.size(amount), wording.files(amount)], last: @path(id) }
@@ -67,6 +77,26 @@ fn Report.reason_row(self, id: Id) -> Row {
   line = if kept.rule is some(rule) { "line {@rules[rule].line}" } else { "" }
   link = if kept.link is some(from) and from != id { "  (linked from {@path(from)})" } else { "" }
   Row { cells: [wording.term(kept.term), line], last: @path(id) + link }
+}
+
+fn Report.calendar_section(self) -> Text {
+  events = calendar.upcoming(@survey, @day)
+  shown = calendar.count_within(events, @day, @months)
+  rows = events[..shown].map(event => {
+    amount = @measure(event.folder)
+    Row {
+      cells: ["{event.date}", wording.size(amount), wording.files(amount)],
+      last: @path(event.folder),
+    }
+  })
+
+  var text = "Coming due next\n" + table_of(rows, [:left, :right, :right])
+  if events.get(shown) is some(next) {
+    more = (events.size - shown).with_noun("more folder", "more folders")
+    text.add("  and {more}, from {next.date}\n")
+  }
+
+  text
 }
 
 fn Report.attention_section(self) -> Text {

@@ -57,7 +57,7 @@ pub fn Survey.due_folders(self, day: Date) -> List<Id> {
   @tree.ids().filter(id => @is_outermost_due_folder(id, day))
 }
 
-fn Survey.is_outermost_due_folder(self, id: Id, day: Date) -> Bool {
+pub fn Survey.is_outermost_due_folder(self, id: Id, day: Date) -> Bool {
   entry = @tree.entries[id]
   parent = entry.parent else return false
   entry.kind is :folder and @is_due(id, day) and (parent == top or not @is_due(parent, day))
