@@ -187,3 +187,42 @@ test "a held folder is never in the calendar" with scenarios {
     expect section("Coming") == ["none"]
   })
 }
+
+test "holds are listed with what they cover, and what their links lead to" with scenarios {
+  tree = ["Acme/2010/x/a", "Birch/2010/l -> ../../Acme/2010/x", "Birch/2011/a", "Birch/2012/a"]
+  with_records(tree, ["hold for the enquiry: Birch/201?"], () => {
+    expect section("Holds") == [
+      "line 4 (hold for the enquiry: Birch/201?) covers:",
+      "  Birch/2010/",
+      "  Birch/2011/",
+      "  Birch/2012/",
+      "and through links:",
+      "  on hold  line 4  Acme/2010/x/  (linked from Birch/2010/l)",
+    ]
+  })
+}
+
+test "every file is counted under one standing" with scenarios {
+  tree = [
+    "Acme/2010/a",
+    "Acme/2011/a",
+    "Acme/2011/deed",
+    "Acme/2012/a",
+    "Acme/2024/a",
+    "Acme/2024/b = Acme/2024/a",
+    "Acme/letters/a",
+    "stray",
+  ]
+  rules = ["keep forever: **/deed", `keep 1 year after closing: {client}/letters`, "hold: */2012"]
+  with_records(tree, rules, () => {
+    expect section("All files") == [
+      "11 B   1 file  due, in the folders listed above",
+      "11 B   1 file  due, but in a folder that isn't",
+      "11 B  2 files  within their periods",
+      "14 B   1 file  kept while the client is open",
+      "14 B   1 file  kept forever",
+      "11 B   1 file  on hold",
+      " 5 B   1 file  unreadable or unclassified, or linked from what is",
+    ]
+  })
+}

@@ -7,7 +7,7 @@ import ./delays { delays }
 import ./schedule { Rule }
 import ./survey { Survey }
 import ./terms { Months }
-import ./tree { Amount, Id, Tree }
+import ./tree { Amount, Id, Tree, top }
 import ./wording
 
 // `matches` lists the entries that each rule matched, and `months` is how far the calendar looks.
@@ -26,6 +26,8 @@ pub fn Report.text(self) -> Text {
     @due_section(),
     @delays_section(),
     @calendar_section(),
+    @holds_section(),
+    @totals_section(),
     @attention_section(),
     @notes_section(),
   ]
@@ -97,6 +99,71 @@ fn Report.calendar_section(self) -> Text {
   }
 
   text
+}
+
+fn Report.holds_section(self) -> Text {
+  var text = ""
+  for position, rule in @rules {
+    if rule.retention is not :hold { continue }
+    text.add("  {describe(rule)} covers:\n")
+    for id in @matches[position] { text.add("    {@path(id)}\n") }
+  }
+
+  linked = @tree().ids().filter(id => @is_held_by_link(id))
+  if not linked.is_empty() {
+    text.add("  and through links:\n")
+    text.add(table_of(linked.map(id => @reason_row(id)), [], indent: "    "))
+  }
+
+  if text.is_empty() { "" } else { "Holds\n" + text }
+}
+
+// Whether a hold reaches this entry through a link, and doesn't cover its folder.
+fn Report.is_held_by_link(self, id: Id) -> Bool {
+  carried = @survey.carried
+  is_folder_held = @tree().entries[id].parent is some(parent) and carried[parent].term is :held
+  carried[id].term is :held and carried[id].link is not none and not is_folder_held
+}
+
+table Standing | words: Str {
+  due          | "due, in the folders listed above"
+  due_alone    | "due, but in a folder that isn't"
+  in_period    | "within their periods"
+  until_closed | "kept while the client is open"
+  forever      | "kept forever"
+  held         | "on hold"
+  unjudged     | "unreadable or unclassified, or linked from what is"
+}
+
+fn Report.standing(self, id: Id) -> Standing {
+  if @survey.is_due(id, @day) {
+    is_listed =
+      @tree().entries[id].parent is some(parent) and parent != top and @survey.is_due(parent, @day)
+    return if is_listed { :due } else { :due_alone }
+  }
+
+  match @survey.kept[id].term {
+    :nothing => panic("what has no term is due")
+    :through(_) => :in_period
+    :until_closed => :until_closed
+    :unclassified | :unreadable => :unjudged
+    :forever => :forever
+    :held => :held
+  }
+}
+
+fn Report.totals_section(self) -> Text {
+  var groups = List.filled(Standing.all.size, List<Id>())
+  for id in @tree().ids() { groups[Int(@standing(id))].push(id) }
+
+  var rows = List<Row>()
+  for standing in Standing.all {
+    amount = @tree().measure(groups[Int(standing)])
+    if amount.files == 0 { continue }
+    rows.push(Row { cells: [wording.size(amount), wording.files(amount)], last: standing.words })
+  }
+
+  "All files\n" + table_of(rows, [:right, :right])
 }
 
 fn Report.attention_section(self) -> Text {
