@@ -22,10 +22,11 @@ data Options {
   schedule: cli.File,   // the retention periods, clients and holds
   on: Date?,            // survey as of this day, written as 2027-04-01, in place of today
   months: Months = 12,  // how many months the calendar looks ahead
+  why: Text?,           // explain just this file or folder, named by its path below FOLDER
 }
 
 Options is cli.Cli {
-  folder as "FOLDER", schedule as "SCHEDULE", on as "--on DATE"
+  folder as "FOLDER", schedule as "SCHEDULE", on as "--on DATE", why as "--why PATH"
 }
 
 // Why there's no report.
@@ -72,7 +73,15 @@ fn run(options: Options) -> u8 {
     months: options.months,
   }
 
-  io.with_stdout(add => add(report.text())) catch e {
+  text = if options.why is some(path) {
+    id = report.survey.tree.find(path)
+      else fail Refusal { message: "{wording.quoted(path)} isn't among the surveyed paths" }
+    report.why(id)
+  } else {
+    report.text()
+  }
+
+  io.with_stdout(add => add(text)) catch e {
     fail Refusal { message: "the report is incomplete: {e}" }
   }
 

@@ -226,3 +226,16 @@ test "every file is counted under one standing" with scenarios {
     ]
   })
 }
+
+test "--why explains one entry and what's in it" with scenarios {
+  with_records(["Acme/2010/a", "Acme/2010/b", "Acme/2024/b = Acme/2010/b"], () => {
+    expect run_command("t s --on 2027-01-08 --why Acme/2010/").stdout.lines() == [
+      "Acme/2010/ isn't due on 2027-01-08",
+      "  due 2031-04-01  line 1  Acme/2010/  (linked from Acme/2024/b)",
+      "  due 2017-04-01  line 1  Acme/2010/a",
+      "  due 2031-04-01  line 1  Acme/2010/b  (linked from Acme/2024/b)",
+    ]
+    expect run_command("t s --why Acme/2010/a").stdout.starts_with("Acme/2010/a is due")
+    expect run_command("t s --why Acme/2011") == refusal("Acme/2011 isn't among the surveyed paths")
+  })
+}

@@ -35,6 +35,13 @@ pub fn Report.text(self) -> Text {
   sections.filter(section => not section.is_empty()).join("\n")
 }
 
+// In place of the whole report, says how long one entry stays, and each of those directly in it.
+pub fn Report.why(self, id: Id) -> Text {
+  verdict = if @survey.is_due(id, @day) { "is due" } else { "isn't due" }
+  rows = [@reason_row(id)] + @tree().entries[id].children.map(child => @reason_row(child))
+  "{@hidden_links_warning()}{@path(id)} {verdict} on {@day}\n" + table_of(rows, [])
+}
+
 pub fn Report.needs_attention(self) -> Bool { not attention.needing_attention(@survey).is_empty() }
 
 fn Report.tree(self) -> read Tree { @survey.tree }
