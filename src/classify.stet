@@ -23,6 +23,7 @@ pub fn classify(tree: Tree, schedule: Schedule) -> Classification {
     matches: List.filled(schedule.rules.size, List<Id>()),
   }
 
+  var searches = Searches {}
   all_rules = List.filled_by(schedule.rules.size, rule => Attempt { rule, progress: Progress {} })
   var pending: List<Visit> = [Visit { folder: top, attempts: all_rules, is_covered: false }]
   while pending.pop() is some(visit) {
@@ -30,9 +31,11 @@ pub fn classify(tree: Tree, schedule: Schedule) -> Classification {
       entry = tree.entries[id]
       (matched, attempts) = advance(schedule, visit.attempts, entry)
       for attempt in matched { found.record(schedule, id, attempt) }
-      if entry.target is some(target) {
-        for attempt in matches_below(tree, schedule, target, attempts) {
-          found.record(schedule, id, attempt)
+      if entry.target is some(target) and tree.entries[target].kind is :folder {
+        for at_link in attempts {
+          for attempt in searches.through_link(tree, schedule, target, at_link) {
+            found.record(schedule, id, attempt)
+          }
         }
       }
 
@@ -53,25 +56,44 @@ pub fn classify(tree: Tree, schedule: Schedule) -> Classification {
   found
 }
 
-// Finds the rules that match a path through a link to `target`, given the attempts at the link's
-// own path. They're recorded for the link, which then keeps all that it leads to. Keeping only what
-// was matched would let the link be removed first, and the next survey would not see that
-// obligation.
-fn matches_below(tree: Tree, schedule: Schedule, target: Id, at_link: [Attempt]) -> List<Attempt> {
-  var found = Set<Attempt>(), entered = Set<(Id, Attempt)>()
-  var pending: List<(Id, List<Attempt>)> = [(target, copy at_link)]
-  while pending.pop() is some((folder, attempts)) {
-    // Links can form cycles, so each attempt enters a folder once.
-    fresh = attempts.filter(attempt => not entered.has((folder, attempt)))
-    if fresh.is_empty() { continue }
-    for attempt in fresh { entered.add((folder, attempt)) }
+// The matches below a link's target, for each rule and number of steps already matched. They don't
+// depend on the client and year found so far, so a library that every year links to is searched
+// once.
+type Searches { results: Map<(Id, Attempt), List<Attempt>> = Map() }
 
+// Finds the ways that an attempt at a link's own path can match a path through the link. They're
+// recorded for the link, which then keeps all that it leads to. Keeping only what was matched would
+// let the link be removed first, and the next survey would not see that obligation.
+fn Searches.through_link(
+  edit self,
+  tree: Tree,
+  schedule: Schedule,
+  target: Id,
+  at_link: Attempt,
+) -> List<Attempt> {
+  above = at_link.progress
+  start = Attempt { ..at_link, progress: Progress { matched: above.matched } }
+  found = @results.get_or_insert_by((target, start), () => search(tree, schedule, target, start))
+  found.map(attempt => {
+    below = attempt.progress
+    client = above.client else below.client
+    Attempt { ..attempt, progress: Progress { ..below, client, year: above.year else below.year } }
+  })
+}
+
+fn search(tree: Tree, schedule: Schedule, target: Id, start: Attempt) -> List<Attempt> {
+  var found = Set<Attempt>(), entered = Set<(Id, Attempt)>()
+  var pending: List<(Id, Attempt)> = [(target, start)]
+  while pending.pop() is some((folder, attempt)) {
+    if not entered.add((folder, attempt)) { continue }  // Links can form cycles.
     for id in tree.entries[folder].children {
       entry = tree.entries[id]
-      (matched, going_on) = advance(schedule, fresh, entry)
+      (matched, going_on) = advance(schedule, [attempt], entry)
       found.extend(matched)
       inner = entry.target else id
-      if tree.entries[inner].kind is :folder { pending.push((inner, going_on)) }
+      if tree.entries[inner].kind is :folder {
+        for next in going_on { pending.push((inner, next)) }
+      }
     }
   }
 

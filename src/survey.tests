@@ -133,3 +133,18 @@ test "a hold may name a document by a path through a link" {
   make_tree(["Acme/2010/books -> ../2009", "Acme/2009/a", "Acme/2008/a"])
   expect due(["hold: Acme/2010/books/a"]) == ["Acme/2008"]
 }
+
+test "links to one folder each bring their own client and year to it" {
+  make_tree(["Acme/2010/payroll/a", "Acme/2012/books -> ../2010", "Acme/2018/books -> ../2010"])
+  make_tree(["Birch/2016/books -> ../../Acme/2010"])
+  payroll = `keep 10 years after year end: {client}/{year}/books/payroll`
+  expect due([payroll], on: "2026-12-31") == ["Acme/2012"]
+  expect due([payroll], on: "2027-01-01") == ["Acme/2012", "Birch"]
+}
+
+test "a year below a link is taken with the client above it" {
+  make_tree(["Acme/2010/2019/a", "Birch/2010/old -> ../../Acme/2010"])
+  nested = `keep 7 years after year end: {client}/*/old/{year}`
+  expect due([nested], on: "2026-12-31") == []
+  expect due([nested], on: "2027-01-01") == ["Acme", "Birch"]
+}

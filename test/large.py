@@ -1,0 +1,45 @@
+#!/usr/bin/env python3
+# Surveys a large practice, in which every year links to one library, and a very deep folder.
+import os
+import subprocess
+
+CLIENTS, YEARS, FILES_A_YEAR, LIBRARY_FILES, DEPTH = 100, range(2007, 2027), 20, 20_000, 500
+
+
+def make_files(folder, count):
+    os.makedirs(folder)
+    for number in range(count):
+        open(f"{folder}/document {number}.pdf", "w").close()
+
+
+lines = [
+    "keep 7 years after year end: {client}/{year}",
+    "keep 40 years after year end: {client}/{year}/**/pension*",
+    "keep forever: library",
+    "hold: **/client 7",
+]
+make_files("clients/library", LIBRARY_FILES)
+for client in range(CLIENTS):
+    lines.append(f"year end 31 March: client {client}")
+    for year in YEARS:
+        make_files(f"clients/client {client}/{year}", FILES_A_YEAR)
+        os.symlink("../../library", f"clients/client {client}/{year}/library")
+with open("schedule", "w") as schedule:
+    schedule.write("\n".join(lines))
+
+# This file's path is longer than any that the system accepts whole.
+folder = os.open("clients/client 0/2007", os.O_RDONLY)
+for _ in range(DEPTH):
+    os.mkdir("ten letters", dir_fd=folder)
+    inner = os.open("ten letters", os.O_RDONLY, dir_fd=folder)
+    os.close(folder)
+    folder = inner
+os.close(os.open("pension", os.O_CREAT | os.O_WRONLY, dir_fd=folder))
+
+command = [os.environ["PROGRAM"], "clients", "schedule", "--on", "2027-01-08"]
+report = subprocess.run(command, capture_output=True, text=True, check=True, timeout=60).stdout
+subprocess.run(["rm", "-rf", "clients"], check=True)
+
+due = {line.split(" files  ")[1] for line in report.split("\n\n")[1].splitlines()[1:]}
+expected = {f"client {c}/{year}/" for c in range(CLIENTS) if c != 7 for year in range(2007, 2020)}
+assert due == expected - {"client 0/2007/"}, due ^ expected
