@@ -1,6 +1,9 @@
 // These tests run the real main on a simulated machine.
+import file_details
+import io
+import system
 import server/scenarios { CommandResult, run_command, write_file }
-import ./helpers { make_tree }
+import ./helpers { in_tree, make_tree }
 
 const usual_lines = [
   `keep 7 years after year end: {client}/{year}`,
@@ -19,8 +22,8 @@ fn with_records(tree: [Str], more_lines: [Str] = [], scene: fn()) {
 }
 
 // The lines below a heading of the report, without their indent.
-fn section(heading: Str, options: Str = "") -> List<Text> {
-  report = run_command("t s --on 2027-01-08 {options}").stdout
+fn section(heading: Str, options: Str = "", day: Str = "2027-01-08") -> List<Text> {
+  report = run_command("t s --on {day} {options}").stdout
   found = report.split_text("\n\n").first_where(part => part.starts_with(heading)) else return []
   found.lines()[1..].map(line => Text(line.trim_prefix("  ")))
 }
@@ -237,5 +240,131 @@ test "--why explains one entry and what's in it" with scenarios {
     ]
     expect run_command("t s --why Acme/2010/a").stdout.starts_with("Acme/2010/a is due")
     expect run_command("t s --why Acme/2011") == refusal("Acme/2011 isn't among the surveyed paths")
+  })
+}
+
+// A slow model of the spec, on paths as text. Its small world has few places, so that links meet.
+table Folder | path: Str    | due_from: Str {
+  oldest     | "Acme/2010"  | "2017-04-01"
+  old        | "Acme/2019"  | "2026-04-01"
+  recent     | "Acme/2024"  | "2031-04-01"
+  other      | "Birch/2019" | "2027-01-01"
+  misc       | "Birch/misc" | "never"
+}
+
+// What's in each of those folders. The last is made only by a hard link or a symbolic one.
+table Part | suffix: Str {
+  whole    | ""
+  inner    | "/x"
+  deep     | "/x/a"
+  loose    | "/b"
+  linked   | "/l"
+}
+
+type Change =
+  | hard_link(Folder, to: Folder)
+  | symbolic_link(Folder, to: Folder, Part)
+  | hold(Folder, is_whole: Bool)
+  | deny(Folder)
+  | touch(Folder, Part)
+
+type Changes = List<Change> where it.size <= 8
+
+table Day | text: Str {
+  early   | "2026-03-31"
+  soon    | "2026-04-01"
+  now     | "2027-01-08"
+  late    | "2031-04-01"
+}
+
+data World {
+  paths: List<Text> = ["Acme", "Birch"],
+  shares: List<(Text, Text)> = [],  // Whoever must keep the first must keep the second.
+  protected: List<Text> = [],
+  holds: List<Text> = [],
+}
+
+fn World.apply(edit self, change: Change) {
+  match change {
+    :hard_link(folder, to) => {
+      (link, target) = ("{folder.path}/l", "{to.path}/b")
+      if @paths.has(link) { return }
+      make_tree(["{link} = {target}"])
+      @paths.push(link)
+      @shares.extend([(link, target), (target, link)])
+    }
+    :symbolic_link(folder, to, part) => {
+      (link, target) = ("{folder.path}/l", "{to.path}{part.suffix}")
+      if @paths.has(link) or not @paths.has(target) { return }
+      make_tree(["{link} -> ../../{target}"])
+      @paths.push(link)
+      @shares.push((link, target))
+    }
+    :hold(folder, is_whole) => {
+      path = if is_whole { "{folder.path}" } else { "{folder.path}/b" }
+      @holds.push("hold: {path}")
+      @protected.push(path)
+    }
+    :deny(folder) => {
+      make_tree(["{folder.path}/b!"])
+      @protected.push("{folder.path}/b")
+    }
+    :touch(folder, part) => if part is not :linked {
+      long_ago = system.FileTime.of(Moment.epoch())
+      file_details.set_times(in_tree("{folder.path}{part.suffix}"), long_ago, long_ago)
+    }
+  }
+}
+
+fn is_at_or_in(path: Str, folder: Str) -> Bool { path == folder or path.starts_with("{folder}/") }
+
+fn World.must_keep(self, day: Day) -> List<Text> {
+  var kept = copy @protected
+  for folder in Folder.all {
+    if day.text < folder.due_from { kept.push(folder.path) }
+  }
+
+  for _ in @shares {
+    for (link, target) in @shares {
+      if kept.any(above => is_at_or_in(link, above)) { kept.push_unique(target) }
+    }
+  }
+
+  @paths.filter(path => kept.any(above => is_at_or_in(path, above)))
+}
+
+fn World.due_folders(self, day: Day) -> List<Text> {
+  kept = @must_keep(day)
+  due = @paths.filter(path => not kept.any(inner => is_at_or_in(inner, path)))
+  due
+    .filter(path => not ["/a", "/b", "/l"].any(file => path.ends_with(file)))
+    .filter(path => not due.any(above => above != path and is_at_or_in(path, above)))
+}
+
+fn listed_as_due(day: Day) -> List<Text> {
+  rows = section("Folders", day: day.text)
+  rows.filter_map(row => Text(try (try row.cut_last(' ').1).strip_suffix("/")))
+}
+
+test "the due folders are the model's, and disposing of them loses nothing that must be kept" (
+  changes: Changes,
+  day: Day,
+) with scenarios {
+  with_records([], () => {
+    var world = World {}
+    for folder in Folder.all {
+      make_tree(["{folder.path}/x/a", "{folder.path}/b"])
+      world.paths.extend(["", "/x", "/x/a", "/b"].map(suffix => "{folder.path}{suffix}"))
+    }
+
+    for change in changes { world.apply(change) }
+    write_file("s", usual_lines.join("\n") + "\n" + world.holds.join("\n"))
+
+    listed = listed_as_due(day)
+    expect listed.sorted() == world.due_folders(day).sorted()
+
+    for path in listed { io.remove_tree(in_tree(path)) }
+    for path in world.must_keep(day) { expect io.stat(in_tree(path)) is not none }
+    expect listed_as_due(day) == []
   })
 }
