@@ -4,7 +4,7 @@ import ./obligations { Obligation }
 import ./patterns { Progress }
 import ./schedule { Schedule }
 import ./terms { Term }
-import ./tree { Entry, Id, Tree, top }
+import ./tree { Id, Tree, top }
 
 // A rule that has matched a path, or may yet match something below it.
 type Attempt { rule: Size, progress: Progress }
@@ -29,7 +29,7 @@ pub fn classify(tree: Tree, schedule: Schedule) -> Classification {
   while pending.pop() is some(visit) {
     for id in tree.entries[visit.folder].children {
       entry = tree.entries[id]
-      (matched, attempts) = advance(schedule, visit.attempts, entry)
+      (matched, attempts) = advance(schedule, visit.attempts, tree, id)
       for attempt in matched { found.record(schedule, id, attempt) }
       if entry.target is some(target) and tree.entries[target].kind is :folder {
         for at_link in attempts {
@@ -87,10 +87,9 @@ fn search(tree: Tree, schedule: Schedule, target: Id, start: Attempt) -> List<At
   while pending.pop() is some((folder, attempt)) {
     if not entered.add((folder, attempt)) { continue }  // Links can form cycles.
     for id in tree.entries[folder].children {
-      entry = tree.entries[id]
-      (matched, going_on) = advance(schedule, [attempt], entry)
+      (matched, going_on) = advance(schedule, [attempt], tree, id)
       found.extend(matched)
-      inner = entry.target else id
+      inner = tree.entries[id].target else id
       if tree.entries[inner].kind is :folder {
         for next in going_on { pending.push((inner, next)) }
       }
@@ -104,11 +103,13 @@ fn search(tree: Tree, schedule: Schedule, target: Id, start: Attempt) -> List<At
 fn advance(
   schedule: Schedule,
   attempts: [Attempt],
-  entry: Entry,
+  tree: Tree,
+  id: Id,
 ) -> (List<Attempt>, List<Attempt>) {
   var matched = List<Attempt>(), going_on = List<Attempt>()
   if attempts.is_empty() { return (matched, going_on) }
 
+  entry = tree.entries[id]
   key = unicode.name_key(entry.name)
   for attempt in attempts {
     pattern = schedule.rules[attempt.rule].pattern
@@ -119,7 +120,7 @@ fn advance(
   }
 
   // A hold that could match something out of sight is taken to do so.
-  if entry.may_hide_links() {
+  if tree.entries[entry.target else id].may_hide_links() {
     matched.extend(going_on.filter(attempt => schedule.rules[attempt.rule].retention is :hold))
   }
 

@@ -79,6 +79,13 @@ test "a hold that reaches a folder which can't be listed stops the survey" with 
   })
 }
 
+test "a hold that could match behind a link to an unlisted folder stops the survey" with scenarios {
+  tree = ["Acme/2010/a", "Acme/2010!", "Birch/2010/books/a", "Birch/2011/books -> ../../Acme/2010"]
+  with_records(tree, ["hold: Birch/*/books/a"], () => {
+    expect run_command("t s").stderr.contains("this hold reaches Acme/2010/,")
+  })
+}
+
 test "a held file that can't be opened hides no links, so the survey goes on" with scenarios {
   with_records(["Acme/2010/a", "Acme/2010/a!", "Birch/2010/a"], ["hold: Acme"], () => {
     expect section("Folders") == ["12 B  1 file  Birch/"]
