@@ -18,6 +18,13 @@ type Visit { folder: Id, attempts: List<Attempt>, is_covered: Bool }
 pub data Classification { own: List<Obligation>, matches: List<List<Id>> }
 
 pub fn classify(tree: Tree, schedule: Schedule) -> Classification {
+  claim result.own.size == tree.entries.size
+
+  // What's unreadable is never due, whatever its path.
+  claim every id, entry in tree.entries {
+    if entry.trouble is not none { result.own[id].term is :unreadable | :forever | :held }
+  }
+
   var found = Classification {
     own: List.filled_by(tree.entries.size, id => Obligation { term: :nothing, source: id }),
     matches: List.filled(schedule.rules.size, List<Id>()),

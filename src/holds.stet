@@ -12,6 +12,12 @@ pub type Cause =
   | may_miss_links(Id)  // It reaches this entry, whose links could lead anywhere.
 
 pub fn find_doubt(schedule: Schedule, found: Classification, survey: Survey) -> Doubt? {
+  claim if result is none {
+    every id, entry in survey.tree.entries {
+      not (survey.carried[id].term is :held and entry.may_hide_links())
+    }
+  }
+
   for id, entry in survey.tree.entries {
     obligation = survey.carried[id]
     if obligation.term is :held and entry.may_hide_links() {

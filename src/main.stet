@@ -16,6 +16,10 @@ import ./survey { Survey }
 import ./terms { Months }
 import ./wording
 
+// The survey changes no file, and starts no program that could.
+claim never uses files except [files.read]
+claim never uses programs
+
 // Lists the client folders that are due for disposal under a retention schedule. Changes nothing.
 data Options {
   folder: cli.File,     // the folder that holds the clients' folders

@@ -1,7 +1,8 @@
 // Decides how long each entry has to stay, and which folders are due.
 import time { Date }
 import ./obligations { Obligation, Tie, spread }
-import ./tree { Id, Tree, top }
+import ./terms
+import ./tree { Entry, Id, Tree, top }
 
 // Each list has an obligation for each entry.
 pub type Survey {
@@ -10,8 +11,35 @@ pub type Survey {
   pub readonly carried: List<Obligation>,  // the longest that covers the entry and all that's in it
   pub readonly kept: List<Obligation>,     // the longest that its removal would break
 }
+  claim @own.size == @tree.entries.size and @carried.size == @own.size and @kept.size == @own.size
+  claim every id in 0..@own.size {
+    @own[id].term.rank() <= @carried[id].term.rank() <= @kept[id].term.rank()
+  }
+  claim every id, entry in @tree.entries { covers(@carried, id, entry) }
+  claim every id, entry in @tree.entries { supports(@kept, id, entry) }
+
+spec fn passes(obligations: [Obligation], from: Int, to: Int) -> Bool {
+  0 <= from < obligations.size
+    and 0 <= to < obligations.size
+    and obligations[from].term.rank() <= obligations[to].term.rank()
+}
+
+spec fn covers(carried: [Obligation], id: Int, entry: Entry) -> Bool {
+  (if entry.parent is some(parent) { passes(carried, parent, id) })
+    and (if entry.target is some(target) { passes(carried, id, target) })
+    and passes(carried, id, entry.document)
+    and passes(carried, entry.document, id)
+}
+
+spec fn supports(kept: [Obligation], id: Int, entry: Entry) -> Bool {
+  (if entry.parent is some(parent) { passes(kept, id, parent) })
+    and every passed in entry.way { passes(kept, id, passed) }
+}
 
 pub fn Survey.new(take tree: Tree, take own: List<Obligation>) -> Survey {
+  require own.size == tree.entries.size
+  claim result.tree == old tree and result.own == old own
+
   carried = spread(own, covering_ties(tree))
   kept = spread(carried, supporting_ties(tree))
   Survey { tree, own, carried, kept }
@@ -19,6 +47,8 @@ pub fn Survey.new(take tree: Tree, take own: List<Obligation>) -> Survey {
 
 // What covers a folder covers its contents, and what covers a link covers what it leads to.
 fn covering_ties(tree: Tree) -> List<Tie> {
+  claim every id, entry in tree.entries { has_covering_ties(result, id, entry) }
+
   var ties = List<Tie>()
   for id, entry in tree.entries {
     if entry.parent is some(parent) { ties.push(Tie { from: parent, to: id }) }
@@ -32,6 +62,8 @@ fn covering_ties(tree: Tree) -> List<Tie> {
 // What stays needs its folder, and a link needs all that it passes. That says nothing of what else
 // is in those folders, which is why these are spread apart from the covering ties, and after them.
 fn supporting_ties(tree: Tree) -> List<Tie> {
+  claim every id, entry in tree.entries { has_supporting_ties(result, id, entry) }
+
   var ties = List<Tie>()
   for id, entry in tree.entries {
     if entry.parent is some(parent) { ties.push(Tie { from: id, to: parent }) }
@@ -40,6 +72,22 @@ fn supporting_ties(tree: Tree) -> List<Tie> {
   }
 
   ties
+}
+
+spec fn has_tie(ties: [Tie], from: Int, to: Int) -> Bool {
+  any tie in ties { tie.from == from and tie.to == to }
+}
+
+spec fn has_covering_ties(ties: [Tie], id: Int, entry: Entry) -> Bool {
+  (if entry.parent is some(parent) { has_tie(ties, parent, id) })
+    and (if entry.target is some(target) { has_tie(ties, id, target) })
+    and (entry.document == id
+      or (has_tie(ties, id, entry.document) and has_tie(ties, entry.document, id)))
+}
+
+spec fn has_supporting_ties(ties: [Tie], id: Int, entry: Entry) -> Bool {
+  (if entry.parent is some(parent) { has_tie(ties, id, parent) })
+    and every passed in entry.way { has_tie(ties, id, passed) }
 }
 
 // A document's names keep each other, by way of the first.
@@ -54,6 +102,15 @@ pub fn Survey.is_due(self, id: Id, day: Date) -> Bool { not @kept[id].term.binds
 
 // The outermost folders that are due. The top is never one of them, so its folders are listed.
 pub fn Survey.due_folders(self, day: Date) -> List<Id> {
+  claim every id in result { id < @kept.size and not @kept[id].term.binds_on(day) }
+
+  // Every due folder is listed, or else the one above it is due too.
+  claim every id, entry in @tree.entries {
+    if entry.kind is :folder and entry.parent is some(parent) and not @kept[id].term.binds_on(day) {
+      result.has(id) or (parent != top and not @kept[parent].term.binds_on(day))
+    }
+  }
+
   @tree.ids().filter(id => @is_outermost_due_folder(id, day))
 }
 
@@ -61,4 +118,52 @@ pub fn Survey.is_outermost_due_folder(self, id: Id, day: Date) -> Bool {
   entry = @tree.entries[id]
   parent = entry.parent else return false
   entry.kind is :folder and @is_due(id, day) and (parent == top or not @is_due(parent, day))
+}
+
+// Whether one step leads from `from` to `to`: into a folder, along a symbolic link, or to another
+// name of the same file.
+pub spec fn leads_to(tree: Tree, from: Id, to: Id) -> Bool {
+  from < tree.entries.size
+    and to < tree.entries.size
+    and (tree.entries[to].parent == from
+      or tree.entries[from].target == to
+      or tree.entries[from].document == tree.entries[to].document)
+}
+
+// Whether each entry after the first is directly in the one before it.
+pub spec fn is_descent(tree: Tree, ids: [Id]) -> Bool {
+  every at in 1..ids.size {
+    ids[at] < tree.entries.size and tree.entries[ids[at]].parent == ids[at - 1]
+  }
+}
+
+// Nothing that must be kept is lost. Take any entry whose own term still binds, and follow any
+// trail of folders and links from it. No listed folder has the trail's end in it, at any depth, nor
+// anything that a link there has to pass. A trail may be just the entry itself.
+pub proof fn nothing_kept_is_listed(survey: Survey, day: Date, trail: [Id], descent: [Id]) {
+  require trail.size > 0, trail[0] < survey.own.size, survey.own[trail[0]].term.binds_on(day)
+  require every at in 1..trail.size { leads_to(survey.tree, trail[at - 1], trail[at]) }
+  require descent.size > 0, is_descent(survey.tree, descent)
+  require descent[descent.size - 1] == trail[trail.size - 1]
+    or survey.tree.entries[trail[trail.size - 1]].way.has(descent[descent.size - 1])
+  claim not survey.due_folders(day).has(descent[0])
+
+  carried_along(survey, trail, trail.size - 1)
+  kept_above(survey, descent, descent.size - 1)
+  terms.longer_term_binds(survey.own[trail[0]].term, survey.kept[descent[0]].term, day)
+}
+
+proof fn carried_along(survey: Survey, trail: [Id], steps: Size) {
+  require steps < trail.size, trail[0] < survey.own.size
+  require every at in 1..trail.size { leads_to(survey.tree, trail[at - 1], trail[at]) }
+  claim passes(survey.carried, trail[0], trail[steps])
+
+  if steps > 0 { carried_along(survey, trail, steps - 1) }
+}
+
+proof fn kept_above(survey: Survey, descent: [Id], steps: Size) {
+  require steps < descent.size, descent[steps] < survey.own.size, is_descent(survey.tree, descent)
+  claim passes(survey.kept, descent[steps], descent[0])
+
+  if steps > 0 { kept_above(survey, descent, steps - 1) }
 }

@@ -27,6 +27,8 @@ pub fn Term.rank(self) -> Int {
 
 // Whether this term forbids disposal on that day.
 pub fn Term.binds_on(self, day: Date) -> Bool {
+  claim if not result { self is :nothing or (self is :through(last) and last < day) }
+
   match self {
     :nothing => false
     :through(last) => day <= last
