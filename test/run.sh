@@ -37,6 +37,34 @@ touch -d 2090-01-01 copy/Acme/2018/accounts copy/Acme/2018
 expect_exit 0 "$PROGRAM" copy schedule --on 2027-01-08
 diff original out
 
+# Real links: a hard one, and a symbolic one that leaves the tree and comes back by another name.
+mkdir clients/Acme/2015 clients/Acme/2016 clients/Acme/2017
+echo lease > clients/Acme/2015/lease
+echo deed > clients/Acme/2016/deed
+ln clients/Acme/2015/lease clients/Acme/2026/lease
+ln -s clients alias
+ln -s "$PWD/alias/Acme/2016/deed" clients/Acme/2026/deed
+ln -s /dev/null clients/Acme/2026/outside
+expect_exit 0 "$PROGRAM" alias/ schedule --on 2027-01-08
+expect_text out 'due 2033-04-01  line 1  Acme/2015/lease  (linked from Acme/2026/lease)'
+expect_text out 'due 2033-04-01  line 1  Acme/2016/deed  (linked from Acme/2026/deed)'
+expect_text out 'Acme/2026/outside leads out of the tree'
+
+# A name that isn't text is followed and shown exactly, and a named pipe doesn't hang the survey.
+odd_name=$(printf 'caf\351\n.pdf')
+echo odd > "clients/Acme/2017/$odd_name"
+ln -s "../2017/$odd_name" clients/Acme/2026/odd
+mkfifo clients/Acme/2018/pipe
+expect_exit 1 "$PROGRAM" clients schedule --on 2027-01-08
+expect_text out '"Acme/2017/caf\xe9\x0a.pdf"  (linked from Acme/2026/odd)'
+expect_text out 'a pipe, socket or device  Acme/2018/pipe'
+[ "$(sed -n 4p out)" = '  none' ]
+
+# A report that can't be written isn't a success.
+code=0
+"$PROGRAM" copy schedule > /dev/full 2> err || code=$?
+[ "$code" = 2 ]
+
 expect_exit 2 "$PROGRAM" missing schedule
 expect_text err 'no such file or folder'
 
