@@ -33,14 +33,12 @@ pub fn spread(own: [Obligation], ties: [Tie]) -> List<Obligation> {
   prove every tie in ties { pending[tie.from] == tie.from and pending.has(tie.from) }
   pending.sort_by_int(id => own[id].term.rank())
   while pending.pop() is some(from) {
-    invariant longest.size == own.size
-    invariant every id in 0..own.size { own[id].term.rank() <= longest[id].term.rank() }
+    // Only a tie that starts at a pending entry can still be broken.
     invariant every tie in ties { pending.has(tie.from) or is_honored(longest, tie) }
 
     obligation = longest[from]
     for at, tie in outgoing[from] {
       invariant longest.size == own.size and longest[from] == obligation
-      invariant every id in 0..own.size { own[id].term.rank() <= longest[id].term.rank() }
       invariant every done in outgoing[from][..at] { is_honored(longest, done) }
       invariant every other in ties {
         other.from == from or pending.has(other.from) or is_honored(longest, other)

@@ -150,6 +150,8 @@ pub proof fn nothing_kept_is_listed(survey: Survey, day: Date, trail: [Id], desc
 
   carried_along(survey, trail, trail.size - 1)
   kept_above(survey, descent, descent.size - 1)
+
+  // The term can only have grown on its way to the folder, so it still binds there.
   terms.longer_term_binds(survey.own[trail[0]].term, survey.kept[descent[0]].term, day)
 }
 
