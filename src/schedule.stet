@@ -127,6 +127,20 @@ fn read_year_end(day: Str, month: Str) -> YearEnd {
 // The term that this retention gives to a path in which its rule found this client and year.
 pub fn Retention.term(self, found: Progress) -> Term {
   claim (result is :held) == (self is :hold)
+  claim if self is :forever { result == :forever }
+
+  // Each period has its whole length, from its own date.
+  claim if self is :after_year_end(months)
+      and found.client is some(client)
+      and found.year is some(year) {
+    result == terms.period(client.year_end.date_in(year), months)
+  }
+
+  claim if self is :after_closing(months)
+      and found.client is some(client)
+      and client.closed is some(closed) {
+    result == terms.period(closed, months)
+  }
 
   // A client who hasn't closed never loses what's kept until after closing.
   claim if self is :after_closing(_) and found.client is some(client) and client.closed is none {
