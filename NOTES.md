@@ -4,8 +4,9 @@
 - **Does an obligation run backward along a symbolic link?** Taken as no. A link keeps what it leads
   to, but an old link to a kept or held document is due with its own folder, since removing it loses
   nothing. The names of a hard-linked document all keep each other.
-- **What if a folder can't be listed?** It may hold links to anything. If it's under a hold, the
-  survey refuses to report. Otherwise the survey reports, warns at the top and exits with 1.
+- **What if a folder can't be listed?** It may hold links to anything. If a hold covers it, or could
+  match something in it, the survey refuses to report. Otherwise the survey reports, warns at the top
+  and exits with 1. The same goes for a link that the system won't let it follow.
 - **What is a client's closing date?** Taken as the day the engagement ended. It starts the periods
   that are written `after closing`, and never shortens another.
 - **What are the "largest" folders?** Taken in both senses: only the outermost due folders are
@@ -20,3 +21,34 @@
 5. No period ends early, whatever the month's length or the year end.
 6. A mistake in the schedule stops the survey. No line is skipped or guessed at.
 7. The survey never changes or removes a file.
+
+## Other rules
+- Readable means that a folder can be listed, a file can be opened, or a link leads to something.
+  Contents aren't read. Pipes, sockets and devices count as unreadable.
+- A folder that no rule covers is due when all that's in it is. An empty one is unclassified.
+- The surveyed folder itself is never listed, only the folders in it.
+- Every name has to be classified by its own path. A link doesn't classify what it leads to, and an
+  unclassified link keeps what it leads to.
+- A rule or a hold that matches a path through a link to a folder keeps that link and all of that
+  folder.
+- A broken link keeps the folders on its way, since its document may have been renamed there.
+- A link to a folder above the tree keeps the whole tree. Any other link that ends outside is noted
+  and judged by its own path. Links that are stored outside the tree keep nothing in it.
+- A copy is a separate document, judged by its own path. So copy a tree with its links intact.
+- A year is four digits from 1900 to 2099, or a span joined by -, – or _. A name with several years
+  counts as the latest.
+- A client has one year end. If it has changed, give the one that's later in the calendar year.
+  29 February means the last day of February.
+- A period that starts on a month's last day ends on a month's last day. One that would end after
+  the year 9999 is forever.
+- A `keep` line that matches nothing gets a note, and doesn't change the exit code.
+- Sizes are files' lengths, with a hard-linked file counted once in each row. They aren't the space
+  that deleting would free.
+- A folder is delayed if its own period is over, if a link keeps all of it though a period in it is
+  over, or if it has no period and only loose files keep it from going with what's due in it.
+- The calendar has a folder on the day that all of it is due, unless the folder above is due on that
+  day too. It always has the next such day, however far off.
+- Today is the local date. The report describes the tree as it was read, so nobody should be moving
+  files meanwhile, and it's best made just before disposing.
+- A path with a control character, a byte that isn't UTF-8 or a space at either end is shown in
+  quotes, with `\xNN` for each byte that can't be printed.
