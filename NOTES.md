@@ -41,7 +41,10 @@
   29 February means the last day of February.
 - A period that starts on a month's last day ends on a month's last day. One that would end after
   the year 9999 is forever.
-- A `keep` line that matches nothing gets a note, and doesn't change the exit code.
+- A line that matches nothing is a mistake if its path has `#`, a quotation mark, a backslash or one
+  of `,;:|([`, or if its client's name has `#` or a quotation mark. To keep a name like that which
+  isn't there yet, write `?` for the mark.
+- Any other `keep` line that matches nothing gets a note, and doesn't change the exit code.
 - Sizes are files' lengths, with a hard-linked file counted once in each row. They aren't the space
   that deleting would free.
 - A folder is delayed if its own period is over, if a link keeps all of it though a period in it is

@@ -42,6 +42,7 @@ A million files take about 9 seconds and 400 MB once the disk's cache is warm.
 
 These periods are only an example. A period is in years or months, and a record is due on the day
 after it ends. The words after `hold` are your own. A line that starts with # is a comment.
+Nothing may follow a path on its line, and names and paths take no quotes.
 
 A path starts in the surveyed folder, ignores capitals, and covers everything below what it matches.
 **Where several lines apply, the longest wins.** What none covers is unclassified, and is never due.

@@ -12,6 +12,7 @@ import ./disk
 import ./holds { Doubt }
 import ./report { Report }
 import ./schedule { Schedule }
+import ./slips
 import ./survey { Survey }
 import ./terms { Months }
 import ./wording
@@ -36,11 +37,13 @@ Options is cli.Cli {
 // Why there's no report.
 data Refusal { message: Text }
 
+fn refusal_at(schedule: cli.File, line: Int, message: Str) -> Refusal {
+  Refusal { message: "{schedule.text()}:{line}: {message}" }
+}
+
 fn read_schedule(file: cli.File) -> Schedule {
   text = io.read_text(file.path()) catch e { fail Refusal { message: "{e}" } }
-  Schedule.read(text) catch e {
-    fail Refusal { message: "{file.text()}:{e.line}: {e.message}" }
-  }
+  Schedule.read(text) catch e { fail refusal_at(file, e.line, e.message) }
 }
 
 fn today() -> Date {
@@ -63,10 +66,13 @@ fn run(options: Options) -> u8 {
   day = options.on else today()
   tree = disk.read_tree(options.folder.path()) catch e { fail Refusal { message: "{e}" } }
   found = classify(tree, schedule)
+  if slips.find_mistake(schedule, tree, found) is some(mistake) {
+    fail refusal_at(options.schedule, mistake.line, mistake.message)
+  }
+
   survey = Survey.new(tree, found.own)
   if holds.find_doubt(schedule, found, survey) is some(doubt) {
-    line = schedule.rules[doubt.rule].line
-    fail Refusal { message: "{options.schedule.text()}:{line}: {explain(doubt, survey)}" }
+    fail refusal_at(options.schedule, schedule.rules[doubt.rule].line, explain(doubt, survey))
   }
 
   report = Report {

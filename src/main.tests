@@ -62,6 +62,29 @@ test "a survey that can't be made prints no report" with scenarios {
   })
 }
 
+test "a comment after a path or a name, or quotes around one, stops the survey" with scenarios {
+  (line, advice) = each(
+    ("keep forever: **/deeds  # title deeds", "a comment needs a line of its own"),
+    (`keep forever: "Acme/2011/deeds"`, "a name or a path takes no quotes"),
+    (`keep forever: Acme\2011\deeds`, "the names in a path are joined by /"),
+    ("hold: Acme  # enquiry", "a comment needs a line of its own"),
+    ("year end 5 April: Cole  # new", "a comment needs a line of its own"),
+  )
+  with_records(["Acme/2011/deeds/title.pdf", "Cole/2011/a"], [line], () => {
+    expected = refusal("s:4: this line matches nothing: {advice}")
+    expect run_command("t s --on 2027-01-08") == expected
+    expect run_command("t s --on 2027-01-08 --why Acme/2011") == expected
+  })
+}
+
+test "names that really have such marks can be kept, and be clients" with scenarios {
+  tree = ["Acme/2011/box #1/a", `Acme/2012/"old"/a`, "Cole #2/2011/a"]
+  lines = ["keep forever: **/box #1", `keep forever: **/"old"`, "year end 5 April: cole #2"]
+  with_records(tree, lines + ["keep forever: **/box ?2"], () => {
+    expect section("Folders") == ["14 B  1 file  Cole #2/"]
+  })
+}
+
 test "a hold that matches nothing stops the survey" with scenarios {
   with_records(["Acme/2010/a"], ["hold for the enquiry: Acme Ltd"], () => {
     expect run_command("t s")

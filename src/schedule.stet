@@ -3,15 +3,24 @@
 import time { Date }
 import unicode
 import ./patterns { Pattern, Progress }
+import ./slips { Slip }
 import ./terms { Client, Months, Term, YearEnd }
 
 // `clients` is keyed by `unicode.name_key`.
-pub data Schedule { rules: List<Rule> = [], clients: Map<Text, Client> = Map() }
+pub data Schedule {
+  rules: List<Rule> = [],
+  clients: Map<Text, Client> = Map(),
+  suspects: List<Suspect> = [],
+}
 
 // `text` is the line as she wrote it.
 pub data Rule { line: Int, text: Text, pattern: Pattern, retention: Retention }
 
 pub type Retention = after_year_end(Months) | after_closing(Months) | forever | hold
+
+// A line that may have a slip in it. Its subject is a position in `rules`, or a key of `clients`.
+pub data Suspect { line: Int, slip: Slip, subject: Subject }
+pub type Subject = rule(Size) | client(Text)
 
 pub data Mistake { line: Int, message: Text }
 
@@ -49,7 +58,7 @@ pub fn Schedule.read(text: Str) -> Schedule {
 fn Schedule.add_line(edit self, line: Int, text: Str) {
   // Comments are checked too, since after a lone CR one would swallow what looks like the next
   // line.
-  if text.bytes.any(byte => byte < ' ' and byte != '\t') { fail Problem.control_char }
+  if text.char_list().any(is_control) { fail Problem.control_char }
   if text.is_empty() or text.starts_with("#") { return }
 
   (head, some(subject)) = text.cut(':') else fail Problem.unknown_line
@@ -58,9 +67,14 @@ fn Schedule.add_line(edit self, line: Int, text: Str) {
   match words[..] {
     ["keep", ..] => @add_rule(line, text, read_retention(words[1..]), subject.trim())
     ["hold", ..] => @add_rule(line, text, :hold, subject.trim())
-    ["year", "end", ..] => @add_client(subject.trim(), read_client(words[2..]))
+    ["year", "end", ..] => @add_client(line, subject.trim(), read_client(words[2..]))
     else => fail Problem.unknown_line
   }
+}
+
+// The last three end a line in some editors.
+fn is_control(char: Char) -> Bool {
+  (char < ' ' and char != '\t') or char is '\u{85}' | '\u{2028}' | '\u{2029}'
 }
 
 fn Schedule.add_rule(edit self, line: Int, text: Str, retention: Retention, path: Str) {
@@ -71,13 +85,21 @@ fn Schedule.add_rule(edit self, line: Int, text: Str, retention: Retention, path
 
   if retention is :after_year_end(_) and not pattern.has_year() { fail Problem.needs_year }
 
+  if slips.slip_in_path(path) is some(slip) {
+    @suspects.push(Suspect { line, slip, subject: :rule(@rules.size) })
+  }
+
   @rules.push(Rule { line, text, pattern, retention })
 }
 
-fn Schedule.add_client(edit self, name: Str, client: Client) {
+fn Schedule.add_client(edit self, line: Int, name: Str, client: Client) {
   key = unicode.name_key(name)
   if key.is_empty() or key.has('/') { fail Problem.bad_client_name }
   if @clients.has(key) { fail Problem.repeated_client }
+
+  if slips.slip_in_name(name) is some(slip) {
+    @suspects.push(Suspect { line, slip, subject: :client(key) })
+  }
 
   @clients[key] = client
 }

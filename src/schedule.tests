@@ -40,6 +40,7 @@ test problem_in {
   `keep forever`                             => :unknown_line
   `kep forever: a`                           => :unknown_line
   "# old\rkeep forever: a"                   => :control_char
+  "# old\u{2028}keep forever: a"             => :control_char
   `keep 7 years: {client}`                   => :bad_keep
   `keep 6,5 years after closing: {client}`   => :bad_keep
   `keep 6.5 years after closing: {client}`   => :bad_length

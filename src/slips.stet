@@ -1,0 +1,46 @@
+// A comment after a path, or quotes around it, would be read as part of a folder's name, and the
+// line would then protect nothing. Real names have such marks too, so the schedule alone can't
+// tell. A line that has one is a mistake unless the tree has what it names.
+import unicode
+import ./classify { Classification }
+import ./schedule { Mistake, Schedule }
+import ./tree { Tree }
+
+pub table Slip | advice: Str {
+  comment      | "a comment needs a line of its own"
+  quotes       | "a name or a path takes no quotes"
+  backslash    | "the names in a path are joined by /"
+  punctuation  | "a line has one path, in which punctuation stands for itself"
+}
+
+// The marks that are unusual even in a client's name.
+pub fn slip_in_name(name: Str) -> Slip? {
+  if name.has('#') { return :comment }
+
+  // An apostrophe further on is just O'Brien's.
+  is_quoted = name.char_list().any(char => char is '"' | '`' | '“' | '”' | '„' | '«' | '»')
+    or name.trim().char_list().first() is some('\'' | '‘' | '’')
+  if is_quoted { :quotes } else { none }
+}
+
+pub fn slip_in_path(path: Str) -> Slip? {
+  for name in path.split('/') {
+    if slip_in_name(name) is some(slip) { return slip }
+  }
+
+  if path.has('\\') { return :backslash }
+  if path.find_in(punctuation) is not none { :punctuation } else { none }
+}
+
+// These start a remark, a list of paths or a shell's set of characters.
+const punctuation = ascii_set(",;:|([")
+
+// The first line that has a slip's marks, and names nothing in the tree.
+pub fn find_mistake(schedule: Schedule, tree: Tree, found: Classification) -> Mistake? {
+  suspect = try schedule.suspects.first_where(suspect => match suspect.subject {
+    :rule(position) => found.matches[position].is_empty()
+    :client(key) => not tree.entries.any(entry => unicode.name_key(entry.name) == key)
+  })
+
+  Mistake { line: suspect.line, message: "this line matches nothing: {suspect.slip.advice}" }
+}
