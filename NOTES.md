@@ -1,6 +1,11 @@
 # Notes
 
 ## Open questions
+- **Is every `keep` line that matches nothing a mistake?** Taken as no, since its folders may have
+  been disposed of, or be yet to come. One that looks as if it has a comment, quotes or a list in its
+  path stops the survey. Any other, such as `keep forever: **/deads`, gets a warning at the top of the
+  report and of `--why`, and a note, and doesn't change the exit code. So a misspelling can still have
+  a folder listed as due. Stopping for all of them would make her delete rules that she'll need again.
 - **Does an obligation run backward along a symbolic link?** Taken as no. A link keeps what it leads
   to, but an old link to a kept or held document is due with its own folder, since removing it loses
   nothing. The names of a hard-linked document all keep each other.
@@ -42,9 +47,8 @@
 - A period that starts on a month's last day ends on a month's last day. One that would end after
   the year 9999 is forever.
 - A line that matches nothing is a mistake if its path has `#`, a quotation mark, a backslash or one
-  of `,;:|([`, or if its client's name has `#` or a quotation mark. To keep a name like that which
-  isn't there yet, write `?` for the mark.
-- Any other `keep` line that matches nothing gets a note, and doesn't change the exit code.
+  of `,;:|([`, or if its client's name has `#` or a quotation mark. For a path with such a mark that
+  isn't there yet, write `?` in the mark's place.
 - Sizes are files' lengths, with a hard-linked file counted once in each row. They aren't the space
   that deleting would free.
 - A folder is delayed if its own period is over, if a link keeps all of it though a period in it is

@@ -153,6 +153,14 @@ test "an idle rule and a link out of the tree get a note" with scenarios {
   })
 }
 
+test "an idle rule puts a warning above the due folders, and above a verdict" with scenarios {
+  with_records(["Acme/2011/deeds/a"], ["keep forever: **/deads", "keep forever: wills"], () => {
+    warning = "Warning: nothing matches lines 4, 5 of the schedule."
+    expect run_command("t s").stdout.lines()[2] == warning
+    expect run_command("t s --why Acme/2011").stdout.lines()[0] == warning
+  })
+}
+
 test "a folder whose period is over lists what delays it, and why" with scenarios {
   tree = [
     "Acme/2010/a",

@@ -22,7 +22,7 @@ pub data Report {
 pub fn Report.text(self) -> Text {
   sections = [
     "Records due for disposal on {@day}\n",
-    @hidden_links_warning(),
+    @warnings(),
     @due_section(),
     @delays_section(),
     @calendar_section(),
@@ -39,7 +39,7 @@ pub fn Report.text(self) -> Text {
 pub fn Report.why(self, id: Id) -> Text {
   verdict = if @survey.is_due(id, @day) { "is due" } else { "isn't due" }
   rows = [@reason_row(id)] + @tree().entries[id].children.map(child => @reason_row(child))
-  "{@hidden_links_warning()}{@path(id)} {verdict} on {@day}\n" + table_of(rows, [])
+  "{@warnings()}{@path(id)} {verdict} on {@day}\n" + table_of(rows, [])
 }
 
 pub fn Report.needs_attention(self) -> Bool { not attention.needing_attention(@survey).is_empty() }
@@ -47,6 +47,30 @@ pub fn Report.needs_attention(self) -> Bool { not attention.needing_attention(@s
 fn Report.tree(self) -> read Tree { @survey.tree }
 fn Report.path(self, id: Id) -> Text { wording.path(@tree(), id) }
 fn Report.measure(self, id: Id) -> Amount { @tree().measure(@tree().subtree(id)) }
+
+fn Report.warnings(self) -> Text { @hidden_links_warning() + @idle_rules_warning() }
+
+// A misspelled path can't be told from one whose folders have all gone, or are yet to come.
+fn Report.idle_rules_warning(self) -> Text {
+  lines = @idle_rules().map(rule => "{rule.line}")
+  if lines.is_empty() { return "" }
+
+  noun = if lines.size == 1 { "line" } else { "lines" }
+  """
+    Warning: nothing matches {noun} {lines.join(", ")} of the schedule.
+    If a path there is misspelled, what it was meant to keep may be shown as due.
+
+    """
+}
+
+fn Report.idle_rules(self) -> List<Rule> {
+  var idle = List<Rule>()
+  for position, rule in @rules {
+    if @matches[position].is_empty() { idle.push(rule) }
+  }
+
+  idle
+}
 
 fn Report.hidden_links_warning(self) -> Text {
   count = @tree().entries.count(entry => entry.may_hide_links())
@@ -185,9 +209,7 @@ fn Report.attention_section(self) -> Text {
 
 fn Report.notes_section(self) -> Text {
   var notes = ""
-  for position, rule in @rules {
-    if @matches[position].is_empty() { notes.add("  {describe(rule)} matches nothing\n") }
-  }
+  for rule in @idle_rules() { notes.add("  {describe(rule)} matches nothing\n") }
 
   for id, entry in @tree().entries {
     if entry.kind is :link and entry.target is none and entry.trouble is none {
