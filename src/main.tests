@@ -1,9 +1,12 @@
 // These tests run the real main on a simulated machine.
 import file_details
 import io
+import random
 import system
 import server/scenarios { CommandResult, run_command, write_file }
-import ./helpers { in_tree, make_tree }
+import ./helpers { date, in_tree, make_tree }
+import ./model { Practice, folder_of, no_day }
+import ./practices
 
 const usual_lines = [
   `keep 7 years after year end: {client}/{year}`,
@@ -404,5 +407,80 @@ test "the due folders are the model's, and disposing of them loses nothing that 
     for path in listed { io.remove_tree(in_tree(path)) }
     for path in world.must_keep(day) { expect io.stat(in_tree(path)) is not none }
     expect listed_as_due(day) == []
+  })
+}
+
+// The rows below a heading, with one space between their words.
+fn rows_of(heading: Str, day: Str) -> List<Text> {
+  rows = section(heading, "--months 119988", day).filter(row => row != "none")
+  rows.map(row => row.words().list().join(" "))
+}
+
+fn expect_report(practice: Practice, due_days: Map<Text, Text>, day: Str) {
+  var due = List<Text>(), coming = List<Text>()
+  for item in practice.items.filter(item => item.shape is :folder) {
+    own = due_days[item.path]
+    above = due_days.get(folder_of(item.path)) else no_day
+    if own <= day and day < above { due.push(practice.row(item.path)) }
+    if day < own and own < above { coming.push("{own} {practice.row(item.path)}") }
+  }
+
+  listed = rows_of("Folders", day)
+  expect listed.sorted() == due.sorted()
+  expect listed.map(row => row.cut(' ').0.to_int() else panic("a size")).reversed().is_sorted()
+
+  events = rows_of("Coming", day)
+  expect events.sorted() == coming.sorted()
+  expect events.map(row => row.cut(' ').0).is_sorted()
+}
+
+fn expect_why(practice: Practice, due_days: Map<Text, Text>, day: Str, path: Str) {
+  printed = run_command("t s --on {day} --why {path}").stdout.lines()
+  verdict = if due_days[path] <= day { "is due" } else { "isn't due" }
+  expect printed.any(line => line.replace("/ ", " ") == "{path} {verdict} on {day}")
+
+  shown = printed
+    .filter(line => line.starts_with("  "))
+    .map(row => if row.strip_prefix("  due ") is some(rest) { rest.cut(' ').0 } else { no_day })
+  inside = practice.items_in(path).map(item => item.path).sorted()
+  expect shown.join(" ") == ([Text(path)] + inside).map(each => due_days[each]).join(" ")
+}
+
+fn expect_model(seed: u64) {
+  var rng = random.new(seed)
+  practice = practices.draw(edit rng)
+  due_days = practice.due_days()
+
+  // Most days are ones on which something comes due, or the day before.
+  near = rng.choice(due_days.values().filter(day => day != no_day)) else "2027-01-08"
+  day = "{date(near).plus_days(-rng.below(2)) else panic("a recent date")}"
+
+  with_records([], () => {
+    write_file("s", practices.schedule_text(practice))
+    practices.make_items(practice)
+    exit_code = run_command("t s --on {day}").exit_code
+    if practice.has_doubtful_hold() {
+      expect exit_code == 2
+      return
+    }
+
+    expect exit_code == if practice.needs_attention() { 1 } else { 0 }
+    expect_report(practice, due_days, day)
+    for item in practice.items { expect_why(practice, due_days, day, item.path) }
+  })
+}
+
+test "the due folders, the calendar and --why are the model's, in 300 practices" with scenarios {
+  expect_model(u64(each(0..300)))
+}
+
+test "the due folders, the calendar and --why are the model's, in any practice" (seed: u64)
+    with scenarios {
+  expect_model(seed)
+}
+
+test "a link to a broken link keeps its folder" with scenarios {
+  with_records(["Acme/2010/l -> ../2011/l", "Acme/2011/l -> gone", "Acme/2012/a"], () => {
+    expect section("Folders") == ["11 B  1 file  Acme/2012/"]
   })
 }

@@ -1,0 +1,198 @@
+// A slow model of the whole survey, written from SPEC.md and NOTES.md. It works on paths and dates
+// as text, and shares no code with the program.
+
+pub type Shape =
+  | folder
+  | file(original: Text)  // the path at which it was first made, which is also its contents
+  | link(to: Text)        // the path of another item, which may be a link too
+  | broken_link(into: Text)
+  | pipe
+
+pub data Item { path: Text, shape: Shape, is_denied: Bool = false }
+
+pub type Order = after_year_end(years: Int) | after_closing(years: Int) | forever | hold
+
+// `steps` are the names in the line's path. The last is never **.
+pub data Line { order: Order, steps: List<Text> }
+
+// The surveyed folder has the path "", and isn't among the items.
+pub data Practice { items: List<Item> = [], lines: List<Line> = [] }
+
+pub const client_lines = [
+  "year end 31 March: Acme",
+  "year end 31 December, closed 2020-06-30: Birch",
+]
+
+// These sort before and after every date.
+const always = "0"
+pub const no_day = "never"
+
+table year_named(name: Str) -> Int? {
+  "2010"    => 2010
+  "2018-19" => 2019
+  "2024"    => 2024
+  else      => none
+}
+
+pub fn folder_of(path: Str) -> Text {
+  if path.cut_last('/') is (folder, some(_)) { folder } else { "" }
+}
+
+fn is_at_or_in(path: Str, folder: Str) -> Bool { path == folder or path.starts_with("{folder}/") }
+
+pub fn Practice.items_in(self, folder: Str) -> List<Item> {
+  @items.filter(item => folder_of(item.path) == folder)
+}
+
+// Where a path ends, once any links are followed.
+fn Practice.resolve(self, path: Str) -> Text {
+  if @items.first_where(item => item.path == path)?.shape is some(:link(to)) {
+    @resolve(to)
+  } else {
+    path
+  }
+}
+
+// A path that matches a line's first steps. It names the item `at`, and `link` is the first
+// link that it goes through.
+data Match { at: Text = "", link: Text? = none, client: Text = "", year: Int = 0 }
+
+// The paths that are one name longer.
+fn Practice.longer(self, shorter: Match) -> List<Match> {
+  folder = @resolve(shorter.at)
+  link = if shorter.link is none and folder != shorter.at { some(shorter.at) } else { shorter.link }
+  @items_in(folder).map(item => Match { ..shorter, at: item.path, link })
+}
+
+fn fit(step: Str, path: Match) -> Match? {
+  name = (path.at.cut_last('/').1 else path.at).lower_ascii()
+  match step {
+    `{client}` => if name == "acme" or name == "birch" {
+      Match { ..path, client: name }
+    } else {
+      none
+    }
+    `{year}` => Match { ..path, year: try year_named(name) }
+    "*" => path
+    else => if name == step.lower_ascii() { path } else { none }
+  }
+}
+
+fn Practice.matches(self, steps: [Text]) -> List<Match> {
+  var found: List<Match> = [Match {}]
+  for step in steps {
+    if step != "**" {
+      found = found.flat_map(path => @longer(path)).filter_map(path => fit(step, path))
+      continue
+    }
+
+    var done = 0
+    while done < found.size {
+      for path in @longer(found[done]) { found.push_unique(path) }
+      done += 1
+    }
+  }
+
+  found
+}
+
+fn due_by(order: Order, path: Match) -> Text {
+  match (order, path.client[..]) {
+    (:after_year_end(years), "acme") => "{path.year + years}-04-01"
+    (:after_year_end(years), _) => "{path.year + years + 1}-01-01"
+    (:after_closing(years), "birch") => "{2020 + years}-07-01"
+    else => no_day
+  }
+}
+
+// All that an obligation on this path covers.
+fn Practice.covered_by(self, start: Str) -> List<Item> {
+  var covered = @items.filter(item => item.path == start), done = 0
+  while done < covered.size {
+    from = copy covered[done]
+    for item in @items {
+      is_covered = is_at_or_in(item.path, from.path)
+        or from.shape == :link(item.path)
+        or (from.shape is :file(_) and from.shape == item.shape)
+      if is_covered { covered.push_unique(item) }
+    }
+
+    done += 1
+  }
+
+  covered
+}
+
+// A link to a broken link leads to nothing either.
+fn Practice.is_unreadable(self, item: Item) -> Bool {
+  item.is_denied
+    or item.shape is :pipe
+    or @items.any(end => end.path == @resolve(item.path) and end.shape is :broken_link(_))
+}
+
+// The files, links and empty folders that no line covers by their own paths.
+fn Practice.unclassified(self) -> List<Text> {
+  matched = @lines.flat_map(line => @matches(line.steps)).filter(path => path.link is none)
+  @items
+    .map(item => item.path)
+    .filter(
+      path => @items_in(path).is_empty() and not matched.any(above => is_at_or_in(path, above.at))
+    )
+}
+
+// The first day on which each item can be removed, with all that's in it.
+pub fn Practice.due_days(self) -> Map<Text, Text> {
+  var obligations = @unclassified().map(path => (path, Text(no_day)))
+  for item in @items {
+    if @is_unreadable(item) { obligations.push((item.path, no_day)) }
+  }
+
+  for line in @lines {
+    for path in @matches(line.steps) {
+      obligations.push((path.link else path.at, due_by(line.order, path)))
+    }
+  }
+
+  var days = Map.of(@items, item => (item.path, Text(always)))
+  for (start, day) in obligations {
+    needed = @covered_by(start).flat_map(item => {
+      if item.shape is :broken_link(into) { [item.path, into] } else { [item.path] }
+    })
+
+    for item in @items {
+      if days[item.path] < day and needed.any(path => is_at_or_in(path, item.path)) {
+        days[item.path] = day
+      }
+    }
+  }
+
+  days
+}
+
+// Whether a hold matches nothing, or may reach into a folder that can't be listed.
+pub fn Practice.has_doubtful_hold(self) -> Bool {
+  unlisted = @items.filter(item => item.is_denied and item.shape is :folder)
+  @lines.filter(line => line.order is :hold).any(line => {
+    held = @matches(line.steps).flat_map(path => @covered_by(path.link else path.at))
+    searched = List.filled_by(line.steps.size, count => @matches(line.steps[..count])).join([])
+    held.is_empty()
+      or unlisted.any(
+        item => held.has(item) or searched.any(path => @resolve(path.at) == item.path)
+      )
+  })
+}
+
+pub fn Practice.needs_attention(self) -> Bool {
+  lasting =
+    @lines.filter(line => line.order is :forever | :hold).flat_map(line => @matches(line.steps))
+  @items.any(item => @is_unreadable(item))
+    or @unclassified().any(path => not lasting.any(found => found.link == path))
+}
+
+// A folder's row in the report, as in "24 B 2 files Acme/2019/".
+pub fn Practice.row(self, folder: Str) -> Text {
+  files = @items.filter(item => is_at_or_in(item.path, folder) and item.shape is not :folder)
+  originals = files.filter_map(item => if item.shape is :file(original) { original } else { none })
+  bytes = Set.of(originals).keys().sum(original => original.size)
+  "{bytes} B {files.size.with_noun("file", "files")} {folder}/"
+}

@@ -1,0 +1,129 @@
+// Draws small practices for the model. Names and steps are few, so that rules overlap and links
+// meet.
+import random { Rng }
+import ./helpers { make_tree }
+import ./model { Item, Line, Order, Practice, Shape }
+
+const clients = ["Acme", "BIRCH", "Acme", "BIRCH", "Cole"]
+const years = ["2010", "2018-19", "2024", "2010", "2018-19", "Deeds"]
+const names = ["2010", "2024", "Acme", "Deeds", "misc", "misc"]
+const steps = ["*", "**", "**", "deeds", "misc", "2010"]
+
+fn one_of(edit rng: Rng, choices: [Str]) -> Text { choices[rng.below(choices.size)] }
+
+pub fn draw(edit rng: Rng) -> Practice {
+  var practice = Practice {}
+  for _ in 0..rng.between(5, 24) { add_item(edit rng, edit practice) }
+
+  // Denying a folder with something in it would hide that from the survey, but not from the model.
+  if rng.chance(0.25) {
+    denied = copy practice.items[rng.below(practice.items.size)]
+    is_empty_folder = denied.shape is :folder and practice.items_in(denied.path).is_empty()
+    for edit item in practice.items {
+      if is_empty_folder { item.is_denied = item.path == denied.path }
+      if denied.shape is :file(_) { item.is_denied = item.shape == denied.shape }
+    }
+  }
+
+  if rng.chance(0.8) {
+    practice.lines.push(Line { order: :after_year_end(7), steps: [`{client}`, `{year}`] })
+  }
+
+  for _ in 0..rng.between(1, 4) { practice.lines.push(draw_line(edit rng)) }
+  rng.shuffle(edit practice.lines)
+  practice
+}
+
+fn add_item(edit rng: Rng, edit practice: Practice) {
+  folders = practice.items.filter(item => item.shape is :folder).map(item => item.path)
+  folder = if rng.chance(0.12) { "" } else { rng.choice(folders) else "" }
+  depth = if folder == "" { 0 } else { folder.count("/") + 1 }
+  name = one_of(
+    edit rng,
+    if depth == 0 { clients[..] } else if depth == 1 { years[..] } else { names[..] },
+  )
+  path = if folder == "" { name } else { "{folder}/{name}" }
+  if practice.items.any(item => item.path == path) { return }
+
+  is_folder = folders.is_empty() or (depth < 4 and rng.chance(if depth < 2 { 0.85 } else { 0.35 }))
+  shape = if is_folder { :folder } else { draw_shape(edit rng, practice.items, folders, path) }
+  practice.items.push(Item { path, shape })
+}
+
+fn draw_shape(edit rng: Rng, items: [Item], folders: [Text], path: Str) -> Shape {
+  folder = folders[rng.below(folders.size)]
+  match rng.below(30) {
+    0 => :pipe
+    1 => :broken_link(folder)
+    2..=7 => :link(folder)
+    8..=12 => :link(items[rng.below(items.size)].path)
+    13..=18 => rng.choice(items.filter(item => item.shape is :file(_)))?.shape else :file(path)
+    else => :file(path)
+  }
+}
+
+fn draw_line(edit rng: Rng) -> Line {
+  length = rng.between(0, 12)
+  order: Order = match rng.below(8) {
+    0 => :hold
+    1 => :forever
+    2..=3 => :after_closing(length)
+    else => :after_year_end(length)
+  }
+
+  var path: List<Text> = match order {
+    :after_year_end(_) => [`{client}`, `{year}`]
+    :after_closing(_) => [`{client}`]
+    :forever | :hold => [one_of(edit rng, ["*", "acme", `{client}`]), one_of(edit rng, steps)]
+  }
+
+  if rng.chance(0.1) { path.reverse() }
+  for _ in 0..rng.below(4) {
+    path.insert(
+      if rng.chance(0.6) { path.size } else { rng.below(path.size) },
+      one_of(edit rng, steps),
+    )
+  }
+
+  if path.last() == "**" { path.push("deeds") }
+  Line { order, steps: path }
+}
+
+// Makes the practice's items below the folder t.
+pub fn make_items(practice: Practice) {
+  for item in practice.items {
+    up = "../".repeat(item.path.count("/"))
+    make_tree([
+      match item.shape {
+        :folder => "{item.path}/"
+        :file(original) => if original == item.path {
+          item.path
+        } else {
+          "{item.path} = {original}"
+        }
+        :link(to) => "{item.path} -> {up}{to}"
+        :broken_link(into) => "{item.path} -> {up}{into}/gone"
+        :pipe => "{item.path}|"
+      },
+    ])
+  }
+
+  for item in practice.items {
+    if item.is_denied { make_tree(["{item.path}!"]) }
+  }
+}
+
+pub fn schedule_text(practice: Practice) -> Text {
+  rules = practice.lines.map(line => {
+    head: Text = match line.order {
+      :after_year_end(length) => "keep {length} years after year end"
+      :after_closing(length) => "keep {length} years after closing"
+      :forever => "keep forever"
+      :hold => "hold"
+    }
+
+    "{head}: {line.steps.join("/")}"
+  })
+
+  rules.join("\n") + "\n" + model.client_lines.join("\n")
+}
