@@ -7,16 +7,12 @@ import unix { Metadata }
 import ./links { Identity, Place }
 import ./tree { Entry, Id, Kind, Tree, Trouble, top }
 
-type Scan {
-  tree: Tree = Tree {},
-  documents: Map<Identity, Id> = Map(),
-  trail: List<Id> = [],  // the latest entry at each depth
-}
+type Scan { tree: Tree, documents: Map<Identity, Id> }
 
 pub fn read_tree(path: Path) -> Tree {
   folder = io.Folder.open_to_read(path)
-  var scan = Scan {}
-  scan.add("", 0, file_details.metadata_of(folder))
+  top_identity = links.identity(file_details.metadata_of(folder))
+  var scan = Scan { tree: Tree.new(), documents: Map.of_pairs([(top_identity, top)]) }
   file_trees.walk_in(folder, entry => {
     match entry.event {
       :found(_) => scan.add_found(entry)
@@ -37,18 +33,17 @@ pub fn read_tree(path: Path) -> Tree {
 
 fn Scan.trace_link(edit self, id: Id, top_place: Place) {
   journey = links.follow(top_place + links.place_of(@tree.path(id)))
-  edit entry = @tree.entries[id]
-  entry.way = journey.passed.filter_map(passed => @documents.get(passed))
+  @tree.set_way(id, journey.passed.filter_map(passed => @documents.get(passed)))
   match journey.ending {
     :arrives(place, identity) => if @documents.get(identity) is some(target) {
-      entry.target = target
+      @tree.set_target(id, target)
     } else if is_within(top_place, place) {
-      entry.target = top  // A folder above the tree has all of the tree in it.
+      @tree.set_target(id, top)  // A folder above the tree has all of the tree in it.
     } else if is_within(place, top_place) {
-      entry.trouble = :unseen_target
+      @tree.mark(id, :unseen_target)
     }
-    :broken => entry.trouble = :broken_link
-    :failed(reason) => entry.trouble = :unfollowed(reason)
+    :broken => @tree.mark(id, :broken_link)
+    :failed(reason) => @tree.mark(id, :unfollowed(reason))
   }
 }
 
@@ -76,7 +71,7 @@ fn open_failure(entry: WalkEntry) -> FsError? {
 
 // The walk reports a folder that it can't list after finding it, and any other failure instead.
 fn Scan.add_failure(edit self, entry: WalkEntry, reason: FsError) {
-  was_found = @trail.get(entry.depth) is some(id)
+  was_found = @tree.latest_at(entry.depth) is some(id)
     and @tree.entries[id].name == system.decode_file_name(entry.name)
   if was_found { @mark(entry, :unlisted(reason)) } else { @add_unexamined(entry, reason) }
 }
@@ -87,20 +82,19 @@ fn Scan.add_unexamined(edit self, entry: WalkEntry, reason: FsError) {
 }
 
 fn Scan.mark(edit self, entry: WalkEntry, trouble: Trouble) {
-  @tree.entries[@trail[entry.depth]].trouble = trouble
+  @tree.mark(@tree.latest_at(entry.depth) else panic("it was added first"), trouble)
 }
 
 fn Scan.add(edit self, take name: Text, depth: Int, metadata: Metadata?) {
-  @trail.truncate(depth)
   id = @tree.entries.size
-  var entry = Entry { name, parent: @trail.last(), kind: :other, document: id }
+  var entry = Entry { name, kind: :other, document: id }
   if metadata is some(known) {
     entry.kind = kind_of(known.kind)
     entry.document = @documents.get_or_insert(links.identity(known), id)
     if known.kind is :file { entry.size = known.size }
   }
 
-  @trail.push(@tree.add(entry))
+  @tree.add(depth, entry)
 }
 
 table kind_of(kind: system.FileKind) -> Kind {

@@ -23,7 +23,7 @@ pub type Trouble =
 // One name in a folder.
 pub data Entry {
   name: Text,
-  parent: Id?,
+  parent: Id? = none,
   kind: Kind,
   document: Id,  // the first entry for the same file, which differs for its other hard links
   size: Int = 0,
@@ -42,23 +42,117 @@ pub fn Entry.may_hide_links(self) -> Bool {
   }
 }
 
-// Each folder is followed directly by all that's in it.
-pub data Tree { entries: List<Entry> = [] }
-
-pub fn Tree.add(edit self, take entry: Entry) -> Id {
-  id = @entries.size
-  if entry.parent is some(parent) { @entries[parent].children.push(id) }
-  @entries.push(entry)
-  id
+pub type Tree {
+  pub readonly entries: List<Entry>,
+  trail: List<Id>,  // the latest entry at each depth, below which the next may be added
 }
+  claim @entries.size > 0 and @entries[top].parent is none
+
+  // `parent` and `children` say the same, and no child is listed twice.
+  claim every id in 1..@entries.size {
+    @entries[id].parent is some(parent) and parent < id and @entries[parent].children.has(id)
+  }
+  claim every id, entry in @entries {
+    every child in entry.children { child < @entries.size and @entries[child].parent == id }
+  }
+  claim every entry in @entries { is_rising(entry.children) }
+
+  // Each folder is followed directly by all that's in it.
+  claim every id, entry in @entries {
+    if entry.parent is some(parent) { is_unbroken(@entries, parent, id) }
+  }
+  claim is_rising(@trail)
+  claim every id in @trail {
+    id < @entries.size and is_unbroken(@entries, id, @entries.size)
+  }
+
+spec fn is_rising(ids: [Id]) -> Bool {
+  every later in 0..ids.size {
+    every earlier in 0..later { ids[earlier] < ids[later] }
+  }
+}
+
+// Whether nothing from outside the folder comes between it and `end`.
+spec fn is_unbroken(entries: [Entry], folder: Int, end: Int) -> Bool {
+  every id, entry in entries {
+    if folder < id < end { entry.parent is some(parent) and parent >= folder }
+  }
+}
+
+// Whether the entry is that folder, or is in it at any depth.
+pub spec fn is_within(tree: Tree, id: Int, folder: Int) -> Bool {
+  decreases id
+
+  id == folder
+    or (0 <= id < tree.entries.size
+      and tree.entries[id].parent is some(parent)
+      and parent < id
+      and is_within(tree, parent, folder))
+}
+
+// A tree that has only its top.
+pub fn Tree.new() -> Tree {
+  Tree { entries: [Entry { name: "", kind: :folder, document: top }], trail: [top] }
+}
+
+// Adds an entry to the latest one that's a level above it. The top's depth is 0.
+pub fn Tree.add(edit self, depth: Int, take entry: Entry) {
+  require 1 <= depth <= @trail.size
+
+  id = @entries.size
+  parent = @trail[depth - 1]
+  @entries[parent].children.push(id)
+  @entries.push(Entry { ..entry, parent, children: [] })
+  @trail.truncate(depth)
+  @trail.push(id)
+}
+
+pub fn Tree.latest_at(self, depth: Int) -> Id? { @trail.get(depth) }
+
+pub fn Tree.mark(edit self, id: Id, trouble: Trouble) { @entries[id].trouble = trouble }
+pub fn Tree.set_target(edit self, link: Id, target: Id) { @entries[link].target = target }
+pub fn Tree.set_way(edit self, link: Id, take way: List<Id>) { @entries[link].way = way }
 
 pub fn Tree.ids(self) -> List<Id> { List.filled_by(@entries.size, id => Size(id)) }
 
 // The entry and all that's in it.
 pub fn Tree.subtree(self, id: Id) -> List<Id> {
+  require id < @entries.size
+  claim every inner in 0..@entries.size { result.has(inner) == is_within(self, inner, id) }
+  claim is_rising(result) and every inner in result { inner < @entries.size }
+
   var last = id
-  while @entries[last].children.last() is some(child) { last = child }
-  List.filled_by(last - id + 1, offset => Size(id + offset))
+  while @entries[last].children.last() is some(child) {
+    invariant id <= last < @entries.size and is_unbroken(@entries, id, last + 1)
+    invariant every later in last + 1..@entries.size {
+      @entries[later].parent is some(parent) and not id <= parent < last
+    }
+
+    last = child
+  }
+
+  prove every inner in 0..@entries.size { is_within(self, inner, id) == (id <= inner <= last) } by {
+    run_is_folder(self, id, last, inner)
+  }
+
+  run = List.filled_by(last - id + 1, offset => Size(id + offset))
+  prove every inner in id..last + 1 { run[inner - id] == inner and run.has(inner) }
+  run
+}
+
+// A run of entries that nothing breaks into, and nothing later belongs to, is just what's in its
+// first.
+proof fn run_is_folder(tree: Tree, first: Id, last: Id, id: Id) {
+  require first <= last < tree.entries.size, id < tree.entries.size
+  require is_unbroken(tree.entries, first, last + 1)
+  require every later in last + 1..tree.entries.size {
+    tree.entries[later].parent is some(parent) and not first <= parent <= last
+  }
+
+  claim is_within(tree, id, first) == (first <= id <= last)
+  decreases id
+
+  if tree.entries[id].parent is some(parent) { run_is_folder(tree, first, last, parent) }
 }
 
 // The path from the top, whose own is empty.
