@@ -37,9 +37,17 @@ pub fn Report.text(self) -> Text {
 
 // In place of the whole report, says how long one entry stays, and each of those directly in it.
 pub fn Report.why(self, id: Id) -> Text {
-  verdict = if @survey.is_due(id, @day) { "is due" } else { "isn't due" }
+  claim result.starts_with(@warnings() + @verdict(id))
+
   rows = [@reason_row(id)] + @tree().entries[id].children.map(child => @reason_row(child))
-  "{@warnings()}{@path(id)} {verdict} on {@day}\n" + table_of(rows, [])
+  @warnings() + @verdict(id) + table_of(rows, [])
+}
+
+fn Report.verdict(self, id: Id) -> Text {
+  claim (result == "{@path(id)} is due on {@day}\n") == @survey.is_due(id, @day)
+
+  words = if @survey.is_due(id, @day) { "is due" } else { "isn't due" }
+  "{@path(id)} {words} on {@day}\n"
 }
 
 pub fn Report.needs_attention(self) -> Bool { not attention.needing_attention(@survey).is_empty() }

@@ -137,15 +137,26 @@ pub spec fn is_descent(tree: Tree, ids: [Id]) -> Bool {
   }
 }
 
-// Nothing that must be kept is lost. Take any entry whose own term still binds, and follow any
-// trail of folders and links from it. No listed folder has the trail's end in it, at any depth, nor
-// anything that a link there has to pass. A trail may be just the entry itself.
-pub proof fn nothing_kept_is_listed(survey: Survey, day: Date, trail: [Id], descent: [Id]) {
-  require trail.size > 0, trail[0] < survey.own.size, survey.own[trail[0]].term.binds_on(day)
-  require every at in 1..trail.size { leads_to(survey.tree, trail[at - 1], trail[at]) }
-  require descent.size > 0, is_descent(survey.tree, descent)
-  require descent[descent.size - 1] == trail[trail.size - 1]
-    or survey.tree.entries[trail[trail.size - 1]].way.has(descent[descent.size - 1])
+// Whether removing the first entry of `descent` on that day would lose something that must be kept.
+// Take any entry whose own term still binds, and follow any trail of folders and links from it. The
+// descent ends where the trail does, or at something that a link there has to pass. Either may be
+// just one entry.
+pub spec fn would_lose(survey: Survey, day: Date, trail: [Id], descent: [Id]) -> Bool {
+  trail.size > 0
+    and (every id in trail { id < survey.own.size })
+    and survey.own[trail[0]].term.binds_on(day)
+    and (every at in 1..trail.size { leads_to(survey.tree, trail[at - 1], trail[at]) })
+    and descent.size > 0
+    and is_descent(survey.tree, descent)
+    and (descent[descent.size - 1] == trail[trail.size - 1]
+      or survey.tree.entries[trail[trail.size - 1]].way.has(descent[descent.size - 1]))
+}
+
+// Nothing that must be kept is lost, by going by the list of due folders or by a verdict on any one
+// entry.
+pub proof fn nothing_kept_is_due(survey: Survey, day: Date, trail: [Id], descent: [Id]) {
+  require would_lose(survey, day, trail, descent)
+  claim descent[0] < survey.kept.size and not survey.is_due(descent[0], day)
   claim not survey.due_folders(day).has(descent[0])
 
   carried_along(survey, trail, trail.size - 1)

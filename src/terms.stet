@@ -36,10 +36,37 @@ pub fn Term.binds_on(self, day: Date) -> Bool {
   }
 }
 
+const last_date = Date { year: 9999, month: 12, day: 31 }
+
 // The first day of disposal, if there's one to put in a calendar.
 pub fn Term.due_date(self) -> Date? {
+  claim (result is not none) == (self is :through(last) and last < last_date)
+
+  // It's never early, and never late.
+  claim if result is some(due) {
+    every day: Date { @binds_on(day) == (day < due) }
+  }
+
   :through(last) = self else return none
+  proof next_day_is_first_after(last)
   last.plus_days(1)
+}
+
+proof fn next_day_is_first_after(last: Date) {
+  claim (last.plus_days(1) is not none) == (last < last_date)
+  claim if last.plus_days(1) is some(next) {
+    every day: Date { (day <= last) == (day < next) }
+  }
+
+  time.epoch_day_round_trip(last)
+  time.epoch_day_is_monotonic(last, last_date)
+  time.date_round_trip_from_day(time.epoch_day(last) + 1)
+  if last.plus_days(1) is some(next) {
+    prove every day: Date { (day <= last) == (day < next) } by {
+      time.epoch_day_is_monotonic(last, day)
+      time.epoch_day_is_monotonic(day, next)
+    }
+  }
 }
 
 // Keeping only the longer of two terms loses nothing.
