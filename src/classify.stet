@@ -1,66 +1,180 @@
 // Works out what each entry has to be kept for on its own account, from its path.
-import unicode
+import ./matching { Attempt, advance, gets_to, is_match, presumed_holds }
 import ./obligations { Obligation }
 import ./patterns { Progress }
 import ./schedule { Schedule }
 import ./terms { Term }
 import ./tree { Id, Tree, top }
 
-// A rule that has matched a path, or may yet match something below it.
-type Attempt { rule: Size, progress: Progress }
-
-// `is_covered` says that a rule has matched the folder's path, or one above it.
-type Visit { folder: Id, attempts: List<Attempt>, is_covered: Bool }
-
 // `own` has an obligation for each entry. A rule's is on the entry whose path it matched, or on the
 // link that the path went through, and isn't repeated below. `matches` lists those entries for each
 // rule.
 pub data Classification { own: List<Obligation>, matches: List<List<Id>> }
 
+// Whether a rule matches the entry's own path, or that of a folder above it.
+pub spec fn is_covered(tree: Tree, schedule: Schedule, id: Id) -> Bool {
+  decreases id
+
+  parent = tree.entries.get(id)?.parent else return false
+  is_covered(tree, schedule, parent) or any attempt: Attempt {
+    gets_to(tree, schedule, id, attempt) and is_match(schedule, attempt)
+  }
+}
+
+// Whether a term is at least as long as the one that a matched rule gives.
+pub spec fn satisfies(term: Term, schedule: Schedule, attempt: Attempt) -> Bool {
+  attempt.term(schedule) returns _ and attempt.term(schedule).rank() <= term.rank()
+}
+
+// What the schedule asks of an entry's own term.
+pub spec fn is_classified(tree: Tree, schedule: Schedule, id: Id, term: Term) -> Bool {
+  entry = tree.entries.get(id) else return false
+
+  // Each rule or hold that matches its path counts, in each way that it matches.
+  (every attempt: Attempt {
+    if gets_to(tree, schedule, id, attempt) and is_match(schedule, attempt) {
+      satisfies(term, schedule, attempt)
+    }
+  })
+    // A file, a link or an empty folder that no rule covers is never due, and nothing else is
+    // called unclassified.
+    and (if id != top and entry.children.is_empty() and not is_covered(tree, schedule, id) {
+      term is :unclassified | :unreadable | :forever | :held
+    } else {
+      term is not :unclassified
+    })
+}
+
+// How the rules stand at an entry. Only one that has something in it needs its `attempts`.
+type Position { attempts: List<Attempt>, is_covered: Bool }
+
+spec fn is_position(tree: Tree, schedule: Schedule, id: Id, position: Position) -> Bool {
+  id < tree.entries.size
+    and position.is_covered == is_covered(tree, schedule, id)
+    and if not tree.entries[id].children.is_empty() {
+      every attempt: Attempt {
+        position.attempts.has(attempt)
+          == (gets_to(tree, schedule, id, attempt) and not is_match(schedule, attempt))
+      }
+    }
+}
+
 pub fn classify(tree: Tree, schedule: Schedule) -> Classification {
   claim result.own.size == tree.entries.size
+  claim every id, obligation in result.own { is_classified(tree, schedule, id, obligation.term) }
 
   // What's unreadable is never due, whatever its path.
   claim every id, entry in tree.entries {
     if entry.trouble is not none { result.own[id].term is :unreadable | :forever | :held }
   }
 
-  var found = Classification {
-    own: List.filled_by(tree.entries.size, id => Obligation { term: :nothing, source: id }),
-    matches: List.filled(schedule.rules.size, List<Id>()),
+  var own: List<Obligation> = [longest_obligation(tree, schedule, top, [], false)]
+  var matches = List.filled(schedule.rules.size, List<Id>())
+  var positions: List<Position> = [at_top(tree, schedule)]
+  var searches = Searches {}
+  for id in 1..tree.entries.size {
+    invariant own.size == id and positions.size == id
+    invariant every done, position in positions { is_position(tree, schedule, done, position) }
+    invariant every done, obligation in own { is_classified(tree, schedule, done, obligation.term) }
+
+    parent = tree.entries[id].parent else panic("only the top has no parent")
+    visited = visit(tree, schedule, id, positions[parent], edit searches)
+    for attempt in visited.applying {
+      if matches[attempt.rule].last() != id { matches[attempt.rule].push(id) }
+    }
+
+    own.push(visited.obligation)
+    positions.push(take visited.position)
   }
 
-  var searches = Searches {}
-  all_rules = List.filled_by(schedule.rules.size, rule => Attempt { rule, progress: Progress {} })
-  var pending: List<Visit> = [Visit { folder: top, attempts: all_rules, is_covered: false }]
-  while pending.pop() is some(visit) {
-    for id in tree.entries[visit.folder].children {
-      entry = tree.entries[id]
-      (matched, attempts) = advance(schedule, visit.attempts, tree, id)
-      for attempt in matched { found.record(schedule, id, attempt) }
-      if entry.target is some(target) and tree.entries[target].kind is :folder {
-        for at_link in attempts {
-          for attempt in searches.through_link(tree, schedule, target, at_link) {
-            found.record(schedule, id, attempt)
-          }
-        }
-      }
+  Classification { own, matches }
+}
 
-      // A folder with no rule is judged by what's in it, but an empty one has nothing to go by.
-      is_covered = visit.is_covered or not matched.is_empty()
-      if not entry.children.is_empty() {
-        pending.push(Visit { folder: id, attempts, is_covered })
-      } else if not is_covered {
-        found.lengthen(id, :unclassified, none)
-      }
+fn at_top(tree: Tree, schedule: Schedule) -> Position {
+  claim is_position(tree, schedule, top, result)
+
+  attempts = List.filled_by(schedule.rules.size, rule => Attempt { rule, progress: Progress {} })
+  prove every rule in 0..attempts.size { attempts.has(attempts[rule]) }
+  Position { attempts, is_covered: false }
+}
+
+// `applying` has the rules that give the entry a term.
+type Visit { position: Position, applying: List<Attempt>, obligation: Obligation }
+
+fn visit(
+  tree: Tree,
+  schedule: Schedule,
+  id: Id,
+  above: Position,
+  edit searches: Searches,
+) -> Visit {
+  proved require id < tree.entries.size
+    and tree.entries[id].parent is some(parent)
+    and is_position(tree, schedule, parent, above)
+  claim is_position(tree, schedule, id, result.position)
+  claim is_classified(tree, schedule, id, result.obligation.term)
+  claim if tree.entries[id].trouble is not none {
+    result.obligation.term is :unreadable | :forever | :held
+  }
+
+  entry = tree.entries[id]
+  outcome = advance(schedule, above.attempts, entry.name)
+  prove every next: Attempt {
+    gets_to(tree, schedule, id, next)
+      == matching.follows(schedule, entry.name, above.attempts, next)
+  }
+
+  var applying = outcome.matched + presumed_holds(tree, schedule, id, outcome.going_on)
+  if entry.target is some(target) and tree.entries[target].kind is :folder {
+    for at_link in outcome.going_on {
+      invariant every attempt in outcome.matched { applying.has(attempt) }
+
+      applying.append(searches.through_link(tree, schedule, target, at_link))
     }
   }
 
-  for id, entry in tree.entries {
-    if entry.trouble is not none { found.lengthen(id, :unreadable, none) }
+  // A folder with no rule is judged by what's in it, but an empty one has nothing to go by.
+  covered = above.is_covered or not outcome.matched.is_empty()
+  prove if not outcome.matched.is_empty() { outcome.matched.has(outcome.matched[0]) }
+  prove covered == is_covered(tree, schedule, id)
+  is_empty = entry.children.is_empty()
+  Visit {
+    obligation: longest_obligation(tree, schedule, id, applying, is_empty and not covered),
+    position: Position {
+      attempts: if is_empty { [] } else { outcome.going_on },
+      is_covered: covered,
+    },
+    applying,
+  }
+}
+
+fn longest_obligation(
+  tree: Tree,
+  schedule: Schedule,
+  id: Id,
+  applying: [Attempt],
+  is_unclassified: Bool,
+) -> Obligation {
+  claim every attempt in applying { satisfies(result.term, schedule, attempt) }
+  claim if is_unclassified {
+    result.term is :unclassified | :unreadable | :forever | :held
+  } else {
+    result.term is not :unclassified
   }
 
-  found
+  claim if tree.entries[id].trouble is not none { result.term is :unreadable | :forever | :held }
+
+  var longest = Obligation { term: :nothing, source: id }
+  for at, attempt in applying {
+    invariant longest.term is not :unclassified
+    invariant every done in applying[..at] { satisfies(longest.term, schedule, done) }
+
+    longest.lengthen(attempt.term(schedule), attempt.rule)
+  }
+
+  if is_unclassified { longest.lengthen(:unclassified, none) }
+  if tree.entries[id].trouble is not none { longest.lengthen(:unreadable, none) }
+  longest
 }
 
 // The matches below a link's target, for each rule and number of steps already matched. They don't
@@ -94,52 +208,15 @@ fn search(tree: Tree, schedule: Schedule, target: Id, start: Attempt) -> List<At
   while pending.pop() is some((folder, attempt)) {
     if not entered.add((folder, attempt)) { continue }  // Links can form cycles.
     for id in tree.entries[folder].children {
-      (matched, going_on) = advance(schedule, [attempt], tree, id)
-      found.extend(matched)
+      outcome = advance(schedule, [attempt], tree.entries[id].name)
+      found.extend(outcome.matched)
+      found.extend(presumed_holds(tree, schedule, id, outcome.going_on))
       inner = tree.entries[id].target else id
       if tree.entries[inner].kind is :folder {
-        for next in going_on { pending.push((inner, next)) }
+        for next in outcome.going_on { pending.push((inner, next)) }
       }
     }
   }
 
   found.keys()
-}
-
-// Takes each attempt one name further. Returns those that have now matched, and those that go on.
-fn advance(
-  schedule: Schedule,
-  attempts: [Attempt],
-  tree: Tree,
-  id: Id,
-) -> (List<Attempt>, List<Attempt>) {
-  var matched = List<Attempt>(), going_on = List<Attempt>()
-  if attempts.is_empty() { return (matched, going_on) }
-
-  entry = tree.entries[id]
-  key = unicode.name_key(entry.name)
-  for attempt in attempts {
-    pattern = schedule.rules[attempt.rule].pattern
-    if pattern.can_skip(attempt.progress) { going_on.push(attempt) }
-    progress = pattern.advance(attempt.progress, key, schedule.clients) else continue
-    next = Attempt { rule: attempt.rule, progress }
-    if pattern.is_matched(progress) { matched.push(next) } else { going_on.push(next) }
-  }
-
-  // A hold that could match something out of sight is taken to do so.
-  if tree.entries[entry.target else id].may_hide_links() {
-    matched.extend(going_on.filter(attempt => schedule.rules[attempt.rule].retention is :hold))
-  }
-
-  // With several ** in a pattern, there can be very many ways to get equally far.
-  (matched, Set.of(going_on).keys())
-}
-
-fn Classification.record(edit self, schedule: Schedule, id: Id, attempt: Attempt) {
-  @lengthen(id, schedule.rules[attempt.rule].retention.term(attempt.progress), attempt.rule)
-  if @matches[attempt.rule].last() != id { @matches[attempt.rule].push(id) }
-}
-
-fn Classification.lengthen(edit self, id: Id, term: Term, rule: Size?) {
-  if @own[id].term.rank() < term.rank() { @own[id] = Obligation { term, source: id, rule } }
 }

@@ -10,6 +10,11 @@ pub data Obligation {
   link: Id? = none,    // the first link that carried it, if any has
 }
 
+// Takes this term in place of its own, if it's longer.
+pub fn Obligation.lengthen(edit self, term: Term, rule: Size?) {
+  if @term.rank() < term.rank() { self = Obligation { ..self, term, rule } }
+}
+
 // `to` has to be kept for at least as long as `from`.
 pub data Tie { from: Id, to: Id, is_link: Bool = false }
 

@@ -69,12 +69,34 @@ pub fn Pattern.advance(
   key: Str,
   clients: Map<Text, Client>,
 ) -> Progress? {
+  // A step takes its client or its year from this name, and loses nothing that was found before.
+  claim if result is some(next) {
+    next.matched == progress.matched + 1 and match @steps[progress.matched].test {
+      :client => clients.has(key) and next.client == clients.get(key) and next.year == progress.year
+      :year(..) => next.year is not none and next.client == progress.client
+      :wildcard(_) => next.client == progress.client and next.year == progress.year
+    }
+  }
+
   next = Progress { ..progress, matched: progress.matched + 1 }
   match @steps[progress.matched].test {
     :client => Progress { ..next, client: try clients.get(key) }
     :year(before, after) => Progress { ..next, year: try match_year(key, before, after) }
     :wildcard(wildcard) => if glob.matches_wildcard(wildcard, key) { next } else { none }
   }
+}
+
+// Whether one more name can take a path from `from` to `to`: by being passed over after **, or by
+// matching the next step.
+pub spec fn Pattern.leads(
+  self,
+  from: Progress,
+  key: Str,
+  clients: Map<Text, Client>,
+  to: Progress,
+) -> Bool {
+  from.matched < @steps.size
+    and ((@steps[from.matched].at_any_depth and to == from) or @advance(from, key, clients) == to)
 }
 
 // A name that matches counts as the latest year in it, so "2015 to 2018" is kept as 2018 is.

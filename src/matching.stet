@@ -1,0 +1,105 @@
+// Takes the schedule's rules along paths, one name at a time.
+import unicode
+import ./patterns { Progress }
+import ./schedule { Schedule }
+import ./terms { Term }
+import ./tree { Id, Tree }
+
+// A rule that has matched a path, or may yet match something below it.
+pub data Attempt { rule: Size, progress: Progress }
+
+// The term that a matched rule gives.
+pub fn Attempt.term(self, schedule: Schedule) -> Term {
+  schedule.rules[@rule].retention.term(@progress)
+}
+
+pub spec fn is_match(schedule: Schedule, attempt: Attempt) -> Bool {
+  attempt.rule < schedule.rules.size
+    and schedule.rules[attempt.rule].pattern.is_matched(attempt.progress)
+}
+
+// Whether a rule gets from `from` to `to` by taking in one more name.
+pub spec fn is_step(schedule: Schedule, name: Str, from: Attempt, to: Attempt) -> Bool {
+  from.rule < schedule.rules.size
+    and to.rule == from.rule
+    and unicode.name_key(name) returns _
+    and schedule.rules[from.rule].pattern.leads(
+      from.progress,
+      unicode.name_key(name),
+      schedule.clients,
+      to.progress,
+    )
+}
+
+// Whether a rule gets this far along an entry's own path. Every rule starts at the top.
+pub spec fn gets_to(tree: Tree, schedule: Schedule, id: Id, attempt: Attempt) -> Bool {
+  decreases id
+
+  entry = tree.entries.get(id) else return false
+  parent = entry.parent
+    else return attempt.rule < schedule.rules.size and attempt.progress == Progress {}
+  any above: Attempt {
+    gets_to(tree, schedule, parent, above) and is_step(schedule, entry.name, above, attempt)
+  }
+}
+
+pub spec fn follows(schedule: Schedule, name: Str, attempts: [Attempt], next: Attempt) -> Bool {
+  any attempt in attempts { is_step(schedule, name, attempt, next) }
+}
+
+// The attempts that have just matched, and those that go on.
+pub data Outcome { matched: List<Attempt> = [], going_on: List<Attempt> = [] }
+
+// Takes each attempt one name further.
+pub fn advance(schedule: Schedule, attempts: [Attempt], name: Str) -> Outcome {
+  claim every next: Attempt {
+    result.matched.has(next)
+      == (follows(schedule, name, attempts, next) and is_match(schedule, next))
+  }
+
+  claim every next: Attempt {
+    result.going_on.has(next)
+      == (follows(schedule, name, attempts, next) and not is_match(schedule, next))
+  }
+
+  if attempts.is_empty() { return Outcome {} }
+
+  var matched = List<Attempt>(), going_on = List<Attempt>()
+  key = unicode.name_key(name)
+  for at, attempt in attempts {
+    invariant every next: Attempt {
+      matched.has(next)
+        == (follows(schedule, name, attempts[..at], next) and is_match(schedule, next))
+    }
+
+    invariant every next: Attempt {
+      going_on.has(next)
+        == (follows(schedule, name, attempts[..at], next) and not is_match(schedule, next))
+    }
+
+    prove every next: Attempt {
+      follows(schedule, name, attempts[..at + 1], next)
+        == (follows(schedule, name, attempts[..at], next) or is_step(schedule, name, attempt, next))
+    }
+
+    pattern = schedule.rules[attempt.rule].pattern
+    if pattern.can_skip(attempt.progress) { going_on.push(attempt) }
+    progress = pattern.advance(attempt.progress, key, schedule.clients) else continue
+    next = Attempt { rule: attempt.rule, progress }
+    if pattern.is_matched(progress) { matched.push(next) } else { going_on.push(next) }
+  }
+
+  // With several ** in a pattern, there can be very many ways to get equally far.
+  Outcome { matched, going_on: Set.of(going_on).keys() }
+}
+
+// A hold that could match something out of sight is taken to do so.
+pub fn presumed_holds(
+  tree: Tree,
+  schedule: Schedule,
+  id: Id,
+  going_on: [Attempt],
+) -> List<Attempt> {
+  if not tree.entries[tree.entries[id].target else id].may_hide_links() { return [] }
+  going_on.filter(attempt => schedule.rules[attempt.rule].retention is :hold)
+}
