@@ -3,6 +3,7 @@ import ./matching { Attempt, advance, gets_to, is_match, presumed_holds }
 import ./obligations { Obligation }
 import ./patterns { Progress }
 import ./schedule { Schedule }
+import ./searches { Searches, matches_below }
 import ./terms { Term }
 import ./tree { Id, Tree, top }
 
@@ -28,21 +29,45 @@ pub spec fn satisfies(term: Term, schedule: Schedule, attempt: Attempt) -> Bool 
 
 // What the schedule asks of an entry's own term.
 pub spec fn is_classified(tree: Tree, schedule: Schedule, id: Id, term: Term) -> Bool {
-  entry = tree.entries.get(id) else return false
+  opaque
+  has_own_rules(tree, schedule, id, term)
+    and has_linked_rules(tree, schedule, id, term)
+    and is_kept_if_uncovered(tree, schedule, id, term)
+}
 
-  // Each rule or hold that matches its path counts, in each way that it matches.
-  (every attempt: Attempt {
+// Each rule or hold that matches its path counts, in each way that it matches.
+pub spec fn has_own_rules(tree: Tree, schedule: Schedule, id: Id, term: Term) -> Bool {
+  every attempt: Attempt {
     if gets_to(tree, schedule, id, attempt) and is_match(schedule, attempt) {
       satisfies(term, schedule, attempt)
     }
-  })
-    // A file, a link or an empty folder that no rule covers is never due, and nothing else is
-    // called unclassified.
-    and (if id != top and entry.children.is_empty() and not is_covered(tree, schedule, id) {
-      term is :unclassified | :unreadable | :forever | :held
-    } else {
-      term is not :unclassified
-    })
+  }
+}
+
+// So does each that matches a path through it, if it's a link.
+pub spec fn has_linked_rules(tree: Tree, schedule: Schedule, id: Id, term: Term) -> Bool {
+  target = tree.entries.get(id)?.target else return true
+  every at_link: Attempt {
+    every found: Attempt {
+      every depth: Int {
+        if gets_to(tree, schedule, id, at_link)
+            and not is_match(schedule, at_link)
+            and matches_below(tree, schedule, target, at_link, found, depth) {
+          satisfies(term, schedule, found)
+        }
+      }
+    }
+  }
+}
+
+// A file, a link or an empty folder that no rule covers is never due. Nothing else is unclassified.
+pub spec fn is_kept_if_uncovered(tree: Tree, schedule: Schedule, id: Id, term: Term) -> Bool {
+  entry = tree.entries.get(id) else return false
+  if id != top and entry.children.is_empty() and not is_covered(tree, schedule, id) {
+    term is :unclassified | :unreadable | :forever | :held
+  } else {
+    term is not :unclassified
+  }
 }
 
 // How the rules stand at an entry. Only one that has something in it needs its `attempts`.
@@ -69,16 +94,23 @@ pub fn classify(tree: Tree, schedule: Schedule) -> Classification {
   }
 
   var own: List<Obligation> = [longest_obligation(tree, schedule, top, [], false)]
+  prove every attempt: Attempt {
+    not (gets_to(tree, schedule, top, attempt) and is_match(schedule, attempt))
+  }
+
+  prove has_own_rules(tree, schedule, top, own[0].term)
+  prove has_linked_rules(tree, schedule, top, own[0].term)
+  prove is_kept_if_uncovered(tree, schedule, top, own[0].term)
   var matches = List.filled(schedule.rules.size, List<Id>())
   var positions: List<Position> = [at_top(tree, schedule)]
-  var searches = Searches {}
+  var cache = Searches.new()
   for id in 1..tree.entries.size {
-    invariant own.size == id and positions.size == id
+    invariant own.size == id and positions.size == id and cache.are_right(tree, schedule)
     invariant every done, position in positions { is_position(tree, schedule, done, position) }
     invariant every done, obligation in own { is_classified(tree, schedule, done, obligation.term) }
 
     parent = tree.entries[id].parent else panic("only the top has no parent")
-    visited = visit(tree, schedule, id, positions[parent], edit searches)
+    visited = visit(tree, schedule, id, positions[parent], edit cache)
     for attempt in visited.applying {
       if matches[attempt.rule].last() != id { matches[attempt.rule].push(id) }
     }
@@ -101,16 +133,12 @@ fn at_top(tree: Tree, schedule: Schedule) -> Position {
 // `applying` has the rules that give the entry a term.
 type Visit { position: Position, applying: List<Attempt>, obligation: Obligation }
 
-fn visit(
-  tree: Tree,
-  schedule: Schedule,
-  id: Id,
-  above: Position,
-  edit searches: Searches,
-) -> Visit {
+fn visit(tree: Tree, schedule: Schedule, id: Id, above: Position, edit cache: Searches) -> Visit {
   proved require id < tree.entries.size
     and tree.entries[id].parent is some(parent)
     and is_position(tree, schedule, parent, above)
+  proved require cache.are_right(tree, schedule)
+  claim cache.are_right(tree, schedule)
   claim is_position(tree, schedule, id, result.position)
   claim is_classified(tree, schedule, id, result.obligation.term)
   claim if tree.entries[id].trouble is not none {
@@ -125,11 +153,20 @@ fn visit(
   }
 
   var applying = outcome.matched + presumed_holds(tree, schedule, id, outcome.going_on)
-  if entry.target is some(target) and tree.entries[target].kind is :folder {
-    for at_link in outcome.going_on {
+  if entry.target is some(target) and not tree.entries[target].children.is_empty() {
+    for at, at_link in outcome.going_on {
+      invariant cache.are_right(tree, schedule)
+      invariant every done in outcome.going_on[..at] {
+        every found: Attempt {
+          every depth: Int {
+            if matches_below(tree, schedule, target, done, found, depth) { applying.has(found) }
+          }
+        }
+      }
+
       invariant every attempt in outcome.matched { applying.has(attempt) }
 
-      applying.append(searches.through_link(tree, schedule, target, at_link))
+      applying.append(cache.through_link(tree, schedule, target, at_link))
     }
   }
 
@@ -175,48 +212,4 @@ fn longest_obligation(
   if is_unclassified { longest.lengthen(:unclassified, none) }
   if tree.entries[id].trouble is not none { longest.lengthen(:unreadable, none) }
   longest
-}
-
-// The matches below a link's target, for each rule and number of steps already matched. They don't
-// depend on the client and year found so far, so a library that every year links to is searched
-// once.
-type Searches { results: Map<(Id, Attempt), List<Attempt>> = Map() }
-
-// Finds the ways that an attempt at a link's own path can match a path through the link. They're
-// recorded for the link, which then keeps all that it leads to. Keeping only what was matched would
-// let the link be removed first, and the next survey would not see that obligation.
-fn Searches.through_link(
-  edit self,
-  tree: Tree,
-  schedule: Schedule,
-  target: Id,
-  at_link: Attempt,
-) -> List<Attempt> {
-  above = at_link.progress
-  start = Attempt { ..at_link, progress: Progress { matched: above.matched } }
-  found = @results.get_or_insert_by((target, start), () => search(tree, schedule, target, start))
-  found.map(attempt => {
-    below = attempt.progress
-    client = above.client else below.client
-    Attempt { ..attempt, progress: Progress { ..below, client, year: above.year else below.year } }
-  })
-}
-
-fn search(tree: Tree, schedule: Schedule, target: Id, start: Attempt) -> List<Attempt> {
-  var found = Set<Attempt>(), entered = Set<(Id, Attempt)>()
-  var pending: List<(Id, Attempt)> = [(target, start)]
-  while pending.pop() is some((folder, attempt)) {
-    if not entered.add((folder, attempt)) { continue }  // Links can form cycles.
-    for id in tree.entries[folder].children {
-      outcome = advance(schedule, [attempt], tree.entries[id].name)
-      found.extend(outcome.matched)
-      found.extend(presumed_holds(tree, schedule, id, outcome.going_on))
-      inner = tree.entries[id].target else id
-      if tree.entries[inner].kind is :folder {
-        for next in outcome.going_on { pending.push((inner, next)) }
-      }
-    }
-  }
-
-  found.keys()
 }

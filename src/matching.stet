@@ -13,6 +13,10 @@ pub fn Attempt.term(self, schedule: Schedule) -> Term {
   schedule.rules[@rule].retention.term(@progress)
 }
 
+pub fn Attempt.after(self, above: Progress) -> Attempt {
+  Attempt { ..self, progress: @progress.after(above) }
+}
+
 pub spec fn is_match(schedule: Schedule, attempt: Attempt) -> Bool {
   attempt.rule < schedule.rules.size
     and schedule.rules[attempt.rule].pattern.is_matched(attempt.progress)
@@ -29,6 +33,29 @@ pub spec fn is_step(schedule: Schedule, name: Str, from: Attempt, to: Attempt) -
       schedule.clients,
       to.progress,
     )
+}
+
+// The same step as from `from.after(above)` to `to`, but without what was found above.
+pub spec fn step_without(
+  schedule: Schedule,
+  name: Str,
+  from: Attempt,
+  above: Progress,
+  to: Attempt,
+) -> Attempt {
+  require is_step(schedule, name, from.after(above), to)
+  claim is_step(schedule, name, from, result) and result.after(above) == to
+
+  if to == from.after(above) and schedule.rules[from.rule].pattern.can_skip(from.progress) {
+    return from
+  }
+
+  found = schedule.rules[from.rule].pattern.match_step(
+    from.progress.matched,
+    unicode.name_key(name),
+    schedule.clients,
+  ) else return from
+  Attempt { ..from, progress: found.after(from.progress) }
 }
 
 // Whether a rule gets this far along an entry's own path. Every rule starts at the top.

@@ -56,6 +56,11 @@ pub fn Pattern.has_year(self) -> Bool { @steps.any(step => step.test is :year(..
 // How many steps a path has matched so far, and what they found.
 pub data Progress { matched: Size = 0, client: Client? = none, year: time.Year? = none }
 
+// Fills in the client and the year that were found higher up the path.
+pub fn Progress.after(self, above: Progress) -> Progress {
+  Progress { ..self, client: @client else above.client, year: @year else above.year }
+}
+
 pub fn Pattern.is_matched(self, progress: Progress) -> Bool { progress.matched == @steps.size }
 
 // Whether the next step may pass over a name, and match a later one.
@@ -78,8 +83,13 @@ pub fn Pattern.advance(
     }
   }
 
-  next = Progress { ..progress, matched: progress.matched + 1 }
-  match @steps[progress.matched].test {
+  (try @match_step(progress.matched, key, clients)).after(progress)
+}
+
+// What one step finds in a name by itself.
+pub fn Pattern.match_step(self, step: Size, key: Str, clients: Map<Text, Client>) -> Progress? {
+  next = Progress { matched: step + 1 }
+  match @steps[step].test {
     :client => Progress { ..next, client: try clients.get(key) }
     :year(before, after) => Progress { ..next, year: try match_year(key, before, after) }
     :wildcard(wildcard) => if glob.matches_wildcard(wildcard, key) { next } else { none }
@@ -96,7 +106,8 @@ pub spec fn Pattern.leads(
   to: Progress,
 ) -> Bool {
   from.matched < @steps.size
-    and ((@steps[from.matched].at_any_depth and to == from) or @advance(from, key, clients) == to)
+    and ((@steps[from.matched].at_any_depth and to == from)
+      or (@match_step(from.matched, key, clients) is some(found) and found.after(from) == to))
 }
 
 // A name that matches counts as the latest year in it, so "2015 to 2018" is kept as 2018 is.

@@ -46,7 +46,7 @@ pub type Tree {
   pub readonly entries: List<Entry>,
   trail: List<Id>,  // the latest entry at each depth, below which the next may be added
 }
-  claim @entries.size > 0 and @entries[top].parent is none
+  claim @entries.size > 0 and @entries[top].parent is none and @entries[top].target is none
 
   // `parent` and `children` say the same, and no child is listed twice.
   claim every id in 1..@entries.size {
@@ -110,7 +110,13 @@ pub fn Tree.add(edit self, depth: Int, take entry: Entry) {
 pub fn Tree.latest_at(self, depth: Int) -> Id? { @trail.get(depth) }
 
 pub fn Tree.mark(edit self, id: Id, trouble: Trouble) { @entries[id].trouble = trouble }
-pub fn Tree.set_target(edit self, link: Id, target: Id) { @entries[link].target = target }
+
+pub fn Tree.set_target(edit self, link: Id, target: Id) {
+  require link != top
+
+  @entries[link].target = target
+}
+
 pub fn Tree.set_way(edit self, link: Id, take way: List<Id>) { @entries[link].way = way }
 
 pub fn Tree.ids(self) -> List<Id> { List.filled_by(@entries.size, id => Size(id)) }
