@@ -7,13 +7,10 @@ import io
 import system
 import time { Date }
 import zone
-import ./classify { classify }
+import ./assessment { Assessment }
 import ./disk
-import ./holds { Doubt }
 import ./report { Report }
-import ./schedule { Schedule }
-import ./slips
-import ./survey { Survey }
+import ./schedule { Mistake, Schedule }
 import ./terms { Months }
 import ./wording
 
@@ -37,13 +34,13 @@ Options is cli.Cli {
 // Why there's no report.
 data Refusal { message: Text }
 
-fn refusal_at(schedule: cli.File, line: Int, message: Str) -> Refusal {
-  Refusal { message: "{schedule.text()}:{line}: {message}" }
+fn refusal_at(schedule: cli.File, mistake: Mistake) -> Refusal {
+  Refusal { message: "{schedule.text()}:{mistake.line}: {mistake.message}" }
 }
 
 fn read_schedule(file: cli.File) -> Schedule {
   text = io.read_text(file.path()) catch e { fail Refusal { message: "{e}" } }
-  Schedule.read(text) catch e { fail refusal_at(file, e.line, e.message) }
+  Schedule.read(text) catch e { fail refusal_at(file, e) }
 }
 
 fn today() -> Date {
@@ -51,40 +48,14 @@ fn today() -> Date {
   local.to_local(Clock.now()).date
 }
 
-fn explain(doubt: Doubt, survey: Survey) -> Text {
-  match doubt.cause {
-    :matches_nothing => "this hold matches nothing, so it would protect nothing"
-    :may_miss_links(id) => {
-      path = wording.path(survey.tree, id)
-      "this hold reaches {path}, which can't be read and may link to any other document"
-    }
-  }
-}
-
 fn run(options: Options) -> u8 {
   schedule = read_schedule(options.schedule)
   day = options.on else today()
   tree = disk.read_tree(options.folder.path()) catch e { fail Refusal { message: "{e}" } }
-  found = classify(tree, schedule)
-  if slips.find_mistake(schedule, tree, found) is some(mistake) {
-    fail refusal_at(options.schedule, mistake.line, mistake.message)
-  }
-
-  survey = Survey.new(tree, found.own)
-  if holds.find_doubt(schedule, found, survey) is some(doubt) {
-    fail refusal_at(options.schedule, schedule.rules[doubt.rule].line, explain(doubt, survey))
-  }
-
-  report = Report {
-    survey,
-    rules: schedule.rules,
-    matches: found.matches,
-    day,
-    months: options.months,
-  }
-
+  assessment = Assessment.new(tree, schedule) catch e { fail refusal_at(options.schedule, e) }
+  report = Report { assessment, day, months: options.months }
   text = if options.why is some(path) {
-    id = report.survey.tree.find(path)
+    id = report.assessment.survey.tree.find(path)
       else fail Refusal { message: "{wording.quoted(path)} isn't among the surveyed paths" }
     report.why(id)
   } else {

@@ -1,6 +1,7 @@
 // Lays out a survey for the accountant to read.
 import time { Date }
 import unicode { Align }
+import ./assessment { Assessment }
 import ./attention
 import ./calendar
 import ./delays { delays }
@@ -10,14 +11,8 @@ import ./terms { Months }
 import ./tree { Amount, Id, Tree, top }
 import ./wording
 
-// `matches` lists the entries that each rule matched, and `months` is how far the calendar looks.
-pub data Report {
-  survey: Survey,
-  rules: List<Rule>,
-  matches: List<List<Id>>,
-  day: Date,
-  months: Months,
-}
+// `months` is how far the calendar looks.
+pub data Report { assessment: Assessment, day: Date, months: Months }
 
 pub fn Report.text(self) -> Text {
   sections = [
@@ -44,15 +39,19 @@ pub fn Report.why(self, id: Id) -> Text {
 }
 
 fn Report.verdict(self, id: Id) -> Text {
-  claim (result == "{@path(id)} is due on {@day}\n") == @survey.is_due(id, @day)
+  claim (result == "{@path(id)} is due on {@day}\n") == @survey().is_due(id, @day)
 
-  words = if @survey.is_due(id, @day) { "is due" } else { "isn't due" }
+  words = if @survey().is_due(id, @day) { "is due" } else { "isn't due" }
   "{@path(id)} {words} on {@day}\n"
 }
 
-pub fn Report.needs_attention(self) -> Bool { not attention.needing_attention(@survey).is_empty() }
+pub fn Report.needs_attention(self) -> Bool {
+  not attention.needing_attention(@survey()).is_empty()
+}
 
-fn Report.tree(self) -> read Tree { @survey.tree }
+fn Report.survey(self) -> read Survey { @assessment.survey }
+fn Report.rules(self) -> [Rule] { @assessment.schedule.rules }
+fn Report.tree(self) -> read Tree { @survey().tree }
 fn Report.path(self, id: Id) -> Text { wording.path(@tree(), id) }
 fn Report.measure(self, id: Id) -> Amount { @tree().measure(@tree().subtree(id)) }
 
@@ -73,8 +72,8 @@ fn Report.idle_rules_warning(self) -> Text {
 
 fn Report.idle_rules(self) -> List<Rule> {
   var idle = List<Rule>()
-  for position, rule in @rules {
-    if @matches[position].is_empty() { idle.push(rule) }
+  for position, rule in @rules() {
+    if @assessment.matches[position].is_empty() { idle.push(rule) }
   }
 
   idle
@@ -92,7 +91,7 @@ fn Report.hidden_links_warning(self) -> Text {
 }
 
 fn Report.due_section(self) -> Text {
-  var due = @survey.due_folders(@day).map(id => (id, @measure(id)))
+  var due = @survey().due_folders(@day).map(id => (id, @measure(id)))
   due.sort_by(((_, amount)) => -amount.bytes)
   rows = due.map(((id, amount)) => {
     Row { cells: [wording.size(amount), wording.files(amount)], last: @path(id) }
@@ -102,7 +101,7 @@ fn Report.due_section(self) -> Text {
 }
 
 fn Report.delays_section(self) -> Text {
-  blocks = delays(@survey, @day).map(delay => {
+  blocks = delays(@survey(), @day).map(delay => {
     waiting = "{wording.files(delay.waiting)} ({wording.size(delay.waiting)})"
     has_due = if delay.waiting.files > 0 { " has {waiting} due, but" } else { "" }
     "  {@path(delay.folder)}{has_due} waits for:\n"
@@ -114,14 +113,14 @@ fn Report.delays_section(self) -> Text {
 
 // Says how long an entry stays, by which line of the schedule, and which link brought that to it.
 fn Report.reason_row(self, id: Id) -> Row {
-  kept = @survey.kept[id]
-  line = if kept.rule is some(rule) { "line {@rules[rule].line}" } else { "" }
+  kept = @survey().kept[id]
+  line = if kept.rule is some(rule) { "line {@rules()[rule].line}" } else { "" }
   link = if kept.link is some(from) and from != id { "  (linked from {@path(from)})" } else { "" }
   Row { cells: [wording.term(kept.term), line], last: @path(id) + link }
 }
 
 fn Report.calendar_section(self) -> Text {
-  events = calendar.upcoming(@survey, @day)
+  events = calendar.upcoming(@survey(), @day)
   shown = calendar.count_within(events, @day, @months)
   rows = events[..shown].map(event => {
     amount = @measure(event.folder)
@@ -142,10 +141,10 @@ fn Report.calendar_section(self) -> Text {
 
 fn Report.holds_section(self) -> Text {
   var text = ""
-  for position, rule in @rules {
+  for position, rule in @rules() {
     if rule.retention is not :hold { continue }
     text.add("  {describe(rule)} covers:\n")
-    for id in @matches[position] { text.add("    {@path(id)}\n") }
+    for id in @assessment.matches[position] { text.add("    {@path(id)}\n") }
   }
 
   linked = @tree().ids().filter(id => @is_held_by_link(id))
@@ -159,7 +158,7 @@ fn Report.holds_section(self) -> Text {
 
 // Whether a hold reaches this entry through a link, and doesn't cover its folder.
 fn Report.is_held_by_link(self, id: Id) -> Bool {
-  carried = @survey.carried
+  carried = @survey().carried
   is_folder_held = @tree().entries[id].parent is some(parent) and carried[parent].term is :held
   carried[id].term is :held and carried[id].link is not none and not is_folder_held
 }
@@ -175,13 +174,14 @@ table Standing | words: Str {
 }
 
 fn Report.standing(self, id: Id) -> Standing {
-  if @survey.is_due(id, @day) {
-    is_listed =
-      @tree().entries[id].parent is some(parent) and parent != top and @survey.is_due(parent, @day)
+  if @survey().is_due(id, @day) {
+    is_listed = @tree().entries[id].parent is some(parent)
+      and parent != top
+      and @survey().is_due(parent, @day)
     return if is_listed { :due } else { :due_alone }
   }
 
-  match @survey.kept[id].term {
+  match @survey().kept[id].term {
     :nothing => panic("what has no term is due")
     :through(_) => :in_period
     :until_closed => :until_closed
@@ -206,7 +206,7 @@ fn Report.totals_section(self) -> Text {
 }
 
 fn Report.attention_section(self) -> Text {
-  rows = attention.needing_attention(@survey).map(id => {
+  rows = attention.needing_attention(@survey()).map(id => {
     trouble = @tree().entries[id].trouble
     problem = if trouble is some(found) { wording.trouble(found) } else { "unclassified" }
     Row { cells: [problem], last: @path(id) }

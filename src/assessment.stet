@@ -1,0 +1,104 @@
+// Joins the steps from a tree and a schedule to a survey that can be reported. A report can only be
+// made from an Assessment, so what's claimed here holds of every report.
+import time { Date }
+import ./classify { classify, is_classified, is_covered, satisfies }
+import ./holds { Doubt }
+import ./matching { Attempt, gets_to, is_match }
+import ./schedule { Mistake, Schedule }
+import ./searches { matches_below }
+import ./slips
+import ./survey { Survey }
+import ./terms
+import ./tree { Id, Tree, top }
+import ./wording
+
+// `matches` lists the entries that each rule matched.
+pub type Assessment {
+  pub readonly schedule: Schedule,
+  pub readonly survey: Survey,
+  pub readonly matches: List<List<Id>>,
+}
+  // With `survey.nothing_kept_is_due`, this says that nothing which must be kept is ever due.
+  claim every id in 0..@survey.own.size {
+    every day: Date {
+      if must_keep(@survey.tree, @schedule, id, day) { @survey.own[id].term.binds_on(day) }
+    }
+  }
+
+  // No hold has reached a place where there could be links that the survey doesn't know of.
+  claim every id, entry in @survey.tree.entries {
+    not (@survey.carried[id].term is :held and entry.may_hide_links())
+  }
+
+// Whether an entry has to be kept on that day for its own sake, going just by the tree and the
+// schedule.
+pub spec fn must_keep(tree: Tree, schedule: Schedule, id: Id, day: Date) -> Bool {
+  entry = tree.entries.get(id) else return false
+  entry.trouble is not none
+    or (id != top and entry.children.is_empty() and not is_covered(tree, schedule, id))
+    or any attempt: Attempt {
+      applies(tree, schedule, id, attempt)
+        and if attempt.term(schedule) returns term { term.binds_on(day) }
+    }
+}
+
+// Whether this is a match of the entry's own path, or of one that goes through it as a link.
+pub spec fn applies(tree: Tree, schedule: Schedule, id: Id, attempt: Attempt) -> Bool {
+  (gets_to(tree, schedule, id, attempt) and is_match(schedule, attempt))
+    or (tree.entries.get(id)?.target is some(target) and any at_link: Attempt {
+      gets_to(tree, schedule, id, at_link) and not is_match(schedule, at_link) and any depth: Int {
+        matches_below(tree, schedule, target, at_link, attempt, depth)
+      }
+    })
+}
+
+// Fails with the line of the schedule that can't be honored.
+pub fn Assessment.new(take tree: Tree, take schedule: Schedule) -> Assessment {
+  claim if succeeds {
+    result.survey.tree == old tree and identical(result.schedule, old schedule)
+  }
+
+  found = classify(tree, schedule)
+  prove every id in 0..found.own.size {
+    every day: Date {
+      if must_keep(tree, schedule, id, day) { found.own[id].term.binds_on(day) }
+    }
+  } by {
+    own_term_binds(tree, schedule, id, found.own[id].term, day)
+  }
+
+  if slips.find_mistake(schedule, tree, found) is some(mistake) { fail mistake }
+
+  surveyed = Survey.new(tree, found.own)
+  if holds.find_doubt(schedule, found, surveyed) is some(doubt) {
+    fail Mistake { line: schedule.rules[doubt.rule].line, message: explain(doubt, surveyed) }
+  }
+
+  Assessment { schedule, survey: surveyed, matches: found.matches }
+}
+
+proof fn own_term_binds(tree: Tree, schedule: Schedule, id: Id, own: terms.Term, day: Date) {
+  require id < tree.entries.size, is_classified(tree, schedule, id, own)
+  require if tree.entries[id].trouble is not none { own is :unreadable | :forever | :held }
+  claim if must_keep(tree, schedule, id, day) { own.binds_on(day) }
+
+  prove every attempt: Attempt {
+    if applies(tree, schedule, id, attempt) {
+      attempt.term(schedule) returns _
+        and (if attempt.term(schedule).binds_on(day) { own.binds_on(day) })
+    }
+  } by {
+    prove satisfies(own, schedule, attempt)
+    terms.longer_term_binds(attempt.term(schedule), own, day)
+  }
+}
+
+fn explain(doubt: Doubt, surveyed: Survey) -> Text {
+  match doubt.cause {
+    :matches_nothing => "this hold matches nothing, so it would protect nothing"
+    :may_miss_links(id) => {
+      path = wording.path(surveyed.tree, id)
+      "this hold reaches {path}, which can't be read and may link to any other document"
+    }
+  }
+}
