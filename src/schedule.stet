@@ -39,8 +39,18 @@ table Problem      | message: Str {
 }
 
 pub fn Schedule.read(text: Str) -> Schedule {
+  // No line is skipped. Each that isn't blank or a comment adds a rule or a client.
+  claim if succeeds {
+    result.rules.size + result.clients.size
+      == text.trim_prefix("\u{feff}").lines().count(written => says_something(written.trim()))
+  }
+
   var schedule = Schedule {}
-  for index, written in text.trim_prefix("\u{feff}").lines() {
+  lines = text.trim_prefix("\u{feff}").lines()
+  for index, written in lines {
+    invariant schedule.rules.size + schedule.clients.size
+      == lines[..index].count(done => says_something(done.trim()))
+
     line = index + 1
     schedule.add_line(line, written.trim()) catch e {
       message = match e {
@@ -55,7 +65,13 @@ pub fn Schedule.read(text: Str) -> Schedule {
   schedule
 }
 
+spec fn says_something(line: [u8]) -> Bool { line.size > 0 and line[0] != '#' }
+
 fn Schedule.add_line(edit self, line: Int, text: Str) {
+  claim if succeeds {
+    @rules.size + @clients.size == old @rules.size + old @clients.size + Int(says_something(text))
+  }
+
   // Comments are checked too, since after a lone CR one would swallow what looks like the next
   // line.
   if text.char_list().any(is_control) { fail Problem.control_char }
