@@ -284,6 +284,17 @@ test "--why explains one entry and what's in it" with scenarios {
   })
 }
 
+test "a period that ends with the calendar is never due" with scenarios {
+  with_records(["Birch/2010/a"], [`keep 7989 years after year end: {client}/{year}`], () => {
+    expect run_command("t s --on 9999-12-31 --why .").stdout.lines() == [
+      "./ isn't due on 9999-12-31",
+      "  kept through 9999-12-31  line 4  ./",
+      "  kept through 9999-12-31  line 4  Birch/",
+    ]
+    expect section("Coming") == ["none"]
+  })
+}
+
 // A slow model of the spec, on paths as text. Its small world has few places, so that links meet.
 table Folder | path: Str    | due_from: Str {
   oldest     | "Acme/2010"  | "2017-04-01"

@@ -52,6 +52,8 @@ test problem_in {
   `keep 7 years after year end: {year}`      => :needs_client
   `keep 7 years after year end: {client}`    => :needs_year
   `year end 03-31: Birch`                    => :bad_client
+  `year end 31 Marhc: Birch`                 => :bad_year_end
+  `year end 31st March: Birch`               => :bad_year_end
   `year end 31 April: Birch`                 => :bad_year_end
   `year end 1 May, closed 2019-02-29: Birch` => :bad_closing_date
   `year end 1 May: a/b`                      => :bad_client_name

@@ -87,7 +87,8 @@ expect_report(survey("clients/Acme/2011/x/a", 0o000, hold), others, [unopened], 
 for mode in [0o000, 0o100, 0o400]:
     expect_refusal(survey("clients/Acme/2011/x", mode, hold), "this hold reaches Acme/2011/x/")
 
-expect_refusal(survey("clients", 0o000), "access is denied")
+for mode in [0o000, 0o100, 0o400]:
+    expect_refusal(survey("clients", mode), "access is denied")
 expect_refusal(survey("schedule", 0o000), "access is denied")
 
 # A link into a folder that can't be searched, and into one that can be searched but not listed.
