@@ -82,14 +82,9 @@ proof fn own_term_binds(tree: Tree, schedule: Schedule, id: Id, own: terms.Term,
   require if tree.entries[id].trouble is not none { own is :unreadable | :forever | :held }
   claim if must_keep(tree, schedule, id, day) { own.binds_on(day) }
 
+  // Each rule that applies gives a term no longer than `own`.
   prove every attempt: Attempt {
-    if applies(tree, schedule, id, attempt) {
-      attempt.term(schedule) returns _
-        and (if attempt.term(schedule).binds_on(day) { own.binds_on(day) })
-    }
-  } by {
-    prove satisfies(own, schedule, attempt)
-    terms.longer_term_binds(attempt.term(schedule), own, day)
+    if applies(tree, schedule, id, attempt) { satisfies(own, schedule, attempt) }
   }
 }
 

@@ -94,20 +94,12 @@ pub fn classify(tree: Tree, schedule: Schedule) -> Classification {
   }
 
   var own: List<Obligation> = [longest_obligation(tree, schedule, top, [], false)]
-  prove every attempt: Attempt {
-    not (gets_to(tree, schedule, top, attempt) and is_match(schedule, attempt))
-  }
-
-  prove has_own_rules(tree, schedule, top, own[0].term)
-  prove has_linked_rules(tree, schedule, top, own[0].term)
-  prove is_kept_if_uncovered(tree, schedule, top, own[0].term)
   var matches = List.filled(schedule.rules.size, List<Id>())
   var positions: List<Position> = [at_top(tree, schedule)]
   var cache = Searches.new()
   for id in 1..tree.entries.size {
     invariant own.size == id and positions.size == id and cache.are_right(tree, schedule)
     invariant every done, position in positions { is_position(tree, schedule, done, position) }
-    invariant every done, obligation in own { is_classified(tree, schedule, done, obligation.term) }
 
     parent = tree.entries[id].parent else panic("only the top has no parent")
     visited = visit(tree, schedule, id, positions[parent], edit cache)
@@ -126,7 +118,6 @@ fn at_top(tree: Tree, schedule: Schedule) -> Position {
   claim is_position(tree, schedule, top, result)
 
   attempts = List.filled_by(schedule.rules.size, rule => Attempt { rule, progress: Progress {} })
-  prove every rule in 0..attempts.size { attempts.has(attempts[rule]) }
   Position { attempts, is_covered: false }
 }
 
@@ -155,7 +146,6 @@ fn visit(tree: Tree, schedule: Schedule, id: Id, above: Position, edit cache: Se
   var applying = outcome.matched + presumed_holds(tree, schedule, id, outcome.going_on)
   if entry.target is some(target) and not tree.entries[target].children.is_empty() {
     for at, at_link in outcome.going_on {
-      invariant cache.are_right(tree, schedule)
       invariant every done in outcome.going_on[..at] {
         every found: Attempt {
           every depth: Int {
@@ -163,8 +153,6 @@ fn visit(tree: Tree, schedule: Schedule, id: Id, above: Position, edit cache: Se
           }
         }
       }
-
-      invariant every attempt in outcome.matched { applying.has(attempt) }
 
       applying.append(cache.through_link(tree, schedule, target, at_link))
     }

@@ -48,9 +48,6 @@ pub fn Schedule.read(text: Str) -> Schedule {
   var schedule = Schedule {}
   lines = text.trim_prefix("\u{feff}").lines()
   for index, written in lines {
-    invariant schedule.rules.size + schedule.clients.size
-      == lines[..index].count(done => says_something(done.trim()))
-
     line = index + 1
     schedule.add_line(line, written.trim()) catch e {
       message = match e {

@@ -85,7 +85,6 @@ pub fn Searches.through_link(
   start = Stop { folder: target, attempt }
   matches = @results.get_or_insert_by(start, () => search(tree, schedule, start))
   prove has_every_match(tree, schedule, start, matches)
-  prove start.attempt.after(above) == at_link
   matches.map(below => below.after(above))
 }
 
@@ -162,7 +161,6 @@ fn look_in(tree: Tree, schedule: Schedule, stop: Stop) -> (List<Attempt>, List<S
       is_taken_in(tree, schedule, stop.attempt, done, matched, onward)
     }
 
-    spec (matched_before, onward_before) = (matched, onward)
     outcome = advance(schedule, [stop.attempt], tree.entries[id].name)
     matched.extend(outcome.matched)
     matched.append(presumed_holds(tree, schedule, id, outcome.going_on))
@@ -170,15 +168,6 @@ fn look_in(tree: Tree, schedule: Schedule, stop: Stop) -> (List<Attempt>, List<S
     if not tree.entries[folder].children.is_empty() {
       onward.append(outcome.going_on.map(attempt => Stop { folder, attempt }))
     }
-
-    prove every next: Attempt {
-      matching.follows(schedule, tree.entries[id].name, [stop.attempt], next)
-        == is_step(schedule, tree.entries[id].name, stop.attempt, next)
-    }
-
-    prove is_taken_in(tree, schedule, stop.attempt, id, matched, onward)
-    prove every x in matched_before { matched.has(x) }
-    prove every x in onward_before { onward.has(x) }
   }
 
   (matched, onward)
@@ -244,7 +233,6 @@ proof fn nothing_is_missed(
   decreases max(depth, 0)
 
   if depth <= 0 { return }
-  prove is_searched(tree, schedule, stop, found, reached)
   prove every id in tree.entries[stop.folder].children {
     every next: Attempt {
       if is_step(schedule, tree.entries[id].name, stop.attempt.after(above), next)

@@ -58,13 +58,9 @@ proof fn next_day_is_first_after(last: Date) {
     every day: Date { (day <= last) == (day < next) }
   }
 
-  time.epoch_day_round_trip(last)
-  time.epoch_day_is_monotonic(last, last_date)
-  time.date_round_trip_from_day(time.epoch_day(last) + 1)
   if last.plus_days(1) is some(next) {
     prove every day: Date { (day <= last) == (day < next) } by {
       time.epoch_day_is_monotonic(last, day)
-      time.epoch_day_is_monotonic(day, next)
     }
   }
 }

@@ -129,6 +129,7 @@ pub fn Tree.subtree(self, id: Id) -> List<Id> {
 
   var last = id
   while @entries[last].children.last() is some(child) {
+    // All up to `last` is in the folder, and anything more that's in it is below `last`.
     invariant id <= last < @entries.size and is_unbroken(@entries, id, last + 1)
     invariant every later in last + 1..@entries.size {
       @entries[later].parent is some(parent) and not id <= parent < last
