@@ -2,10 +2,11 @@
 
 ## Open questions
 - **Is every `keep` line that matches nothing a mistake?** Taken as no, since its folders may have
-  been disposed of, or be yet to come. One that looks as if it has a comment, quotes or a list in its
-  path stops the survey. Any other, such as `keep forever: **/deads`, gets a warning at the top of the
-  report and of `--why`, and a note, and doesn't change the exit code. So a misspelling can still have
-  a folder listed as due. Stopping for all of them would make her delete rules that she'll need again.
+  been disposed of, or be yet to come. One that looks as if it has a comment, quotes or a list in
+  its path stops the survey. Any other, such as `keep forever: **/deads`, gets a note, and a warning
+  at the top of the report and of `--why`, and doesn't change the exit code. So a misspelling can
+  still have a folder listed as due. Stopping for all of them would have her delete rules that
+  she'll need again.
 - **Does an obligation run backward along a symbolic link?** Taken as no. A link keeps what it leads
   to, but an old link to a kept or held document is due with its own folder, since removing it loses
   nothing. The names of a hard-linked document all keep each other.

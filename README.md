@@ -61,17 +61,38 @@ stops the survey. NOTES.md has the finer rules.
 
 ## What's proved, and what's tested
 
-Proved, for any tree as it was read and classified:
-- No folder is listed as due while anything in it is held, unreadable, marked as unclassified or
-  within its period, or can be reached from such an entry through folders and links, or lies on the
-  way of such a link.
+Proved, for any tree and any schedule as they were read:
+- Every rule or hold whose steps match a path gives that entry at least its term, however the rules
+  overlap and whatever `**` passes over. If the path goes through links, the first of them gets the
+  term. A file, a link or an empty folder that no rule covers is never due, and nothing else is
+  marked as unclassified.
+- Nothing is due while anything in it is held, unreadable, unclassified or within its period, or can
+  be reached from such an entry through folders and links, or lies on the way of such a link. That
+  goes for the list of due folders and for the verdict line of `--why`.
+- No date in the calendar is early: on that day and after it, the same holds of the folder.
 - A period that a rule gives runs its whole length from the client's year end or closing date. One
   that starts at closing never ends for a client who's open.
+- No report is made while anything that's held is a folder that couldn't be listed, or may hide a
+  link in some other way.
+- A tree's parents, children and order agree, so a folder's size is taken over just what's in it.
+- Reading a schedule skips no line. Each that isn't blank or a comment adds a rule or a client, or
+  else the schedule is refused.
 
 The compiler checks that the program changes no file and starts no other program.
 
-Only tested: reading the schedule, the disk and its links; which rules and holds match a path, and so
-what's unclassified; stopping for a hold; that nothing is kept longer than it need be; that files'
-dates make no difference; and the report's text, with its sizes, delays and calendar. One test
-compares the due folders with a slow model's on generated trees, deletes them, and looks for anything
-lost. Denied permissions are tested on a simulated disk only.
+The proofs stop at these jobs, which are only tested:
+- What a line of the schedule means, and whether one name matches one step of a path: capitals,
+  wildcards, clients' names and the year in a name.
+- Reading the disk, and following its links. That includes that files' dates make no difference.
+- Stopping for a line that matches nothing, or for a hold that might match inside an unlisted folder.
+- That nothing is kept longer than it need be, and that a good schedule gets a report.
+- The rest of the report's text: the printed paths and dates, the sums of sizes, the delays, how far
+  the calendar looks, the warnings and the exit code.
+
+Nothing can tell that a well-formed schedule says what she meant. A `keep` line that's misspelled
+gets a warning at the top of the report, and protects nothing.
+
+A slow model is compared with the due list, the calendar, `--why`, the sizes and the exit code, on
+drawn trees and schedules. Another test deletes the due folders, and looks for anything lost. Denied
+permissions are tried on a simulated disk and on a real one. Under root, that script gives up the
+capabilities that override a file's mode. Access lists and network shares aren't tried.
