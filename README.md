@@ -74,7 +74,7 @@ Proved, for any tree and any schedule as they were read:
   that starts at closing never ends for a client who's open.
 - No report is made while anything that's held is a folder that couldn't be listed, or may hide a
   link in some other way.
-- A tree's parents, children and order agree, so a folder's size is taken over just what's in it.
+- A tree's parents, children and order agree. The entries found below a folder are just those in it.
 - Reading a schedule skips no line. Each that isn't blank or a comment adds a rule or a client, or
   else the schedule is refused.
 
