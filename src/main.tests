@@ -88,6 +88,17 @@ test "names that really have such marks can be kept, and be clients" with scenar
   })
 }
 
+test "a backslash in a path stands for itself" with scenarios {
+  with_records(["Acme/2010/deeds/a", `Acme/2011/scans\a`, "Acme/2012/a", "Office deeds/a"], () => {
+    write_file("s", usual_lines.join("\n") + "\n" + `keep forever: **\deeds`)
+    expect run_command("t s")
+      == refusal("s:4: this line matches nothing: the names in a path are joined by /")
+
+    write_file("s", usual_lines.join("\n") + "\n" + `hold: **/scans\a`)
+    expect section("Folders") == ["17 B  1 file  Acme/2010/", "11 B  1 file  Acme/2012/"]
+  })
+}
+
 test "a hold that matches nothing stops the survey" with scenarios {
   with_records(["Acme/2010/a"], ["hold for the enquiry: Acme Ltd"], () => {
     expect run_command("t s")
