@@ -51,3 +51,36 @@ test "a pattern that can't mean what it says is refused" {
   expect Pattern.read(`{year}-{year}`) fails Problem.repeated
   expect Pattern.read(`{client}/{client}`) fails Problem.repeated
 }
+
+// A slow model of README.md's table: only * and ? are special.
+fn fits(step: [Char], name: [Char]) -> Bool {
+  first = step.first() else return name.is_empty()
+  if first == '*' {
+    return fits(step[1..], name) or (not name.is_empty() and fits(step, name[1..]))
+  }
+
+  not name.is_empty() and (first == '?' or first == name[0]) and fits(step[1..], name[1..])
+}
+
+test "every mark but * and ? stands for itself, beside a year too" {
+  marks = List.filled_by(94, at => Char(u8(33 + at))) + ['é', '–', '’']
+  mark = marks[each(0..97)]
+  if mark is '/' | '{' | '}' | '0'..='9' | 'A'..='Z' { return }
+
+  for step in [
+    "x{mark}",
+    "{mark}x",
+    "x{mark}x",
+    "x{mark}*",
+    "*{mark}x",
+    "{mark}?",
+    "x{mark}{mark}",
+  ] {
+    for name in ["x", "xx", "x*", "?", "x{mark}", "{mark}x", "x{mark}x", "x{mark}{mark}"] {
+      expected = fits(step.char_list(), name.char_list())
+      expect (first_step(step, name) is not none) == expected
+      expect (first_step("\{year}{step}", "2018{name}") is not none) == expected
+      expect (first_step("{step}\{year}", "{name}2018") is not none) == expected
+    }
+  }
+}
