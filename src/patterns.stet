@@ -46,8 +46,10 @@ fn read_name_test(key: Str) -> NameTest {
   if key.count("\{year}") > 1 { fail Problem.repeated }
   if key.replace("\{year}", "").bytes.any(byte => byte is '{' | '}') { fail Problem.unknown_braces }
 
-  (before, rest) = key.cut_text("\{year}")
-  if rest is some(after) { :year(before, after) } else { :wildcard(key) }
+  // To glob, a single backslash would escape what follows it.
+  wildcard = key.replace(`\`, `\\`)
+  (before, rest) = wildcard.cut_text("\{year}")
+  if rest is some(after) { :year(before, after) } else { :wildcard(wildcard) }
 }
 
 pub fn Pattern.has_client(self) -> Bool { @steps.any(step => step.test is :client) }
