@@ -45,6 +45,14 @@ test "every way of matching ** counts" {
   expect due([`keep 7 years after year end: {client}/**/{year}`]) == ["Acme/old/2012/vat"]
 }
 
+test "a financial year that's spelled loosely isn't due a year early" {
+  name = each("2019 - 20", "2019:20", "2019—20", "2019 to 20", "2018-9-20", "2017 to 20")
+  make_tree(["Acme/{name}/a"])
+  loose = `keep 7 years after year end: {client}/{year}*`
+  expect due([loose], on: "2027-03-31") == []
+  expect due([loose], on: "2027-04-01") == ["Acme"]
+}
+
 test "a period after closing never starts for an open client" {
   make_tree(["Acme/letters/a", "Birch/letters/a", "Birch/2024/a"])
   rule = `keep 6 years after closing: {client}/letters`
