@@ -84,3 +84,19 @@ test "every mark but * and ? stands for itself, beside a year too" {
     }
   }
 }
+
+type FirstYear = Int where 1900 <= it < 2097
+
+test "a year and the next count as the next, whatever joins them" (first: FirstYear, text: Text) {
+  joiner = text.char_list().filter(char => char is not '0'..='9').map(char => "{char}").join("")
+  if joiner.is_empty() { return }
+
+  second = "{first + 1}"
+  third = "{first + 2}"
+  for size in [2, 4] {
+    span = "{first}{joiner}{second.last_bytes(size)}"
+    expect year_of(`*{year}*`, span) == first + 1
+    expect year_of(`*{year}*`, "FY{span} final") == first + 1
+    expect year_of(`*{year}*`, "{span}{joiner}{third.last_bytes(size)}") == first + 2
+  }
+}
