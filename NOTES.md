@@ -43,6 +43,10 @@
 - A copy is a separate document, judged by its own path. So copy a tree with its links intact.
 - A year is four digits from 1900 to 2099, or a span joined by -, – or _. A name with several years
   counts as the latest.
+- Where `*` lets a name have more than its year, a short number after the year can lengthen it. The
+  next year's last two digits always do, as in `2018:19`, and so does its last digit if no letter
+  comes between. Any two digits do after a dash, `_` or `to`, as in `2015 to 18`. So a name like
+  `2018 - 31 March` is kept too long.
 - A client has one year end. If it has changed, give the one that's later in the calendar year.
   29 February means the last day of February.
 - A period that starts on a month's last day ends on a month's last day. One that would end after

@@ -122,7 +122,38 @@ fn match_year(name: [u8], before: Str, after: Str) -> time.Year? {
 
   if not is_match { return none }
 
-  mentions.map(mention => mention.year).max()
+  mentions.map(mention => last_year_meant(name, mention)).max()
+}
+
+// People write a span in more ways than `years_in` reads, such as "2018 - 19" or "2018-9". Those
+// make no name match, but one that matches anyway mustn't be due early.
+fn last_year_meant(name: [u8], mention: Mention) -> RecordYear {
+  var year = mention.year, at = mention.end
+  while name[at..].find_in(digits) is some(gap_size) {
+    gap = name[at..at + gap_size]
+    number = name[at + gap_size..name.skip(at + gap_size, digits)]
+    is_short_year = number.size == 2 or (number.size == 1 and not gap.any(byte => byte.is_letter()))
+    if not is_short_year { break }
+
+    // Only a range may skip years, so that the day in a date isn't taken for 2031.
+    later = year_ending_in(number, year) else break
+    is_range = at == mention.start + 4 and number.size == 2 and is_range_mark(gap.trim())
+    if later != year + 1 and not is_range { break }
+
+    year = later
+    at += gap.size + number.size
+  }
+
+  year
+}
+
+fn is_range_mark(mark: [u8]) -> Bool {
+  ["-", "–", "—", "_", "to"].any(known => mark == known.bytes)
+}
+
+// The earliest year, from `first` on, that ends in these one or two digits.
+fn year_ending_in(number: [u8], first: RecordYear) -> RecordYear? {
+  RecordYear.of(first + (try number.to_int() - first).floor_mod(10.pow(number.size)))
 }
 
 // Any other four digits are more likely an invoice's number, and 1234 mustn't pass for long ago.
@@ -158,11 +189,6 @@ fn read_year(number: [u8]) -> RecordYear? {
 fn read_span_end(rest: [u8], first: RecordYear) -> (Int, RecordYear)? {
   tail = try (rest.strip_prefix("-") else rest.strip_prefix("_") else rest.strip_prefix("–"))
   number = tail[..tail.skip(0, digits)]
-  last = try if number.size == 2 {
-    RecordYear.of(first + (try number.to_int() - first).floor_mod(100))
-  } else {
-    read_year(number)
-  }
-
+  last = try if number.size == 2 { year_ending_in(number, first) } else { read_year(number) }
   (rest.size - tail.size + number.size, last)
 }

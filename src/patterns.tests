@@ -24,6 +24,16 @@ test year_of {
   `FY{year}`, "fy2018"           => 2018
   `{year}*`, "2018-19 final"     => 2019
   `{year}*`, "2015 to 2018"      => 2018
+  `{year}`, "2018 - 19"          => none
+  `{year}*`, "2018-9"            => 2019
+  `{year}*`, "2015 - 18"         => 2018
+  `{year}*`, "2018 March 31"     => 2018
+  `{year}*`, "2018-03-31"        => 2018
+  `{year}*`, "2005-06-30"        => 2006
+  `{year}*`, "2018-3-31"         => 2018
+  `{year}*`, "2010 Q1"           => 2010
+  `{year}*`, "2018 no 190"       => 2018
+  `{year}*`, "2099 - 00"         => 2099
   `{year}*`, "20181"             => none
   `*{year}.pdf`, "no 12018.pdf"  => none
   `*{year}.pdf`, "2021 2018.pdf" => 2021
