@@ -123,6 +123,13 @@ test "a hold that could match behind a link to an unlisted folder stops the surv
   })
 }
 
+test "a held link to the folder above keeps the tree, in any capitals" with scenarios {
+  with_records(["Acme/2010/a", "Birch/2010/office -> /HERE"], ["hold: Birch"], () => {
+    scenarios.main_host().edit_disk(disk => { disk.ignores_case = true })
+    expect section("Folders") == ["none"]
+  })
+}
+
 test "a held file that can't be opened hides no links, so the survey goes on" with scenarios {
   with_records(["Acme/2010/a", "Acme/2010/a!", "Birch/2010/a"], ["hold: Acme"], () => {
     expect section("Folders") == ["12 B  1 file  Birch/"]
