@@ -107,3 +107,35 @@ test "a link that can't be followed is unreadable, and its way is still known" {
   ]
   expect scanned.way_of("a") == ["a", "x"]
 }
+
+// Where a link to each of these ends, and its trouble. The folder z can be searched but not listed.
+const endings: List<(Text, Text?, Trouble?)> = [
+  ("/", "", none),
+  ("/here", "", none),
+  ("/here/t", "", none),
+  ("/here/t/a", "a", none),
+  ("/here/t/a/doc", "a/doc", none),
+  ("/here/t/a/gone", none, :broken_link),
+  ("/here/t/z/doc", none, :unseen_target),
+  ("/here/t2", none, none),
+]
+
+fn expect_ending(scanned: Tree, link: Str, ending: (Text, Text?, Trouble?)) {
+  expect (scanned.target_of(link), scanned.at(link).trouble) == (ending.1, ending.2)
+}
+
+fn make_places() {
+  make_tree(["a/doc", "z/doc"])
+  io.make_folders("t2")
+  file_details.chmod("t/z", 0o100)
+}
+
+test "where a link ends doesn't depend on how it or the surveyed folder is spelled" {
+  Fs.ignores_case = true
+  make_places()
+  ending = endings[each(0..8)]
+  names =
+    ending.0.split('/').map(name => if each(false, true) { name.upper_ascii() } else { Text(name) })
+  make_tree(["link -> {each("", "../..", "/here/t2/../..")}{names.join("/")}"])
+  expect_ending(read_tree(system.any_path(each("t", "T", "/HERE/t"))), "link", ending)
+}
