@@ -24,30 +24,31 @@ pub fn read_tree(path: Path) -> Tree {
   })
 
   top_place = links.place_of(io.real_path(path))
+  above = links.lineage(top_place)
   for id in scan.tree.ids() {
-    if scan.tree.entries[id].kind is :link { scan.trace_link(id, top_place) }
+    if scan.tree.entries[id].kind is :link { scan.trace_link(id, top_place, above) }
   }
 
   scan.tree
 }
 
-fn Scan.trace_link(edit self, id: Id, top_place: Place) {
+// `above` has the folders that the tree is in.
+fn Scan.trace_link(edit self, id: Id, top_place: Place, above: [Identity]) {
   journey = links.follow(top_place + links.place_of(@tree.path(id)))
   @tree.set_way(id, journey.passed.filter_map(passed => @documents.get(passed)))
   match journey.ending {
     :arrives(place, identity) => if @documents.get(identity) is some(target) {
       @tree.set_target(id, target)
-    } else if is_within(top_place, place) {
+    } else if above.has(identity) {
       @tree.set_target(id, top)  // A folder above the tree has all of the tree in it.
-    } else if is_within(place, top_place) {
-      @tree.mark(id, :unseen_target)
+    } else {
+      folders = links.lineage(place) catch e { return @tree.mark(id, :unfollowed(e.reason)) }
+      if folders.any(folder => @documents.has(folder)) { @tree.mark(id, :unseen_target) }
     }
     :broken => @tree.mark(id, :broken_link)
     :failed(reason) => @tree.mark(id, :unfollowed(reason))
   }
 }
-
-fn is_within(inner: Place, outer: Place) -> Bool { inner.first_items(outer.size) == outer[..] }
 
 fn Scan.add_found(edit self, entry: WalkEntry) {
   found = file_trees.metadata_of(entry) catch e { return @add_unexamined(entry, e.reason) }

@@ -2,6 +2,7 @@
 // well as where it ends. It asks the disk, and not the surveyed tree, since a link may leave the
 // tree and come back, or spell a name in other capitals on a disk that ignores them.
 import file_details
+import io
 import system { FsError }
 import unix { Metadata }
 
@@ -58,7 +59,19 @@ fn travel(link: Place, edit passed: List<Identity>) -> Ending {
   :arrives(here, identity(destination))
 }
 
-fn examine(place: Place) -> Metadata? { file_details.metadata(path_of(place), false) }
+// The folders that a place is in, from the root down. Places are compared by these, since a disk
+// may take several spellings for one name.
+pub fn lineage(place: Place) -> List<Identity> {
+  var folders = List<Identity>()
+  for depth in 0..place.size {
+    metadata = examine(place[..depth]) else fail io.error(path_of(place[..depth]), :changed)
+    folders.push(identity(metadata))
+  }
+
+  folders
+}
+
+fn examine(place: [Text]) -> Metadata? { file_details.metadata(path_of(place), false) }
 
 // A link's text chooses this path, which is only ever examined, and never opened.
-fn path_of(place: Place) -> Path { system.any_path("/" + place.join("/")) }
+fn path_of(place: [Text]) -> Path { system.any_path("/" + place.join("/")) }
