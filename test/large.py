@@ -27,7 +27,7 @@ for client in range(CLIENTS):
 with open("schedule", "w") as schedule:
     schedule.write("\n".join(lines))
 
-# This file's path is longer than any that the system accepts whole.
+# The paths of this file and this link are longer than any that the system accepts whole.
 folder = os.open("clients/client 0/2007", os.O_RDONLY)
 for _ in range(DEPTH):
     os.mkdir("ten letters", dir_fd=folder)
@@ -35,6 +35,7 @@ for _ in range(DEPTH):
     os.close(folder)
     folder = inner
 os.close(os.open("pension", os.O_CREAT | os.O_WRONLY, dir_fd=folder))
+os.symlink(os.path.abspath("clients/client 1/2007/document 0.pdf"), "pension deed", dir_fd=folder)
 
 command = [os.environ["PROGRAM"], "clients", "schedule", "--on", "2027-01-08"]
 report = subprocess.run(command, capture_output=True, text=True, check=True, timeout=60).stdout
@@ -42,4 +43,4 @@ subprocess.run(["rm", "-rf", "clients"], check=True)
 
 due = {line.split(" files  ")[1] for line in report.split("\n\n")[1].splitlines()[1:]}
 expected = {f"client {c}/{year}/" for c in range(CLIENTS) if c != 7 for year in range(2007, 2020)}
-assert due == expected - {"client 0/2007/"}, due ^ expected
+assert due == expected - {"client 0/2007/", "client 1/2007/"}, due ^ expected
