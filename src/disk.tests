@@ -139,3 +139,37 @@ test "where a link ends doesn't depend on how it or the surveyed folder is spell
   make_tree(["link -> {each("", "../..", "/here/t2/../..")}{names.join("/")}"])
   expect_ending(read_tree(system.any_path(each("t", "T", "/HERE/t"))), "link", ending)
 }
+
+// Moves t/deep down until its path, from the root, has this many bytes. Returns that path below t.
+fn bury(size: Int) -> Text {
+  var path = ""
+  while "/here/t/deep{path}".size < size {
+    room = size - "/here/t/deep{path}/".size
+    name = "n".repeat(if room > 250 { 200 } else { room })
+    io.make_folders("t/new")
+    io.rename("t/deep", "t/new/{name}")
+    io.rename("t/new", "t/deep")
+    path = "/{name}{path}"
+  }
+
+  "deep{path}"
+}
+
+test "where a link ends doesn't depend on the length of its own path, or of one on its way" {
+  make_places()
+  ending = endings[each(0..8)]
+  make_tree([
+    "deep/link -> {ending.0}",
+    "deep/x/doc",
+    "deep/near -> x/../link",
+    "deep/lost -> x/a/b",
+  ])
+  make_tree(["deep/inner -> x/doc", "deep/past -> x/doc/a"])
+  folder = bury(each(4088, 4089, 4090, 4091, 4094, 4095, 4096, 9000))
+  scanned = read_tree("t")
+  expect_ending(scanned, "{folder}/link", ending)
+  expect_ending(scanned, "{folder}/near", ending)
+  expect scanned.target_of("{folder}/inner") == "{folder}/x/doc"
+  expect scanned.at("{folder}/lost").trouble == :broken_link
+  expect scanned.at("{folder}/past").trouble == :broken_link
+}
