@@ -165,7 +165,7 @@ test "where a link ends doesn't depend on the length of its own path, or of one 
     "deep/lost -> x/a/b",
   ])
   make_tree(["deep/inner -> x/doc", "deep/past -> x/doc/a"])
-  folder = bury(each(4088, 4089, 4090, 4091, 4094, 4095, 4096, 9000))
+  folder = bury(each(3995, 4000, 4001, 4088, 4089, 4090, 4091, 4094, 4095, 4096, 9000))
   scanned = read_tree("t")
   expect_ending(scanned, "{folder}/link", ending)
   expect_ending(scanned, "{folder}/near", ending)

@@ -21,6 +21,9 @@ pub data Journey { passed: List<Identity>, ending: Ending }
 
 const max_links = 40  // Linux gives up after this many.
 
+// Linux takes a path of up to 4,095 bytes, and std a few less. Folders may go deeper.
+const max_path_bytes = 4000
+
 pub fn place_of(path: Str) -> Place {
   path.split('/').filter(name => name != "").map(name => Text(name))
 }
@@ -47,7 +50,7 @@ fn travel(link: Place, edit passed: List<Identity>) -> Ending {
     if metadata.kind is :link {
       links_followed += 1
       if links_followed > max_links { return :broken }
-      target = system.decode_file_name(file_details.link_target(path_of(here)))
+      target = system.decode_file_name(target_of(here))
       if target.starts_with("/") { here.clear() } else { _ = here.pop() }
       for step in target.split('/').list().reversed() { ahead.push(step) }
     } else if metadata.kind is not :folder and not ahead.is_empty() {
@@ -71,7 +74,35 @@ pub fn lineage(place: Place) -> List<Identity> {
   folders
 }
 
-fn examine(place: [Text]) -> Metadata? { file_details.metadata(path_of(place), false) }
+fn examine(place: [Text]) -> Metadata? {
+  if names_that_fit(place) == place.size { return file_details.metadata(path_of(place), false) }
+  file_details.metadata_in(open_folder_of(place), place[place.size - 1])
+}
 
-// A link's text chooses this path, which is only ever examined, and never opened.
+fn target_of(link: [Text]) -> List<u8> {
+  if names_that_fit(link) == link.size { return file_details.link_target(path_of(link)) }
+  file_details.link_target_in(open_folder_of(link), link[link.size - 1])
+}
+
+// How many of a place's first names can be given as one path.
+fn names_that_fit(place: [Text]) -> Size {
+  var bytes = 0
+  for count, name in place {
+    bytes += 1 + name.size
+    if bytes > max_path_bytes { return count }
+  }
+
+  place.size
+}
+
+// Goes a name at a time once the path is too long.
+fn open_folder_of(place: [Text]) -> io.Folder {
+  names = place[..place.size - 1]
+  fitting = names_that_fit(names)
+  var folder = io.Folder.open_to_read(path_of(names[..fitting]))
+  for name in names[fitting..] { folder = folder.subfolder(name) }
+  folder
+}
+
+// A link's text chooses this path, which is only ever examined. No file is opened by it.
 fn path_of(place: [Text]) -> Path { system.any_path("/" + place.join("/")) }
