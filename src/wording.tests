@@ -1,6 +1,8 @@
 test quoted {
   "O'Brien & Sons/Café" => "O'Brien & Sons/Café"
   "a\n  b"              => `"a\x0a  b"`
+  "\u{a0}Acme/"         => "\"\u{a0}Acme/\""
+  "a\u{3000}"           => "\"a\u{3000}\""
   "a "                  => `"a "`
   `"a\x0a"`             => `"\"a\\x0a\""`
 }
