@@ -2,6 +2,7 @@
 import codec
 import printf
 import system
+import unicode
 import ./terms { Term }
 import ./tree { Amount, Id, Tree, Trouble, top }
 
@@ -15,7 +16,7 @@ pub fn path(tree: Tree, id: Id) -> Text {
 // Quotes a path that could be misread. Someone will delete by these paths, so no two may look the
 // same for want of a control character, and none may forge a line of the report.
 pub fn quoted(text: Str) -> Text {
-  is_plain = text == text.trim()
+  is_plain = text == unicode.trim(text)
     and not text.starts_with("\"")
     and not text.char_list().any(char => char.is_unsafe_to_print())
   if is_plain { return text }
