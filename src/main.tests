@@ -157,6 +157,14 @@ test "what's unreadable or unclassified is listed, and the exit code is 1" with 
   })
 }
 
+test "an unclassified link is listed, though a path through it is kept" with scenarios {
+  line = each("keep forever: **/deeds", "hold: **/deeds")
+  with_records(["Acme/2010/deeds/a", "shortcut -> Acme"], [line], () => {
+    expect section("Needs attention") == ["unclassified  shortcut"]
+    expect run_command("t s").exit_code == 1
+  })
+}
+
 test "a folder that can't be listed puts a warning above the due folders" with scenarios {
   with_records(["Acme/2010/a", "Acme/2024/a", "Acme/2024!"], () => {
     expect run_command("t s").stdout.lines()[2].starts_with("Warning: the survey couldn't look")
