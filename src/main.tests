@@ -471,6 +471,16 @@ fn expect_report(practice: Practice, due_days: Map<Text, Text>, day: Str) {
   expect events.map(row => row.cut(' ').0).is_sorted()
 }
 
+// Each problem is listed, or is in a folder that's listed for having nothing else.
+fn expect_attention(practice: Practice, day: Str) {
+  problems = practice.problems()
+  listed = rows_of("Needs attention", day).map(row => Text(row.words().last() else panic("a path")))
+  for item in practice.items.filter(item => practice.items_in(item.path).is_empty()) {
+    is_listed = listed.any(above => is_at_or_in(item.path, above.trim_suffix("/")))
+    expect is_listed == problems.has(item.path)
+  }
+}
+
 fn expect_why(practice: Practice, due_days: Map<Text, Text>, day: Str, path: Str) {
   printed = run_command("t s --on {day} --why {path}").stdout.lines()
   verdict = if due_days[path] <= day { "is due" } else { "isn't due" }
@@ -501,7 +511,8 @@ fn expect_model(seed: u64) {
       return
     }
 
-    expect exit_code == if practice.needs_attention() { 1 } else { 0 }
+    expect exit_code == if practice.problems().is_empty() { 0 } else { 1 }
+    expect_attention(practice, day)
     expect_report(practice, due_days, day)
     for item in practice.items { expect_why(practice, due_days, day, item.path) }
   })

@@ -182,11 +182,9 @@ pub fn Practice.has_doubtful_hold(self) -> Bool {
   })
 }
 
-pub fn Practice.needs_attention(self) -> Bool {
-  lasting =
-    @lines.filter(line => line.order is :forever | :hold).flat_map(line => @matches(line.steps))
-  @items.any(item => @is_unreadable(item))
-    or @unclassified().any(path => not lasting.any(found => found.link == path))
+// What a person has to put right: all that's unreadable or unclassified.
+pub fn Practice.problems(self) -> List<Text> {
+  @items.filter(item => @is_unreadable(item)).map(item => item.path) + @unclassified()
 }
 
 // A folder's row in the report, as in "24 B 2 files Acme/2019/".
