@@ -36,7 +36,7 @@
 - Every name has to be classified by its own path. A link doesn't classify what it leads to, and an
   unclassified link keeps what it leads to.
 - A rule or a hold that matches a path through a link to a folder keeps that link and all of that
-  folder. If that's forever or by a hold, the link isn't reported as unclassified.
+  folder. It doesn't classify the link.
 - A broken link keeps the folders on its way, since its document may have been renamed there.
 - A link to a folder above the tree keeps the whole tree. Any other link that ends outside is noted
   and judged by its own path. Links that are stored outside the tree keep nothing in it.

@@ -1,7 +1,7 @@
 // Joins the steps from a tree and a schedule to a survey that can be reported. A report can only be
 // made from an Assessment, so what's claimed here holds of every report.
 import time { Date }
-import ./classify { classify, is_classified, is_covered, satisfies }
+import ./classify { classify, has_no_rule, is_classified, satisfies }
 import ./holds { Doubt }
 import ./matching { Attempt, gets_to, is_match }
 import ./schedule { Mistake, Schedule }
@@ -9,14 +9,16 @@ import ./searches { matches_below }
 import ./slips
 import ./survey { Survey }
 import ./terms
-import ./tree { Id, Tree, top }
+import ./tree { Id, Tree }
 import ./wording
 
-// `matches` lists the entries that each rule matched.
+// `matches` lists the entries that each rule matched, and `is_unclassified` has a place for each
+// entry.
 pub type Assessment {
   pub readonly schedule: Schedule,
   pub readonly survey: Survey,
   pub readonly matches: List<List<Id>>,
+  pub readonly is_unclassified: List<Bool>,
 }
   // With `survey.nothing_kept_is_due`, this says that nothing which must be kept is ever due.
   claim every id in 0..@survey.own.size {
@@ -34,12 +36,10 @@ pub type Assessment {
 // schedule.
 pub spec fn must_keep(tree: Tree, schedule: Schedule, id: Id, day: Date) -> Bool {
   entry = tree.entries.get(id) else return false
-  entry.trouble is not none
-    or (id != top and entry.children.is_empty() and not is_covered(tree, schedule, id))
-    or any attempt: Attempt {
-      applies(tree, schedule, id, attempt)
-        and if attempt.term(schedule) returns term { term.binds_on(day) }
-    }
+  entry.trouble is not none or has_no_rule(tree, schedule, id) or any attempt: Attempt {
+    applies(tree, schedule, id, attempt)
+      and if attempt.term(schedule) returns term { term.binds_on(day) }
+  }
 }
 
 // Whether this is a match of the entry's own path, or of one that goes through it as a link.
@@ -74,7 +74,12 @@ pub fn Assessment.new(take tree: Tree, take schedule: Schedule) -> Assessment {
     fail Mistake { line: schedule.rules[doubt.rule].line, message: explain(doubt, surveyed) }
   }
 
-  Assessment { schedule, survey: surveyed, matches: found.matches }
+  Assessment {
+    schedule,
+    survey: surveyed,
+    matches: found.matches,
+    is_unclassified: found.is_unclassified,
+  }
 }
 
 proof fn own_term_binds(tree: Tree, schedule: Schedule, id: Id, own: terms.Term, day: Date) {

@@ -1,18 +1,19 @@
 // Finds what the survey couldn't judge, which only a person can put right.
-import ./survey { Survey }
+import ./assessment { Assessment }
 import ./tree { Id, top }
 
 // What's unreadable, and the outermost entries that are wholly unclassified, in the tree's order.
-pub fn needing_attention(survey: Survey) -> List<Id> {
-  entries = survey.tree.entries
+pub fn needing_attention(assessment: Assessment) -> List<Id> {
+  tree = assessment.survey.tree
+  entries = tree.entries
   var is_unclassified = List.filled(entries.size, false)
   for id in reverse 1..entries.size {
     children = entries[id].children
-    is_unclassified[id] = survey.own[id].term is :unclassified
+    is_unclassified[id] = (assessment.is_unclassified[id] and entries[id].trouble is none)
       or (not children.is_empty() and children.all(child => is_unclassified[child]))
   }
 
-  survey.tree.ids().filter(id => {
+  tree.ids().filter(id => {
     entries[id].trouble is not none
       or (is_unclassified[id] and not is_unclassified[entries[id].parent else top])
   })

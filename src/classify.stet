@@ -9,8 +9,12 @@ import ./tree { Id, Tree, top }
 
 // `own` has an obligation for each entry. A rule's is on the entry whose path it matched, or on the
 // link that the path went through, and isn't repeated below. `matches` lists those entries for each
-// rule.
-pub data Classification { own: List<Obligation>, matches: List<List<Id>> }
+// rule. An entry that `is_unclassified` may have a longer term than that, for another reason.
+pub data Classification {
+  own: List<Obligation>,
+  matches: List<List<Id>>,
+  is_unclassified: List<Bool>,
+}
 
 // Whether a rule matches the entry's own path, or that of a folder above it.
 pub spec fn is_covered(tree: Tree, schedule: Schedule, id: Id) -> Bool {
@@ -60,10 +64,15 @@ pub spec fn has_linked_rules(tree: Tree, schedule: Schedule, id: Id, term: Term)
   }
 }
 
-// A file, a link or an empty folder that no rule covers is never due. Nothing else is unclassified.
-pub spec fn is_kept_if_uncovered(tree: Tree, schedule: Schedule, id: Id, term: Term) -> Bool {
+// Whether this is a file, a link or an empty folder that no rule covers.
+pub spec fn has_no_rule(tree: Tree, schedule: Schedule, id: Id) -> Bool {
   entry = tree.entries.get(id) else return false
-  if id != top and entry.children.is_empty() and not is_covered(tree, schedule, id) {
+  id != top and entry.children.is_empty() and not is_covered(tree, schedule, id)
+}
+
+// What has no rule is never due. Nothing else is unclassified.
+pub spec fn is_kept_if_uncovered(tree: Tree, schedule: Schedule, id: Id, term: Term) -> Bool {
+  if has_no_rule(tree, schedule, id) {
     term is :unclassified | :unreadable | :forever | :held
   } else {
     term is not :unclassified
@@ -87,6 +96,8 @@ spec fn is_position(tree: Tree, schedule: Schedule, id: Id, position: Position) 
 pub fn classify(tree: Tree, schedule: Schedule) -> Classification {
   claim result.own.size == tree.entries.size
   claim every id, obligation in result.own { is_classified(tree, schedule, id, obligation.term) }
+  claim result.is_unclassified.size == tree.entries.size
+  claim every id, marked in result.is_unclassified { marked == has_no_rule(tree, schedule, id) }
 
   // What's unreadable is never due, whatever its path.
   claim every id, entry in tree.entries {
@@ -95,6 +106,7 @@ pub fn classify(tree: Tree, schedule: Schedule) -> Classification {
 
   var own: List<Obligation> = [longest_obligation(tree, schedule, top, [], false)]
   var matches = List.filled(schedule.rules.size, List<Id>())
+  var is_unclassified: List<Bool> = [false]
   var positions: List<Position> = [at_top(tree, schedule)]
   var cache = Searches.new()
   for id in 1..tree.entries.size {
@@ -108,10 +120,11 @@ pub fn classify(tree: Tree, schedule: Schedule) -> Classification {
     }
 
     own.push(visited.obligation)
+    is_unclassified.push(tree.entries[id].children.is_empty() and not visited.position.is_covered)
     positions.push(take visited.position)
   }
 
-  Classification { own, matches }
+  Classification { own, matches, is_unclassified }
 }
 
 fn at_top(tree: Tree, schedule: Schedule) -> Position {

@@ -46,7 +46,7 @@ fn Report.verdict(self, id: Id) -> Text {
 }
 
 pub fn Report.needs_attention(self) -> Bool {
-  not attention.needing_attention(@survey()).is_empty()
+  not attention.needing_attention(@assessment).is_empty()
 }
 
 fn Report.survey(self) -> read Survey { @assessment.survey }
@@ -206,7 +206,7 @@ fn Report.totals_section(self) -> Text {
 }
 
 fn Report.attention_section(self) -> Text {
-  rows = attention.needing_attention(@survey()).map(id => {
+  rows = attention.needing_attention(@assessment).map(id => {
     trouble = @tree().entries[id].trouble
     problem = if trouble is some(found) { wording.trouble(found) } else { "unclassified" }
     Row { cells: [problem], last: @path(id) }
