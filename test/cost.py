@@ -1,0 +1,53 @@
+#!/usr/bin/env python3
+# More lines in the schedule mustn't multiply what a survey costs. Each case is compared with a plain
+# survey of the same tree, in processor time, so a slow or busy machine makes little difference.
+import os
+import shutil
+import subprocess
+
+YEARS = range(2007, 2027)
+PENSIONS = "keep 40 years after year end: {client}/{year}/**/pension*"
+
+
+def make_files(folder, count):
+    os.makedirs(folder)
+    for number in range(count):
+        open(f"{folder}/document {number}.pdf", "w").close()
+
+
+def cost(tree, lines):
+    with open("schedule", "w") as schedule:
+        schedule.write("\n".join(["keep 7 years after year end: {client}/{year}", *lines]))
+    survey = subprocess.Popen([os.environ["PROGRAM"], tree, "schedule"], stdout=subprocess.DEVNULL)
+    _, status, usage = os.wait4(survey.pid, 0)
+    assert os.waitstatus_to_exitcode(status) in (0, 1), (tree, lines[-1], status)
+    return usage.ru_utime + usage.ru_stime, usage.ru_maxrss
+
+
+def expect_cheap(tree, plain_lines, cases):
+    plain_seconds, plain_memory = cost(tree, plain_lines)
+    for lines in cases:
+        seconds, memory = cost(tree, plain_lines + lines)
+        case = f"{tree}, with {lines[-1]}"
+        assert seconds < 5 * plain_seconds + 1, f"{case}: {seconds:.1f} s, from {plain_seconds:.1f}"
+        assert memory < 3 * plain_memory, f"{case}: {memory} kB, from {plain_memory}"
+
+
+def try_links(tree, links, rules):
+    """Every year of 100 clients has these links, and can reach one large library by them."""
+    make_files(f"{tree}/library", 20_000)
+    for client in range(100):
+        for year in YEARS:
+            folder = f"{tree}/client {client}/{year}"
+            make_files(folder, 1)
+            for name, target in links.items():
+                os.symlink(target(client, year), f"{folder}/{name}")
+    clients = [f"year end 31 March: client {client}" for client in range(100)]
+    expect_cheap(tree, clients, [[rule] for rule in rules])
+    shutil.rmtree(tree)
+
+
+LIBRARY = {"library": lambda client, year: "../../library"}
+PRIOR = {"prior": lambda client, year: f"../{max(year - 1, YEARS[0])}"}
+
+try_links("prior years", LIBRARY | PRIOR, [PENSIONS])
