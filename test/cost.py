@@ -6,7 +6,12 @@ import shutil
 import subprocess
 
 YEARS = range(2007, 2027)
-PENSIONS = "keep 40 years after year end: {client}/{year}/**/pension*"
+SEARCHING_RULES = [
+    "keep 40 years after year end: {client}/{year}/**/pension*",
+    "keep 40 years after year end: {client}/**/{year}/**/pension*",
+    "keep 40 years after closing: **/{client}/**/pension*",
+    "hold: **/document 7.pdf",
+]
 
 
 def make_files(folder, count):
@@ -33,7 +38,7 @@ def expect_cheap(tree, plain_lines, cases):
         assert memory < 3 * plain_memory, f"{case}: {memory} kB, from {plain_memory}"
 
 
-def try_links(tree, links, rules):
+def try_links(tree, links):
     """Every year of 100 clients has these links, and can reach one large library by them."""
     make_files(f"{tree}/library", 20_000)
     for client in range(100):
@@ -43,11 +48,15 @@ def try_links(tree, links, rules):
             for name, target in links.items():
                 os.symlink(target(client, year), f"{folder}/{name}")
     clients = [f"year end 31 March: client {client}" for client in range(100)]
-    expect_cheap(tree, clients, [[rule] for rule in rules])
+    expect_cheap(tree, clients, [[rule] for rule in SEARCHING_RULES])
     shutil.rmtree(tree)
 
 
 LIBRARY = {"library": lambda client, year: "../../library"}
 PRIOR = {"prior": lambda client, year: f"../{max(year - 1, YEARS[0])}"}
+NEXT = {"following": lambda client, year: f"../{min(year + 1, YEARS[-1])}"}
+PARTNER = {"partner": lambda client, year: f"../../client {client ^ 1}"}
 
-try_links("prior years", LIBRARY | PRIOR, [PENSIONS])
+try_links("prior years", LIBRARY | PRIOR)
+try_links("years both ways", LIBRARY | PRIOR | NEXT)
+try_links("partners", LIBRARY | PARTNER)
