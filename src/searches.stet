@@ -33,8 +33,8 @@ pub spec fn matches_below(
 }
 
 // The matches below a link's target, for each rule and number of steps already matched. They don't
-// depend on the client and year found so far, so a library that every year links to is searched
-// once.
+// depend on the client and year found so far, and later searches use them, so a library that every
+// year links to isn't searched again for each.
 pub type Searches { results: Map<Stop, List<Attempt>> = Map() }
 
 pub spec fn Searches.are_right(self, tree: Tree, schedule: Schedule) -> Bool {
@@ -80,15 +80,31 @@ pub fn Searches.through_link(
     }
   }
 
-  above = at_link.progress
-  attempt = Attempt { ..at_link, progress: Progress { matched: above.matched } }
-  start = Stop { folder: target, attempt }
-  matches = @results.get_or_insert_by(start, () => search(tree, schedule, start))
-  prove has_every_match(tree, schedule, start, matches)
-  matches.map(below => below.after(above))
+  start = Stop { folder: target, attempt: at_link }
+  if @recall(tree, schedule, start) is some(matches) { return matches }
+
+  matches = @search(tree, schedule, start.without_findings())
+  @results[start.without_findings()] = matches
+  matches.map(below => below.after(at_link.progress))
 }
 
-fn search(tree: Tree, schedule: Schedule, start: Stop) -> List<Attempt> {
+fn Stop.without_findings(self) -> Stop {
+  Stop {
+    ..self,
+    attempt: Attempt { ..@attempt, progress: Progress { matched: @attempt.progress.matched } },
+  }
+}
+
+// The matches below a stop, if a search has started there before.
+fn Searches.recall(self, tree: Tree, schedule: Schedule, stop: Stop) -> List<Attempt>? {
+  proved require @are_right(tree, schedule)
+  claim if result is some(matches) { has_every_match(tree, schedule, stop, matches) }
+
+  (try @results.get(stop.without_findings())).map(below => below.after(stop.attempt.progress))
+}
+
+fn Searches.search(self, tree: Tree, schedule: Schedule, start: Stop) -> List<Attempt> {
+  proved require @are_right(tree, schedule)
   claim has_every_match(tree, schedule, start, result)
 
   var found = Set<Attempt>(), reached = Set<Stop>(), pending: List<Stop> = [start]
@@ -102,7 +118,12 @@ fn search(tree: Tree, schedule: Schedule, start: Stop) -> List<Attempt> {
     }
 
     spec (found_before, reached_before, pending_before) = (found, reached, pending)
-    (matched, onward) = look_in(tree, schedule, stop)
+    (matched, onward) = if @recall(tree, schedule, stop) is some(known) {
+      (known, List<Stop>())
+    } else {
+      look_in(tree, schedule, stop)
+    }
+
     found.extend(matched)
     queue_new(onward, edit reached, edit pending)
     prove every x in found_before.keys() { found.keys().has(x) }
@@ -197,6 +218,7 @@ spec fn is_taken_in(
   }
 }
 
+// Whether all of a stop's matches have been found, or else it has been taken to each of its names.
 spec fn is_searched(
   tree: Tree,
   schedule: Schedule,
@@ -204,6 +226,7 @@ spec fn is_searched(
   found: Set<Attempt>,
   reached: Set<Stop>,
 ) -> Bool {
+  if has_every_match(tree, schedule, stop, found.keys()) { return true }
   stop.folder < tree.entries.size and every id in tree.entries[stop.folder].children {
     is_taken_in(tree, schedule, stop.attempt, id, found.keys(), reached.keys())
   }
@@ -232,7 +255,7 @@ proof fn nothing_is_missed(
 
   decreases max(depth, 0)
 
-  if depth <= 0 { return }
+  if depth <= 0 or has_every_match(tree, schedule, stop, found.keys()) { return }
   prove every id in tree.entries[stop.folder].children {
     every next: Attempt {
       if is_step(schedule, tree.entries[id].name, stop.attempt.after(above), next)
