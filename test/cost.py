@@ -60,3 +60,10 @@ PARTNER = {"partner": lambda client, year: f"../../client {client ^ 1}"}
 try_links("prior years", LIBRARY | PRIOR)
 try_links("years both ways", LIBRARY | PRIOR | NEXT)
 try_links("partners", LIBRARY | PARTNER)
+
+# Many clients, each with a few small folders.
+CLIENTS = 6000
+for client in range(CLIENTS):
+    for year in YEARS[:4]:
+        make_files(f"many/client #{client}/{year}", 2)
+expect_cheap("many", [], [[f"year end 31 March: client #{client}" for client in range(CLIENTS)]])
