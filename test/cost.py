@@ -67,3 +67,4 @@ for client in range(CLIENTS):
     for year in YEARS[:4]:
         make_files(f"many/client #{client}/{year}", 2)
 expect_cheap("many", [], [[f"year end 31 March: client #{client}" for client in range(CLIENTS)]])
+expect_cheap("many", [], [[f"hold: **/client #{client}" for client in range(100)]])
