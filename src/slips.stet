@@ -37,9 +37,17 @@ const punctuation = ascii_set(",;:|([")
 
 // The first line that has a slip's marks, and names nothing in the tree.
 pub fn find_mistake(schedule: Schedule, tree: Tree, found: Classification) -> Mistake? {
+  if schedule.suspects.is_empty() { return none }
+
+  var present = Set<Text>()
+  for entry in tree.entries {
+    key = unicode.name_key(entry.name)
+    if schedule.clients.has(key) { present.add(key) }
+  }
+
   suspect = try schedule.suspects.first_where(suspect => match suspect.subject {
     :rule(position) => found.matches[position].is_empty()
-    :client(key) => not tree.entries.any(entry => unicode.name_key(entry.name) == key)
+    :client(key) => not present.has(key)
   })
 
   Mistake { line: suspect.line, message: "this line matches nothing: {suspect.slip.advice}" }
