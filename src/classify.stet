@@ -111,7 +111,11 @@ pub fn classify(tree: Tree, schedule: Schedule) -> Classification {
   var cache = Searches.new()
   for id in 1..tree.entries.size {
     invariant own.size == id and positions.size == id and cache.are_right(tree, schedule)
-    invariant every done, position in positions { is_position(tree, schedule, done, position) }
+    invariant every done, position in positions {
+      if tree.entries[done].children.last() is some(last) and id <= last {
+        is_position(tree, schedule, done, position)
+      }
+    }
 
     parent = tree.entries[id].parent else panic("only the top has no parent")
     visited = visit(tree, schedule, id, positions[parent], edit cache)
@@ -122,6 +126,9 @@ pub fn classify(tree: Tree, schedule: Schedule) -> Classification {
     own.push(visited.obligation)
     is_unclassified.push(tree.entries[id].children.is_empty() and not visited.position.is_covered)
     positions.push(take visited.position)
+
+    // Every folder may have an attempt for each rule, so they're dropped once it's finished.
+    if tree.entries[parent].children.last() == id { positions[parent].attempts = [] }
   }
 
   Classification { own, matches, is_unclassified }
