@@ -7,7 +7,7 @@ import ./matching { Attempt, gets_to, is_match }
 import ./schedule { Mistake, Schedule }
 import ./searches { matches_below }
 import ./slips
-import ./survey { Survey }
+import ./survey { Survey, leads_to }
 import ./terms
 import ./tree { Id, Tree }
 import ./wording
@@ -27,6 +27,10 @@ pub type Assessment {
     }
   }
 
+  claim every id in 0..@survey.own.size {
+    if has_hold(@survey.tree, @schedule, id) { @survey.own[id].term is :held }
+  }
+
   // No hold has reached a place where there could be links that the survey doesn't know of.
   claim every id, entry in @survey.tree.entries {
     not (@survey.carried[id].term is :held and entry.may_hide_links())
@@ -39,6 +43,14 @@ pub spec fn must_keep(tree: Tree, schedule: Schedule, id: Id, day: Date) -> Bool
   entry.trouble is not none or has_no_rule(tree, schedule, id) or any attempt: Attempt {
     applies(tree, schedule, id, attempt)
       and if attempt.term(schedule) returns term { term.binds_on(day) }
+  }
+}
+
+pub spec fn has_hold(tree: Tree, schedule: Schedule, id: Id) -> Bool {
+  any attempt: Attempt {
+    applies(tree, schedule, id, attempt)
+      and attempt.rule < schedule.rules.size
+      and schedule.rules[attempt.rule].retention is :hold
   }
 }
 
@@ -67,6 +79,12 @@ pub fn Assessment.new(take tree: Tree, take schedule: Schedule) -> Assessment {
     own_term_binds(tree, schedule, id, found.own[id].term, day)
   }
 
+  prove every id in 0..found.own.size {
+    if has_hold(tree, schedule, id) { found.own[id].term is :held }
+  } by {
+    hold_outranks_all(tree, schedule, id, found.own[id].term)
+  }
+
   if slips.find_mistake(schedule, tree, found) is some(mistake) { fail mistake }
 
   surveyed = Survey.new(tree, found.own)
@@ -91,6 +109,29 @@ proof fn own_term_binds(tree: Tree, schedule: Schedule, id: Id, own: terms.Term,
   prove every attempt: Attempt {
     if applies(tree, schedule, id, attempt) { satisfies(own, schedule, attempt) }
   }
+}
+
+proof fn hold_outranks_all(tree: Tree, schedule: Schedule, id: Id, own: terms.Term) {
+  require id < tree.entries.size, is_classified(tree, schedule, id, own)
+  claim if has_hold(tree, schedule, id) { own is :held }
+
+  prove every attempt: Attempt {
+    if applies(tree, schedule, id, attempt) { satisfies(own, schedule, attempt) }
+  }
+}
+
+// Start where a hold applies, and follow any trail of folders and links. If there's a report, the
+// trail ends at nothing whose contents or target the survey couldn't see, whatever other rules
+// apply.
+pub proof fn no_hold_is_in_doubt(assessment: Assessment, trail: [Id]) {
+  require trail.size > 0 and every id in trail { id < assessment.survey.own.size }
+  require has_hold(assessment.survey.tree, assessment.schedule, trail[0])
+  require every at in 1..trail.size { leads_to(assessment.survey.tree, trail[at - 1], trail[at]) }
+  claim if assessment.survey.tree.entries[trail[trail.size - 1]].trouble is some(trouble) {
+    trouble is :unopened(_) | :not_a_document | :broken_link
+  }
+
+  survey.carried_along(assessment.survey, trail, trail.size - 1)
 }
 
 fn explain(doubt: Doubt, surveyed: Survey) -> Text {

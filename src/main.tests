@@ -116,6 +116,12 @@ test "a hold that reaches a folder which can't be listed stops the survey" with 
   })
 }
 
+test "a hold on an unlisted folder stops the survey, though it's kept forever too" with scenarios {
+  with_records(["Acme/2010/a", "Acme/2010!"], ["keep forever: Acme", "hold: Acme"], () => {
+    expect run_command("t s").stderr.starts_with("disposal: s:5: this hold reaches Acme/2010/,")
+  })
+}
+
 test "a hold that could match behind a link to an unlisted folder stops the survey" with scenarios {
   tree = ["Acme/2010/a", "Acme/2010!", "Birch/2010/books/a", "Birch/2011/books -> ../../Acme/2010"]
   with_records(tree, ["hold: Birch/*/books/a"], () => {

@@ -18,7 +18,7 @@ pub type Survey {
   claim every id, entry in @tree.entries { covers(@carried, id, entry) }
   claim every id, entry in @tree.entries { supports(@kept, id, entry) }
 
-spec fn passes(obligations: [Obligation], from: Int, to: Int) -> Bool {
+pub spec fn passes(obligations: [Obligation], from: Int, to: Int) -> Bool {
   0 <= from < obligations.size
     and 0 <= to < obligations.size
     and obligations[from].term.rank() <= obligations[to].term.rank()
@@ -166,7 +166,7 @@ pub proof fn nothing_kept_is_due(survey: Survey, day: Date, trail: [Id], descent
   terms.longer_term_binds(survey.own[trail[0]].term, survey.kept[descent[0]].term, day)
 }
 
-proof fn carried_along(survey: Survey, trail: [Id], steps: Size) {
+pub proof fn carried_along(survey: Survey, trail: [Id], steps: Size) {
   require steps < trail.size, trail[0] < survey.own.size
   require every at in 1..trail.size { leads_to(survey.tree, trail[at - 1], trail[at]) }
   claim passes(survey.carried, trail[0], trail[steps])
