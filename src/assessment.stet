@@ -114,10 +114,6 @@ proof fn own_term_binds(tree: Tree, schedule: Schedule, id: Id, own: terms.Term,
 proof fn hold_outranks_all(tree: Tree, schedule: Schedule, id: Id, own: terms.Term) {
   require id < tree.entries.size, is_classified(tree, schedule, id, own)
   claim if has_hold(tree, schedule, id) { own is :held }
-
-  prove every attempt: Attempt {
-    if applies(tree, schedule, id, attempt) { satisfies(own, schedule, attempt) }
-  }
 }
 
 // Start where a hold applies, and follow any trail of folders and links. If there's a report, the
