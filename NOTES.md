@@ -13,8 +13,20 @@
 - **What if a folder can't be listed?** It may hold links to anything. If a hold covers it, or could
   match something in it, the survey refuses to report. Otherwise the survey reports, warns at the top
   and exits with 1. The same goes for a link that the system won't let it follow.
+- **Should a folder outside the tree be searched for links back into it?** Taken as no. If a held
+  link leads to such a folder, and a link in there leads to an old document in the tree, that document
+  is listed as due. There's only a note that the first link leads out, and the exit code is 0. The
+  survey could instead search such folders, or refuse to report when a hold leads to one.
+- **How much should a broken link keep?** Taken as the folders on its way, but not what else is in
+  them. So if its document's folder was renamed, that folder can be listed as due, even if the link is
+  held. The link needs attention, and the exit code is 1. The survey could instead keep all of the
+  last folder that the link reached, or refuse to report when the link is held.
+- **How much should a rule keep when it matches through a link?** Taken as the link and all of its
+  folder. With `keep forever: **/deeds`, a link to a year that has deeds keeps that whole year
+  forever. Keeping just the deeds and the way to them would free more.
 - **What is a client's closing date?** Taken as the day the engagement ended. It starts the periods
-  that are written `after closing`, and never shortens another.
+  that are written `after closing`, and never shortens another. Any date that exists is accepted, so
+  `0219-06-30` for `2019-06-30` makes them due at once. Years before 1900 could be refused.
 - **What are the "largest" folders?** Taken in both senses: only the outermost due folders are
   listed, and those with the most bytes come first.
 
@@ -38,8 +50,8 @@
 - A rule or a hold that matches a path through a link to a folder keeps that link and all of that
   folder. It doesn't classify the link.
 - A broken link keeps the folders on its way, since its document may have been renamed there.
-- A link to a folder above the tree keeps the whole tree. Any other link that ends outside is noted
-  and judged by its own path. Links that are stored outside the tree keep nothing in it.
+- A link to a folder above the tree keeps the whole tree, and a path through it is read as if it led
+  to the surveyed folder. Any other link that ends outside is noted and judged by its own path.
 - A copy is a separate document, judged by its own path. So copy a tree with its links intact.
 - A year is four digits from 1900 to 2099, or a span joined by -, – or _. A name with several years
   counts as the latest.
@@ -47,6 +59,7 @@
   next year's last two digits always do, as in `2018:19`, and so does its last digit if no letter
   comes between. Any two digits do after a dash, `_` or `to`, as in `2015 to 18`. So a name like
   `2018 - 31 March` is kept too long.
+- Ignoring capitals makes `ß` the same as `ss`, so it takes `??` to match it, as it does for `İ`.
 - A client has one year end. If it has changed, give the one that's later in the calendar year.
   29 February means the last day of February.
 - A period that starts on a month's last day ends on a month's last day. One that would end after

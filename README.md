@@ -26,7 +26,8 @@ A report begins like this, and goes on to the holds, the totals and what needs a
       2027-04-01    1.3 MB  2 files  Acme Ltd/2017/
 
 It exits with 0, or with 1 if anything is unreadable or unclassified, or with 2 if there's no report.
-A million files take about 9 seconds and 400 MB once the disk's cache is warm.
+A million files take about 9 seconds and 400 MB once the disk's cache is warm. It can be much
+slower if a rule names a link before its `**`, and many such links reach one large folder.
 
 ## The schedule
 
@@ -72,8 +73,8 @@ Proved, for any tree and any schedule as they were read:
 - No date in the calendar is early: on that day and after it, the same holds of the folder.
 - A period that a rule gives runs its whole length from the client's year end or closing date. One
   that starts at closing never ends for a client who's open.
-- No report is made while anything that's held is a folder that couldn't be listed, or may hide a
-  link in some other way.
+- No report is made while a hold reaches, through any folders and links, a folder that couldn't be
+  listed, or anything else that may hide a link.
 - A tree's parents, children and order agree. The entries found below a folder are just those in it.
 - Reading a schedule skips no line. Each that isn't blank or a comment adds a rule or a client, or
   else the schedule is refused.
@@ -86,13 +87,15 @@ The proofs stop at these jobs, which are only tested:
 - Reading the disk, and following its links. That includes that files' dates make no difference.
 - Stopping for a line that matches nothing, or for a hold that might match inside an unlisted folder.
 - That nothing is kept longer than it need be, and that a good schedule gets a report.
-- The rest of the report's text: the printed paths and dates, the sums of sizes, the delays, how far
-  the calendar looks, the warnings and the exit code.
+- The rest of the report's text: printing those lists, with their paths and dates, the sums of sizes,
+  the delays, how far the calendar looks, what needs attention, the warnings and the exit code.
 
 Nothing can tell that a well-formed schedule says what she meant. A `keep` line that's misspelled
 gets a warning at the top of the report, and protects nothing.
 
-A slow model is compared with the due list, the calendar, `--why`, the sizes and the exit code, on
-drawn trees and schedules. Another test deletes the due folders, and looks for anything lost. Denied
-permissions are tried on a simulated disk and on a real one. Under root, that script gives up the
-capabilities that override a file's mode. Access lists and network shares aren't tried.
+A slow model is compared with the due list, the calendar, `--why`, the sizes, what needs attention
+and the exit code, on drawn trees and schedules. Another test deletes the due folders, and looks for
+anything lost. test/cost.py checks that long schedules and webs of links don't multiply the time or
+memory. Denied permissions are tried on a simulated disk and on a real one. Under root, that script
+gives up the capabilities that override a file's mode. A disk that ignores capitals is only
+simulated, and access lists and network shares aren't tried.
