@@ -91,6 +91,13 @@ for mode in [0o000, 0o100, 0o400]:
     expect_refusal(survey("clients", mode), "access is denied")
 expect_refusal(survey("schedule", 0o000), "access is denied")
 
+# The folders above the working one needn't be searchable.
+os.makedirs("locked/office/clients/Acme/2010")
+locked = os.path.abspath("locked")
+os.chdir("locked/office")
+expect_report(survey(locked, 0o000), ["Acme/"], [], False)
+os.chdir("../..")
+
 # A link into a folder that can't be searched, and into one that can be searched but not listed.
 os.symlink("../2011/x/a", "clients/Acme/2012/link")
 unfollowed = "a link that can't be followed: access is denied Acme/2012/link"
