@@ -52,6 +52,7 @@
 - A broken link keeps the folders on its way, since its document may have been renamed there.
 - A link to a folder above the tree keeps the whole tree, and a path through it is read as if it led
   to the surveyed folder. Any other link that ends outside is noted and judged by its own path.
+- No link can be followed unless every folder above the tree can be searched.
 - A copy is a separate document, judged by its own path. So copy a tree with its links intact.
 - A year is four digits from 1900 to 2099, or a span joined by -, – or _. A name with several years
   counts as the latest.

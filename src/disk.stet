@@ -24,29 +24,35 @@ pub fn read_tree(path: Path) -> Tree {
   })
 
   top_place = links.place_of(io.real_path(path))
-  above = links.lineage(top_place)
   for id in scan.tree.ids() {
-    if scan.tree.entries[id].kind is :link { scan.trace_link(id, top_place, above) }
+    if scan.tree.entries[id].kind is :link { scan.trace_link(id, top_place) }
   }
 
   scan.tree
 }
 
-// `above` has the folders that the tree is in.
-fn Scan.trace_link(edit self, id: Id, top_place: Place, above: [Identity]) {
+fn Scan.trace_link(edit self, id: Id, top_place: Place) {
   journey = links.follow(top_place + links.place_of(@tree.path(id)))
   @tree.set_way(id, journey.passed.filter_map(passed => @documents.get(passed)))
   match journey.ending {
     :arrives(place, identity) => if @documents.get(identity) is some(target) {
       @tree.set_target(id, target)
-    } else if above.has(identity) {
-      @tree.set_target(id, top)  // A folder above the tree has all of the tree in it.
     } else {
-      folders = links.lineage(place) catch e { return @tree.mark(id, :unfollowed(e.reason)) }
-      if folders.any(folder => @documents.has(folder)) { @tree.mark(id, :unseen_target) }
+      @trace_unfound(id, place, identity, top_place) catch e {
+        @tree.mark(id, :unfollowed(e.reason))
+      }
     }
     :broken => @tree.mark(id, :broken_link)
     :failed(reason) => @tree.mark(id, :unfollowed(reason))
+  }
+}
+
+// The link ends at this place, which the walk didn't find.
+fn Scan.trace_unfound(edit self, id: Id, place: Place, identity: Identity, top_place: Place) {
+  if links.lineage(top_place).has(identity) {
+    @tree.set_target(id, top)  // A folder above the tree has all of the tree in it.
+  } else if links.lineage(place).any(folder => @documents.has(folder)) {
+    @tree.mark(id, :unseen_target)
   }
 }
 
