@@ -136,6 +136,57 @@ test "a held link to the folder above keeps the tree, in any capitals" with scen
   })
 }
 
+test "a held link to an outside folder keeps what's linked from there" with scenarios {
+  tree = [
+    "Acme/2010/lease.pdf",
+    "Acme/2011/a",
+    "Acme/2014/bundle -> /here/out",
+    "../out/lease.pdf -> ../t/Acme/2010/lease.pdf",
+  ]
+  with_records(tree, ["hold: Acme/2014"], () => {
+    expect section("Folders") == ["11 B  1 file  Acme/2011/"]
+    expect run_command("t s --on 2027-01-09 --why Acme/2010/lease.pdf") == CommandResult {
+      stdout: """
+        Acme/2010/lease.pdf isn't due on 2027-01-09
+          on hold  line 4  Acme/2010/lease.pdf  (linked from Acme/2014/bundle)
+
+        """,
+    }
+  })
+}
+
+test "a period is carried through further outside folders, and round their cycles" with scenarios {
+  tree = [
+    "Acme/2010/lease.pdf",
+    "Acme/2024/bundle -> /here/A",
+    "../A/sub/more -> ../../B",
+    "../B/again -> ../A",
+    "../B/lease.pdf -> ../t/Acme/2010/lease.pdf",
+  ]
+  with_records(tree, () => {
+    expect section("Folders", day: "2031-03-31") == ["none"]
+    expect section("Folders", day: "2031-04-01") == ["19 B  2 files  Acme/"]
+  })
+}
+
+test "an outside folder of plain files changes nothing, until it has a broken link" with scenarios {
+  tree = ["Acme/2010/a", "Acme/2014/templates -> /here/out", "../out/a", "../out/x/b"]
+  with_records(tree, ["hold: Acme/2014"], () => {
+    expect section("Folders") == ["11 B  1 file  Acme/2010/"]
+    expect section("All files")
+      == ["11 B  1 file  due, in the folders listed above", " 0 B  1 file  on hold"]
+    expect section("Notes")
+      == ["Acme/2014/templates leads out of the tree, where nothing was surveyed"]
+    expect run_command("t s").exit_code == 0
+
+    make_tree(["../out/x/l -> gone"])
+    expect run_command("t s") == refusal(
+      "s:4: this hold reaches Acme/2014/templates, which may link to any other document, "
+        + "and can't be followed: /here/out/x/l (a broken link)"
+    )
+  })
+}
+
 test "a held file that can't be opened hides no links, so the survey goes on" with scenarios {
   with_records(["Acme/2010/a", "Acme/2010/a!", "Birch/2010/a"], ["hold: Acme"], () => {
     expect section("Folders") == ["12 B  1 file  Birch/"]
