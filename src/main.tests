@@ -550,9 +550,9 @@ fn expect_why(practice: Practice, due_days: Map<Text, Text>, day: Str, path: Str
   expect shown.join(" ") == ([Text(path)] + inside).map(each => due_days[each]).join(" ")
 }
 
-fn expect_model(seed: u64) {
+fn expect_model(seed: u64, has_outside: Bool) {
   var rng = random.new(seed)
-  practice = practices.draw(edit rng)
+  practice = practices.draw(edit rng, has_outside)
   due_days = practice.due_days()
 
   // Most days are ones on which something comes due, or the day before.
@@ -576,12 +576,18 @@ fn expect_model(seed: u64) {
 }
 
 test "the due folders, the calendar and --why are the model's, in 300 practices" with scenarios {
-  expect_model(u64(each(0..300)))
+  expect_model(u64(each(0..300)), has_outside: false)
 }
 
-test "the due folders, the calendar and --why are the model's, in any practice" (seed: u64)
-    with scenarios {
-  expect_model(seed)
+test "they're the model's too in 300 practices whose links leave the tree" with scenarios {
+  expect_model(u64(each(0..300)), has_outside: true)
+}
+
+test "the due folders, the calendar and --why are the model's, in any practice" (
+  seed: u64,
+  has_outside: Bool,
+) with scenarios {
+  expect_model(seed, has_outside)
 }
 
 test "a link to a broken link keeps its folder" with scenarios {

@@ -15,8 +15,11 @@ pub type Order = after_year_end(years: Int) | after_closing(years: Int) | foreve
 // `steps` are the names in the line's path. The last is never **.
 pub data Line { order: Order, steps: List<Text> }
 
-// The surveyed folder has the path "", and isn't among the items.
-pub data Practice { items: List<Item> = [], lines: List<Line> = [] }
+// The surveyed folder has the path "", and isn't among the items. The paths of what's `outside` it
+// start with "../".
+pub data Practice { items: List<Item> = [], outside: List<Item> = [], lines: List<Line> = [] }
+
+pub fn Practice.everything(self) -> List<Item> { @items + @outside }
 
 pub const client_lines = [
   "year end 31 March: Acme",
@@ -46,7 +49,7 @@ pub fn Practice.items_in(self, folder: Str) -> List<Item> {
 
 // Where a path ends, once any links are followed.
 fn Practice.resolve(self, path: Str) -> Text {
-  if @items.first_where(item => item.path == path)?.shape is some(:link(to)) {
+  if @everything().first_where(item => item.path == path)?.shape is some(:link(to)) {
     @resolve(to)
   } else {
     path
@@ -105,12 +108,13 @@ fn due_by(order: Order, path: Match) -> Text {
   }
 }
 
-// All that an obligation on this path covers.
+// All that an obligation on this path covers: whatever can be opened from it, wherever that is.
 fn Practice.covered_by(self, start: Str) -> List<Item> {
-  var covered = @items.filter(item => item.path == start), done = 0
+  everything = @everything()
+  var covered = everything.filter(item => item.path == start), done = 0
   while done < covered.size {
     from = copy covered[done]
-    for item in @items {
+    for item in everything {
       is_covered = is_at_or_in(item.path, from.path)
         or from.shape == :link(item.path)
         or (from.shape is :file(_) and from.shape == item.shape)
@@ -124,10 +128,31 @@ fn Practice.covered_by(self, start: Str) -> List<Item> {
 }
 
 // A link to a broken link leads to nothing either.
+fn Practice.is_broken(self, item: Item) -> Bool {
+  @everything().any(end => end.path == @resolve(item.path) and end.shape is :broken_link(_))
+}
+
+fn is_unlisted(item: Item) -> Bool { item.is_denied and item.shape is :folder }
+
+// Whether this is a link to an outside folder, from which a broken link or an unlisted folder can
+// be reached without coming back into the tree.
+fn Practice.cannot_be_followed(self, link: Item) -> Bool {
+  var ends: List<Text> = [@resolve(link.path)], done = 0
+  while done < ends.size {
+    end = copy ends[done]
+    for item in @outside.filter(item => is_at_or_in(item.path, end)) {
+      if is_unlisted(item) or @is_broken(item) { return not @is_broken(link) }
+      ends.push_unique(@resolve(item.path))
+    }
+
+    done += 1
+  }
+
+  false
+}
+
 fn Practice.is_unreadable(self, item: Item) -> Bool {
-  item.is_denied
-    or item.shape is :pipe
-    or @items.any(end => end.path == @resolve(item.path) and end.shape is :broken_link(_))
+  item.is_denied or item.shape is :pipe or @is_broken(item) or @cannot_be_followed(item)
 }
 
 // The files, links and empty folders that no line covers by their own paths.
@@ -169,15 +194,16 @@ pub fn Practice.due_days(self) -> Map<Text, Text> {
   days
 }
 
-// Whether a hold matches nothing, or may reach into a folder that can't be listed.
+// Whether a hold matches nothing, or may reach into a folder that can't be listed or a link that
+// can't be followed.
 pub fn Practice.has_doubtful_hold(self) -> Bool {
-  unlisted = @items.filter(item => item.is_denied and item.shape is :folder)
+  hiding = @items.filter(item => is_unlisted(item) or @cannot_be_followed(item))
   @lines.filter(line => line.order is :hold).any(line => {
     held = @matches(line.steps).flat_map(path => @covered_by(path.link else path.at))
     searched = List.filled_by(line.steps.size, count => @matches(line.steps[..count])).join([])
     held.is_empty()
-      or unlisted.any(
-        item => held.has(item) or searched.any(path => @resolve(path.at) == item.path)
+      or hiding.any(
+        item => held.has(item) or searched.any(path => @resolve(path.at) == @resolve(item.path))
       )
   })
 }

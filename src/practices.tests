@@ -11,7 +11,7 @@ const steps = ["*", "**", "**", "deeds", "misc", "2010"]
 
 fn one_of(edit rng: Rng, choices: [Str]) -> Text { choices[rng.below(choices.size)] }
 
-pub fn draw(edit rng: Rng) -> Practice {
+pub fn draw(edit rng: Rng, has_outside: Bool) -> Practice {
   var practice = Practice {}
   for _ in 0..rng.between(5, 24) { add_item(edit rng, edit practice) }
 
@@ -31,7 +31,40 @@ pub fn draw(edit rng: Rng) -> Practice {
 
   for _ in 0..rng.between(1, 4) { practice.lines.push(draw_line(edit rng)) }
   rng.shuffle(edit practice.lines)
+  if has_outside { add_outside(edit rng, edit practice) }
   practice
+}
+
+// Their names are ones that the rules would match, if they were in the tree.
+const outside_folders = ["../A", "../A/2010", "../A/2010/Deeds", "../B", "../B/misc", "../C"]
+
+// Adds folders beside the tree, with links from it to them, among them and back.
+fn add_outside(edit rng: Rng, edit practice: Practice) {
+  for path in outside_folders { practice.outside.push(Item { path, shape: :folder }) }
+  if rng.chance(0.15) {
+    path = "{one_of(edit rng, outside_folders)}/locked"
+    practice.outside.push(Item { path, shape: :folder, is_denied: true })
+  }
+
+  homes = practice.items
+    .filter(item => item.shape is :folder and not item.is_denied)
+    .map(item => item.path)
+  for number in 0..rng.between(3, 12) {
+    out_there = copy practice.outside[rng.below(practice.outside.size)].path
+    if rng.chance(0.35) and rng.choice(homes) is some(home) {
+      practice.items.push(Item { path: "{home}/out{number}", shape: :link(out_there) })
+      continue
+    }
+
+    path = "{one_of(edit rng, outside_folders)}/n{number}"
+    shape = if rng.chance(0.3) or homes.is_empty() {
+      :link(out_there)
+    } else {
+      draw_shape(edit rng, practice.items, homes, path)
+    }
+
+    practice.outside.push(Item { path, shape })
+  }
 }
 
 fn add_item(edit rng: Rng, edit practice: Practice) {
@@ -89,10 +122,10 @@ fn draw_line(edit rng: Rng) -> Line {
   Line { order, steps: path }
 }
 
-// Makes the practice's items below the folder t.
+// Makes the practice's items below the folder t, and beside it.
 pub fn make_items(practice: Practice) {
-  for item in practice.items {
-    up = "../".repeat(item.path.count("/"))
+  for item in practice.everything() {
+    up = if item.path.starts_with("../") { "/here/t/" } else { "../".repeat(item.path.count("/")) }
     make_tree([
       match item.shape {
         :folder => "{item.path}/"
@@ -108,7 +141,7 @@ pub fn make_items(practice: Practice) {
     ])
   }
 
-  for item in practice.items {
+  for item in practice.everything() {
     if item.is_denied { make_tree(["{item.path}!"]) }
   }
 }
