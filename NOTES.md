@@ -13,10 +13,6 @@
 - **What if a folder can't be listed?** It may hold links to anything. If a hold covers it, or could
   match something in it, the survey refuses to report. Otherwise the survey reports, warns at the top
   and exits with 1. The same goes for a link that the system won't let it follow.
-- **Should a folder outside the tree be searched for links back into it?** Taken as no. If a held
-  link leads to such a folder, and a link in there leads to an old document in the tree, that document
-  is listed as due. There's only a note that the first link leads out, and the exit code is 0. The
-  survey could instead search such folders, or refuse to report when a hold leads to one.
 - **How much should a broken link keep?** Taken as the folders on its way, but not what else is in
   them. So if its document's folder was renamed, that folder can be listed as due, even if the link is
   held. The link needs attention, and the exit code is 1. The survey could instead keep all of the
@@ -39,6 +35,8 @@
 5. No period ends early, whatever the month's length or the year end.
 6. A mistake in the schedule stops the survey. No line is skipped or guessed at.
 7. The survey never changes or removes a file.
+8. Nothing in the tree that can be opened through a kept or held link is listed as due, even if the
+   way to it leaves the tree.
 
 ## Other rules
 - Readable means that a folder can be listed, a file can be opened, or a link leads to something.
@@ -51,7 +49,15 @@
   folder. It doesn't classify the link.
 - A broken link keeps the folders on its way, since its document may have been renamed there.
 - A link to a folder above the tree keeps the whole tree, and a path through it is read as if it led
-  to the surveyed folder. Any other link that ends outside is noted and judged by its own path.
+  to the surveyed folder. What else is in that folder isn't searched, since it could keep no more.
+- Any other link that ends outside is judged by its own path, and noted if it can be followed. A link
+  to an outside folder keeps what the symbolic and hard links there lead to or pass, at any depth and
+  through further outside folders. It's the link in the tree that's given as "linked from".
+- Nothing outside is listed, counted or matched against the schedule, so no line matches a path that
+  goes through an outside folder, even one that comes back.
+- If an outside folder can't be listed, or has a name that can't be examined or a link that's broken
+  or can't be followed, each link that reaches it from the tree can't be followed. The message names
+  the nearest such place. The link still keeps whatever was found. Files out there needn't open.
 - No link can be followed unless every folder above the tree can be searched.
 - A copy is a separate document, judged by its own path. So copy a tree with its links intact.
 - A year is four digits from 1900 to 2099, or a span joined by -, – or _. A name with several years

@@ -120,7 +120,7 @@ proof fn hold_outranks_all(tree: Tree, schedule: Schedule, id: Id, own: terms.Te
 // trail ends at nothing whose contents or target the survey couldn't see, whatever other rules
 // apply.
 pub proof fn no_hold_is_in_doubt(assessment: Assessment, trail: [Id]) {
-  require trail.size > 0 and every id in trail { id < assessment.survey.own.size }
+  require trail.size > 0 and trail[trail.size - 1] < assessment.survey.own.size
   require has_hold(assessment.survey.tree, assessment.schedule, trail[0])
   require every at in 1..trail.size { leads_to(assessment.survey.tree, trail[at - 1], trail[at]) }
   claim if assessment.survey.tree.entries[trail[trail.size - 1]].trouble is some(trouble) {
@@ -135,7 +135,12 @@ fn explain(doubt: Doubt, surveyed: Survey) -> Text {
     :matches_nothing => "this hold matches nothing, so it would protect nothing"
     :may_miss_links(id) => {
       path = wording.path(surveyed.tree, id)
-      "this hold reaches {path}, which can't be read and may link to any other document"
+      if surveyed.tree.entries[id].trouble is some(:fault_outside(fault)) {
+        "this hold reaches {path}, which may link to any other document, "
+          + "and can't be followed: {wording.place_at_fault(fault.value)}"
+      } else {
+        "this hold reaches {path}, which can't be read and may link to any other document"
+      }
     }
   }
 }

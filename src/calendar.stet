@@ -9,14 +9,14 @@ pub data Event { date: Date, folder: Id }
 pub fn upcoming(survey: Survey, day: Date) -> List<Event> {
   // Each date is the first on which all of its folder is due.
   claim every event in result {
-    event.folder < survey.kept.size
+    event.folder < survey.own.size
       and day < event.date
       and survey.is_outermost_due_folder(event.folder, event.date)
       and every other: Date { survey.is_due(event.folder, other) == (event.date <= other) }
   }
 
   // No such folder is left out.
-  claim every folder in 0..survey.kept.size {
+  claim every folder in 0..survey.own.size {
     if survey.kept[folder].term.due_date() is some(date)
         and day < date
         and survey.is_outermost_due_folder(folder, date) {

@@ -5,9 +5,16 @@ import io
 import system { FsError }
 import unix { Metadata }
 import ./links { Identity, Place }
-import ./tree { Entry, Id, Kind, Tree, Trouble, top }
+import ./tree { Entry, Fault, Id, Kind, OutsideFolder, Tree, Trouble, top }
 
-type Scan { tree: Tree, documents: Map<Identity, Id> }
+// `outside` has the outside folders that were reached, in the order of `Tree.outside`. They go by
+// place and not by identity, since a folder that's mounted twice has links that lead two ways.
+type Scan {
+  tree: Tree,
+  documents: Map<Identity, Id>,
+  outside: Map<Place, Size> = Map(),
+  unsearched: Deque<Place> = Deque(),
+}
 
 pub fn read_tree(path: Path) -> Tree {
   folder = io.Folder.open_to_read(path)
@@ -28,31 +35,111 @@ pub fn read_tree(path: Path) -> Tree {
     if scan.tree.entries[id].kind is :link { scan.trace_link(id, top_place) }
   }
 
+  while scan.unsearched.pop_front() is some(place) {
+    searched = scan.search_outside(place, top_place)
+    scan.tree.add_outside(searched)
+  }
+
+  mark_faults_outside(edit scan.tree)
   scan.tree
 }
 
+// What a link, or a name in an outside folder, leads to.
+type End = entry(Id) | outside_folder(Size) | outside_file | unknown(Trouble)
+
 fn Scan.trace_link(edit self, id: Id, top_place: Place) {
-  journey = links.follow(top_place + links.place_of(@tree.path(id)))
-  @tree.set_way(id, journey.passed.filter_map(passed => @documents.get(passed)))
-  match journey.ending {
-    :arrives(place, identity) => if @documents.get(identity) is some(target) {
-      @tree.set_target(id, target)
-    } else {
-      @trace_unfound(id, place, identity, top_place) catch e {
-        @tree.mark(id, :unfollowed(e.reason))
-      }
-    }
-    :broken => @tree.mark(id, :broken_link)
-    :failed(reason) => @tree.mark(id, :unfollowed(reason))
+  (way, end) = @trace(top_place + links.place_of(@tree.path(id)), top_place)
+  @tree.set_way(id, way)
+  match end {
+    :entry(target) => @tree.set_target(id, target)
+    :outside_folder(exit) => @tree.set_exit(id, exit)
+    :outside_file => {}
+    :unknown(trouble) => @tree.mark(id, trouble)
   }
 }
 
-// The link ends at this place, which the walk didn't find.
-fn Scan.trace_unfound(edit self, id: Id, place: Place, identity: Identity, top_place: Place) {
-  if links.lineage(top_place).has(identity) {
-    @tree.set_target(id, top)  // A folder above the tree has all of the tree in it.
-  } else if links.lineage(place).any(folder => @documents.has(folder)) {
-    @tree.mark(id, :unseen_target)
+// The entries that the link at this place passes, and its end.
+fn Scan.trace(edit self, link: Place, top_place: Place) -> (List<Id>, End) {
+  journey = links.follow(link)
+  end: End = match journey.ending {
+    :arrives(place, metadata) => @arrive(place, metadata, top_place) catch e {
+      :unknown(:unfollowed(e.reason))
+    }
+    :broken => :unknown(:broken_link)
+    :failed(reason) => :unknown(:unfollowed(reason))
+  }
+
+  (journey.passed.filter_map(passed => @documents.get(passed)), end)
+}
+
+fn Scan.arrive(edit self, place: Place, metadata: Metadata, top_place: Place) -> End {
+  identity = links.identity(metadata)
+  if not @documents.has(identity) {
+    // A folder above the tree has all of the tree in it.
+    if links.lineage(top_place).has(identity) { return :entry(top) }
+    if links.lineage(place).any(folder => @documents.has(folder)) {
+      return :unknown(:unseen_target)
+    }
+  }
+
+  @locate(place, metadata)
+}
+
+// Says what's at a place that isn't a link. An outside folder that's new is left to be searched.
+fn Scan.locate(edit self, place: Place, metadata: Metadata) -> End {
+  if @documents.get(links.identity(metadata)) is some(id) { return :entry(id) }
+  if metadata.kind is not :folder { return :outside_file }
+  if not @outside.has(place) { @unsearched.push_back(place) }
+  :outside_folder(@outside.get_or_insert(place, @outside.size))
+}
+
+// Looks at each name in an outside folder. It goes on after a fault, as the rest may lead back too.
+fn Scan.search_outside(edit self, take place: Place, top_place: Place) -> OutsideFolder {
+  (folder, names) = {
+    opened = links.open_folder(place)
+    (opened, opened.list_names())
+  } catch e {
+    return OutsideFolder { fault: fault_at(place, :unlisted(e.reason)) }
+  }
+
+  var found = OutsideFolder {}
+  for name in names {
+    place.push(name)
+    (way, end) = {
+      metadata = file_details.metadata_in(folder, name) else fail folder.error(name, :changed)
+      if metadata.kind is :link { @trace(place, top_place) } else { ([], @locate(place, metadata)) }
+    } catch e {
+      ([], :unknown(:unexamined(e.reason)))
+    }
+
+    found.way.extend(way)
+    match end {
+      :entry(target) => found.targets.push(target)
+      :outside_folder(next) => found.onward.push(next)
+      :outside_file => {}
+      :unknown(trouble) => if found.fault is none { found.fault = fault_at(place, trouble) }
+    }
+
+    _ = place.pop()
+  }
+
+  found
+}
+
+fn fault_at(place: Place, trouble: Trouble) -> Frozen<Fault> {
+  Frozen.of(Fault { path: links.text_of(place), trouble })
+}
+
+// A link can't be followed if there's a fault anywhere in the outside folders that it reaches.
+fn mark_faults_outside(edit tree: Tree) {
+  faulty = tree.nearest_outside(folder => folder.fault is not none)
+  for id in 0..tree.entries.size {
+    exit = tree.entries[id].exit else continue
+    position = faulty[exit] else continue
+    tree.mark(
+      id,
+      :fault_outside(tree.outside[position].fault else panic("it was found by its fault")),
+    )
   }
 }
 

@@ -14,7 +14,7 @@ pub fn identity(metadata: Metadata) -> Identity { (metadata.device, metadata.ino
 // The names of an absolute path that has no links before its last name.
 pub type Place = List<Text>
 
-pub type Ending = arrives(Place, Identity) | broken | failed(FsError)
+pub type Ending = arrives(Place, Metadata) | broken | failed(FsError)
 
 // `passed` has each folder, link and file that was looked up.
 pub data Journey { passed: List<Identity>, ending: Ending }
@@ -27,6 +27,8 @@ const max_path_bytes = 4000
 pub fn place_of(path: Str) -> Place {
   path.split('/').filter(name => name != "").map(name => Text(name))
 }
+
+pub fn text_of(place: [Text]) -> Text { "/" + place.join("/") }
 
 pub fn follow(link: Place) -> Journey {
   var passed = List<Identity>()
@@ -59,7 +61,7 @@ fn travel(link: Place, edit passed: List<Identity>) -> Ending {
   }
 
   destination = examine(here) else return :broken
-  :arrives(here, identity(destination))
+  :arrives(here, destination)
 }
 
 // The folders that a place is in, from the root down. Places are compared by these, since a disk
@@ -76,12 +78,12 @@ pub fn lineage(place: Place) -> List<Identity> {
 
 fn examine(place: [Text]) -> Metadata? {
   if names_that_fit(place) == place.size { return file_details.metadata(path_of(place), false) }
-  file_details.metadata_in(open_folder_of(place), place[place.size - 1])
+  file_details.metadata_in(open_folder(place[..place.size - 1]), place[place.size - 1])
 }
 
 fn target_of(link: [Text]) -> List<u8> {
   if names_that_fit(link) == link.size { return file_details.link_target(path_of(link)) }
-  file_details.link_target_in(open_folder_of(link), link[link.size - 1])
+  file_details.link_target_in(open_folder(link[..link.size - 1]), link[link.size - 1])
 }
 
 // How many of a place's first names can be given as one path.
@@ -96,13 +98,12 @@ fn names_that_fit(place: [Text]) -> Size {
 }
 
 // Goes a name at a time once the path is too long.
-fn open_folder_of(place: [Text]) -> io.Folder {
-  names = place[..place.size - 1]
-  fitting = names_that_fit(names)
-  var folder = io.Folder.open_to_read(path_of(names[..fitting]))
-  for name in names[fitting..] { folder = folder.subfolder(name) }
+pub fn open_folder(place: [Text]) -> io.Folder {
+  fitting = names_that_fit(place)
+  var folder = io.Folder.open_to_read(path_of(place[..fitting]))
+  for name in place[fitting..] { folder = folder.subfolder(name) }
   folder
 }
 
-// A link's text chooses this path, which is only ever examined. No file is opened by it.
-fn path_of(place: [Text]) -> Path { system.any_path("/" + place.join("/")) }
+// A link's text chooses this path, which is only ever examined or listed. No file is opened by it.
+fn path_of(place: [Text]) -> Path { system.any_path(text_of(place)) }

@@ -25,25 +25,28 @@ pub spec fn is_honored(obligations: [Obligation], tie: Tie) -> Bool {
 }
 
 // Gives each entry the longest obligation that can reach it along the ties, which may form cycles.
-pub fn spread(own: [Obligation], ties: [Tie]) -> List<Obligation> {
-  claim result.size == own.size
+// Any places from `own.size` up to `count` have no obligation of their own, and only pass them on.
+pub fn spread(own: [Obligation], ties: [Tie], count: Size) -> List<Obligation> {
+  require own.size <= count
+  claim result.size == count
   claim every id in 0..own.size { own[id].term.rank() <= result[id].term.rank() }
   claim every tie in ties { is_honored(result, tie) }
 
-  outgoing = group_by_start(ties, own.size)
-  var longest = copy own
+  outgoing = group_by_start(ties, count)
+  var longest =
+    List.filled_by(count, id => own.get(id) else Obligation { term: :nothing, source: id })
 
   // The longest terms are taken first, so no entry's is raised twice.
-  var pending = List.filled_by(own.size, id => id)
+  var pending = List.filled_by(count, id => id)
   prove every tie in ties { pending[tie.from] == tie.from and pending.has(tie.from) }
-  pending.sort_by_int(id => own[id].term.rank())
+  pending.sort_by_int(id => longest[id].term.rank())
   while pending.pop() is some(from) {
     // Only a tie that starts at a pending entry can still be broken.
     invariant every tie in ties { pending.has(tie.from) or is_honored(longest, tie) }
 
     obligation = longest[from]
     for at, tie in outgoing[from] {
-      invariant longest.size == own.size and longest[from] == obligation
+      invariant longest.size == count and longest[from] == obligation
       invariant every done in outgoing[from][..at] { is_honored(longest, done) }
       invariant every other in ties {
         other.from == from or pending.has(other.from) or is_honored(longest, other)

@@ -12,7 +12,7 @@ test "spreading agrees with passing terms along until nothing changes" (
     }
   }
 
-  for id, obligation in spread(own, pairs.map(((from, to)) => Tie { from, to })) {
+  for id, obligation in spread(own, pairs.map(((from, to)) => Tie { from, to }), 6) {
     expect obligation.term == expected[id]
     expect own[obligation.source].term == expected[id]
   }

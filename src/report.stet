@@ -219,9 +219,13 @@ fn Report.notes_section(self) -> Text {
   var notes = ""
   for rule in @idle_rules() { notes.add("  {describe(rule)} matches nothing\n") }
 
+  ways_back =
+    @tree().nearest_outside(folder => not (folder.targets.is_empty() and folder.way.is_empty()))
   for id, entry in @tree().entries {
     if entry.kind is :link and entry.target is none and entry.trouble is none {
-      notes.add("  {@path(id)} leads out of the tree, where nothing was surveyed\n")
+      leads_back = entry.exit is some(exit) and ways_back[exit] is not none
+      exception = if leads_back { " except the links that lead back in" } else { "" }
+      notes.add("  {@path(id)} leads out of the tree, where nothing was surveyed{exception}\n")
     }
   }
 

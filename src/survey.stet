@@ -2,21 +2,30 @@
 import time { Date }
 import ./obligations { Obligation, Tie, spread }
 import ./terms
-import ./tree { Entry, Id, Tree, top }
+import ./tree { Entry, Id, OutsideFolder, Tree, top }
 
-// Each list has an obligation for each entry.
+// Each list has an obligation for each entry. In `carried` and `kept`, those of the outside folders
+// come next, so that many links to a folder with many ways back need few ties.
 pub type Survey {
   pub readonly tree: Tree,
   pub readonly own: List<Obligation>,      // what the entry's path and condition ask for
   pub readonly carried: List<Obligation>,  // the longest that covers the entry and all that's in it
   pub readonly kept: List<Obligation>,     // the longest that its removal would break
 }
-  claim @own.size == @tree.entries.size and @carried.size == @own.size and @kept.size == @own.size
-  claim every id in 0..@own.size {
-    @own[id].term.rank() <= @carried[id].term.rank() <= @kept[id].term.rank()
-  }
+  claim @own.size == @tree.entries.size
+  claim @carried.size == @own.size + @tree.outside.size and @kept.size == @carried.size
+  claim every id in 0..@own.size { @own[id].term.rank() <= @carried[id].term.rank() }
+  claim every id in 0..@kept.size { @carried[id].term.rank() <= @kept[id].term.rank() }
   claim every id, entry in @tree.entries { covers(@carried, id, entry) }
   claim every id, entry in @tree.entries { supports(@kept, id, entry) }
+  claim every id, entry in @tree.entries {
+    if entry.exit is some(exit) { passes(@carried, id, @own.size + exit) }
+  }
+  claim every at, folder in @tree.outside {
+    (every target in folder.targets { passes(@carried, @own.size + at, target) })
+      and (every next in folder.onward { passes(@carried, @own.size + at, @own.size + next) })
+      and every passed in folder.way { passes(@kept, @own.size + at, passed) }
+  }
 
 pub spec fn passes(obligations: [Obligation], from: Int, to: Int) -> Bool {
   0 <= from < obligations.size
@@ -40,8 +49,9 @@ pub fn Survey.new(take tree: Tree, take own: List<Obligation>) -> Survey {
   require own.size == tree.entries.size
   claim result.tree == old tree and result.own == old own
 
-  carried = spread(own, covering_ties(tree))
-  kept = spread(carried, supporting_ties(tree))
+  count = tree.entries.size + tree.outside.size
+  carried = spread(own, covering_ties(tree) + outside_covering_ties(tree), count)
+  kept = spread(carried, supporting_ties(tree) + outside_supporting_ties(tree), count)
   Survey { tree, own, carried, kept }
 }
 
@@ -74,6 +84,43 @@ fn supporting_ties(tree: Tree) -> List<Tie> {
   ties
 }
 
+// What covers a link to an outside folder covers all that can be reached from there.
+fn outside_covering_ties(tree: Tree) -> List<Tie> {
+  claim every id, entry in tree.entries {
+    if entry.exit is some(exit) { has_tie(result, id, tree.entries.size + exit) }
+  }
+
+  claim every at, folder in tree.outside { has_outside_ties(result, tree.entries.size, at, folder) }
+
+  first = tree.entries.size
+  var ties = List<Tie>()
+  for id, entry in tree.entries {
+    if entry.exit is some(exit) { ties.push(Tie { from: id, to: first + exit, is_link: true }) }
+  }
+
+  for at, folder in tree.outside {
+    invariant every done in 0..at { has_outside_ties(ties, first, done, tree.outside[done]) }
+
+    ties.append(folder.targets.map(target => Tie { from: first + at, to: target }))
+    ties.append(folder.onward.map(next => Tie { from: first + at, to: first + next }))
+  }
+
+  ties
+}
+
+fn outside_supporting_ties(tree: Tree) -> List<Tie> {
+  claim every at, folder in tree.outside {
+    every passed in folder.way { has_tie(result, tree.entries.size + at, passed) }
+  }
+
+  var ties = List<Tie>()
+  for at, folder in tree.outside {
+    for passed in folder.way { ties.push(Tie { from: tree.entries.size + at, to: passed }) }
+  }
+
+  ties
+}
+
 spec fn has_tie(ties: [Tie], from: Int, to: Int) -> Bool {
   any tie in ties { tie.from == from and tie.to == to }
 }
@@ -88,6 +135,11 @@ spec fn has_covering_ties(ties: [Tie], id: Int, entry: Entry) -> Bool {
 spec fn has_supporting_ties(ties: [Tie], id: Int, entry: Entry) -> Bool {
   (if entry.parent is some(parent) { has_tie(ties, id, parent) })
     and every passed in entry.way { has_tie(ties, id, passed) }
+}
+
+spec fn has_outside_ties(ties: [Tie], first: Int, at: Int, folder: OutsideFolder) -> Bool {
+  (every target in folder.targets { has_tie(ties, first + at, target) })
+    and every next in folder.onward { has_tie(ties, first + at, first + next) }
 }
 
 // A document's names keep each other, by way of the first.
@@ -121,13 +173,25 @@ pub fn Survey.is_outermost_due_folder(self, id: Id, day: Date) -> Bool {
 }
 
 // Whether one step leads from `from` to `to`: into a folder, along a symbolic link, or to another
-// name of the same file.
+// name of the same file. Either may be an outside folder, numbered as in a Survey.
 pub spec fn leads_to(tree: Tree, from: Id, to: Id) -> Bool {
-  from < tree.entries.size
-    and to < tree.entries.size
-    and (tree.entries[to].parent == from
+  first_outside = tree.entries.size
+  if from >= first_outside {
+    folder = tree.outside.get(from - first_outside) else return false
+    folder.targets.has(to) or any next in folder.onward { to == first_outside + next }
+  } else if to >= first_outside {
+    tree.entries[from].exit is some(exit) and to == first_outside + exit
+  } else {
+    tree.entries[to].parent == from
       or tree.entries[from].target == to
-      or tree.entries[from].document == tree.entries[to].document)
+      or tree.entries[from].document == tree.entries[to].document
+  }
+}
+
+// Whether this is a link that passes the entry, or an outside folder with such a link in it.
+pub spec fn goes_by(tree: Tree, from: Id, passed: Id) -> Bool {
+  if from < tree.entries.size { return tree.entries[from].way.has(passed) }
+  tree.outside.get(from - tree.entries.size) is some(folder) and folder.way.has(passed)
 }
 
 // Whether each entry after the first is directly in the one before it.
@@ -138,18 +202,18 @@ pub spec fn is_descent(tree: Tree, ids: [Id]) -> Bool {
 }
 
 // Whether removing the first entry of `descent` on that day would lose something that must be kept.
-// Take any entry whose own term still binds, and follow any trail of folders and links from it. The
-// descent ends where the trail does, or at something that a link there has to pass. Either may be
-// just one entry.
+// Take any entry whose own term still binds, and follow any trail of folders and links from it, in
+// the tree or outside. The descent ends where the trail does, or at something that a link there has
+// to pass. Either may be just one entry.
 pub spec fn would_lose(survey: Survey, day: Date, trail: [Id], descent: [Id]) -> Bool {
   trail.size > 0
-    and (every id in trail { id < survey.own.size })
+    and trail[0] < survey.own.size
     and survey.own[trail[0]].term.binds_on(day)
     and (every at in 1..trail.size { leads_to(survey.tree, trail[at - 1], trail[at]) })
     and descent.size > 0
     and is_descent(survey.tree, descent)
     and (descent[descent.size - 1] == trail[trail.size - 1]
-      or survey.tree.entries[trail[trail.size - 1]].way.has(descent[descent.size - 1]))
+      or goes_by(survey.tree, trail[trail.size - 1], descent[descent.size - 1]))
 }
 
 // Nothing that must be kept is lost, by going by the list of due folders or by a verdict on any one
@@ -175,7 +239,7 @@ pub proof fn carried_along(survey: Survey, trail: [Id], steps: Size) {
 }
 
 proof fn kept_above(survey: Survey, descent: [Id], steps: Size) {
-  require steps < descent.size, descent[steps] < survey.own.size, is_descent(survey.tree, descent)
+  require steps < descent.size, descent[steps] < survey.kept.size, is_descent(survey.tree, descent)
   claim passes(survey.kept, descent[steps], descent[0])
 
   if steps > 0 { kept_above(survey, descent, steps - 1) }

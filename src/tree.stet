@@ -19,6 +19,11 @@ pub type Trouble =
   | broken_link          // a link to nothing, or a loop of links
   | unfollowed(FsError)  // a link that may lead anywhere
   | unseen_target        // a link to something in the tree that's new, or in an unlisted folder
+  // a link to an outside folder that can't be wholly searched
+  | fault_outside(Frozen<Fault>)
+
+// A trouble outside the tree, and the absolute path of what has it.
+pub data Fault { path: Text, trouble: Trouble }
 
 // One name in a folder.
 pub data Entry {
@@ -31,19 +36,30 @@ pub data Entry {
   children: List<Id> = [],
   target: Id? = none,  // where a link ends, if that's in the tree
   way: List<Id> = [],  // the entries that a link passes, even if it's broken or ends outside
+  exit: Size? = none,  // where a link ends, if that's a folder in `Tree.outside`
+}
+
+// A folder outside the tree that a link can reach. It has no names, so that nothing in it can be
+// listed, counted or matched against the schedule.
+pub data OutsideFolder {
+  targets: List<Id> = [],   // the entries that its symbolic and hard links lead to
+  way: List<Id> = [],       // the entries that its links pass
+  onward: List<Size> = [],  // the outside folders that are in it, or that its links lead to
+  fault: Frozen<Fault>? = none,
 }
 
 // Whether there may be links at or below this entry whose targets the survey doesn't know.
 pub fn Entry.may_hide_links(self) -> Bool {
   trouble = @trouble else return false
   match trouble {
-    :unlisted(_) | :unexamined(_) | :unfollowed(_) | :unseen_target => true
+    :unlisted(_) | :unexamined(_) | :unfollowed(_) | :unseen_target | :fault_outside(_) => true
     :unopened(_) | :not_a_document | :broken_link => false
   }
 }
 
 pub type Tree {
   pub readonly entries: List<Entry>,
+  pub readonly outside: List<OutsideFolder> = [],
   trail: List<Id>,  // the latest entry at each depth, below which the next may be added
 }
   claim @entries.size > 0 and @entries[top].parent is none and @entries[top].target is none
@@ -118,6 +134,31 @@ pub fn Tree.set_target(edit self, link: Id, target: Id) {
 }
 
 pub fn Tree.set_way(edit self, link: Id, take way: List<Id>) { @entries[link].way = way }
+
+pub fn Tree.set_exit(edit self, link: Id, exit: Size) { @entries[link].exit = exit }
+
+pub fn Tree.add_outside(edit self, take folder: OutsideFolder) { @outside.push(folder) }
+
+// For each outside folder, the nearest wanted one that it reaches without entering the tree.
+pub fn Tree.nearest_outside(self, is_wanted: fn(OutsideFolder) -> Bool) -> List<Size?> {
+  var reached_from = List.filled(@outside.size, List<Size>())
+  var nearest = List<Size?>(), pending = Deque<Size>()
+  for position, folder in @outside {
+    for next in folder.onward { reached_from[next].push(position) }
+    nearest.push(if is_wanted(folder) { position } else { none })
+    if is_wanted(folder) { pending.push_back(position) }
+  }
+
+  while pending.pop_front() is some(position) {
+    for earlier in reached_from[position] {
+      if nearest[earlier] is not none { continue }
+      nearest[earlier] = nearest[position]
+      pending.push_back(earlier)
+    }
+  }
+
+  nearest
+}
 
 pub fn Tree.ids(self) -> List<Id> { List.filled_by(@entries.size, id => Size(id)) }
 

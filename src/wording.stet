@@ -4,7 +4,7 @@ import printf
 import system
 import unicode
 import ./terms { Term }
-import ./tree { Amount, Id, Tree, Trouble, top }
+import ./tree { Amount, Fault, Id, Tree, Trouble, top }
 
 // The entry's path, with a slash after a folder's.
 pub fn path(tree: Tree, id: Id) -> Text {
@@ -62,5 +62,8 @@ pub fn trouble(found: Trouble) -> Text {
     :broken_link => "a broken link"
     :unfollowed(reason) => "a link that can't be followed: {reason}"
     :unseen_target => "a link to something that the survey didn't find"
+    :fault_outside(fault) => "a link that can't be followed: {place_at_fault(fault.value)}"
   }
 }
+
+pub fn place_at_fault(fault: Fault) -> Text { "{quoted(fault.path)} ({trouble(fault.trouble)})" }
