@@ -57,6 +57,14 @@ test "a failing disk never makes a folder look complete" {
   }
 }
 
+test "a failing disk never makes an outside folder look as if it had no way back" {
+  make_tree(["doc", "link -> ../out", "../out/x/more -> ../../other", "../other/back -> ../t/doc"])
+  Fs.failing_calls = [each(0..80)]
+  scanned = read_tree("t") catch _ { return }
+  expect scanned.outside.any(folder => not folder.targets.is_empty())
+    or scanned.entries.any(entry => entry.may_hide_links())
+}
+
 fn Tree.target_of(self, link: Str) -> Text? { @path(try @at(link).target) }
 fn Tree.way_of(self, link: Str) -> List<Text> { @at(link).way.map(id => @path(id)) }
 

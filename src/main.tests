@@ -187,6 +187,35 @@ test "an outside folder of plain files changes nothing, until it has a broken li
   })
 }
 
+test "a fault outside needs attention at the link in the tree, and is named" with scenarios {
+  (lines, mode, fault) = each(
+    (["../out/x/l -> gone"], 0o700, "/here/out/x/l (a broken link)"),
+    (["../out/x/l -> l"], 0o700, "/here/out/x/l (a broken link)"),
+    (["../out/x/a"], 0o100, "/here/out/x (can't be listed: access is denied)"),
+    (["../out/x/a"], 0o400, "/here/out/x (can't be listed: access is denied)"),
+    (["../out/x/a\nb -> gone"], 0o700, `"/here/out/x/a\x0ab" (a broken link)`),
+  )
+  tree = ["Acme/2010/a", "Acme/2011/a", "Acme/2012/l -> /here/out", "../out/z -> ../t/Acme/2011/a"]
+  with_records(tree[..] + lines, () => {
+    file_details.chmod("out/x", mode)
+    expect section("Needs attention") == ["a link that can't be followed: {fault}  Acme/2012/l"]
+    expect section("Folders") == ["11 B  1 file  Acme/2010/"]
+    expect run_command("t s").stdout.lines()[2].starts_with("Warning: the survey couldn't look")
+    expect run_command("t s").exit_code == 1
+  })
+}
+
+test "the note on a link out of the tree says whether links lead back" with scenarios {
+  tree = ["Acme/2010/a -> /here/out", "Acme/2010/b -> /here/out/x", "../out/x/a", "../out/x/a!"]
+  with_records(tree[..] + ["../out/x/pipe|", "../out/y/back -> /here/t/Acme"], () => {
+    expect section("Notes") == [
+      "Acme/2010/a leads out of the tree, where nothing was surveyed except the links that lead back in",
+      "Acme/2010/b leads out of the tree, where nothing was surveyed",
+    ]
+    expect run_command("t s").exit_code == 0
+  })
+}
+
 test "a held file that can't be opened hides no links, so the survey goes on" with scenarios {
   with_records(["Acme/2010/a", "Acme/2010/a!", "Birch/2010/a"], ["hold: Acme"], () => {
     expect section("Folders") == ["12 B  1 file  Birch/"]

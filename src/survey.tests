@@ -106,6 +106,24 @@ test "what a kept link passes through stays, but not the rest of it" {
   expect due() == ["Acme/2011/y", "Acme/2013/z"]
 }
 
+test "an outside folder keeps what its hard links name, and what its links pass" {
+  make_tree(["Acme/2010/a", "Acme/2011/x/a", "Acme/2012/hop -> /here/other", "Acme/2013/a"])
+  make_tree(["Acme/2024/bundle -> /here/out", "../out/twin = Acme/2010/a", "../other/a"])
+  make_tree(["../out/x/past -> /here/t/Acme/2011/../2012/hop/a"])
+  expect due() == ["Acme/2011/x", "Acme/2013"]
+}
+
+test "an outside folder's link to a folder above the tree keeps all of the tree" {
+  make_tree(["Acme/2010/a", "Acme/2024/bundle -> /here/out", "../out/up -> .."])
+  expect due(on: "2031-03-31") == [] and due(on: "2031-04-01") == ["Acme"]
+}
+
+test "a link keeps nothing by way of the outside folders above or beside its own" {
+  make_tree(["Acme/2010/a", "Acme/2011/bundle -> /here/out", "Acme/2024/bundle -> /here/out/x"])
+  make_tree(["../out/x/a", "../out/y/a -> /here/t/Acme/2010/a"])
+  expect due(["keep forever: Acme/2011/bundle/y"]) == ["Acme/2010", "Acme/2011"]
+}
+
 test "a document isn't due while an unclassified place links to it" {
   make_tree(["Acme/2010/a", "Acme/2011/a", "Acme/2012/a"])
   make_tree(["misc/hard = Acme/2010/a", "misc/soft -> ../Acme/2011/a"])

@@ -61,6 +61,21 @@ try_links("prior years", LIBRARY | PRIOR)
 try_links("years both ways", LIBRARY | PRIOR | NEXT)
 try_links("partners", LIBRARY | PARTNER)
 
+# An outside index links back to every document. Many links to it mustn't cost much more than one.
+make_files("indexed/library", 20_000)
+os.makedirs("outside/index")
+for name in os.listdir("indexed/library"):
+    os.symlink(f"../../indexed/library/{name}", f"outside/index/{name}")
+os.symlink("../outside/index", "indexed/index")
+seconds_for_one, memory_for_one = cost("indexed", [])
+for number in range(2000):
+    os.makedirs(f"outside/{number}")
+    os.symlink("../index", f"outside/{number}/index")
+    os.symlink(f"../outside/{number}", f"indexed/{number}")
+seconds, memory = cost("indexed", [])
+assert seconds < 5 * seconds_for_one + 1, f"indexed: {seconds:.1f} s, from {seconds_for_one:.1f}"
+assert memory < 3 * memory_for_one, f"indexed: {memory} kB, from {memory_for_one}"
+
 # Many clients, each with a few small folders.
 CLIENTS = 6000
 for client in range(CLIENTS):

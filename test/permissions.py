@@ -104,3 +104,10 @@ unfollowed = "a link that can't be followed: access is denied Acme/2012/link"
 unseen = "a link to something that the survey didn't find Acme/2012/link"
 expect_report(survey("clients/Acme/2011/x", 0o000), ["Acme/2010/"], [unlisted, unfollowed], True)
 expect_report(survey("clients/Acme/2011/x", 0o100), ["Acme/2010/"], [unlisted, unseen], True)
+
+# An outside folder that can't be wholly searched may link back to anything.
+os.remove("clients/Acme/2012/link")
+os.makedirs("outside/x/y")
+os.symlink(os.path.abspath("outside"), "clients/Acme/2011/bundle")
+for mode in [0o000, 0o100, 0o400]:
+    expect_refusal(survey("outside/x", mode, hold), "can't be followed: " + os.path.realpath("outside/x"))

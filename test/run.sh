@@ -50,6 +50,14 @@ expect_text out 'due 2033-04-01  line 1  Acme/2015/lease  (linked from Acme/2026
 expect_text out 'due 2033-04-01  line 1  Acme/2016/deed  (linked from Acme/2026/deed)'
 expect_text out 'Acme/2026/outside leads out of the tree'
 
+# A folder outside the tree links back in, below a name that isn't text.
+mkdir -p clients/Acme/2014 "bundle/$(printf 'caf\351')"
+echo will > clients/Acme/2014/will
+ln -s ../../clients/Acme/2014/will "bundle/$(printf 'caf\351')/will"
+ln -s "$PWD/bundle" clients/Acme/2026/bundle
+expect_exit 0 "$PROGRAM" clients schedule --on 2027-01-08
+expect_text out 'due 2033-04-01  line 1  Acme/2014/will  (linked from Acme/2026/bundle)'
+
 # A name that isn't text is followed and shown exactly, and a named pipe doesn't hang the survey.
 odd_name=$(printf 'caf\351\n.pdf')
 echo odd > "clients/Acme/2017/$odd_name"
