@@ -129,6 +129,43 @@ test "a hold that could match behind a link to an unlisted folder stops the surv
   })
 }
 
+const renamed = [
+  "Acme/2009-10/lease.pdf",
+  "Acme/2014/lease.pdf -> ../2010/lease.pdf",
+  "Acme/2015/prior -> ../2014",
+]
+
+fn broken_link_refusal(path: Str) -> CommandResult {
+  refusal("s:4: this hold reaches {path}, a broken link whose document could be anywhere")
+}
+
+test "a hold that reaches a broken link stops the survey" with scenarios {
+  hold = each("Acme/2014", "Acme/2015", "Acme/2015/prior/lease.pdf", "**/prior")
+  with_records(renamed, ["hold: {hold}", "keep forever: Acme/2014"], () => {
+    expect run_command("t s") == broken_link_refusal("Acme/2014/lease.pdf")
+    expect run_command("t s --why Acme/2009-10") == broken_link_refusal("Acme/2014/lease.pdf")
+  })
+}
+
+test "a hold whose path goes on through a broken link stops the survey" with scenarios {
+  tree = ["Acme/2009-10/ledger", "Acme/2014/books -> ../2010", "Acme/2015/books/ledger"]
+  hold = each("Acme/2014/books/ledger", "Acme/*/books/ledger", "**/books/**/ledger")
+  with_records(tree, ["hold: {hold}"], () => {
+    expect run_command("t s") == broken_link_refusal("Acme/2014/books")
+  })
+}
+
+test "a broken link that no hold reaches only needs attention" with scenarios {
+  line = each("", "keep forever: Acme/2014", "hold: Birch/2011", "hold: **/deeds")
+  tree = ["Birch/2011/deeds", "Birch/2011/l -> ../../Acme/2014/a", "Acme/2014/a"]
+  with_records(renamed[..] + tree, [line], () => {
+    expect section("Folders").any(row => row.ends_with("  Acme/2009-10/"))
+    expect section("Needs attention") == ["a broken link  Acme/2014/lease.pdf"]
+    expect run_command("t s").exit_code == 1
+    expect not run_command("t s").stdout.contains("Warning")
+  })
+}
+
 test "a held link to the folder above keeps the tree, in any capitals" with scenarios {
   with_records(["Acme/2010/a", "Birch/2010/office -> /HERE"], ["hold: Birch"], () => {
     scenarios.main_host().edit_disk(disk => { disk.ignores_case = true })
