@@ -117,14 +117,14 @@ proof fn hold_outranks_all(tree: Tree, schedule: Schedule, id: Id, own: terms.Te
 }
 
 // Start where a hold applies, and follow any trail of folders and links. If there's a report, the
-// trail ends at nothing whose contents or target the survey couldn't see, whatever other rules
-// apply.
+// trail ends at no broken link, and at nothing else whose contents or target the survey couldn't
+// see, whatever other rules apply.
 pub proof fn no_hold_is_in_doubt(assessment: Assessment, trail: [Id]) {
   require trail.size > 0 and trail[trail.size - 1] < assessment.survey.own.size
   require has_hold(assessment.survey.tree, assessment.schedule, trail[0])
   require every at in 1..trail.size { leads_to(assessment.survey.tree, trail[at - 1], trail[at]) }
   claim if assessment.survey.tree.entries[trail[trail.size - 1]].trouble is some(trouble) {
-    trouble is :unopened(_) | :not_a_document | :broken_link
+    trouble is :unopened(_) | :not_a_document
   }
 
   survey.carried_along(assessment.survey, trail, trail.size - 1)

@@ -194,14 +194,21 @@ pub fn Practice.due_days(self) -> Map<Text, Text> {
   days
 }
 
-// Whether a hold matches nothing, or may reach into a folder that can't be listed or a link that
-// can't be followed.
+// Whether a hold matches nothing, or reaches a broken link, or may reach into a folder that can't
+// be listed or a link that can't be followed.
 pub fn Practice.has_doubtful_hold(self) -> Bool {
   hiding = @items.filter(item => is_unlisted(item) or @cannot_be_followed(item))
   @lines.filter(line => line.order is :hold).any(line => {
     held = @matches(line.steps).flat_map(path => @covered_by(path.link else path.at))
     searched = List.filled_by(line.steps.size, count => @matches(line.steps[..count])).join([])
+    named = List
+      .filled_by(line.steps.size, count => copy line.steps[..count])
+      .filter(steps => steps.last() != "**")
+      .flat_map(steps => @matches(steps))
     held.is_empty()
+      or @items
+        .filter(item => @is_broken(item))
+        .any(item => held.has(item) or named.any(path => path.at == item.path))
       or hiding.any(
         item => held.has(item) or searched.any(path => @resolve(path.at) == @resolve(item.path))
       )
