@@ -13,10 +13,6 @@
 - **What if a folder can't be listed?** It may hold links to anything. If a hold covers it, or could
   match something in it, the survey refuses to report. Otherwise the survey reports, warns at the top
   and exits with 1. The same goes for a link that the system won't let it follow.
-- **How much should a broken link keep?** Taken as the folders on its way, but not what else is in
-  them. So if its document's folder was renamed, that folder can be listed as due, even if the link is
-  held. The link needs attention, and the exit code is 1. The survey could instead keep all of the
-  last folder that the link reached, or refuse to report when the link is held.
 - **How much should a rule keep when it matches through a link?** Taken as the link and all of its
   folder. With `keep forever: **/deeds`, a link to a year that has deeds keeps that whole year
   forever. Keeping just the deeds and the way to them would free more.
@@ -37,6 +33,7 @@
 7. The survey never changes or removes a file.
 8. Nothing in the tree that can be opened through a kept or held link is listed as due, even if the
    way to it leaves the tree.
+9. There's no report while a hold reaches a broken link.
 
 ## Other rules
 - Readable means that a folder can be listed, a file can be opened, or a link leads to something.
@@ -47,7 +44,11 @@
   unclassified link keeps what it leads to.
 - A rule or a hold that matches a path through a link to a folder keeps that link and all of that
   folder. It doesn't classify the link.
-- A broken link keeps the folders on its way, since its document may have been renamed there.
+- A hold reaches a broken link if it covers it, through any folders and links, or if a step of its
+  path matches the link's name, as in `hold: Acme/*/books/ledger` where `books` is broken. That `**`
+  could pass over the link isn't enough.
+- Any other broken link needs attention, and keeps the folders on its way, since its document may
+  have been renamed there. It doesn't keep the other folders in them.
 - A link to a folder above the tree keeps the whole tree, and a path through it is read as if it led
   to the surveyed folder. What else is in that folder isn't searched, since it could keep no more.
 - Any other link that ends outside is judged by its own path, and noted if it can be followed. A link

@@ -31,9 +31,9 @@ pub type Assessment {
     if has_hold(@survey.tree, @schedule, id) { @survey.own[id].term is :held }
   }
 
-  // No hold has reached a place where there could be links that the survey doesn't know of.
+  // No hold has reached a broken link, or a place that could have links the survey doesn't know of.
   claim every id, entry in @survey.tree.entries {
-    not (@survey.carried[id].term is :held and entry.may_hide_links())
+    not (@survey.carried[id].term is :held and entry.may_lose_hold())
   }
 
 // Whether an entry has to be kept on that day for its own sake, going just by the tree and the
@@ -133,13 +133,13 @@ pub proof fn no_hold_is_in_doubt(assessment: Assessment, trail: [Id]) {
 fn explain(doubt: Doubt, surveyed: Survey) -> Text {
   match doubt.cause {
     :matches_nothing => "this hold matches nothing, so it would protect nothing"
-    :may_miss_links(id) => {
-      path = wording.path(surveyed.tree, id)
-      if surveyed.tree.entries[id].trouble is some(:fault_outside(fault)) {
-        "this hold reaches {path}, which may link to any other document, "
+    :loses_trail(id) => {
+      reaches = "this hold reaches {wording.path(surveyed.tree, id)}"
+      match surveyed.tree.entries[id].trouble {
+        some(:broken_link) => "{reaches}, a broken link whose document could be anywhere"
+        some(:fault_outside(fault)) => "{reaches}, which may link to any other document, "
           + "and can't be followed: {wording.place_at_fault(fault.value)}"
-      } else {
-        "this hold reaches {path}, which can't be read and may link to any other document"
+        else => "{reaches}, which can't be read and may link to any other document"
       }
     }
   }

@@ -163,7 +163,8 @@ fn visit(tree: Tree, schedule: Schedule, id: Id, above: Position, edit cache: Se
       == matching.follows(schedule, entry.name, above.attempts, next)
   }
 
-  var applying = outcome.matched + presumed_holds(tree, schedule, id, outcome.going_on)
+  var applying =
+    outcome.matched + presumed_holds(tree, schedule, id, above.attempts, outcome.going_on)
   if entry.target is some(target) and not tree.entries[target].children.is_empty() {
     for at, at_link in outcome.going_on {
       invariant every done in outcome.going_on[..at] {

@@ -8,21 +8,21 @@ import ./tree { Id }
 pub data Doubt { rule: Size, cause: Cause }
 
 pub type Cause =
-  | matches_nothing     // It's misspelled, or its folder was renamed.
-  | may_miss_links(Id)  // It reaches this entry, whose links could lead anywhere.
+  | matches_nothing  // It's misspelled, or its folder was renamed.
+  | loses_trail(Id)  // It reaches this entry, whose documents could be anywhere.
 
 pub fn find_doubt(schedule: Schedule, found: Classification, survey: Survey) -> Doubt? {
   claim if result is none {
     every id, entry in survey.tree.entries {
-      not (survey.carried[id].term is :held and entry.may_hide_links())
+      not (survey.carried[id].term is :held and entry.may_lose_hold())
     }
   }
 
   for id, entry in survey.tree.entries {
     obligation = survey.carried[id]
-    if obligation.term is :held and entry.may_hide_links() {
+    if obligation.term is :held and entry.may_lose_hold() {
       rule = obligation.rule else panic("a hold comes from a rule")
-      return Doubt { rule, cause: :may_miss_links(id) }
+      return Doubt { rule, cause: :loses_trail(id) }
     }
   }
 

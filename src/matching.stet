@@ -120,13 +120,27 @@ pub fn advance(schedule: Schedule, attempts: [Attempt], name: Str) -> Outcome {
   Outcome { matched, going_on: Set.of(going_on).keys() }
 }
 
-// A hold that could match something out of sight is taken to do so.
+// A hold that could match something out of sight is taken to do so. `above` has the attempts that
+// came to this entry, and `going_on` what became of them.
 pub fn presumed_holds(
   tree: Tree,
   schedule: Schedule,
   id: Id,
+  above: [Attempt],
   going_on: [Attempt],
 ) -> List<Attempt> {
-  if not tree.entries[tree.entries[id].target else id].may_hide_links() { return [] }
+  entry = tree.entries[id]
+
+  // A step has to match a broken link's name, or a hold with ** would reach every one of them.
+  if entry.trouble is some(:broken_link) {
+    key = unicode.name_key(entry.name)
+    return above.filter(attempt => {
+      rule = schedule.rules[attempt.rule]
+      rule.retention is :hold
+        and rule.pattern.advance(attempt.progress, key, schedule.clients) is not none
+    })
+  }
+
+  if not tree.entries[entry.target else id].may_hide_links() { return [] }
   going_on.filter(attempt => schedule.rules[attempt.rule].retention is :hold)
 }

@@ -184,7 +184,7 @@ fn look_in(tree: Tree, schedule: Schedule, stop: Stop) -> (List<Attempt>, List<S
 
     outcome = advance(schedule, [stop.attempt], tree.entries[id].name)
     matched.extend(outcome.matched)
-    matched.append(presumed_holds(tree, schedule, id, outcome.going_on))
+    matched.append(presumed_holds(tree, schedule, id, [stop.attempt], outcome.going_on))
     folder = tree.entries[id].target else id
     if not tree.entries[folder].children.is_empty() {
       onward.append(outcome.going_on.map(attempt => Stop { folder, attempt }))

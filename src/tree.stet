@@ -57,6 +57,9 @@ pub fn Entry.may_hide_links(self) -> Bool {
   }
 }
 
+// Whether a hold on this entry may be meant for documents that the survey can't trace.
+pub fn Entry.may_lose_hold(self) -> Bool { @may_hide_links() or @trouble is some(:broken_link) }
+
 pub type Tree {
   pub readonly entries: List<Entry>,
   pub readonly outside: List<OutsideFolder> = [],
