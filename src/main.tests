@@ -65,6 +65,28 @@ test "a survey that can't be made prints no report" with scenarios {
   })
 }
 
+const letters_rule = `keep 6 years after closing: {client}/letters`
+
+test "a closing date before 1900 stops the survey" with scenarios {
+  client = "year end 31 March, closed {each("0224-06-30", "1899-12-31", "0000-01-01")}: Cole"
+  with_records(["Cole/letters/terms.pdf"], [letters_rule, client], () => {
+    expect run_command("t s") == refusal("s:5: expected a closing date of 1900-01-01 or later")
+  })
+}
+
+test "a client may have closed on the first day of 1900" with scenarios {
+  client = "year end 31 March, closed 1900-01-01: Cole"
+  with_records(["Cole/2010/a", "Cole/letters/terms.pdf"], [letters_rule, client], () => {
+    expect run_command("t s --on 2027-01-09 --why Cole/letters/terms.pdf") == CommandResult {
+      stdout: """
+        Cole/letters/terms.pdf is due on 2027-01-09
+          due 1906-01-02  line 4  Cole/letters/terms.pdf
+
+        """,
+    }
+  })
+}
+
 test "a comment after a path or a name, or quotes around one, stops the survey" with scenarios {
   (line, advice) = each(
     ("keep forever: **/deeds  # title deeds", "a comment needs a line of its own"),
