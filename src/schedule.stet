@@ -45,6 +45,11 @@ pub fn Schedule.read(text: Str) -> Schedule {
       == text.trim_prefix("\u{feff}").lines().count(written => says_something(written.trim()))
   }
 
+  // No period starts from a closing date that's too long ago to be meant.
+  claim if succeeds {
+    every _, client in result.clients { has_likely_dates(client) }
+  }
+
   var schedule = Schedule {}
   lines = text.trim_prefix("\u{feff}").lines()
   for index, written in lines {
@@ -60,6 +65,10 @@ pub fn Schedule.read(text: Str) -> Schedule {
   }
 
   schedule
+}
+
+spec fn has_likely_dates(client: Client) -> Bool {
+  if client.closed is some(closed) { closed >= Date { year: 1900, month: 1, day: 1 } }
 }
 
 spec fn says_something(line: [u8]) -> Bool { line.size > 0 and line[0] != '#' }
