@@ -16,9 +16,6 @@
 - **How much should a rule keep when it matches through a link?** Taken as the link and all of its
   folder. With `keep forever: **/deeds`, a link to a year that has deeds keeps that whole year
   forever. Keeping just the deeds and the way to them would free more.
-- **What is a client's closing date?** Taken as the day the engagement ended. It starts the periods
-  that are written `after closing`, and never shortens another. Any date that exists is accepted, so
-  `0219-06-30` for `2019-06-30` makes them due at once. Years before 1900 could be refused.
 - **What are the "largest" folders?** Taken in both senses: only the outermost due folders are
   listed, and those with the most bytes come first.
 
@@ -70,6 +67,8 @@
 - Ignoring capitals makes `ß` the same as `ss`, so it takes `??` to match it, as it does for `İ`.
 - A client has one year end. If it has changed, give the one that's later in the calendar year.
   29 February means the last day of February.
+- A closing date is the day the engagement ended. It starts the periods that are written
+  `after closing`, and never shortens another. One before 1900-01-01 is a mistake in its line.
 - A period that starts on a month's last day ends on a month's last day. One that would end after
   the year 9999 is forever.
 - A line that matches nothing is a mistake if its path has `#`, a quotation mark, a backslash or one

@@ -34,6 +34,7 @@ table Problem      | message: Str {
   bad_client       | "expected as in year end 31 March, or year end 31 March, closed 2019-06-30"
   bad_year_end     | "expected a year end as a day and a month that exist, such as 5 April"
   bad_closing_date | "expected a closing date that exists, written as 2019-06-30"
+  closed_too_early | "expected a closing date of 1900-01-01 or later"
   bad_client_name  | "expected the name of the client's folder, with no slash"
   repeated_client  | "this client is already listed"
 }
@@ -151,6 +152,7 @@ fn read_client(words: [Str]) -> Client {
     [day, month] => Client { year_end: read_year_end(day, month), closed: none }
     [day, month, "closed", date] => {
       closed = Date.parse(date) else fail Problem.bad_closing_date
+      if closed.year < 1900 { fail Problem.closed_too_early }
       Client { year_end: read_year_end(day, month), closed }
     }
     else => fail Problem.bad_client
