@@ -72,8 +72,9 @@
 - A period that starts on a month's last day ends on a month's last day. One that would end after
   the year 9999 is forever.
 - A line that matches nothing is a mistake if its path has `#`, a quotation mark, a backslash or one
-  of `,;:|([`, or if its client's name has `#` or a quotation mark. For a path with such a mark that
-  isn't there yet, write `?` in the mark's place.
+  of `,;:|([`, or if its client's name has `#` or a quotation mark. Marks in a step that's just a
+  listed client's name, capitals aside, don't count. For another name with such a mark that isn't
+  there yet, write `?` in the mark's place, as the message says.
 - Sizes are files' lengths, with a hard-linked file counted once in each row. They aren't the space
   that deleting would free.
 - A folder is delayed if its own period is over, if a link keeps all of it though a period in it is

@@ -87,12 +87,14 @@ test "a client may have closed on the first day of 1900" with scenarios {
   })
 }
 
+const use_wildcard = "; ? can stand for a mark in a name that isn't there yet"
+
 test "a comment after a path or a name, or quotes around one, stops the survey" with scenarios {
   (line, advice) = each(
-    ("keep forever: **/deeds  # title deeds", "a comment needs a line of its own"),
-    (`keep forever: "Acme/2011/deeds"`, "a name or a path takes no quotes"),
-    (`keep forever: Acme\2011\deeds`, "the names in a path are joined by /"),
-    ("hold: Acme  # enquiry", "a comment needs a line of its own"),
+    ("keep forever: **/deeds  # title deeds", "a comment needs a line of its own{use_wildcard}"),
+    (`keep forever: "Acme/2011/deeds"`, "a name or a path takes no quotes{use_wildcard}"),
+    (`keep forever: Acme\2011\deeds`, "the names in a path are joined by /{use_wildcard}"),
+    ("hold: Acme  # enquiry", "a comment needs a line of its own{use_wildcard}"),
     ("year end 5 April: Cole  # new", "a comment needs a line of its own"),
   )
   with_records(["Acme/2011/deeds/title.pdf", "Cole/2011/a"], [line], () => {
@@ -110,11 +112,38 @@ test "names that really have such marks can be kept, and be clients" with scenar
   })
 }
 
+test "marks in a listed client's name are no slip, wherever the client is listed" with scenarios {
+  name = each("Smith, Jones (UK)", "Cole #2", `"Q" Ltd`)
+  var lines: List<Text> = ["keep forever: {name.lower_ascii()}/deeds", "year end 31 March: {name}"]
+  if each(false, true) { lines.reverse() }
+  with_records(["{name}/2010/a"], lines.map(line => line[..]), () => {
+    report = run_command("t s")
+    expect report.exit_code == 0 and report.stdout.lines()[2].starts_with("Warning: ")
+  })
+}
+
+test "a client's name excuses no other marks, and no hold that matches nothing" with scenarios {
+  slip = "this line matches nothing: a line has one path, in which punctuation stands for itself{use_wildcard}"
+  (line, message) = each(
+    ("keep forever: Smith, Jones (UK)/deeds, wills", slip),
+    ("keep forever: Smith, Jones (UK), Acme/deeds", slip),
+    ("keep forever: Smith, Jones*/deeds", slip),
+    (
+      "hold for enquiry: Smith, Jones (UK)/2014",
+      "this hold matches nothing, so it would protect nothing",
+    ),
+  )
+  with_records(["Smith, Jones (UK)/2010/a"], [line, "year end 31 March: Smith, Jones (UK)"], () => {
+    expect run_command("t s") == refusal("s:4: {message}")
+  })
+}
+
 test "a backslash in a path stands for itself" with scenarios {
   with_records(["Acme/2010/deeds/a", `Acme/2011/scans\a`, "Acme/2012/a", "Office deeds/a"], () => {
     write_file("s", usual_lines.join("\n") + "\n" + `keep forever: **\deeds`)
-    expect run_command("t s")
-      == refusal("s:4: this line matches nothing: the names in a path are joined by /")
+    expect run_command("t s") == refusal(
+      "s:4: this line matches nothing: the names in a path are joined by /{use_wildcard}"
+    )
 
     write_file("s", usual_lines.join("\n") + "\n" + `hold: **/scans\a`)
     expect section("Folders") == ["17 B  1 file  Acme/2010/", "11 B  1 file  Acme/2012/"]

@@ -3,7 +3,7 @@
 import time { Date }
 import unicode
 import ./patterns { Pattern, Progress }
-import ./slips { Slip }
+import ./slips
 import ./terms { Client, Months, Term, YearEnd }
 
 // `clients` is keyed by `unicode.name_key`.
@@ -18,8 +18,9 @@ pub data Rule { line: Int, text: Text, pattern: Pattern, retention: Retention }
 
 pub type Retention = after_year_end(Months) | after_closing(Months) | forever | hold
 
-// A line that may have a slip in it. Its subject is a position in `rules`, or a key of `clients`.
-pub data Suspect { line: Int, slip: Slip, subject: Subject }
+// A line whose path or name, as it's `written`, may have a slip in it. Its subject is a position in
+// `rules`, or a key of `clients`.
+pub data Suspect { line: Int, written: Text, subject: Subject }
 pub type Subject = rule(Size) | client(Text)
 
 pub data Mistake { line: Int, message: Text }
@@ -108,8 +109,8 @@ fn Schedule.add_rule(edit self, line: Int, text: Str, retention: Retention, path
 
   if retention is :after_year_end(_) and not pattern.has_year() { fail Problem.needs_year }
 
-  if slips.slip_in_path(path) is some(slip) {
-    @suspects.push(Suspect { line, slip, subject: :rule(@rules.size) })
+  if slips.slip_in_path(path) is not none {
+    @suspects.push(Suspect { line, written: path, subject: :rule(@rules.size) })
   }
 
   @rules.push(Rule { line, text, pattern, retention })
@@ -120,8 +121,8 @@ fn Schedule.add_client(edit self, line: Int, name: Str, client: Client) {
   if key.is_empty() or key.has('/') { fail Problem.bad_client_name }
   if @clients.has(key) { fail Problem.repeated_client }
 
-  if slips.slip_in_name(name) is some(slip) {
-    @suspects.push(Suspect { line, slip, subject: :client(key) })
+  if slips.slip_in_name(name) is not none {
+    @suspects.push(Suspect { line, written: name, subject: :client(key) })
   }
 
   @clients[key] = client

@@ -45,10 +45,26 @@ pub fn find_mistake(schedule: Schedule, tree: Tree, found: Classification) -> Mi
     if schedule.clients.has(key) { present.add(key) }
   }
 
-  suspect = try schedule.suspects.first_where(suspect => match suspect.subject {
-    :rule(position) => found.matches[position].is_empty()
-    :client(key) => not present.has(key)
-  })
+  for suspect in schedule.suspects {
+    advice: Text = match suspect.subject {
+      :rule(position) => {
+        if not found.matches[position].is_empty() { continue }
+        slip = slip_in_path(without_clients(suspect.written, schedule)) else continue
+        "{slip.advice}; ? can stand for a mark in a name that isn't there yet"
+      }
+      :client(key) => {
+        if present.has(key) { continue }
+        (slip_in_name(suspect.written) else panic("a suspect name has a slip's marks")).advice
+      }
+    }
 
-  Mistake { line: suspect.line, message: "this line matches nothing: {suspect.slip.advice}" }
+    return Mistake { line: suspect.line, message: "this line matches nothing: {advice}" }
+  }
+
+  none
+}
+
+// The marks in a listed client's name are meant, whether it's listed before the path or after.
+fn without_clients(path: Str, schedule: Schedule) -> Text {
+  path.split('/').filter(step => not schedule.clients.has(unicode.name_key(step))).join("/")
 }
