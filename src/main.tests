@@ -118,7 +118,9 @@ test "marks in a listed client's name are no slip, wherever the client is listed
   if each(false, true) { lines.reverse() }
   with_records(["{name}/2010/a"], lines.map(line => line[..]), () => {
     report = run_command("t s")
-    expect report.exit_code == 0 and report.stdout.lines()[2].starts_with("Warning: ")
+    expect report.exit_code == 0
+    expect report.stdout.lines()[2]
+      .ends_with("(keep forever: {name.lower_ascii()}/deeds) matches nothing.")
   })
 }
 
@@ -346,21 +348,25 @@ test "a folder that can't be listed puts a warning above the due folders" with s
   })
 }
 
-test "an idle rule and a link out of the tree get a note" with scenarios {
+test "a link out of the tree gets a note, and an idle rule gets none" with scenarios {
   with_records(["Acme/2010/l -> /here/s"], [`keep forever: {client}/deads`], () => {
-    expect section("Notes") == [
-      `line 4 (keep forever: {client}/deads) matches nothing`,
-      "Acme/2010/l leads out of the tree, where nothing was surveyed",
-    ]
+    expect section("Notes") == ["Acme/2010/l leads out of the tree, where nothing was surveyed"]
     expect run_command("t s").exit_code == 0
   })
 }
 
 test "an idle rule puts a warning above the due folders, and above a verdict" with scenarios {
   with_records(["Acme/2011/deeds/a"], ["keep forever: **/deads", "keep forever: wills"], () => {
-    warning = "Warning: nothing matches lines 4, 5 of the schedule."
-    expect run_command("t s").stdout.lines()[2] == warning
-    expect run_command("t s --why Acme/2011").stdout.lines()[0] == warning
+    warning = """
+      Warning: line 4 (keep forever: **/deads) matches nothing.
+      Warning: line 5 (keep forever: wills) matches nothing.
+      If a path there is misspelled, what it was meant to keep may be shown as due.
+
+      """
+    expect run_command("t s").stdout
+      .starts_with("Records due for disposal on 2027-03-01\n\n{warning}\nFolders")
+    expect run_command("t s --why Acme/2011").stdout.starts_with("{warning}Acme/2011/ is due")
+    expect section("Notes") == []
   })
 }
 

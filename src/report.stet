@@ -59,24 +59,15 @@ fn Report.warnings(self) -> Text { @hidden_links_warning() + @idle_rules_warning
 
 // A misspelled path can't be told from one whose folders have all gone, or are yet to come.
 fn Report.idle_rules_warning(self) -> Text {
-  lines = @idle_rules().map(rule => "{rule.line}")
-  if lines.is_empty() { return "" }
-
-  noun = if lines.size == 1 { "line" } else { "lines" }
-  """
-    Warning: nothing matches {noun} {lines.join(", ")} of the schedule.
-    If a path there is misspelled, what it was meant to keep may be shown as due.
-
-    """
-}
-
-fn Report.idle_rules(self) -> List<Rule> {
-  var idle = List<Rule>()
+  var text = ""
   for position, rule in @rules() {
-    if @assessment.matches[position].is_empty() { idle.push(rule) }
+    if @assessment.matches[position].is_empty() {
+      text.add("Warning: {describe(rule)} matches nothing.\n")
+    }
   }
 
-  idle
+  if text.is_empty() { return "" }
+  text + "If a path there is misspelled, what it was meant to keep may be shown as due.\n"
 }
 
 fn Report.hidden_links_warning(self) -> Text {
@@ -217,8 +208,6 @@ fn Report.attention_section(self) -> Text {
 
 fn Report.notes_section(self) -> Text {
   var notes = ""
-  for rule in @idle_rules() { notes.add("  {describe(rule)} matches nothing\n") }
-
   ways_back =
     @tree().nearest_outside(folder => not (folder.targets.is_empty() and folder.way.is_empty()))
   for id, entry in @tree().entries {
