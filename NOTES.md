@@ -1,24 +1,5 @@
 # Notes
 
-## Open questions
-- **Is every `keep` line that matches nothing a mistake?** Taken as no, since its folders may have
-  been disposed of, or be yet to come. One that looks as if it has a comment, quotes or a list in
-  its path stops the survey. Any other, such as `keep forever: **/deads`, gets a note, and a warning
-  at the top of the report and of `--why`, and doesn't change the exit code. So a misspelling can
-  still have a folder listed as due. Stopping for all of them would have her delete rules that
-  she'll need again.
-- **Does an obligation run backward along a symbolic link?** Taken as no. A link keeps what it leads
-  to, but an old link to a kept or held document is due with its own folder, since removing it loses
-  nothing. The names of a hard-linked document all keep each other.
-- **What if a folder can't be listed?** It may hold links to anything. If a hold covers it, or could
-  match something in it, the survey refuses to report. Otherwise the survey reports, warns at the top
-  and exits with 1. The same goes for a link that the system won't let it follow.
-- **How much should a rule keep when it matches through a link?** Taken as the link and all of its
-  folder. With `keep forever: **/deeds`, a link to a year that has deeds keeps that whole year
-  forever. Keeping just the deeds and the way to them would free more.
-- **What are the "largest" folders?** Taken in both senses: only the outermost due folders are
-  listed, and those with the most bytes come first.
-
 ## Rules that must always hold
 1. A folder is listed as due only when everything inside is readable, classified and past its period.
 2. A shared document is kept for the longest obligation of any place that links to it, and so is
@@ -36,11 +17,18 @@
 - Readable means that a folder can be listed, a file can be opened, or a link leads to something.
   Contents aren't read. Pipes, sockets and devices count as unreadable.
 - A folder that no rule covers is due when all that's in it is. An empty one is unclassified.
-- The surveyed folder itself is never listed, only the folders in it.
+- Only the outermost due folders are listed, with the most bytes first. The surveyed folder itself is
+  never listed.
+- A folder that can't be listed may hold links to anything. If a hold covers it, or could match
+  something in it, the survey refuses to report. Otherwise it reports, warns at the top and exits
+  with 1. The same goes for a link that can't be followed.
+- An obligation doesn't run backward along a symbolic link. An old link to a kept or held document
+  is due with its own folder, since removing it loses nothing.
 - Every name has to be classified by its own path. A link doesn't classify what it leads to, and an
   unclassified link keeps what it leads to.
 - A rule or a hold that matches a path through a link to a folder keeps that link and all of that
-  folder. It doesn't classify the link.
+  folder. So with `keep forever: **/deeds`, a link to a year that has deeds keeps that whole year
+  forever. It doesn't classify the link.
 - A hold reaches a broken link if it covers it, through any folders and links, or if a step of its
   path matches the link's name, as in `hold: Acme/*/books/ledger` where `books` is broken. That `**`
   could pass over the link isn't enough.
@@ -75,6 +63,9 @@
   of `,;:|([`, or if its client's name has `#` or a quotation mark. Marks in a step that's just a
   listed client's name, capitals aside, don't count. For another name with such a mark that isn't
   there yet, write `?` in the mark's place, as the message says.
+- Any other `keep` line that matches nothing is no mistake, since its folders may have gone or be yet
+  to come. It gets a warning with its text at the top of the report and of `--why`, in the schedule's
+  order, and doesn't change the exit code.
 - Sizes are files' lengths, with a hard-linked file counted once in each row. They aren't the space
   that deleting would free.
 - A folder is delayed if its own period is over, if a link keeps all of it though a period in it is

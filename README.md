@@ -26,7 +26,7 @@ A report begins like this, and goes on to the holds, the totals and what needs a
       2027-04-01    1.3 MB  2 files  Acme Ltd/2017/
 
 It exits with 0, or with 1 if anything is unreadable or unclassified, or with 2 if there's no report.
-A million files take about 9 seconds and 400 MB once the disk's cache is warm. It can be much
+A million files take 4 to 9 seconds and 450 MB once the disk's cache is warm. It can be much
 slower if a rule names a link before its `**`, and many such links reach one large folder.
 
 ## The schedule
@@ -43,7 +43,8 @@ slower if a rule names a link before its `**`, and many such links reach one lar
 
 These periods are only an example. A period is in years or months, and a record is due on the day
 after it ends. The words after `hold` are your own. A line that starts with # is a comment.
-Nothing may follow a path on its line, and names and paths take no quotes.
+Nothing may follow a path on its line, and names and paths take no quotes. A closing date before 1900
+is refused.
 
 A path starts in the surveyed folder, ignores capitals, and covers everything below what it matches.
 **Where several lines apply, the longest wins.** What none covers is unclassified, and is never due.
@@ -56,9 +57,21 @@ A path starts in the surveyed folder, ignores capitals, and covers everything be
 | `**` | any number of folders, so `hold: **/Acme Ltd` holds each folder of that name |
 
 A symbolic link keeps what it leads to, and whatever it passes on the way, for as long as the link
-must be kept. The names of a hard-linked file are all kept for the longest of their periods. Holds
-travel in the same way. A hold that matches nothing, or that reaches a folder which can't be listed,
-stops the survey. NOTES.md has the finer rules.
+must be kept. If it leads to a folder outside the tree, that folder is searched for links back in,
+which count as its own. The names of a hard-linked file are all kept for the longest of their periods.
+Holds travel in the same way. A hold stops the survey if it matches nothing, or reaches a broken link
+or a folder that can't be listed. NOTES.md has the finer rules.
+
+## Limits
+
+Each of these can leave something listed as due that you meant to keep:
+- A misspelled `keep` line protects nothing. If it matches nothing, it gets a warning at the top.
+- A folder that can't be listed, and that no hold reaches, may hide links to anything. It gets a
+  warning at the top, and needs attention.
+- A broken link that no hold reaches doesn't keep its document, if that has moved or its folder has
+  been renamed. The link needs attention.
+- `FY2015-FY18` counts as 2015. Write it as `FY2015-18` or `FY2015-FY2018`.
+- A line's path matches nothing by way of a folder outside the tree. Name the link to that folder.
 
 ## What's proved, and what's tested
 
@@ -69,15 +82,16 @@ Proved, for any tree and any schedule as they were read:
   marked as unclassified.
 - Nothing is due while anything in it is held, unreadable, unclassified or within its period, or can
   be reached from such an entry through folders and links, or lies on the way of such a link. That
-  goes for the list of due folders and for the verdict line of `--why`.
+  goes for ways that leave the tree too, and for both the list of due folders and the verdict line of
+  `--why`.
 - No date in the calendar is early: on that day and after it, the same holds of the folder.
 - A period that a rule gives runs its whole length from the client's year end or closing date. One
   that starts at closing never ends for a client who's open.
-- No report is made while a hold reaches, through any folders and links, a folder that couldn't be
-  listed, or anything else that may hide a link.
+- No report is made while a hold reaches, through any folders and links, anything in the tree that's
+  a broken link, or a folder that couldn't be listed, or that may hide a link in some other way.
 - A tree's parents, children and order agree. The entries found below a folder are just those in it.
 - Reading a schedule skips no line. Each that isn't blank or a comment adds a rule or a client, or
-  else the schedule is refused.
+  else the schedule is refused. No client that's read has a closing date before 1900.
 
 The compiler checks that the program changes no file and starts no other program.
 
@@ -85,17 +99,18 @@ The proofs stop at these jobs, which are only tested:
 - What a line of the schedule means, and whether one name matches one step of a path: capitals,
   wildcards, clients' names and the year in a name.
 - Reading the disk, and following its links. That includes that files' dates make no difference.
-- Stopping for a line that matches nothing, or for a hold that might match inside an unlisted folder.
+- Searching the folders outside the tree, and taking a fault there as one of the link in the tree.
+- Stopping for a line that matches nothing, or for a hold that might match inside an unlisted folder
+  or behind a broken link.
 - That nothing is kept longer than it need be, and that a good schedule gets a report.
 - The rest of the report's text: printing those lists, with their paths and dates, the sums of sizes,
   the delays, how far the calendar looks, what needs attention, the warnings and the exit code.
 
-Nothing can tell that a well-formed schedule says what she meant. A `keep` line that's misspelled
-gets a warning at the top of the report, and protects nothing.
+Nothing can tell that a well-formed schedule says what she meant.
 
 A slow model is compared with the due list, the calendar, `--why`, the sizes, what needs attention
-and the exit code, on drawn trees and schedules. Another test deletes the due folders, and looks for
-anything lost. test/cost.py checks that long schedules and webs of links don't multiply the time or
-memory. Denied permissions are tried on a simulated disk and on a real one. Under root, that script
-gives up the capabilities that override a file's mode. A disk that ignores capitals is only
-simulated, and access lists and network shares aren't tried.
+and the exit code, on drawn trees and schedules, with and without folders outside. Another test
+deletes the due folders, and looks for anything lost. test/cost.py checks that long schedules and
+webs of links don't multiply the time or memory. Denied permissions are tried on a simulated disk
+and on a real one. Under root, that script gives up the capabilities that override a file's mode. A
+disk that ignores capitals is only simulated, and access lists and network shares aren't tried.
