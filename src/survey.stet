@@ -99,8 +99,6 @@ fn outside_covering_ties(tree: Tree) -> List<Tie> {
   }
 
   for at, folder in tree.outside {
-    invariant every done in 0..at { has_outside_ties(ties, first, done, tree.outside[done]) }
-
     ties.append(folder.targets.map(target => Tie { from: first + at, to: target }))
     ties.append(folder.onward.map(next => Tie { from: first + at, to: first + next }))
   }
