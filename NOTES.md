@@ -8,10 +8,13 @@
 4. Copying a file, and so changing its date, never changes when it is due.
 5. No period ends early, whatever the month's length or the year end.
 6. A mistake in the schedule stops the survey. No line is skipped or guessed at.
-7. The survey never changes or removes a file.
+7. The program never changes or removes a file, even with `--check` and `--paths`.
 8. Nothing in the tree that can be opened through a kept or held link is listed as due, even if the
    way to it leaves the tree.
 9. There's no report while a hold reaches a broken link.
+10. Nothing is cleared unless it's on the list, is due, and has the files and bytes that were approved.
+11. Deleting all that's cleared breaks no link that stays in the tree.
+12. If nothing has changed, a whole list checked on its own day is all clear, or the check refuses.
 
 ## Other rules
 - Readable means that a folder can be listed, a file can be opened, or a link leads to something.
@@ -76,3 +79,19 @@
   files meanwhile, and it's best made just before disposing.
 - A path with a control character, a byte that isn't UTF-8 or a space at either end is shown in
   quotes, with `\xNN` for each byte that can't be printed.
+- With `--list` or `--check`, the warnings go to standard error. It's a mistake to give two of
+  `--list`, `--check` and `--why`, or `--paths` without `--check`.
+- A list is sorted name by name, by the names' bytes. A path there has quotes just when it has them in
+  the report, with `./` inside them. A CSV field is quoted only for a comma or a quotation mark.
+- A list that's checked may have a byte-order mark, CRLF, any field quoted, rows of any length and
+  other columns, which needn't be UTF-8. Its header is the first row that isn't empty, and names
+  `path`, `files` and `bytes` once each, in small letters. A row with none of those three is skipped.
+- The check refuses a list with broken quoting, a count that isn't plain digits, a path that isn't
+  spelled just as `--list` would, or a path that repeats or lies within another row's, last slashes
+  aside. It names the first line at fault, which for two rows is the later.
+- A row is `gone` unless each of its names is there byte for byte, even on a disk that ignores
+  capitals. No link is followed to find it. A count that's too large to be true is just `changed`.
+- A due file or link that isn't cleared keeps all that it would if its period weren't over, by hard
+  links and outside folders too. A row with anything kept so is `needed`, and all of it stays and keeps
+  others. The detail is a due link outside the row. Rows that only need each other are clear.
+- `--paths` puts a slash after FOLDER as it was given, even if it ends with one.
