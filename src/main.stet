@@ -9,6 +9,7 @@ import time { Date }
 import zone
 import ./assessment { Assessment }
 import ./disk
+import ./listing
 import ./report { Report }
 import ./schedule { Mistake, Schedule }
 import ./terms { Months }
@@ -25,7 +26,8 @@ data Options {
   on: Date?,            // survey as of this day, written as 2027-04-01, in place of today
   months: Months = 12,  // how many months the calendar looks ahead
   why: Text?,           // explain just this file or folder, named by its path below FOLDER
-}
+  list: Bool,           // print all that's due as CSV, to be signed off
+} where not (list and why is not none), "give only one of --list and --why"
 
 Options is cli.Cli {
   folder as "FOLDER", schedule as "SCHEDULE", on as "--on DATE", why as "--why PATH"
@@ -48,13 +50,22 @@ fn today() -> Date {
   local.to_local(Clock.now()).date
 }
 
+// For output that other programs read, which has no room for warnings.
+fn warn(report: Report) {
+  warnings = report.warnings()
+  if not warnings.is_empty() { io.print_error(warnings.trim_suffix("\n")) }
+}
+
 fn run(options: Options) -> u8 {
   schedule = read_schedule(options.schedule)
   day = options.on else today()
   tree = disk.read_tree(options.folder.path()) catch e { fail Refusal { message: "{e}" } }
   assessment = Assessment.new(tree, schedule) catch e { fail refusal_at(options.schedule, e) }
   report = Report { assessment, day, months: options.months }
-  text = if options.why is some(path) {
+  text = if options.list {
+    warn(report)
+    listing.write(report.assessment, day)
+  } else if options.why is some(path) {
     id = report.assessment.survey.tree.find(path)
       else fail Refusal { message: "{wording.quoted(path)} isn't among the surveyed paths" }
     report.why(id)

@@ -718,3 +718,109 @@ test "a link to a broken link keeps its folder" with scenarios {
     expect section("Folders") == ["11 B  1 file  Acme/2012/"]
   })
 }
+
+// Makes these files below the folder t, with these contents.
+fn write_files(files: [(Str, Str)]) {
+  for (path, contents) in files {
+    make_tree([path])
+    io.save(in_tree(path), contents)
+  }
+}
+
+const seven_years = `keep 7 years after year end: {client}/{year}`
+const list_header = "path,due,rule,files,bytes\n"
+
+fn run_list(day: Str = "2024-06-01") -> CommandResult { run_command("t s --on {day} --list") }
+
+fn listed_paths(day: Str = "2024-06-01") -> List<Text> {
+  run_list(day).stdout.lines()[1..].map(row => Text(row.cut(',').0))
+}
+
+test "--list has the due folders, and the due files outside them" with scenarios {
+  payroll = `keep 10 years after year end: {client}/{year}/payroll*`
+  lines = [payroll, "year end 5 April: Smith, Jones", "hold: Acme/2011/lease.pdf"]
+  with_records([], lines, () => {
+    write_files([
+      ("Acme/2010/return.pdf", "return\n"),
+      ("Acme/2010/lease.pdf", "lease\n"),
+      ("Acme/2011/return.pdf", "return\n"),
+      ("Acme/2011/lease.pdf", "lease\n"),
+      ("Acme/2012/payroll/p60.pdf", "p60\n"),
+      ("Acme/2012/return.pdf", "return\n"),
+      ("Acme/2016/payroll/p60.pdf", "p60\n"),
+      ("Acme/2016/return.pdf", "return\n"),
+      ("Acme/2016/VAT/q1.pdf", "q1\n"),
+      ("Acme/2023/return.pdf", "return\n"),
+      ("Acme/notes.txt", "notes\n"),
+      ("Smith, Jones/2009/return.pdf", "return\n"),
+    ])
+    expect run_list() == CommandResult {
+      exit_code: 1,
+      stdout: """
+        path,due,rule,files,bytes
+        ./Acme/2010/,2017-04-01,{seven_years},2,13
+        ./Acme/2011/return.pdf,2018-04-01,{seven_years},1,7
+        ./Acme/2012/,2022-04-01,{payroll},2,11
+        ./Acme/2016/VAT/,2023-04-01,{seven_years},1,3
+        ./Acme/2016/return.pdf,2023-04-01,{seven_years},1,7
+        "./Smith, Jones/",2016-04-06,{seven_years},1,7
+
+        """,
+    }
+  })
+}
+
+test "a listed path is no formula, and keeps the report's quotes" with scenarios {
+  with_records([], ["keep forever: **/deeds", "year end 31 March: =Sum"], () => {
+    names = [
+      "2023/return.pdf",
+      "2023/deeds",
+      "2024/deeds",
+      "2024/a\tb.pdf",
+      `2024/the "final" one.pdf`,
+    ]
+    for name in names { write_files([("=Sum/{name}", "return\n")]) }
+    expect run_list("2031-04-01") == CommandResult {
+      stdout: list_header
+        + "./=Sum/2023/return.pdf,2030-04-01,{seven_years},1,7\n"
+        + `"""./=Sum/2024/a\x09b.pdf"""`
+        + ",2031-04-01,{seven_years},1,7\n"
+        + `"./=Sum/2024/the ""final"" one.pdf"`
+        + ",2031-04-01,{seven_years},1,7\n",
+    }
+  })
+}
+
+test "the list is sorted name by name, and has due links" with scenarios {
+  tree = ["Acme/2010/a", "Acme/2010/l -> a", "Acme 2/2010/a", "Acme/2011/"]
+  with_records(tree, ["year end 31 March: Acme 2", "hold: Acme/2010/a"], () => {
+    expect listed_paths() == ["./Acme/2010/l", "./Acme/2011/", "./Acme 2/"]
+  })
+}
+
+test "a loose file at the top is listed, though all of the tree is due" with scenarios {
+  lines = [`keep 1 year after closing: {client}`, "year end 5 April, closed 2020-01-31: Cole"]
+  with_records(["Birch/2010/a", "Cole"], lines, () => {
+    expect listed_paths() == ["./Birch/", "./Cole"]
+  })
+}
+
+test "--list puts its warnings on standard error" with scenarios {
+  with_records(["Acme/2023/a"], ["keep forever: **/deads"], () => {
+    expect run_list() == CommandResult {
+      stdout: list_header,
+      stderr: """
+        Warning: line 4 (keep forever: **/deads) matches nothing.
+        If a path there is misspelled, what it was meant to keep may be shown as due.
+
+        """,
+    }
+  })
+}
+
+test "options that ask for two kinds of output are a mistake" with scenarios {
+  with_records(["Acme/2010/a"], () => {
+    result = run_command("t s --list --why Acme")
+    expect result.exit_code == 2 and result.stdout == "" and result.stderr.contains("only one of")
+  })
+}

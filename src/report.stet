@@ -55,7 +55,7 @@ fn Report.tree(self) -> read Tree { @survey().tree }
 fn Report.path(self, id: Id) -> Text { wording.path(@tree(), id) }
 fn Report.measure(self, id: Id) -> Amount { @tree().measure(@tree().subtree(id)) }
 
-fn Report.warnings(self) -> Text { @hidden_links_warning() + @idle_rules_warning() }
+pub fn Report.warnings(self) -> Text { @hidden_links_warning() + @idle_rules_warning() }
 
 // A misspelled path can't be told from one whose folders have all gone, or are yet to come.
 fn Report.idle_rules_warning(self) -> Text {

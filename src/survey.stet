@@ -164,10 +164,18 @@ pub fn Survey.due_folders(self, day: Date) -> List<Id> {
   @tree.ids().filter(id => @is_outermost_due_folder(id, day))
 }
 
+// Those folders, and the due files and links outside them, in the tree's order.
+pub fn Survey.due_entries(self, day: Date) -> List<Id> {
+  @tree.ids().filter(id => @is_outermost_due(id, day))
+}
+
 pub fn Survey.is_outermost_due_folder(self, id: Id, day: Date) -> Bool {
-  entry = @tree.entries[id]
-  parent = entry.parent else return false
-  entry.kind is :folder and @is_due(id, day) and (parent == top or not @is_due(parent, day))
+  @tree.entries[id].kind is :folder and @is_outermost_due(id, day)
+}
+
+fn Survey.is_outermost_due(self, id: Id, day: Date) -> Bool {
+  parent = @tree.entries[id].parent else return false
+  @is_due(id, day) and (parent == top or not @is_due(parent, day))
 }
 
 // Whether one step leads from `from` to `to`: into a folder, along a symbolic link, or to another

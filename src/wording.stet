@@ -9,8 +9,22 @@ import ./tree { Amount, Fault, Id, Tree, Trouble, top }
 // The entry's path, with a slash after a folder's.
 pub fn path(tree: Tree, id: Id) -> Text {
   if id == top { return "./" }
-  slash = if tree.entries[id].kind is :folder { "/" } else { "" }
-  quoted(tree.path(id) + slash)
+  quoted(with_slash(tree.path(id), tree.entries[id].kind is :folder))
+}
+
+// A path as a disposal list has it. It starts with ./ so that no spreadsheet takes it for a
+// formula.
+pub fn listed(path: Str, is_folder: Bool) -> Text {
+  shown = quoted(with_slash(path, is_folder))
+  if shown.strip_prefix("\"") is some(rest) { "\"./{rest}" } else { "./{shown}" }
+}
+
+pub fn listed_entry(tree: Tree, id: Id) -> Text {
+  listed(tree.path(id), tree.entries[id].kind is :folder)
+}
+
+fn with_slash(path: Str, is_folder: Bool) -> Text {
+  if is_folder { "{path}/" } else { path }
 }
 
 // Quotes a path that could be misread. Someone will delete by these paths, so no two may look the

@@ -7,6 +7,14 @@ test quoted {
   `"a\x0a"`             => `"\"a\\x0a\""`
 }
 
+test listed {
+  "=Sum/2010", true => "./=Sum/2010/"
+  "a\tb", false     => `"./a\x09b"`
+  " a", false       => `"./ a"`
+  "a ", true        => "./a /"
+  `"Q" Ltd`, true   => `"./\"Q\" Ltd/"`
+}
+
 expect quoted(system.decode_file_name(['a', 0xff])) == `"a\xff"`
 expect size(Amount { bytes: 1500 }) == "1.5 kB"
 expect size(Amount { bytes: i128(Int.max_value()) * 2 }) == "over 9.2 EB"
