@@ -2,12 +2,14 @@
 //
 // Surveys the client folders in FOLDER by a retention schedule, and prints what's due for disposal.
 // Exits with 1 if something is unreadable or unclassified, and with 2 if there's no report.
+// A check of a list exits with 1 if any row is neither clear nor gone.
 import cli
 import io
 import system
 import time { Date }
 import zone
 import ./assessment { Assessment }
+import ./clearance
 import ./disk
 import ./listing
 import ./report { Report }
@@ -27,22 +29,34 @@ data Options {
   months: Months = 12,  // how many months the calendar looks ahead
   why: Text?,           // explain just this file or folder, named by its path below FOLDER
   list: Bool,           // print all that's due as CSV, to be signed off
-} where not (list and why is not none), "give only one of --list and --why"
+  check: cli.File?,     // say which rows of such a list may be deleted now
+}
+  where Int(list) + Int(check is not none) + Int(why is not none) <= 1,
+    "give only one of --list, --check and --why"
 
 Options is cli.Cli {
-  folder as "FOLDER", schedule as "SCHEDULE", on as "--on DATE", why as "--why PATH"
+  folder as "FOLDER",
+  schedule as "SCHEDULE",
+  on as "--on DATE",
+  why as "--why PATH",
+  check as "--check FILE"
 }
 
 // Why there's no report.
 data Refusal { message: Text }
 
-fn refusal_at(schedule: cli.File, mistake: Mistake) -> Refusal {
-  Refusal { message: "{schedule.text()}:{mistake.line}: {mistake.message}" }
+fn refusal_at(file: cli.File, mistake: Mistake) -> Refusal {
+  Refusal { message: "{file.text()}:{mistake.line}: {mistake.message}" }
 }
 
 fn read_schedule(file: cli.File) -> Schedule {
   text = io.read_text(file.path()) catch e { fail Refusal { message: "{e}" } }
   Schedule.read(text) catch e { fail refusal_at(file, e) }
+}
+
+fn read_list(file: cli.File) -> List<listing.Row> {
+  contents = io.read(file.path()) catch e { fail Refusal { message: "{e}" } }
+  listing.read(contents) catch e { fail refusal_at(file, e) }
 }
 
 fn today() -> Date {
@@ -56,12 +70,45 @@ fn warn(report: Report) {
   if not warnings.is_empty() { io.print_error(warnings.trim_suffix("\n")) }
 }
 
+fn print(output: [u8]) {
+  io.with_stdout(add => add(output)) catch e {
+    fail Refusal { message: "the report is incomplete: {e}" }
+  }
+}
+
+fn survey_folder(options: Options, take schedule: Schedule, day: Date) -> Report {
+  tree = disk.read_tree(options.folder.path()) catch e { fail Refusal { message: "{e}" } }
+  assessment = Assessment.new(tree, schedule) catch e { fail refusal_at(options.schedule, e) }
+  Report { assessment, day, months: options.months }
+}
+
+fn check_list(options: Options, take schedule: Schedule, day: Date, file: cli.File) -> u8 {
+  if day > today() {
+    fail Refusal { message: "a list can't be checked for a day later than today" }
+  }
+
+  rows = read_list(file)
+  report = survey_folder(options, schedule, day)
+  survey = report.assessment.survey
+  if survey.tree.entries.find_where(entry => entry.may_hide_links()) is some(id) {
+    fail Refusal {
+      message: "the survey couldn't look into {wording.path(survey.tree, id)}, where a link could "
+        + "keep anything; the report says what needs attention",
+    }
+  }
+
+  warn(report)
+  statuses = clearance.judge(survey, day, rows)
+  print(clearance.write(rows, statuses))
+  if statuses.all(status => status.is_settled()) { 0 } else { 1 }
+}
+
 fn run(options: Options) -> u8 {
   schedule = read_schedule(options.schedule)
   day = options.on else today()
-  tree = disk.read_tree(options.folder.path()) catch e { fail Refusal { message: "{e}" } }
-  assessment = Assessment.new(tree, schedule) catch e { fail refusal_at(options.schedule, e) }
-  report = Report { assessment, day, months: options.months }
+  if options.check is some(file) { return check_list(options, schedule, day, file) }
+
+  report = survey_folder(options, schedule, day)
   text = if options.list {
     warn(report)
     listing.write(report.assessment, day)
@@ -73,10 +120,7 @@ fn run(options: Options) -> u8 {
     report.text()
   }
 
-  io.with_stdout(add => add(text)) catch e {
-    fail Refusal { message: "the report is incomplete: {e}" }
-  }
-
+  print(text)
   if report.needs_attention() { 1 } else { 0 }
 }
 

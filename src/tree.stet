@@ -228,6 +228,22 @@ pub fn Tree.find(self, path: Str) -> Id? {
   at
 }
 
+// Finds many entries by just the paths that `path` gives, however large their folders are.
+pub fn Tree.find_each(self, paths: [Str]) -> List<Id?> {
+  var children = Map<(Id, Str), Id>()
+  for id, entry in @entries {
+    if entry.parent is some(parent) { children[(parent, entry.name)] = id }
+  }
+
+  paths.map(path => descend(children, path.split('/').list()))
+}
+
+fn descend(children: Map<(Id, Str), Id>, names: [Str]) -> Id? {
+  var at = top
+  for name in names { at = try children.get((at, name)) }
+  at
+}
+
 // A number of files, where anything but a folder counts as one. A few sparse files can have more
 // bytes than an Int holds.
 pub data Amount { files: Int = 0, bytes: i128 = 0 }

@@ -1,0 +1,45 @@
+// Judges whether what was approved is still safe to delete.
+import csv
+import time { Date }
+import ./listing { Row }
+import ./survey { Survey }
+import ./terms { Term }
+import ./tree { Id, Tree }
+import ./wording
+
+pub type Status = gone | not_due(Term) | changed | clear(Id)
+
+// Each row's status on that day.
+pub fn judge(survey: Survey, day: Date, rows: [Row]) -> List<Status> {
+  found = survey.tree.find_each(rows.map(row => row.path[..]))
+  List.filled_by(rows.size, at => judge_alone(survey, day, rows[at], found[at]))
+}
+
+fn judge_alone(survey: Survey, day: Date, row: Row, found: Id?) -> Status {
+  id = found else return :gone
+  if not survey.is_due(id, day) { return :not_due(survey.kept[id].term) }
+
+  tree = survey.tree
+  is_folder = tree.entries[id].kind is :folder
+  if row.is_folder != is_folder or row.amount != tree.measure(tree.subtree(id)) { return :changed }
+  :clear(id)
+}
+
+// Whether the row asks nothing more of anyone.
+pub fn Status.is_settled(self) -> Bool { self is :clear(_) | :gone }
+
+pub fn write(rows: [Row], statuses: [Status]) -> Text {
+  var text = "path,status,detail\n"
+  for at, row in rows {
+    (word, detail) = match statuses[at] {
+      :gone => ("gone", Text(""))
+      :not_due(term) => ("not due", wording.term(term))
+      :changed => ("changed", "")
+      :clear(_) => ("clear", "")
+    }
+
+    csv.add_exact_row(edit text, [wording.listed(row.path, row.is_folder), word, detail], ',', :lf)
+  }
+
+  text
+}
