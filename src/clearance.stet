@@ -2,19 +2,28 @@
 import csv
 import time { Date }
 import ./listing { Row }
+import ./staying
 import ./survey { Survey }
 import ./terms { Term }
 import ./tree { Id, Tree }
 import ./wording
 
-pub type Status = gone | not_due(Term) | changed | clear(Id)
+pub type Status = gone | not_due(Term) | changed | needed(link: Id) | clear(Id)
 
 // Each row's status on that day.
 pub fn judge(survey: Survey, day: Date, rows: [Row]) -> List<Status> {
   found = survey.tree.find_each(rows.map(row => row.path[..]))
-  List.filled_by(rows.size, at => judge_alone(survey, day, rows[at], found[at]))
+  alone = List.filled_by(rows.size, at => judge_alone(survey, day, rows[at], found[at]))
+  ready = alone.filter_map(status => if status is :clear(id) { id } else { none })
+  needing = staying.links_needing(survey, day, ready)
+  alone.map(status => if status is :clear(id) and needing[id] is some(link) {
+    :needed(link)
+  } else {
+    status
+  })
 }
 
+// A row's status if no link needs it.
 fn judge_alone(survey: Survey, day: Date, row: Row, found: Id?) -> Status {
   id = found else return :gone
   if not survey.is_due(id, day) { return :not_due(survey.kept[id].term) }
@@ -28,13 +37,14 @@ fn judge_alone(survey: Survey, day: Date, row: Row, found: Id?) -> Status {
 // Whether the row asks nothing more of anyone.
 pub fn Status.is_settled(self) -> Bool { self is :clear(_) | :gone }
 
-pub fn write(rows: [Row], statuses: [Status]) -> Text {
+pub fn write(tree: Tree, rows: [Row], statuses: [Status]) -> Text {
   var text = "path,status,detail\n"
   for at, row in rows {
     (word, detail) = match statuses[at] {
       :gone => ("gone", Text(""))
       :not_due(term) => ("not due", wording.term(term))
       :changed => ("changed", "")
+      :needed(link) => ("needed", wording.listed_entry(tree, link))
       :clear(_) => ("clear", "")
     }
 

@@ -99,7 +99,7 @@ fn check_list(options: Options, take schedule: Schedule, day: Date, file: cli.Fi
 
   warn(report)
   statuses = clearance.judge(survey, day, rows)
-  print(clearance.write(rows, statuses))
+  print(clearance.write(survey.tree, rows, statuses))
   if statuses.all(status => status.is_settled()) { 0 } else { 1 }
 }
 

@@ -951,3 +951,111 @@ test "where the survey can't look, --list warns and --check refuses" with scenar
     )
   })
 }
+
+const chain = [
+  "Acme/2009/a.pdf",
+  "Acme/2010/a.pdf",
+  "Acme/2011/a.pdf",
+  "Acme/2012/a.pdf",
+  "Acme/2023/a.pdf",
+  "Acme/2012/prior -> ../2011/a.pdf",
+  "Acme/2011/prior -> ../2010/a.pdf",
+]
+
+// Makes the list, and takes out the rows for these paths.
+fn approve(except: [Str] = []) {
+  rows = run_list().stdout.lines().map(row => Text(row))
+  write_file("list.csv", rows.filter(row => not except.has(row.cut(',').0)).join("\n"))
+}
+
+const needed_rows = [
+  "./Acme/2010/,needed,./Acme/2011/prior", "./Acme/2011/,needed,./Acme/2012/prior",
+]
+
+test "rows that only need each other are clear" with scenarios {
+  with_records(chain, () => {
+    if each(false, true) { make_tree(["Acme/2010/next -> ../2012"]) }
+    approve()
+    expect run_check() == verdicts(0, [
+      "./Acme/2009/,clear,", "./Acme/2010/,clear,", "./Acme/2011/,clear,", "./Acme/2012/,clear,",
+    ])
+  })
+}
+
+test "a row that's removed keeps what it links to, and that keeps more" with scenarios {
+  with_records(chain, () => {
+    if each(false, true) { make_tree(["Acme/2010/next -> ../2012"]) }
+    approve(except: ["./Acme/2012/"])
+    expect run_check() == verdicts(1, ["./Acme/2009/,clear,", needed_rows[0], needed_rows[1]])
+  })
+}
+
+test "a row that has changed keeps what it links to" with scenarios {
+  with_records(chain, () => {
+    approve()
+    make_tree(["Acme/2012/new.pdf"])
+    expect run_check() == verdicts(1, [
+      "./Acme/2009/,clear,",
+      needed_rows[0],
+      needed_rows[1],
+      "./Acme/2012/,changed,",
+    ])
+  })
+}
+
+test "a new link from a year that's kept makes a row not due" with scenarios {
+  with_records(chain, () => {
+    approve()
+    make_tree(["Acme/2023/old -> ../2009/a.pdf"])
+    expect run_check() == verdicts(1, [
+      "./Acme/2009/,not due,due 2030-04-01",
+      "./Acme/2010/,clear,",
+      "./Acme/2011/,clear,",
+      "./Acme/2012/,clear,",
+    ])
+    expect listed_paths() == ["./Acme/2010/", "./Acme/2011/", "./Acme/2012/"]
+  })
+}
+
+test "a row is needed by way of an outside folder, a hard link or a link that passes it"
+    with scenarios {
+  link = each("-> /here/out", "= Acme/2009/a.pdf", "-> ../2009/../2023/a.pdf")
+  with_records(chain, () => {
+    make_tree(["Acme/2012/l {link}", "../out/back -> ../t/Acme/2009/a.pdf"])
+    approve(except: ["./Acme/2012/"])
+    expect run_check()
+      == verdicts(1, ["./Acme/2009/,needed,./Acme/2012/l", needed_rows[0], needed_rows[1]])
+  })
+}
+
+test "a row isn't said to be needed by a link of its own" with scenarios {
+  tree = ["Acme/2010/x/a", "Acme/2010/x/l -> a", "Acme/2011/l -> ../2010/x/l", "Acme/2023/a"]
+  with_records(tree, () => {
+    approve(except: ["./Acme/2011/"])
+    expect run_check() == verdicts(1, ["./Acme/2010/,needed,./Acme/2011/l"])
+  })
+}
+
+test "a link that a kept one only passes needs no row, until a due link stays for it"
+    with scenarios {
+  tree = [
+    "Acme/2023/a -> ../2012/hop/x/a",
+    "Acme/2012/hop -> ../2011",
+    "Acme/2011/x/a",
+    "Acme/2011/y/a",
+  ]
+  with_records(tree, () => {
+    approve()
+    expect run_check() == verdicts(0, ["./Acme/2011/y/,clear,"])
+    make_tree(["Acme/2010/l -> ../2012"])
+    expect run_check() == verdicts(1, ["./Acme/2011/y/,needed,./Acme/2010/l"])
+  })
+}
+
+test "a link that passes a due folder doesn't need the rows in it" with scenarios {
+  with_records(["Acme/2010/a", "Acme/2010/b", "Acme/2011/l -> ../2010/a"], () => {
+    write_file("list.csv", "path,files,bytes\n./Acme/2010/a,1,11\n./Acme/2010/b,1,11")
+    expect run_check()
+      == verdicts(1, ["./Acme/2010/a,needed,./Acme/2011/l", "./Acme/2010/b,clear,"])
+  })
+}

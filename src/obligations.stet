@@ -7,7 +7,7 @@ pub data Obligation {
   term: Term,
   source: Id,          // the entry at which it arose
   rule: Size? = none,  // its position in the schedule's rules, if it came from one
-  link: Id? = none,    // the first link that carried it, if any has
+  link: Id? = none,    // the first link that carried it, or the last that took over
 }
 
 // Takes this term in place of its own, if it's longer.
@@ -15,8 +15,9 @@ pub fn Obligation.lengthen(edit self, term: Term, rule: Size?) {
   if @term.rank() < term.rank() { self = Obligation { ..self, term, rule } }
 }
 
-// `to` has to be kept for at least as long as `from`.
-pub data Tie { from: Id, to: Id, is_link: Bool = false }
+// `to` has to be kept for at least as long as `from`. A link that `takes_over` is given as the one
+// that carried an obligation, even if another did before it.
+pub data Tie { from: Id, to: Id, is_link: Bool = false, takes_over: Bool = false }
 
 pub spec fn is_honored(obligations: [Obligation], tie: Tie) -> Bool {
   tie.from < obligations.size
@@ -63,7 +64,8 @@ pub fn spread(own: [Obligation], ties: [Tie], count: Size) -> List<Obligation> {
 }
 
 fn Obligation.passed_along(self, tie: Tie) -> Obligation {
-  if tie.is_link and @link is none { Obligation { ..self, link: tie.from } } else { self }
+  is_named = tie.is_link and (@link is none or tie.takes_over)
+  if is_named { Obligation { ..self, link: tie.from } } else { self }
 }
 
 fn group_by_start(ties: [Tie], entry_count: Size) -> List<List<Tie>> {

@@ -50,9 +50,17 @@ pub fn Survey.new(take tree: Tree, take own: List<Obligation>) -> Survey {
   claim result.tree == old tree and result.own == old own
 
   count = tree.entries.size + tree.outside.size
-  carried = spread(own, covering_ties(tree) + outside_covering_ties(tree), count)
-  kept = spread(carried, supporting_ties(tree) + outside_supporting_ties(tree), count)
+  carried = spread(own, all_covering_ties(tree), count)
+  kept = spread(carried, all_supporting_ties(tree), count)
   Survey { tree, own, carried, kept }
+}
+
+pub fn all_covering_ties(tree: Tree) -> List<Tie> {
+  covering_ties(tree) + outside_covering_ties(tree)
+}
+
+pub fn all_supporting_ties(tree: Tree) -> List<Tie> {
+  supporting_ties(tree) + outside_supporting_ties(tree)
 }
 
 // What covers a folder covers its contents, and what covers a link covers what it leads to.
