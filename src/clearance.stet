@@ -1,5 +1,6 @@
 // Judges whether what was approved is still safe to delete.
 import csv
+import system
 import time { Date }
 import ./listing { Row }
 import ./staying
@@ -52,4 +53,16 @@ pub fn write(tree: Tree, rows: [Row], statuses: [Status]) -> Text {
   }
 
   text
+}
+
+// The clear rows, for xargs -0. None has a last slash, which would have rm follow a link.
+pub fn clear_paths(folder: Str, rows: [Row], statuses: [Status]) -> List<u8> {
+  var output = List<u8>()
+  for at, row in rows {
+    if statuses[at] is :clear(_) {
+      output.extend(system.raw_name_bytes("{folder}/{row.path}\0"))
+    }
+  }
+
+  output
 }

@@ -30,9 +30,11 @@ data Options {
   why: Text?,           // explain just this file or folder, named by its path below FOLDER
   list: Bool,           // print all that's due as CSV, to be signed off
   check: cli.File?,     // say which rows of such a list may be deleted now
+  paths: Bool,          // with --check, print just the paths that are clear, for xargs -0
 }
   where Int(list) + Int(check is not none) + Int(why is not none) <= 1,
-    "give only one of --list, --check and --why"
+    "give only one of --list, --check and --why",
+    check is not none or not paths, "--paths needs --check"
 
 Options is cli.Cli {
   folder as "FOLDER",
@@ -99,7 +101,12 @@ fn check_list(options: Options, take schedule: Schedule, day: Date, file: cli.Fi
 
   warn(report)
   statuses = clearance.judge(survey, day, rows)
-  print(clearance.write(survey.tree, rows, statuses))
+  if options.paths {
+    print(clearance.clear_paths(options.folder.text(), rows, statuses))
+  } else {
+    print(clearance.write(survey.tree, rows, statuses))
+  }
+
   if statuses.all(status => status.is_settled()) { 0 } else { 1 }
 }
 

@@ -1059,3 +1059,33 @@ test "a link that passes a due folder doesn't need the rows in it" with scenario
       == verdicts(1, ["./Acme/2010/a,needed,./Acme/2011/l", "./Acme/2010/b,clear,"])
   })
 }
+
+test "--paths prints just the clear rows, by their real names" with scenarios {
+  with_records(["Acme/2011/lease.pdf"], ["hold: Acme/2012"], () => {
+    for name in ["2010/return.pdf", "2011/a\tb.pdf", "2012/return.pdf"] {
+      write_files([("Acme/{name}", "return\n")])
+    }
+
+    rows = [`"""./Acme/2011/a\x09b.pdf"""`, "./Acme/2012/", "./Acme/2009/", "./Acme/2010/"]
+    write_file("list.csv", "path,files,bytes\n" + rows.map(row => "{row},1,7\n").join(""))
+    folder = each("t", "t/", "./t", "/here/t")
+    expect run_command("{folder} s --on 2024-06-01 --check list.csv --paths")
+      == CommandResult { exit_code: 1, stdout: "{folder}/Acme/2011/a\tb.pdf\0{folder}/Acme/2010\0" }
+  })
+}
+
+test "--paths without --check is a mistake" with scenarios {
+  with_records(["Acme/2010/a"], () => {
+    result = run_command("t s --paths {each("", "--list", "--why Acme")}")
+    expect result.exit_code == 2 and result.stdout == "" and result.stderr.contains("needs --check")
+  })
+}
+
+test "once what --paths printed is deleted, those rows are gone" with scenarios {
+  with_records(chain, () => {
+    approve(except: ["./Acme/2012/"])
+    expect run_check("--paths") == CommandResult { exit_code: 1, stdout: "t/Acme/2009\0" }
+    io.remove_tree("t/Acme/2009")
+    expect run_check() == verdicts(1, ["./Acme/2009/,gone,", needed_rows[0], needed_rows[1]])
+  })
+}

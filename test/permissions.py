@@ -29,13 +29,13 @@ def snapshot():
     return {path: (os.lstat(path).st_size, os.lstat(path).st_mtime_ns) for path in paths}
 
 
-def survey(path, mode, more_lines=""):
+def survey(path, mode, more_lines="", options=("--on", "2027-01-08")):
     """Surveys the clients while one path has this mode, and checks that nothing is changed."""
     with open("schedule", "w") as schedule:
         schedule.write(SCHEDULE + more_lines)
     before, usual_mode = snapshot(), os.stat(path).st_mode
     os.chmod(path, mode)
-    command = [*BOUND_BY_MODES, os.environ["PROGRAM"], "clients", "schedule", "--on", "2027-01-08"]
+    command = [*BOUND_BY_MODES, os.environ["PROGRAM"], "clients", "schedule", *options]
     try:
         result = subprocess.run(command, capture_output=True, text=True, timeout=60)
     finally:
@@ -80,6 +80,15 @@ expect_report(survey("clients/Acme/2011/x/a", 0o200), others, [unopened], False)
 expect_report(survey("clients/Acme/2011/x", 0o000), others, [unlisted], True)
 expect_report(survey("clients/Acme/2011/x", 0o100), others, [unlisted], True)
 expect_report(survey("clients/Acme/2011/x", 0o400), others, [unexamined], True)
+
+# A list can be made where the survey can't look, but it can't be checked.
+listed = survey("clients/Acme/2024", 0o000, options=["--on", "2024-06-01", "--list"])
+assert (listed.returncode, listed.stdout.count("\n./")) == (1, 3) and WARNING in listed.stderr, listed
+with open("list.csv", "w") as approved:
+    approved.write(listed.stdout)
+check = ["--on", "2024-06-01", "--check", "list.csv"]
+expect_refusal(survey("clients/Acme/2024", 0o000, options=check), "couldn't look into Acme/2024/")
+assert survey("clients/Acme/2024/a", 0o000, options=check).stdout.count(",clear,") == 3
 
 # A hold can be honored for a file that can't be opened, but not for a folder that hides anything.
 hold = "hold: Acme/2011"

@@ -68,6 +68,22 @@ expect_text out '"Acme/2017/caf\xe9\x0a.pdf"  (linked from Acme/2026/odd)'
 expect_text out 'a pipe, socket or device  Acme/2018/pipe'
 [ "$(sed -n 4p out)" = '  none' ]
 
+# The round from listing to deleting, with names that need quotes, in a folder whose own isn't text.
+office=$(printf 'B\374ro')
+mkdir -p "$office/Acme/2010" "$office/Acme/2011" "$office/Acme/2012" "$office/Acme/2023"
+for name in lease "$odd_name" 'a, "b"' 'c\x0a' '-r ' '*'; do echo old > "$office/Acme/2011/$name"; done
+ln -s ../2011/lease "$office/Acme/2023/lease"
+ln -s ../2023 "$office/Acme/2011/later"
+ln -s ../2010 "$office/Acme/2012/prior"
+expect_exit 0 "$PROGRAM" "$office" schedule --on 2024-06-01 --list
+grep -v '^./Acme/2012/,' out > list.csv
+expect_exit 1 "$PROGRAM" "$office" schedule --on 2024-06-01 --check list.csv --paths
+xargs -0 -r rm -r -- < out
+[ "$(cd "$office/Acme" && echo * */*)" = '2010 2011 2012 2023 2011/lease 2012/prior 2023/lease' ]
+expect_exit 1 "$PROGRAM" "$office" schedule --on 2024-06-01 --check list.csv
+expect_text out './Acme/2010/,needed,./Acme/2012/prior'
+[ "$(grep -c ',gone,$' out)" = 6 ]
+
 # A report that can't be written isn't a success.
 code=0
 "$PROGRAM" copy schedule > /dev/full 2> err || code=$?
