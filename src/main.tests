@@ -5,7 +5,7 @@ import random
 import system
 import server/scenarios { CommandResult, run_command, write_file }
 import ./helpers { date, in_tree, make_tree }
-import ./model { Practice, folder_of, no_day }
+import ./model { Item, Practice, folder_of, no_day }
 import ./practices
 
 const usual_lines = [
@@ -1088,4 +1088,109 @@ test "once what --paths printed is deleted, those rows are gone" with scenarios 
     io.remove_tree("t/Acme/2009")
     expect run_check() == verdicts(1, ["./Acme/2009/,gone,", needed_rows[0], needed_rows[1]])
   })
+}
+
+fn shown(item: Item) -> Text {
+  if item.shape is :folder { "./{item.path}/" } else { "./{item.path}" }
+}
+
+// The list is the model's, and names a rule where --why does. If it's checked whole, it's all
+// clear.
+fn expect_list(practice: Practice, due_days: Map<Text, Text>, day: Str) {
+  schedule_lines = practices.schedule_text(practice).lines().map(line => Text(line))
+  items = practice.listed(due_days, day)
+  rows = items.map(item => {
+    why = run_command("t s --on {day} --why {item.path}").stdout.cut_text("\n  due ").1 else ""
+    line = why.words().get(2)?.to_int() else panic("--why gives a line")
+    (files, bytes) = practice.amount(item.path)
+    "{shown(item)},{due_days[item.path]},{schedule_lines[line - 1]},{files},{bytes}\n"
+  })
+
+  listed = run_list(day)
+  expect listed.stdout == list_header + rows.join("")
+  expect listed.exit_code == if practice.problems().is_empty() { 0 } else { 1 }
+
+  write_file("list.csv", listed.stdout)
+  checked = run_check(day: day)
+  if practice.hiding_links().is_empty() {
+    lines = items.map(item => "{shown(item)},clear,")
+    expect checked
+      == CommandResult { ..verdicts(0, lines.map(line => line[..])), stderr: listed.stderr }
+  } else {
+    expect checked.exit_code == 2 and checked.stdout == ""
+  }
+}
+
+// Checks a list of any items, a few of them miscounted, and deletes what's cleared.
+fn expect_check(edit rng: random.Rng, practice: Practice, due_days: Map<Text, Text>, day: Str) {
+  var drawn = copy practice.items, rows = List<Item>(), ready = List<Text>()
+  var list = "path,files,bytes\n"
+  rng.shuffle(edit drawn)
+  for item in drawn {
+    overlaps = rows.any(row => is_at_or_in(row.path, item.path) or is_at_or_in(item.path, row.path))
+    if overlaps or rng.chance(if due_days[item.path] <= day { 0.3 } else { 0.9 }) { continue }
+    (files, bytes) = practice.amount(item.path)
+    is_miscounted = rng.chance(0.1)
+    list.add("{shown(item)},{files},{bytes + Int(is_miscounted)}\n")
+    rows.push(item)
+    if due_days[item.path] <= day and not is_miscounted { ready.push(item.path) }
+  }
+
+  write_file("list.csv", list)
+  due = practice.items.filter(item => due_days[item.path] <= day)
+  cleared = practice.cleared(due, ready)
+  checked = run_check(day: day)
+  expect checked.exit_code == if cleared.size == rows.size { 0 } else { 1 }
+  printed = checked.stdout.lines()[1..]
+  expect printed.size == rows.size
+  for at, row in rows {
+    verdict = printed[at].strip_prefix("{shown(row)},") else panic("the rows keep their order")
+    if due_days[row.path] == no_day {
+      expect verdict.starts_with("not due,") and not verdict.contains(",due ")
+    } else if due_days[row.path] > day {
+      expect verdict == "not due,due {due_days[row.path]}"
+    } else if not ready.has(row.path) {
+      expect verdict == "changed,"
+    } else if cleared.has(row.path) {
+      expect verdict == "clear,"
+    } else {
+      expect practice.keepers(due, cleared, row.path).any(link => verdict == "needed,./{link}")
+    }
+  }
+
+  expect run_check("--paths", day).stdout == cleared.map(path => "t/{path}\0").join("")
+  staying = practice.items
+    .filter(item => not cleared.any(row => is_at_or_in(item.path, row)))
+    .filter(item => (io.stat(in_tree(item.path)) catch _ { none }) is not none)
+  for path in cleared { io.remove_tree(in_tree(path)) }
+  for item in staying { expect io.stat(in_tree(item.path)) is not none }
+}
+
+fn expect_disposal(seed: u64, has_outside: Bool) {
+  var rng = random.new(seed)
+  practice = practices.draw_for_disposal(edit rng, has_outside)
+  due_days = practice.due_days()
+  day = if rng.chance(0.5) { "2027-01-08" } else { "2024-06-01" }
+  with_records([], () => {
+    write_file("s", practices.schedule_text(practice))
+    practices.make_items(practice)
+    if practice.has_doubtful_hold() {
+      expect run_list(day).exit_code == 2
+      return
+    }
+
+    expect_list(practice, due_days, day)
+    if practice.hiding_links().is_empty() { expect_check(edit rng, practice, due_days, day) }
+  })
+}
+
+test "the list and its check are the model's and break no link, in 400 practices" with scenarios {
+  expect_disposal(u64(each(0..200)), has_outside: each(false, true))
+}
+
+test "the list and its check are the model's and break no link, in any practice" (
+  seed: u64,
+  has_outside: Bool,
+) with scenarios {
+  expect_disposal(seed, has_outside)
 }

@@ -194,10 +194,15 @@ pub fn Practice.due_days(self) -> Map<Text, Text> {
   days
 }
 
+// The places that the survey can't look into.
+pub fn Practice.hiding_links(self) -> List<Item> {
+  @items.filter(item => is_unlisted(item) or @cannot_be_followed(item))
+}
+
 // Whether a hold matches nothing, or reaches a broken link, or may reach into a folder that can't
 // be listed or a link that can't be followed.
 pub fn Practice.has_doubtful_hold(self) -> Bool {
-  hiding = @items.filter(item => is_unlisted(item) or @cannot_be_followed(item))
+  hiding = @hiding_links()
   @lines.filter(line => line.order is :hold).any(line => {
     held = @matches(line.steps).flat_map(path => @covered_by(path.link else path.at))
     searched = List.filled_by(line.steps.size, count => @matches(line.steps[..count])).join([])
@@ -220,10 +225,43 @@ pub fn Practice.problems(self) -> List<Text> {
   @items.filter(item => @is_unreadable(item)).map(item => item.path) + @unclassified()
 }
 
+// The files and bytes at or in this path.
+pub fn Practice.amount(self, path: Str) -> (Int, Int) {
+  files = @items.filter(item => is_at_or_in(item.path, path) and item.shape is not :folder)
+  originals = files.filter_map(item => if item.shape is :file(original) { original } else { none })
+  (files.size, Set.of(originals).keys().sum(original => original.size))
+}
+
 // A folder's row in the report, as in "24 B 2 files Acme/2019/".
 pub fn Practice.row(self, folder: Str) -> Text {
-  files = @items.filter(item => is_at_or_in(item.path, folder) and item.shape is not :folder)
-  originals = files.filter_map(item => if item.shape is :file(original) { original } else { none })
-  bytes = Set.of(originals).keys().sum(original => original.size)
-  "{bytes} B {files.size.with_noun("file", "files")} {folder}/"
+  (files, bytes) = @amount(folder)
+  "{bytes} B {files.with_noun("file", "files")} {folder}/"
+}
+
+// What's on the disposal list for that day, in order.
+pub fn Practice.listed(self, due_days: Map<Text, Text>, day: Str) -> List<Item> {
+  @items
+    .filter(item => due_days[item.path] <= day < (due_days.get(folder_of(item.path)) else no_day))
+    .sorted_by(item => item.path.split('/').map(name => Text(name)))
+}
+
+// The files and links that are due but aren't cleared, and that keep some of this row.
+pub fn Practice.keepers(self, due: [Item], cleared: [Text], row: Str) -> List<Text> {
+  due
+    .filter(
+      item => item.shape is not :folder and not cleared.any(above => is_at_or_in(item.path, above))
+    )
+    .filter(item => not is_at_or_in(item.path, row))
+    .filter(item => @covered_by(item.path).any(kept => is_at_or_in(kept.path, row)))
+    .map(item => item.path)
+}
+
+// Those of these due and unchanged rows that are clear.
+pub fn Practice.cleared(self, due: [Item], rows: [Text]) -> List<Text> {
+  var cleared = copy rows
+  while cleared.find_where(row => not @keepers(due, cleared, row).is_empty()) is some(needed) {
+    _ = cleared.remove(needed)
+  }
+
+  cleared
 }

@@ -35,6 +35,27 @@ pub fn draw(edit rng: Rng, has_outside: Bool) -> Practice {
   practice
 }
 
+// A practice in which most things are due, and have links among them.
+pub fn draw_for_disposal(edit rng: Rng, has_outside: Bool) -> Practice {
+  var practice = Practice {}
+  var folders: List<Text> = ["Acme/2010", "Acme/2018-19", "BIRCH/2010", "BIRCH/2018-19"]
+  if rng.chance(0.4) { folders.push("Acme/2024") }
+  folders += folders.map(year => "{year}/misc")
+  for path in [Text("Acme"), "BIRCH"][..] + folders {
+    practice.items.push(Item { path, shape: :folder })
+  }
+
+  for number in 0..rng.between(4, 14) {
+    path = "{folders[rng.below(folders.size)]}/n{number}"
+    practice.items.push(Item { path, shape: draw_shape(edit rng, practice.items, folders, path) })
+  }
+
+  practice.lines.push(Line { order: :after_year_end(7), steps: [`{client}`, `{year}`] })
+  if rng.chance(0.4) { practice.lines.push(draw_line(edit rng)) }
+  if has_outside { add_outside(edit rng, edit practice) }
+  practice
+}
+
 // Their names are ones that the rules would match, if they were in the tree.
 const outside_folders = ["../A", "../A/2010", "../A/2010/Deeds", "../B", "../B/misc", "../C"]
 
