@@ -6,13 +6,25 @@ import ./listing { Row }
 import ./staying
 import ./survey { Survey }
 import ./terms { Term }
-import ./tree { Id, Tree }
+import ./tree { Id, Tree, is_named }
 import ./wording
 
 pub type Status = gone | not_due(Term) | changed | needed(link: Id) | clear(Id)
 
 // Each row's status on that day.
 pub fn judge(survey: Survey, day: Date, rows: [Row]) -> List<Status> {
+  claim result.size == rows.size
+
+  // Nothing is cleared unless it's on the list, is due, and has what was approved.
+  claim every at, status in result {
+    if status is :clear(id) {
+      is_named(survey.tree, id, rows[at].path.split('/').list())
+        and survey.is_due(id, day)
+        and rows[at].is_folder == (survey.tree.entries[id].kind is :folder)
+        and rows[at].amount == survey.tree.measure(survey.tree.subtree(id))
+    }
+  }
+
   found = survey.tree.find_each(rows.map(row => row.path[..]))
   alone = List.filled_by(rows.size, at => judge_alone(survey, day, rows[at], found[at]))
   ready = alone.filter_map(status => if status is :clear(id) { id } else { none })

@@ -174,6 +174,15 @@ pub fn Survey.due_folders(self, day: Date) -> List<Id> {
 
 // Those folders, and the due files and links outside them, in the tree's order.
 pub fn Survey.due_entries(self, day: Date) -> List<Id> {
+  claim every id in result { top < id < @own.size and @is_due(id, day) }
+
+  // Everything that's due is listed, or else its folder is due too.
+  claim every id, entry in @tree.entries {
+    if entry.parent is some(parent) and @is_due(id, day) {
+      result.has(id) == (parent == top or not @is_due(parent, day))
+    }
+  }
+
   @tree.ids().filter(id => @is_outermost_due(id, day))
 }
 

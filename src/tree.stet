@@ -228,20 +228,52 @@ pub fn Tree.find(self, path: Str) -> Id? {
   at
 }
 
+// Whether just these names lead from the top to the entry, with no link followed.
+pub spec fn is_named(tree: Tree, id: Int, names: [Str]) -> Bool {
+  decreases names.size
+
+  entry = tree.entries.get(id) else return false
+  last = names.last() else return id == top
+  entry.name == last
+    and entry.parent is some(parent)
+    and is_named(tree, parent, names[..names.size - 1])
+}
+
 // Finds many entries by just the paths that `path` gives, however large their folders are.
 pub fn Tree.find_each(self, paths: [Str]) -> List<Id?> {
+  claim result.size == paths.size
+  claim every at, found in result {
+    if found is some(id) { is_named(self, id, paths[at].split('/').list()) }
+  }
+
   var children = Map<(Id, Str), Id>()
   for id, entry in @entries {
+    invariant is_index(self, children)
+
     if entry.parent is some(parent) { children[(parent, entry.name)] = id }
   }
 
-  paths.map(path => descend(children, path.split('/').list()))
+  paths.map(path => @descend(children, path.split('/').list()))
 }
 
-fn descend(children: Map<(Id, Str), Id>, names: [Str]) -> Id? {
-  var at = top
-  for name in names { at = try children.get((at, name)) }
-  at
+spec fn is_index(tree: Tree, children: Map<(Id, Str), Id>) -> Bool {
+  every key, id in children {
+    id < tree.entries.size and tree.entries[id].parent == key.0 and tree.entries[id].name == key.1
+  }
+}
+
+fn Tree.descend(self, children: Map<(Id, Str), Id>, names: [Str]) -> Id? {
+  proved require is_index(self, children)
+  claim if result is some(id) { is_named(self, id, names) }
+
+  var id = top
+  for at, name in names {
+    invariant is_named(self, id, names[..at])
+
+    id = try children.get((id, name))
+  }
+
+  id
 }
 
 // A number of files, where anything but a folder counts as one. A few sparse files can have more
