@@ -3,13 +3,18 @@ import csv
 import system
 import time { Date }
 import ./listing { Row }
-import ./staying
-import ./survey { Survey }
+import ./staying { goes, is_due_file, would_keep }
+import ./survey { Survey, goes_by }
 import ./terms { Term }
-import ./tree { Id, Tree, is_named }
+import ./tree { Id, Tree, is_named, is_within }
 import ./wording
 
 pub type Status = gone | not_due(Term) | changed | needed(link: Id) | clear(Id)
+
+// Whether the entry is deleted with a row that's clear.
+pub spec fn is_cleared(tree: Tree, statuses: [Status], id: Id) -> Bool {
+  any status in statuses { status is :clear(row) and is_within(tree, id, row) }
+}
 
 // Each row's status on that day.
 pub fn judge(survey: Survey, day: Date, rows: [Row]) -> List<Status> {
@@ -25,15 +30,70 @@ pub fn judge(survey: Survey, day: Date, rows: [Row]) -> List<Status> {
     }
   }
 
-  found = survey.tree.find_each(rows.map(row => row.path[..]))
-  alone = List.filled_by(rows.size, at => judge_alone(survey, day, rows[at], found[at]))
+  // Deleting all that's cleared breaks no link that stays, whether that link is due or not.
+  claim every link, entry in survey.tree.entries {
+    if entry.kind is :link and not is_cleared(survey.tree, result, link) {
+      every passed in entry.way { not is_cleared(survey.tree, result, passed) }
+    }
+  }
+
+  // Nor does it lose anything that can be reached from a due file or link that stays.
+  claim every trail: List<Id> {
+    every id: Id {
+      if would_keep(survey, day, trail, id) and not is_cleared(survey.tree, result, trail[0]) {
+        not is_cleared(survey.tree, result, id)
+      }
+    }
+  }
+
+  // Rows that only need each other are clear, so none is needed unless something due is left out.
+  claim if every id: Id {
+    if is_due_file(survey, day, id) {
+      is_cleared(survey.tree, judge_each_alone(survey, day, rows), id)
+    }
+  } {
+    every status in result { status is not :needed(_) }
+  }
+
+  alone = judge_each_alone(survey, day, rows)
   ready = alone.filter_map(status => if status is :clear(id) { id } else { none })
   needing = staying.links_needing(survey, day, ready)
-  alone.map(status => if status is :clear(id) and needing[id] is some(link) {
+  statuses = alone.map(status => if status is :clear(id) and needing[id] is some(link) {
     :needed(link)
   } else {
     status
   })
+
+  prove every id: Id {
+    is_cleared(survey.tree, statuses, id) == goes(survey.tree, ready, needing, id)
+  }
+
+  prove every link, entry in survey.tree.entries {
+    every passed in entry.way {
+      if entry.kind is :link {
+        goes(survey.tree, ready, needing, link) or not goes(survey.tree, ready, needing, passed)
+      }
+    }
+  } by {
+    staying.no_link_is_broken(survey, day, ready, needing, link, passed)
+  }
+
+  prove every trail: List<Id> {
+    every id: Id {
+      if would_keep(survey, day, trail, id) {
+        goes(survey.tree, ready, needing, trail[0]) or not goes(survey.tree, ready, needing, id)
+      }
+    }
+  } by {
+    staying.nothing_needed_goes(survey, day, ready, needing, trail, id)
+  }
+
+  statuses
+}
+
+fn judge_each_alone(survey: Survey, day: Date, rows: [Row]) -> List<Status> {
+  found = survey.tree.find_each(rows.map(row => row.path[..]))
+  List.filled_by(rows.size, at => judge_alone(survey, day, rows[at], found[at]))
 }
 
 // A row's status if no link needs it.

@@ -25,6 +25,10 @@ pub spec fn is_honored(obligations: [Obligation], tie: Tie) -> Bool {
     and obligations[tie.from].term.rank() <= obligations[tie.to].term.rank()
 }
 
+pub spec fn is_free(obligations: [Obligation]) -> Bool {
+  every obligation in obligations { obligation.term is :nothing }
+}
+
 // Gives each entry the longest obligation that can reach it along the ties, which may form cycles.
 // Any places from `own.size` up to `count` have no obligation of their own, and only pass them on.
 pub fn spread(own: [Obligation], ties: [Tie], count: Size) -> List<Obligation> {
@@ -32,6 +36,7 @@ pub fn spread(own: [Obligation], ties: [Tie], count: Size) -> List<Obligation> {
   claim result.size == count
   claim every id in 0..own.size { own[id].term.rank() <= result[id].term.rank() }
   claim every tie in ties { is_honored(result, tie) }
+  claim if is_free(own) { is_free(result) }
 
   outgoing = group_by_start(ties, count)
   var longest =

@@ -1,8 +1,8 @@
 // Decides how long each entry has to stay, and which folders are due.
 import time { Date }
-import ./obligations { Obligation, Tie, spread }
+import ./obligations { Obligation, Tie, is_honored, spread }
 import ./terms
-import ./tree { Entry, Id, OutsideFolder, Tree, top }
+import ./tree { Entry, Id, OutsideFolder, Tree, is_within, top }
 
 // Each list has an obligation for each entry. In `carried` and `kept`, those of the outside folders
 // come next, so that many links to a folder with many ways back need few ties.
@@ -56,10 +56,18 @@ pub fn Survey.new(take tree: Tree, take own: List<Obligation>) -> Survey {
 }
 
 pub fn all_covering_ties(tree: Tree) -> List<Tie> {
+  claim has_all_covering_ties(result, tree)
+
   covering_ties(tree) + outside_covering_ties(tree)
 }
 
 pub fn all_supporting_ties(tree: Tree) -> List<Tie> {
+  claim every from: Id {
+    every to: Id {
+      if rests_on(tree, from, to) { has_tie(result, from, to) }
+    }
+  }
+
   supporting_ties(tree) + outside_supporting_ties(tree)
 }
 
@@ -127,7 +135,7 @@ fn outside_supporting_ties(tree: Tree) -> List<Tie> {
   ties
 }
 
-spec fn has_tie(ties: [Tie], from: Int, to: Int) -> Bool {
+pub spec fn has_tie(ties: [Tie], from: Int, to: Int) -> Bool {
   any tie in ties { tie.from == from and tie.to == to }
 }
 
@@ -146,6 +154,26 @@ spec fn has_supporting_ties(ties: [Tie], id: Int, entry: Entry) -> Bool {
 spec fn has_outside_ties(ties: [Tie], first: Int, at: Int, folder: OutsideFolder) -> Bool {
   (every target in folder.targets { has_tie(ties, first + at, target) })
     and every next in folder.onward { has_tie(ties, first + at, first + next) }
+}
+
+// Whether these include all of the covering ties.
+pub spec fn has_all_covering_ties(ties: [Tie], tree: Tree) -> Bool {
+  (every id, entry in tree.entries {
+    has_covering_ties(ties, id, entry)
+      and if entry.exit is some(exit) { has_tie(ties, id, tree.entries.size + exit) }
+  }) and every at, folder in tree.outside { has_outside_ties(ties, tree.entries.size, at, folder) }
+}
+
+// Such ties carry an obligation along any step.
+pub proof fn carried_by_ties(tree: Tree, ties: [Tie], obligations: [Obligation], from: Id, to: Id) {
+  require obligations.size == tree.entries.size + tree.outside.size
+  require has_all_covering_ties(ties, tree), every tie in ties { is_honored(obligations, tie) }
+  claim if leads_to(tree, from, to) { passes(obligations, from, to) }
+}
+
+// Whether `to` is the folder of `from`, or is on its way.
+pub spec fn rests_on(tree: Tree, from: Id, to: Id) -> Bool {
+  goes_by(tree, from, to) or (from < tree.entries.size and tree.entries[from].parent == to)
 }
 
 // A document's names keep each other, by way of the first.
@@ -259,6 +287,17 @@ pub proof fn carried_along(survey: Survey, trail: [Id], steps: Size) {
   claim passes(survey.carried, trail[0], trail[steps])
 
   if steps > 0 { carried_along(survey, trail, steps - 1) }
+}
+
+// A folder is kept for as long as anything in it.
+pub proof fn kept_around(survey: Survey, id: Id, folder: Id) {
+  require folder < survey.own.size, is_within(survey.tree, id, folder)
+  claim id < survey.own.size and passes(survey.kept, id, folder)
+  decreases id
+
+  if id != folder and survey.tree.entries[id].parent is some(parent) {
+    kept_around(survey, parent, folder)
+  }
 }
 
 proof fn kept_above(survey: Survey, descent: [Id], steps: Size) {
