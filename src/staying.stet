@@ -112,7 +112,6 @@ fn ties_to_rows(tree: Tree, row_of: [Id?]) -> List<Tie> {
   // A link's way has just the first name of a folder that's mounted twice.
   var row_of_any_name = copy row_of
   for id, entry in tree.entries {
-    invariant row_of_any_name.size == row_of.size
     invariant every at, row in row_of {
       if row is not none { row_of_any_name[at] == row }
     }

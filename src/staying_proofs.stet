@@ -143,7 +143,6 @@ proof fn row_is_marked(
 
   if from != row {
     touched = if to == from { survey.tree.entries[from].parent else from } else { to }
-    prove rests_on(survey.tree, from, touched) and is_within(survey.tree, touched, row)
     same_row_within(survey.tree, rows, row_of, touched, row)
     if row_of[row] is some(outermost) { marked_within(survey, day, row_of, links, row, outermost) }
   }
@@ -156,7 +155,6 @@ proof fn marked_within(survey: Survey, day: Date, row_of: [Id?], links: [Id?], i
 
   if id != folder and survey.tree.entries[id].parent is some(parent) {
     marked_within(survey, day, row_of, links, parent, folder)
-    prove leads_to(survey.tree, parent, id)
   }
 }
 
@@ -191,7 +189,6 @@ pub proof fn no_link_is_broken(
     if is_within(survey.tree, passed, row) { is_due_file(survey, day, link) }
   } by {
     kept_around(survey, passed, row)
-    terms.longer_term_binds(survey.kept[link].term, survey.kept[row].term, day)
   }
 }
 

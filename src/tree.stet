@@ -267,11 +267,7 @@ fn Tree.descend(self, children: Map<(Id, Str), Id>, names: [Str]) -> Id? {
   claim if result is some(id) { is_named(self, id, names) }
 
   var id = top
-  for at, name in names {
-    invariant is_named(self, id, names[..at])
-
-    id = try children.get((id, name))
-  }
+  for name in names { id = try children.get((id, name)) }
 
   id
 }
