@@ -29,6 +29,48 @@ It exits with 0, or with 1 if anything is unreadable or unclassified, or with 2 
 A million files take 4 to 9 seconds and 450 MB once the disk's cache is warm. It can be much
 slower if a rule names a link before its `**`, and many such links reach one large folder.
 
+## From listing to deleting
+
+1. Make the list, for today or for the day on which you'll delete. Keep it outside the clients' folder.
+
+       disposal clients schedule.txt --on 2027-04-01 --list > list.csv
+
+   It has each folder that's due, and each due file or link in a folder that stays. It exits as the
+   report does, and any warnings go to standard error.
+
+       path,due,rule,files,bytes
+       ./Acme Ltd/2019/,2026-04-01,keep 7 years after year end: {client}/{year},2,1300000
+
+2. Have it signed off. In a spreadsheet you may remove or reorder rows, and add or move columns. Only
+   `path`, `files` and `bytes` are read, so leave those as they are, and save it as CSV in UTF-8.
+
+3. On the day, check it. That surveys afresh, and prints `path,status,detail` for each row.
+
+       disposal clients schedule.txt --check list.csv
+
+   | Status | The first that applies |
+   |-|-|
+   | `gone` | Nothing of exactly that name is there. |
+   | `not due` | The detail says why, as in `on hold` or `due 2031-04-01`. |
+   | `changed` | Its files or bytes differ, or a folder has become something else, or the reverse. |
+   | `needed` | The link in the detail is due but isn't cleared, so it stays, and it keeps some of this row. |
+   | `clear` | It may be deleted. |
+
+   It exits with 0 if every row is clear or gone, and otherwise with 1. It refuses, with 2 and no output,
+   if the list has a mistake, if `--on` is later than today, or if the report would be refused or
+   couldn't look somewhere. It takes about as long as the report, and 550 to 650 MB for a million files.
+
+4. Delete the rows that are clear. `--paths` prints just those, even when others aren't clear.
+
+       disposal clients schedule.txt --check list.csv --paths | xargs -0 -r rm -r --
+
+   Nobody should be changing the folders meanwhile. Delete all that's clear, since those rows may link
+   to each other. The same check then gives `gone` for them.
+
+**Contents aren't compared.** The check goes by a row's number of files and their total bytes. It won't
+notice an edit that keeps a file's length, or a file in a folder that's renamed or swapped for another
+of the same length.
+
 ## The schedule
 
     keep 7 years after year end: {client}/{year}
@@ -82,8 +124,14 @@ Proved, for any tree and any schedule as they were read:
   marked as unclassified.
 - Nothing is due while anything in it is held, unreadable, unclassified or within its period, or can
   be reached from such an entry through folders and links, or lies on the way of such a link. That
-  goes for ways that leave the tree too, and for both the list of due folders and the verdict line of
-  `--why`.
+  goes for ways that leave the tree too, and for the list of due folders, the entries that `--list`
+  chooses and the verdict line of `--why`.
+- The check clears only what's at exactly a row's path, is due, is a folder just if the row says so,
+  and has the row's files and bytes. Reading the list, and counting those, are only tested.
+- Nothing that's cleared lies on the way of a link that stays, or can be reached through folders and
+  links from a due file or link that stays.
+- No row is `needed` if every due file and link is in a row that was found due and unchanged. That a
+  whole list comes back like that, when nothing has changed, is only tested.
 - No date in the calendar is early: on that day and after it, the same holds of the folder.
 - A period that a rule gives runs its whole length from the client's year end or closing date. One
   that starts at closing never ends for a client who's open.
@@ -105,12 +153,16 @@ The proofs stop at these jobs, which are only tested:
 - That nothing is kept longer than it need be, and that a good schedule gets a report.
 - The rest of the report's text: printing those lists, with their paths and dates, the sums of sizes,
   the delays, how far the calendar looks, what needs attention, the warnings and the exit code.
+- Printing the disposal list, the check's statuses and details, and `--paths`. The check's refusals,
+  and which status a row gets if it isn't clear.
 
 Nothing can tell that a well-formed schedule says what she meant.
 
 A slow model is compared with the due list, the calendar, `--why`, the sizes, what needs attention
 and the exit code, on drawn trees and schedules, with and without folders outside. Another test
-deletes the due folders, and looks for anything lost. test/cost.py checks that long schedules and
-webs of links don't multiply the time or memory. Denied permissions are tried on a simulated disk
-and on a real one. Under root, that script gives up the capabilities that override a file's mode. A
-disk that ignores capitals is only simulated, and access lists and network shares aren't tried.
+deletes the due folders, and looks for anything lost. The model is also compared with `--list`, and
+with `--check` on drawn lists, whose clear rows are then deleted. test/cost.py checks that long
+schedules and webs of links don't multiply the time or memory, and test/check.py that a long list
+doesn't multiply the time. Denied permissions are tried on a simulated disk and on a real one. Under
+root, that script gives up the capabilities that override a file's mode. A disk that ignores capitals
+and a folder that's mounted twice are only simulated, and access lists and network shares aren't tried.
