@@ -1,5 +1,12 @@
 # Notes
 
+## Open question
+Should a link to an outside folder keep all that's linked from there, if it stays only because a kept
+link passes through it? Today it doesn't, in the report or in the check. So deleting what's cleared can
+break a link in that outside folder. Every link in the tree still opens, but the next survey says that
+this one can't be followed, and the next check refuses until the outside link is removed. Keeping more
+would change what the report lists as due.
+
 ## Rules that must always hold
 1. A folder is listed as due only when everything inside is readable, classified and past its period.
 2. A shared document is kept for the longest obligation of any place that links to it, and so is

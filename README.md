@@ -65,7 +65,8 @@ slower if a rule names a link before its `**`, and many such links reach one lar
        disposal clients schedule.txt --check list.csv --paths | xargs -0 -r rm -r --
 
    Nobody should be changing the folders meanwhile. Delete all that's clear, since those rows may link
-   to each other. The same check then gives `gone` for them.
+   to each other. The same check then gives `gone` for them. Links outside the tree can be broken by
+   this, and if the survey reaches one, the check refuses until it's removed.
 
 **Contents aren't compared.** The check goes by a row's number of files and their total bytes. It won't
 notice an edit that keeps a file's length, or a file in a folder that's renamed or swapped for another

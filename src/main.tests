@@ -1194,3 +1194,17 @@ test "the list and its check are the model's and break no link, in any practice"
 ) with scenarios {
   expect_disposal(seed, has_outside)
 }
+
+// This is the open question in NOTES.md.
+test "a link that a kept one only passes may be left with a broken link behind it" with scenarios {
+  tree = ["Acme/2010/a", "Acme/2011/hop -> /here/out", "Acme/2023/a -> ../2011/hop/a", "../out/a"]
+  with_records(tree[..] + ["../out/back -> ../t/Acme/2010/a"], () => {
+    approve()
+    expect run_check() == verdicts(0, ["./Acme/2010/,clear,"])
+    io.remove_tree("t/Acme/2010")
+    expect io.stat("t/Acme/2011/hop") is not none and io.stat("t/Acme/2023/a") is not none
+    expect run_check().stderr.contains("couldn't look into Acme/2011/hop,")
+    io.remove("out/back")
+    expect run_check() == verdicts(0, ["./Acme/2010/,gone,"])
+  })
+}
