@@ -1,12 +1,5 @@
 # Notes
 
-## Open question
-Should a link to an outside folder keep all that's linked from there, if it stays only because a kept
-link passes through it? Today it doesn't, in the report or in the check. So deleting what's cleared can
-break a link in that outside folder. Every link in the tree still opens, but the next survey says that
-this one can't be followed, and the next check refuses until the outside link is removed. Keeping more
-would change what the report lists as due.
-
 ## Rules that must always hold
 1. A folder is listed as due only when everything inside is readable, classified and past its period.
 2. A shared document is kept for the longest obligation of any place that links to it, and so is
@@ -49,6 +42,9 @@ would change what the report lists as due.
 - Any other link that ends outside is judged by its own path, and noted if it can be followed. A link
   to an outside folder keeps what the symbolic and hard links there lead to or pass, at any depth and
   through further outside folders. It's the link in the tree that's given as "linked from".
+- A link that stays only because another passes through it doesn't keep all that its outside folder
+  links to. So deleting what's cleared can break a link out there, though none in the tree. The next
+  survey then says that the first link can't be followed, until the broken one is removed.
 - Nothing outside is listed, counted or matched against the schedule, so no line matches a path that
   goes through an outside folder, even one that comes back.
 - If an outside folder can't be listed, or has a name that can't be examined or a link that's broken

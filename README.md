@@ -113,6 +113,8 @@ Each of these can leave something listed as due that you meant to keep:
   warning at the top, and needs attention.
 - A broken link that no hold reaches doesn't keep its document, if that has moved or its folder has
   been renamed. The link needs attention.
+- A link to an outside folder doesn't keep all that's linked from there, if it stays only because
+  another link passes through it.
 - `FY2015-FY18` counts as 2015. Write it as `FY2015-18` or `FY2015-FY2018`.
 - A line's path matches nothing by way of a folder outside the tree. Name the link to that folder.
 

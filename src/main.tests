@@ -1195,7 +1195,7 @@ test "the list and its check are the model's and break no link, in any practice"
   expect_disposal(seed, has_outside)
 }
 
-// This is the open question in NOTES.md.
+// README.md gives this among the limits.
 test "a link that a kept one only passes may be left with a broken link behind it" with scenarios {
   tree = ["Acme/2010/a", "Acme/2011/hop -> /here/out", "Acme/2023/a -> ../2011/hop/a", "../out/a"]
   with_records(tree[..] + ["../out/back -> ../t/Acme/2010/a"], () => {
