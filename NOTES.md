@@ -1,5 +1,10 @@
 # Notes
 
+## Open question
+Should a `keep` line pass over ignored files? Today it doesn't, since by rule 1 everything in a due
+folder is past its period. So with `keep forever: **/*.docx`, a leftover `~$draft.docx` keeps its
+folder, and the report names it as the delay.
+
 ## Rules that must always hold
 1. A folder is listed as due only when everything inside is readable, classified and past its period.
 2. A shared document is kept for the longest obligation of any place that links to it, and so is
@@ -15,11 +20,14 @@
 10. Nothing is cleared unless it's on the list, is due, and has the files and bytes that were approved.
 11. Deleting all that's cleared breaks no link that stays in the tree.
 12. If nothing has changed, a whole list checked on its own day is all clear, or the check refuses.
+13. Ignored files that come or go between a list and its check never make a row `changed`.
+14. Nothing is overlooked but a file whose own name matches an `ignore` line.
 
 ## Other rules
 - Readable means that a folder can be listed, a file can be opened, or a link leads to something.
   Contents aren't read. Pipes, sockets and devices count as unreadable.
-- A folder that no rule covers is due when all that's in it is. An empty one is unclassified.
+- A folder that no rule covers is due when all that's in it is. One that's empty, or has only ignored
+  files, is unclassified.
 - Only the outermost due folders are listed, with the most bytes first. The surveyed folder itself is
   never listed.
 - A folder that can't be listed may hold links to anything. If a hold covers it, or could match
@@ -27,8 +35,8 @@
   with 1. The same goes for a link that can't be followed.
 - An obligation doesn't run backward along a symbolic link. An old link to a kept or held document
   is due with its own folder, since removing it loses nothing.
-- Every name has to be classified by its own path. A link doesn't classify what it leads to, and an
-  unclassified link keeps what it leads to.
+- Every name but an ignored file's has to be classified by its own path. A link doesn't classify what
+  it leads to, and an unclassified link keeps what it leads to.
 - A rule or a hold that matches a path through a link to a folder keeps that link and all of that
   folder. So with `keep forever: **/deeds`, a link to a year that has deeds keeps that whole year
   forever. It doesn't classify the link.
@@ -94,7 +102,17 @@
   aside. It names the first line at fault, which for two rows is the later.
 - A row is `gone` unless each of its names is there byte for byte, even on a disk that ignores
   capitals. No link is followed to find it. A count that's too large to be true is just `changed`.
+- A row that names an ignored file is `not due`, with the detail `ignored`.
 - A due file or link that isn't cleared keeps all that it would if its period weren't over, by hard
   links and outside folders too. A row with anything kept so is `needed`, and all of it stays and keeps
   others. The detail is a due link outside the row. Rows that only need each other are clear.
 - `--paths` puts a slash after FOLDER as it was given, even if it ends with one.
+- An `ignore` line has no other word before its colon. Its name is a mistake if it has `/` or `{`, or
+  nothing but `*`, `?` and dots. If it matches no file it gets no warning, but its marks are judged as
+  a path's are. It does match a file that an earlier line matches too.
+- Only a plain file is ignored, and no folder, symbolic link, pipe, socket or device. Space at either
+  end of its name counts, so `Thumbs.db` doesn't match `Thumbs.db `. A hard link goes by its own name.
+- An ignored file is due just when its folder is, and so never if it's directly in the surveyed folder.
+- Rules 1 to 3 and 8 hold for ignored files too. One that can't be opened needs attention. That, or a
+  rule, hold or link that reaches it, keeps its folder, and its hard links are kept with it. It's then
+  named among the delays and holds, but is still counted as `ignored`, and reads so in `--why`.
