@@ -1208,3 +1208,79 @@ test "a link that a kept one only passes may be left with a broken link behind i
     expect run_check() == verdicts(0, ["./Acme/2010/,gone,"])
   })
 }
+
+test "an ignore line needs one name, with more than wildcards in it" with scenarios {
+  (name, message) = each(
+    (
+      each("Acme/Thumbs.db", "Thumbs.db/", "**/Thumbs.db", `{client}`, "a\{b"),
+      "expected one file's name, with no / or \{ in it",
+    ),
+    (
+      each("*.*", "*", "**", "???", "..", "", "*\u{a0}"),
+      "expected a name that has more than *, ? and dots",
+    ),
+  )
+  with_records(["Acme/Thumbs.db"], ["ignore: .DS_Store", "ignore: {name}"], () => {
+    expect run_command("t s") == refusal("s:5: {message}")
+  })
+}
+
+test "stray marks in an ignore line are a mistake, unless a file has them" with scenarios {
+  (name, advice) = each(
+    ("Thumbs.db # Windows", "a comment needs a line of its own"),
+    (`"Thumbs.db"`, "a name or a path takes no quotes"),
+    (`Acme\Thumbs.db`, "the names in a path are joined by /"),
+    ("Thumbs.db, .DS_Store", "a line has one path, in which punctuation stands for itself"),
+  )
+  tree = ["Acme/2010/Thumbs.db", "Acme/2011/{name}/a", "Acme/2012/{name} -> ../2011"]
+  with_records(tree, ["ignore: *thumbs*", "ignore: {name}"], () => {
+    expect run_command("t s") == refusal("s:5: this line matches nothing: {advice}{use_wildcard}")
+    make_tree(["Acme/2010/{name}"])
+    expect run_command("t s").exit_code == 0
+  })
+}
+
+const ignore_lines = ["ignore: .DS_Store", "ignore: thumbs.db", "ignore: ~$*", "ignore: .*_store"]
+
+// Runs a scene in which Birch has closed and is wholly due. The files have these contents.
+fn with_closed_client(files: [(Str, Str)], more_lines: [Str] = [], scene: fn()) {
+  with_records([], () => {
+    clients = ["year end 31 March: Acme", "year end 5 April, closed 2012-06-30: Birch"]
+    write_file(
+      "s",
+      ([seven_years, letters_rule][..] + clients + more_lines + ignore_lines).join("\n"),
+    )
+    for year in ["Acme/2010", "Acme/2023", "Birch/2009"] {
+      write_files([("{year}/return.pdf", "return\n")])
+    }
+
+    write_files([("Birch/letters/terms.pdf", "terms\n")])
+    write_files(files)
+    scene()
+  })
+}
+
+const closed_client_report = """
+  Records due for disposal on 2024-06-01
+
+  Folders that are wholly due, largest first
+    13 B  2 files  Birch/
+     7 B   1 file  Acme/2010/
+
+  Files that delay others
+    none
+
+  Coming due next
+    2030-04-01  14 B  2 files  Acme/
+
+  All files
+    20 B  3 files  due, in the folders listed above
+     7 B   1 file  within their periods
+
+  """
+
+test "ignore lines that match nothing get no warning, and no row" with scenarios {
+  with_closed_client([], () => {
+    expect run_command("t s --on 2024-06-01") == CommandResult { stdout: closed_client_report }
+  })
+}

@@ -16,6 +16,8 @@ pub table Problem  | message: Str {
   unknown_braces   | "only \{client} and \{year} may be in braces"
   client_not_alone | "\{client} has to be a whole name"
   repeated         | "a path may have \{client} and \{year} only once each"
+  not_one_name     | "expected one file's name, with no / or \{ in it"
+  only_wildcards   | "expected a name that has more than *, ? and dots"
 }
 
 pub fn Pattern.read(text: Str) -> Pattern {
@@ -46,11 +48,30 @@ fn read_name_test(key: Str) -> NameTest {
   if key.count("\{year}") > 1 { fail Problem.repeated }
   if key.replace("\{year}", "").bytes.any(byte => byte is '{' | '}') { fail Problem.unknown_braces }
 
-  // To glob, a single backslash would escape what follows it.
-  wildcard = key.replace(`\`, `\\`)
+  wildcard = wildcard_of(key)
   (before, rest) = wildcard.cut_text("\{year}")
   if rest is some(after) { :year(before, after) } else { :wildcard(wildcard) }
 }
+
+// To glob, a single backslash would escape what follows it.
+fn wildcard_of(key: Str) -> Text { key.replace(`\`, `\\`) }
+
+// A pattern for a file's own name, such as ~$*.
+pub type NamePattern { wildcard: Text }
+
+pub fn NamePattern.read(text: Str) -> NamePattern {
+  name = unicode.trim(text)
+  if name.bytes.any(byte => byte is '/' | '{') { fail Problem.not_one_name }
+  if name.bytes.all(byte => byte is '*' | '?' | '.') { fail Problem.only_wildcards }
+  NamePattern { wildcard: wildcard_of(untrimmed_key(name)) }
+}
+
+// `key` comes from `untrimmed_key`.
+pub fn NamePattern.matches(self, key: Str) -> Bool { glob.matches_wildcard(@wildcard, key) }
+
+// Like `unicode.name_key`, but space at either end counts. A path that matches too much only keeps
+// more, but a name that did would have a document overlooked. No name has a slash of its own.
+pub fn untrimmed_key(name: Str) -> Text { unicode.name_key("/{name}/") }
 
 pub fn Pattern.has_client(self) -> Bool { @steps.any(step => step.test is :client) }
 pub fn Pattern.has_year(self) -> Bool { @steps.any(step => step.test is :year(..)) }

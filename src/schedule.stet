@@ -1,8 +1,9 @@
-// The accountant's schedule: her retention periods, clients and holds. Each line says something
-// before a colon, and names what it's about after it, so names and paths never need quotes.
+// The accountant's schedule: her retention periods, clients, holds and files to ignore. Each line
+// says something before a colon, and names what it's about after it, so names and paths never need
+// quotes.
 import time { Date }
 import unicode
-import ./patterns { Pattern, Progress }
+import ./patterns { NamePattern, Pattern, Progress }
 import ./slips
 import ./terms { Client, Months, Term, YearEnd }
 
@@ -10,6 +11,7 @@ import ./terms { Client, Months, Term, YearEnd }
 pub data Schedule {
   rules: List<Rule> = [],
   clients: Map<Text, Client> = Map(),
+  ignores: List<Ignore> = [],
   suspects: List<Suspect> = [],
 }
 
@@ -18,15 +20,17 @@ pub data Rule { line: Int, text: Text, pattern: Pattern, retention: Retention }
 
 pub type Retention = after_year_end(Months) | after_closing(Months) | forever | hold
 
+pub data Ignore { line: Int, name: NamePattern }
+
 // A line whose path or name, as it's `written`, may have a slip in it. Its subject is a position in
-// `rules`, or a key of `clients`.
+// `rules` or `ignores`, or a key of `clients`.
 pub data Suspect { line: Int, written: Text, subject: Subject }
-pub type Subject = rule(Size) | client(Text)
+pub type Subject = rule(Size) | ignore(Size) | client(Text)
 
 pub data Mistake { line: Int, message: Text }
 
 table Problem      | message: Str {
-  unknown_line     | "expected a line that starts with keep, year end or hold, and has a colon"
+  unknown_line     | "expected a line that starts with keep, year end, hold or ignore, and has a colon"
   control_char     | "the line has a control character in it"
   bad_keep         | "expected keep forever, or as in keep 7 years after year end, or keep 18 months after closing"
   bad_length       | "expected a whole number of years or months, of at most 9999 years"
@@ -41,9 +45,10 @@ table Problem      | message: Str {
 }
 
 pub fn Schedule.read(text: Str) -> Schedule {
-  // No line is skipped. Each that isn't blank or a comment adds a rule or a client.
+  // No line is skipped. Each that isn't blank or a comment adds a rule, a client or a name to
+  // ignore.
   claim if succeeds {
-    result.rules.size + result.clients.size
+    result.rules.size + result.clients.size + result.ignores.size
       == text.trim_prefix("\u{feff}").lines().count(written => says_something(written.trim()))
   }
 
@@ -77,7 +82,8 @@ spec fn says_something(line: [u8]) -> Bool { line.size > 0 and line[0] != '#' }
 
 fn Schedule.add_line(edit self, line: Int, text: Str) {
   claim if succeeds {
-    @rules.size + @clients.size == old @rules.size + old @clients.size + Int(says_something(text))
+    @rules.size + @clients.size + @ignores.size
+      == old @rules.size + old @clients.size + old @ignores.size + Int(says_something(text))
   }
 
   // Comments are checked too, since after a lone CR one would swallow what looks like the next
@@ -92,6 +98,7 @@ fn Schedule.add_line(edit self, line: Int, text: Str) {
     ["keep", ..] => @add_rule(line, text, read_retention(words[1..]), subject.trim())
     ["hold", ..] => @add_rule(line, text, :hold, subject.trim())
     ["year", "end", ..] => @add_client(line, subject.trim(), read_client(words[2..]))
+    ["ignore"] => @add_ignore(line, subject.trim())
     else => fail Problem.unknown_line
   }
 }
@@ -126,6 +133,15 @@ fn Schedule.add_client(edit self, line: Int, name: Str, client: Client) {
   }
 
   @clients[key] = client
+}
+
+fn Schedule.add_ignore(edit self, line: Int, written: Str) {
+  name = NamePattern.read(written)
+  if slips.slip_in_path(written) is not none {
+    @suspects.push(Suspect { line, written, subject: :ignore(@ignores.size) })
+  }
+
+  @ignores.push(Ignore { line, name })
 }
 
 fn read_retention(words: [Str]) -> Retention {

@@ -59,6 +59,9 @@ test problem_in {
   `year end 1 May: a/b`                      => :bad_client_name
   `year end 1 May:`                          => :bad_client_name
   `year end 1 May: ACME`                     => :repeated_client
+  `Ignore : Thumbs.db`                       => none
+  `ignore Thumbs.db`                         => :unknown_line
+  `ignore folders: old`                      => :unknown_line
 }
 
 test "a mistake in a path has its line" {

@@ -3,6 +3,7 @@
 // tell. A line that has one is a mistake unless the tree has what it names.
 import unicode
 import ./classify { Classification }
+import ./patterns { untrimmed_key }
 import ./schedule { Mistake, Schedule }
 import ./tree { Tree }
 
@@ -49,8 +50,17 @@ pub fn find_mistake(schedule: Schedule, tree: Tree, found: Classification) -> Mi
     advice: Text = match suspect.subject {
       :rule(position) => {
         if not found.matches[position].is_empty() { continue }
-        slip = slip_in_path(without_clients(suspect.written, schedule)) else continue
-        "{slip.advice}; ? can stand for a mark in a name that isn't there yet"
+        advice_on_path(suspect.written, schedule) else continue
+      }
+      :ignore(position) => {
+        name = schedule.ignores[position].name
+        if tree.entries.any(
+          entry => entry.kind is :file and name.matches(untrimmed_key(entry.name))
+        ) {
+          continue
+        }
+
+        advice_on_path(suspect.written, schedule) else continue
       }
       :client(key) => {
         if present.has(key) { continue }
@@ -62,6 +72,11 @@ pub fn find_mistake(schedule: Schedule, tree: Tree, found: Classification) -> Mi
   }
 
   none
+}
+
+fn advice_on_path(path: Str, schedule: Schedule) -> Text? {
+  slip = try slip_in_path(without_clients(path, schedule))
+  "{slip.advice}; ? can stand for a mark in a name that isn't there yet"
 }
 
 // The marks in a listed client's name are meant, whether it's listed before the path or after.
