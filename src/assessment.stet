@@ -87,7 +87,7 @@ pub fn Assessment.new(take tree: Tree, take schedule: Schedule) -> Assessment {
 
   if slips.find_mistake(schedule, tree, found) is some(mistake) { fail mistake }
 
-  surveyed = Survey.new(tree, found.own)
+  surveyed = Survey.new(tree, found.own, found.is_ignored)
   if holds.find_doubt(schedule, found, surveyed) is some(doubt) {
     fail Mistake { line: schedule.rules[doubt.rule].line, message: explain(doubt, surveyed) }
   }

@@ -8,7 +8,7 @@ pub fn needing_attention(assessment: Assessment) -> List<Id> {
   entries = tree.entries
   var is_unclassified = List.filled(entries.size, false)
   for id in reverse 1..entries.size {
-    children = entries[id].children
+    children = entries[id].children.filter(child => not assessment.survey.is_ignored[child])
     is_unclassified[id] = (assessment.is_unclassified[id] and entries[id].trouble is none)
       or (not children.is_empty() and children.all(child => is_unclassified[child]))
   }

@@ -1,4 +1,5 @@
 // Works out what each entry has to be kept for on its own account, from its path.
+import ./ignoring
 import ./matching { Attempt, advance, gets_to, is_match, presumed_holds }
 import ./obligations { Obligation }
 import ./patterns { Progress }
@@ -9,11 +10,13 @@ import ./tree { Id, Tree, top }
 
 // `own` has an obligation for each entry. A rule's is on the entry whose path it matched, or on the
 // link that the path went through, and isn't repeated below. `matches` lists those entries for each
-// rule. An entry that `is_unclassified` may have a longer term than that, for another reason.
+// rule. An entry that `is_unclassified` may have a longer term than that, for another reason. One
+// that `is_ignored` needs no rule, but has the term of any that matches it.
 pub data Classification {
   own: List<Obligation>,
   matches: List<List<Id>>,
   is_unclassified: List<Bool>,
+  is_ignored: List<Bool>,
 }
 
 // Whether a rule matches the entry's own path, or that of a folder above it.
@@ -104,6 +107,7 @@ pub fn classify(tree: Tree, schedule: Schedule) -> Classification {
     if entry.trouble is not none { result.own[id].term is :unreadable | :forever | :held }
   }
 
+  is_ignored = ignoring.ignored_files(tree, schedule)
   var own: List<Obligation> = [longest_obligation(tree, schedule, top, [], false)]
   var matches = List.filled(schedule.rules.size, List<Id>())
   var is_unclassified: List<Bool> = [false]
@@ -118,20 +122,20 @@ pub fn classify(tree: Tree, schedule: Schedule) -> Classification {
     }
 
     parent = tree.entries[id].parent else panic("only the top has no parent")
-    visited = visit(tree, schedule, id, positions[parent], edit cache)
+    visited = visit(tree, schedule, is_ignored, id, positions[parent], edit cache)
     for attempt in visited.applying {
       if matches[attempt.rule].last() != id { matches[attempt.rule].push(id) }
     }
 
     own.push(visited.obligation)
-    is_unclassified.push(tree.entries[id].children.is_empty() and not visited.position.is_covered)
+    is_unclassified.push(visited.is_unclassified)
     positions.push(take visited.position)
 
     // Every folder may have an attempt for each rule, so they're dropped once it's finished.
     if tree.entries[parent].children.last() == id { positions[parent].attempts = [] }
   }
 
-  Classification { own, matches, is_unclassified }
+  Classification { own, matches, is_unclassified, is_ignored }
 }
 
 fn at_top(tree: Tree, schedule: Schedule) -> Position {
@@ -142,9 +146,21 @@ fn at_top(tree: Tree, schedule: Schedule) -> Position {
 }
 
 // `applying` has the rules that give the entry a term.
-type Visit { position: Position, applying: List<Attempt>, obligation: Obligation }
+type Visit {
+  position: Position,
+  applying: List<Attempt>,
+  obligation: Obligation,
+  is_unclassified: Bool,
+}
 
-fn visit(tree: Tree, schedule: Schedule, id: Id, above: Position, edit cache: Searches) -> Visit {
+fn visit(
+  tree: Tree,
+  schedule: Schedule,
+  is_ignored: [Bool],
+  id: Id,
+  above: Position,
+  edit cache: Searches,
+) -> Visit {
   proved require id < tree.entries.size
     and tree.entries[id].parent is some(parent)
     and is_position(tree, schedule, parent, above)
@@ -179,18 +195,20 @@ fn visit(tree: Tree, schedule: Schedule, id: Id, above: Position, edit cache: Se
     }
   }
 
-  // A folder with no rule is judged by what's in it, but an empty one has nothing to go by.
+  // A folder with no rule is judged by what's in it, but ignored files are nothing to go by.
   covered = above.is_covered or not outcome.matched.is_empty()
   prove if not outcome.matched.is_empty() { outcome.matched.has(outcome.matched[0]) }
   prove covered == is_covered(tree, schedule, id)
-  is_empty = entry.children.is_empty()
+  is_unclassified =
+    not covered and not is_ignored[id] and entry.children.all(child => is_ignored[child])
   Visit {
-    obligation: longest_obligation(tree, schedule, id, applying, is_empty and not covered),
+    obligation: longest_obligation(tree, schedule, id, applying, is_unclassified),
     position: Position {
-      attempts: if is_empty { [] } else { outcome.going_on },
+      attempts: if entry.children.is_empty() { [] } else { outcome.going_on },
       is_covered: covered,
     },
     applying,
+    is_unclassified,
   }
 }
 

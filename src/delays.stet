@@ -33,28 +33,30 @@ fn is_delayed(survey: Survey, folder: Id, day: Date) -> Bool {
   // A link keeps it as a whole, though a period in it is over.
   if carried.term.binds_on(day) {
     return carried.link is not none
-      and tree.subtree(folder).any(id => has_run_out(survey.own[id].term, day))
+      and tree.subtree(folder)
+        .any(id => not survey.is_ignored[id] and has_run_out(survey.own[id].term, day))
   }
 
   // Its own period is over. Or it has none, and only loose files keep it from going with the rest.
   children = tree.entries[folder].children
-  staying = children.filter(child => not survey.is_due(child, day))
+  staying = children.filter(child => survey.is_kept(child, day))
   has_run_out(carried.term, day)
-    or (staying.size < children.size and staying.all(id => tree.entries[id].kind is not :folder))
+    or (children.any(child => survey.is_due(child, day))
+      and staying.all(id => tree.entries[id].kind is not :folder))
 }
 
 fn has_run_out(term: Term, day: Date) -> Bool { term is :through(_) and not term.binds_on(day) }
 
-// Whether an entry that isn't due stays on its own account, and not for the sake of its contents.
+// Whether an entry that's kept stays on its own account, and not for the sake of its contents.
 fn is_cause(survey: Survey, id: Id, day: Date) -> Bool {
   survey.carried[id].term.binds_on(day)
-    or survey.tree.entries[id].children.all(child => survey.is_due(child, day))
+    or not survey.tree.entries[id].children.any(child => survey.is_kept(child, day))
 }
 
 fn causes_in(survey: Survey, folder: Id, day: Date) -> List<Id> {
   var causes = List<Id>(), pending: List<Id> = [folder]
   while pending.pop() is some(id) {
-    if survey.is_due(id, day) { continue }
+    if not survey.is_kept(id, day) { continue }
     if is_cause(survey, id, day) {
       causes.push(id)
     } else {

@@ -1284,3 +1284,83 @@ test "ignore lines that match nothing get no warning, and no row" with scenarios
     expect run_command("t s --on 2024-06-01") == CommandResult { stdout: closed_client_report }
   })
 }
+
+const clutter = "0123456789"
+
+test "a folder with only ignored files needs attention, as does one with an ignored name"
+    with scenarios {
+  files = [("Birch/~$old/ledger.pdf", "ledger\n"), ("Birch/scans/Thumbs.db", clutter)]
+  with_closed_client(files, () => {
+    expect run_command("t s --on 2024-06-01") == CommandResult {
+      exit_code: 1,
+      stdout: """
+        Records due for disposal on 2024-06-01
+
+        Folders that are wholly due, largest first
+          7 B  1 file  Acme/2010/
+          7 B  1 file  Birch/2009/
+          6 B  1 file  Birch/letters/
+
+        Files that delay others
+          none
+
+        Coming due next
+          2030-04-01  14 B  2 files  Acme/
+
+        All files
+          20 B  3 files  due, in the folders listed above
+           7 B   1 file  within their periods
+           7 B   1 file  unreadable or unclassified, or linked from what is
+          10 B   1 file  ignored
+
+        Needs attention
+          unclassified  Birch/scans/
+          unclassified  Birch/~$old/
+
+        """,
+    }
+  })
+}
+
+test "an ignored file needs attention only if it can't be opened" with scenarios {
+  tree = ["Thumbs.db", "Acme/Thumbs.db", "Acme/2010/Thumbs.db", "Cole/Thumbs.db", "Cole/2010/a"]
+  with_records(tree, ignore_lines, () => {
+    expect section("Needs attention") == ["unclassified  Cole/"]
+    make_tree(["Acme/Thumbs.db!"])
+    expect section("Needs attention") == [
+      "can't be opened: access is denied  Acme/Thumbs.db",
+      "unclassified                       Cole/",
+    ]
+  })
+}
+
+test "an ignored file isn't delayed, and delays others only if it's kept" with scenarios {
+  tree = ["Acme/notes", "Acme/Thumbs.db", "Birch/2010/a", "Birch/Thumbs.db", "Birch/notes"]
+  with_records(tree[..] + ["Birch/~$deed"], ignore_lines[..] + ["hold: **/*deed"], () => {
+    expect section("Files") == [
+      "Birch/ has 1 file (12 B) due, but waits for:",
+      "  unclassified          Birch/notes",
+      "  on hold       line 8  Birch/~$deed",
+    ]
+  })
+}
+
+test "an ignored file's own period doesn't make a linked folder delayed" with scenarios {
+  tree = ["Birch/misc/Thumbs.db", "Acme/l -> ../Birch/misc"]
+  lines = ["keep forever: Acme/l", `keep 1 year after closing: {client}/misc/*`]
+  with_records(tree, ignore_lines[..] + lines, () => { expect section("Files") == ["none"] })
+}
+
+test "an ignored file is due just when its folder is" with scenarios {
+  tree = ["Thumbs.db", "Acme/Thumbs.db", "Acme/2024/a", "Birch/Thumbs.db", "Birch/2010/a"]
+  (path, day, verdict) = each(
+    ("Birch/Thumbs.db", "2017-12-31", "isn't due"),
+    ("Birch/Thumbs.db", "2018-01-01", "is due"),
+    ("Acme/Thumbs.db", "2018-01-01", "isn't due"),
+    ("Thumbs.db", "2040-01-01", "isn't due"),
+  )
+  with_records(tree, ignore_lines, () => {
+    expect run_command("t s --on {day} --why {path}").stdout.lines()[0]
+      == "{path} {verdict} on {day}"
+  })
+}

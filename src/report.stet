@@ -162,9 +162,11 @@ table Standing | words: Str {
   forever      | "kept forever"
   held         | "on hold"
   unjudged     | "unreadable or unclassified, or linked from what is"
+  ignored      | "ignored"
 }
 
 fn Report.standing(self, id: Id) -> Standing {
+  if @survey().is_ignored[id] { return :ignored }
   if @survey().is_due(id, @day) {
     is_listed = @tree().entries[id].parent is some(parent)
       and parent != top

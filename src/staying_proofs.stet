@@ -7,9 +7,7 @@ pub spec fn is_in_any(tree: Tree, rows: [Id], id: Id) -> Bool {
 }
 
 pub spec fn is_due_file(survey: Survey, day: Date, id: Id) -> Bool {
-  id < survey.own.size
-    and survey.tree.entries[id].kind is not :folder
-    and not survey.kept[id].term.binds_on(day)
+  id < survey.own.size and survey.tree.entries[id].kind is not :folder and survey.is_due(id, day)
 }
 
 // Whether the entry goes with a row that no link needs.

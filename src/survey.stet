@@ -4,15 +4,16 @@ import ./obligations { Obligation, Tie, is_honored, spread }
 import ./terms
 import ./tree { Entry, Id, OutsideFolder, Tree, is_within, top }
 
-// Each list has an obligation for each entry. In `carried` and `kept`, those of the outside folders
+// Each list has a place for each entry. In `carried` and `kept`, those of the outside folders
 // come next, so that many links to a folder with many ways back need few ties.
 pub type Survey {
   pub readonly tree: Tree,
   pub readonly own: List<Obligation>,      // what the entry's path and condition ask for
   pub readonly carried: List<Obligation>,  // the longest that covers the entry and all that's in it
   pub readonly kept: List<Obligation>,     // the longest that its removal would break
+  pub readonly is_ignored: List<Bool>,
 }
-  claim @own.size == @tree.entries.size
+  claim @own.size == @tree.entries.size and @is_ignored.size == @own.size
   claim @carried.size == @own.size + @tree.outside.size and @kept.size == @carried.size
   claim every id in 0..@own.size { @own[id].term.rank() <= @carried[id].term.rank() }
   claim every id in 0..@kept.size { @carried[id].term.rank() <= @kept[id].term.rank() }
@@ -45,14 +46,18 @@ spec fn supports(kept: [Obligation], id: Int, entry: Entry) -> Bool {
     and every passed in entry.way { passes(kept, id, passed) }
 }
 
-pub fn Survey.new(take tree: Tree, take own: List<Obligation>) -> Survey {
-  require own.size == tree.entries.size
-  claim result.tree == old tree and result.own == old own
+pub fn Survey.new(
+  take tree: Tree,
+  take own: List<Obligation>,
+  take is_ignored: List<Bool>,
+) -> Survey {
+  require own.size == tree.entries.size, is_ignored.size == own.size
+  claim result.tree == old tree and result.own == old own and result.is_ignored == old is_ignored
 
   count = tree.entries.size + tree.outside.size
   carried = spread(own, all_covering_ties(tree), count)
   kept = spread(carried, all_supporting_ties(tree), count)
-  Survey { tree, own, carried, kept }
+  Survey { tree, own, carried, kept, is_ignored }
 }
 
 pub fn all_covering_ties(tree: Tree) -> List<Tie> {
@@ -183,8 +188,16 @@ fn tie_names(edit ties: List<Tie>, name: Id, first_name: Id) {
   ties.push(Tie { from: first_name, to: name, is_link: true })
 }
 
-// Whether the entry can be removed on that day, with all that's in it.
-pub fn Survey.is_due(self, id: Id, day: Date) -> Bool { not @kept[id].term.binds_on(day) }
+// Whether removing the entry on that day would break an obligation.
+pub fn Survey.is_kept(self, id: Id, day: Date) -> Bool { @kept[id].term.binds_on(day) }
+
+// Whether the entry can be removed on that day, with all that's in it. An ignored file goes only
+// when its folder does, and the top never goes.
+pub fn Survey.is_due(self, id: Id, day: Date) -> Bool {
+  if @is_kept(id, day) { return false }
+  if @is_ignored.get(id) != true { return true }
+  @tree.entries[id].parent is some(parent) and parent != top and not @is_kept(parent, day)
+}
 
 // The outermost folders that are due. The top is never one of them, so its folders are listed.
 pub fn Survey.due_folders(self, day: Date) -> List<Id> {

@@ -16,7 +16,8 @@ const usual_lines = [
 fn survey_by(lines: [Str]) -> Survey {
   scanned = disk.read_tree("t")
   written = Schedule.read(usual_lines.join("\n") + "\n" + lines.join("\n"))
-  Survey.new(scanned, classify(scanned, written).own)
+  found = classify(scanned, written)
+  Survey.new(scanned, found.own, found.is_ignored)
 }
 
 fn due(lines: [Str] = [], on: Str = "2027-01-08") -> List<Text> {
@@ -173,4 +174,45 @@ test "a year below a link is taken with the client above it" {
   nested = `keep 7 years after year end: {client}/*/old/{year}`
   expect due([nested], on: "2026-12-31") == []
   expect due([nested], on: "2027-01-01") == ["Acme", "Birch"]
+}
+
+const thumbs = "ignore: thumbs.db"
+
+test "an ignored file needs no rule, and doesn't classify its folder" {
+  make_tree(["Thumbs.db", "Acme/Thumbs.db", "Acme/2010/Thumbs.db"])
+  make_tree(["Birch/2010/a", "Birch/scans/Thumbs.db"])
+  expect due() == ["Acme/2010", "Birch/2010"]
+  expect due([thumbs]) == ["Acme", "Birch/2010"]
+  expect due([thumbs, `keep 1 year after closing: {client}/scans/*`]) == ["Acme", "Birch/2010"]
+}
+
+test "no folder, symbolic link or pipe is ignored, and no file with a longer name" {
+  other = each("Thumbs.db/a", "Thumbs.db/", "Thumbs.db -> 2010/a", "Thumbs.db|", "Thumbs.db.pdf")
+  make_tree(["Acme/2010/a", "Acme/{other}", "Birch/2010/a"])
+  expect due([thumbs]).has("Birch") and not due([thumbs]).has("Acme")
+}
+
+test "a hold or a longer period on an ignored file keeps its folder" {
+  make_tree(["Acme/2010/Thumbs.db", "Acme/2011/a"])
+  line = each(
+    "hold: **/*.db",
+    "keep forever: **/*.db",
+    `keep 30 years after year end: {client}/{year}/*.db`,
+  )
+  expect due([thumbs, line]) == ["Acme/2011"]
+}
+
+test "an ignored file keeps its folder if it's unreadable, or if what's kept links to it" {
+  cause = each(
+    "Acme/2010/Thumbs.db!",
+    "Acme/2024/l -> ../2010/Thumbs.db",
+    "Acme/2024/l = Acme/2010/Thumbs.db",
+  )
+  make_tree(["Acme/2010/Thumbs.db", "Acme/2011/a", cause])
+  expect due([thumbs]) == ["Acme/2011"]
+}
+
+test "a hold reaches a document through a hard link with an ignored name" {
+  make_tree(["Acme/2010/a", "Acme/2011/a", "Birch/2010/Thumbs.db = Acme/2010/a"])
+  expect due([thumbs, "hold: Birch"]) == ["Acme/2011"]
 }
