@@ -9,7 +9,7 @@ import ./terms { Term }
 import ./tree { Id, Tree, is_named, is_within }
 import ./wording
 
-pub type Status = gone | not_due(Term) | changed | needed(link: Id) | clear(Id)
+pub type Status = gone | ignored | not_due(Term) | changed | needed(link: Id) | clear(Id)
 
 // Whether the entry is deleted with a row that's clear.
 pub spec fn is_cleared(tree: Tree, statuses: [Status], id: Id) -> Bool {
@@ -26,7 +26,7 @@ pub fn judge(survey: Survey, day: Date, rows: [Row]) -> List<Status> {
       is_named(survey.tree, id, rows[at].path.split('/').list())
         and survey.is_due(id, day)
         and rows[at].is_folder == (survey.tree.entries[id].kind is :folder)
-        and rows[at].amount == survey.tree.measure(survey.tree.subtree(id))
+        and rows[at].amount == survey.measure(survey.tree.subtree(id))
     }
   }
 
@@ -99,11 +99,15 @@ fn judge_each_alone(survey: Survey, day: Date, rows: [Row]) -> List<Status> {
 // A row's status if no link needs it.
 fn judge_alone(survey: Survey, day: Date, row: Row, found: Id?) -> Status {
   id = found else return :gone
+  if survey.is_ignored[id] { return :ignored }
   if not survey.is_due(id, day) { return :not_due(survey.kept[id].term) }
 
   tree = survey.tree
   is_folder = tree.entries[id].kind is :folder
-  if row.is_folder != is_folder or row.amount != tree.measure(tree.subtree(id)) { return :changed }
+  if row.is_folder != is_folder or row.amount != survey.measure(tree.subtree(id)) {
+    return :changed
+  }
+
   :clear(id)
 }
 
@@ -115,6 +119,7 @@ pub fn write(tree: Tree, rows: [Row], statuses: [Status]) -> Text {
   for at, row in rows {
     (word, detail) = match statuses[at] {
       :gone => ("gone", Text(""))
+      :ignored => ("not due", "ignored")
       :not_due(term) => ("not due", wording.term(term))
       :changed => ("changed", "")
       :needed(link) => ("needed", wording.listed_entry(tree, link))

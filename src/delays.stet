@@ -14,7 +14,7 @@ pub fn delays(survey: Survey, day: Date) -> List<Delay> {
   while pending.pop() is some(id) {
     if survey.is_due(id, day) or tree.entries[id].kind is not :folder { continue }
     if is_delayed(survey, id, day) {
-      waiting = tree.measure(tree.subtree(id).filter(inner => survey.is_due(inner, day)))
+      waiting = survey.measure(tree.subtree(id).filter(inner => survey.is_due(inner, day)))
       found.push(Delay { folder: id, waiting, causes: causes_in(survey, id, day) })
     } else if not survey.carried[id].term.binds_on(day) {
       pending.extend(tree.entries[id].children.reversed())

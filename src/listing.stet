@@ -18,7 +18,7 @@ pub fn write(assessment: Assessment, day: Date) -> Text {
   for id in survey.due_entries(day) {
     due = survey.kept[id].term.due_date() else panic("what's due has had a period")
     rule = survey.kept[id].rule else panic("a period comes from a rule")
-    amount = survey.tree.measure(survey.tree.subtree(id))
+    amount = survey.measure(survey.tree.subtree(id))
     cells: List<Text> = [
       wording.listed_entry(survey.tree, id),
       "{due}",

@@ -1364,3 +1364,101 @@ test "an ignored file is due just when its folder is" with scenarios {
       == "{path} {verdict} on {day}"
   })
 }
+
+test "ignored files are counted only in the last row of all files" with scenarios {
+  paths = [".DS_Store", "Birch/.DS_Store", "Acme/2010/Thumbs.db", "Acme/2023/~$draft.docx"]
+  with_closed_client(paths.map(path => (path, clutter)), () => {
+    expect run_command("t s --on 2024-06-01")
+      == CommandResult { stdout: closed_client_report + "  40 B  4 files  ignored\n" }
+  })
+}
+
+test "a held file is counted as ignored, and a document with an ignored name too is counted"
+    with scenarios {
+  tree = [
+    "Acme/2010/Thumbs.db",
+    "Acme/2010/a = Acme/2010/Thumbs.db",
+    "Acme/2011/x/a",
+    "Acme/2011/x/~$a",
+    "Acme/2011/~$b",
+  ]
+  with_records(tree, ignore_lines[..] + ["hold: **/~$b"], () => {
+    expect section("Folders") == ["19 B  1 file  Acme/2010/", "13 B  1 file  Acme/2011/x/"]
+    expect section("Files")[0] == "Acme/2011/ has 1 file (13 B) due, but waits for:"
+    expect section("All files")
+      == ["32 B  2 files  due, in the folders listed above", "47 B  3 files  ignored"]
+  })
+}
+
+test "--list neither counts an ignored file nor gives it a row" with scenarios {
+  files = [("Acme/2011/return.pdf", "return\n"), ("Acme/2011/deeds.pdf", "deeds\n")]
+  with_closed_client(files, ["keep forever: **/deeds.pdf"], () => {
+    paths = [
+      "Acme/.DS_Store",
+      "Birch/.DS_Store",
+      "Acme/2010/THUMBS.DB",
+      "Acme/2011/Thumbs.db",
+      "Acme/2011/scans/Thumbs.db",
+    ]
+    write_files(paths.map(path => (path, clutter)))
+    expect run_list() == CommandResult {
+      stdout: """
+        path,due,rule,files,bytes
+        ./Acme/2010/,2017-04-01,{seven_years},1,7
+        ./Acme/2011/return.pdf,2018-04-01,{seven_years},1,7
+        ./Acme/2011/scans/,2018-04-01,{seven_years},0,0
+        ./Birch/,2018-07-01,{letters_rule},2,13
+
+        """,
+    }
+  })
+}
+
+test "a new file changes its row, unless it's ignored" with scenarios {
+  files = [("Acme/2011/return.pdf", "return\n"), ("Acme/2011/Thumbs.db.pdf", "scan\n")]
+  with_closed_client(files, () => {
+    paths = ["Acme/2010/Thumbs.db", "Birch/.DS_Store", "Birch/letters/~$terms.docx"]
+    write_files(paths.map(path => (path, clutter)))
+    write_file("list.csv", "path,files,bytes\n./Acme/2010/,1,7\n./Acme/2011/,1,7\n./Birch/,2,13\n")
+    expect run_check()
+      == verdicts(1, ["./Acme/2010/,clear,", "./Acme/2011/,changed,", "./Birch/,clear,"])
+  })
+}
+
+test "a row isn't changed by an ignored file that takes its name, and isn't cleared"
+    with scenarios {
+  tree = ["Acme/2010/~$a -> ../2023", "Acme/2010/~$b/", "Acme/2010/deeds", "Acme/2023/a"]
+  with_records(tree, ignore_lines[..] + ["keep forever: Acme/2010/deeds"], () => {
+    approve()
+    for name in ["~$a", "~$b"] {
+      io.remove(in_tree("Acme/2010/{name}"))
+      make_tree(["Acme/2010/{name}"])
+    }
+
+    if each(false, true) { io.remove("t/Acme/2010/deeds") }
+    checked = run_check()
+    expect checked.exit_code == 1
+      and checked.stdout.lines()[1..]
+        == ["./Acme/2010/~$a,not due,ignored", "./Acme/2010/~$b/,not due,ignored"]
+  })
+}
+
+test "an ignored file's hard link needs a row only if its own folder could have gone"
+    with scenarios {
+  tree = ["Acme/2010/Thumbs.db", "Acme/2011/Thumbs.db = Acme/2010/Thumbs.db", "Acme/2023/a"]
+  with_records(tree, ignore_lines, () => {
+    make_tree(["{each("", "Acme/")}Thumbs.db = Acme/2010/Thumbs.db"])
+    approve()
+    expect run_check() == verdicts(0, ["./Acme/2010/,clear,", "./Acme/2011/,clear,"])
+    approve(except: ["./Acme/2011/"])
+    expect run_check() == verdicts(1, ["./Acme/2010/,needed,./Acme/2011/Thumbs.db"])
+  })
+}
+
+test "a link that stays needs the row of an ignored file that it leads to" with scenarios {
+  tree = ["Acme/2010/Thumbs.db", "Acme/2011/l -> ../2010/Thumbs.db", "Acme/2023/a"]
+  with_records(tree, ignore_lines, () => {
+    approve(except: ["./Acme/2011/"])
+    expect run_check() == verdicts(1, ["./Acme/2010/,needed,./Acme/2011/l"])
+  })
+}

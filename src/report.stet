@@ -53,7 +53,7 @@ fn Report.survey(self) -> read Survey { @assessment.survey }
 fn Report.rules(self) -> [Rule] { @assessment.schedule.rules }
 fn Report.tree(self) -> read Tree { @survey().tree }
 fn Report.path(self, id: Id) -> Text { wording.path(@tree(), id) }
-fn Report.measure(self, id: Id) -> Amount { @tree().measure(@tree().subtree(id)) }
+fn Report.measure(self, id: Id) -> Amount { @survey().measure(@tree().subtree(id)) }
 
 pub fn Report.warnings(self) -> Text { @hidden_links_warning() + @idle_rules_warning() }
 

@@ -2,7 +2,7 @@
 import time { Date }
 import ./obligations { Obligation, Tie, is_honored, spread }
 import ./terms
-import ./tree { Entry, Id, OutsideFolder, Tree, is_within, top }
+import ./tree { Amount, Entry, Id, OutsideFolder, Tree, is_within, top }
 
 // Each list has a place for each entry. In `carried` and `kept`, those of the outside folders
 // come next, so that many links to a folder with many ways back need few ties.
@@ -197,6 +197,11 @@ pub fn Survey.is_due(self, id: Id, day: Date) -> Bool {
   if @is_kept(id, day) { return false }
   if @is_ignored.get(id) != true { return true }
   @tree.entries[id].parent is some(parent) and parent != top and not @is_kept(parent, day)
+}
+
+// Adds up those of these entries that aren't ignored.
+pub fn Survey.measure(self, ids: [Id]) -> Amount {
+  @tree.measure(ids.filter(id => not @is_ignored[id]))
 }
 
 // The outermost folders that are due. The top is never one of them, so its folders are listed.
