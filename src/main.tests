@@ -1462,3 +1462,32 @@ test "a link that stays needs the row of an ignored file that it leads to" with 
     expect run_check() == verdicts(1, ["./Acme/2010/,needed,./Acme/2011/l"])
   })
 }
+
+test "--why gives the first line that ignores a file" with scenarios {
+  with_closed_client([("Birch/.DS_Store", clutter)], () => {
+    expect run_command("t s --on 2024-06-01 --why Birch") == CommandResult {
+      stdout: """
+        Birch/ is due on 2024-06-01
+          due 2018-07-01  line 2  Birch/
+          ignored         line 5  Birch/.DS_Store
+          due 2016-04-06  line 1  Birch/2009/
+          due 2018-07-01  line 2  Birch/letters/
+
+        """,
+    }
+
+    expect run_command("t s --on 2024-06-01 --why Birch/.DS_Store").stdout.lines()
+      == ["Birch/.DS_Store is due on 2024-06-01", "  ignored  line 5  Birch/.DS_Store"]
+  })
+}
+
+test "--why gives a hold on an ignored file at its folder" with scenarios {
+  with_records(["Acme/2010/~$a", "Acme/2010/~$b/"], ["ignore: ~$*", "hold: **/~$a"], () => {
+    expect run_command("t s --on 2024-06-01 --why Acme/2010").stdout.lines() == [
+      "Acme/2010/ isn't due on 2024-06-01",
+      "  on hold         line 5  Acme/2010/",
+      "  ignored         line 4  Acme/2010/~$a",
+      "  due 2017-04-01  line 1  Acme/2010/~$b/",
+    ]
+  })
+}

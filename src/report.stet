@@ -5,6 +5,7 @@ import ./assessment { Assessment }
 import ./attention
 import ./calendar
 import ./delays { delays }
+import ./ignoring
 import ./schedule { Rule }
 import ./survey { Survey }
 import ./terms { Months }
@@ -34,8 +35,13 @@ pub fn Report.text(self) -> Text {
 pub fn Report.why(self, id: Id) -> Text {
   claim result.starts_with(@warnings() + @verdict(id))
 
-  rows = [@reason_row(id)] + @tree().entries[id].children.map(child => @reason_row(child))
+  rows = [@why_row(id)] + @tree().entries[id].children.map(child => @why_row(child))
   @warnings() + @verdict(id) + table_of(rows, [])
+}
+
+fn Report.why_row(self, id: Id) -> Row {
+  line = ignoring.first_line(@assessment.schedule, @tree().entries[id]) else return @reason_row(id)
+  Row { cells: ["ignored", "line {line}"], last: @path(id) }
 }
 
 fn Report.verdict(self, id: Id) -> Text {
