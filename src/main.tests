@@ -655,8 +655,13 @@ fn expect_report(practice: Practice, due_days: Map<Text, Text>, day: Str) {
 fn expect_attention(practice: Practice, day: Str) {
   problems = practice.problems()
   listed = rows_of("Needs attention", day).map(row => Text(row.words().last() else panic("a path")))
-  for item in practice.items.filter(item => practice.items_in(item.path).is_empty()) {
-    is_listed = listed.any(above => is_at_or_in(item.path, above.trim_suffix("/")))
+  for item in practice.items.filter(item => practice.is_leaf(item)) {
+    is_listed = if practice.is_ignored(item) {
+      listed.has(item.path)
+    } else {
+      listed.any(above => is_at_or_in(item.path, above.trim_suffix("/")))
+    }
+
     expect is_listed == problems.has(item.path)
   }
 }
@@ -668,14 +673,26 @@ fn expect_why(practice: Practice, due_days: Map<Text, Text>, day: Str, path: Str
 
   shown = printed
     .filter(line => line.starts_with("  "))
-    .map(row => if row.strip_prefix("  due ") is some(rest) { rest.cut(' ').0 } else { no_day })
+    .map(row => if row.strip_prefix("  due ") is some(rest) {
+      rest.cut(' ').0
+    } else if row.starts_with("  ignored ") {
+      "ignored"
+    } else {
+      no_day
+    })
+
+  ignored = practice.items.filter(item => practice.is_ignored(item)).map(item => item.path)
   inside = practice.items_in(path).map(item => item.path).sorted()
-  expect shown.join(" ") == ([Text(path)] + inside).map(each => due_days[each]).join(" ")
+  expect shown.join(" ")
+    == ([Text(path)] + inside)
+      .map(each => if ignored.has(each) { Text("ignored") } else { due_days[each] })
+      .join(" ")
 }
 
-fn expect_model(seed: u64, has_outside: Bool) {
+fn expect_model(seed: u64, has_outside: Bool, has_ignored: Bool = false) {
   var rng = random.new(seed)
-  practice = practices.draw(edit rng, has_outside)
+  var practice = practices.draw(edit rng, has_outside)
+  if has_ignored { practices.add_ignored(edit rng, edit practice) }
   due_days = practice.due_days()
 
   // Most days are ones on which something comes due, or the day before.
@@ -706,11 +723,16 @@ test "they're the model's too in 300 practices whose links leave the tree" with 
   expect_model(u64(each(0..300)), has_outside: true)
 }
 
+test "they're the model's too in 300 practices with ignored files" with scenarios {
+  expect_model(u64(each(0..150)), has_outside: each(false, true), has_ignored: true)
+}
+
 test "the due folders, the calendar and --why are the model's, in any practice" (
   seed: u64,
   has_outside: Bool,
+  has_ignored: Bool,
 ) with scenarios {
-  expect_model(seed, has_outside)
+  expect_model(seed, has_outside, has_ignored)
 }
 
 test "a link to a broken link keeps its folder" with scenarios {
@@ -1133,7 +1155,9 @@ fn expect_check(edit rng: random.Rng, practice: Practice, due_days: Map<Text, Te
     is_miscounted = rng.chance(0.1)
     list.add("{shown(item)},{files},{bytes + Int(is_miscounted)}\n")
     rows.push(item)
-    if due_days[item.path] <= day and not is_miscounted { ready.push(item.path) }
+    if due_days[item.path] <= day and not is_miscounted and not practice.is_ignored(item) {
+      ready.push(item.path)
+    }
   }
 
   write_file("list.csv", list)
@@ -1145,7 +1169,9 @@ fn expect_check(edit rng: random.Rng, practice: Practice, due_days: Map<Text, Te
   expect printed.size == rows.size
   for at, row in rows {
     verdict = printed[at].strip_prefix("{shown(row)},") else panic("the rows keep their order")
-    if due_days[row.path] == no_day {
+    if practice.is_ignored(row) {
+      expect verdict == "not due,ignored"
+    } else if due_days[row.path] == no_day {
       expect verdict.starts_with("not due,") and not verdict.contains(",due ")
     } else if due_days[row.path] > day {
       expect verdict == "not due,due {due_days[row.path]}"
@@ -1166,9 +1192,10 @@ fn expect_check(edit rng: random.Rng, practice: Practice, due_days: Map<Text, Te
   for item in staying { expect io.stat(in_tree(item.path)) is not none }
 }
 
-fn expect_disposal(seed: u64, has_outside: Bool) {
+fn expect_disposal(seed: u64, has_outside: Bool, has_ignored: Bool = false) {
   var rng = random.new(seed)
-  practice = practices.draw_for_disposal(edit rng, has_outside)
+  var practice = practices.draw_for_disposal(edit rng, has_outside)
+  if has_ignored { practices.add_ignored(edit rng, edit practice) }
   due_days = practice.due_days()
   day = if rng.chance(0.5) { "2027-01-08" } else { "2024-06-01" }
   with_records([], () => {
@@ -1191,8 +1218,42 @@ test "the list and its check are the model's and break no link, in 400 practices
 test "the list and its check are the model's and break no link, in any practice" (
   seed: u64,
   has_outside: Bool,
+  has_ignored: Bool,
 ) with scenarios {
-  expect_disposal(seed, has_outside)
+  expect_disposal(seed, has_outside, has_ignored)
+}
+
+test "the list and its check are the model's too in 400 practices with ignored files"
+    with scenarios {
+  expect_disposal(u64(each(0..200)), has_outside: each(false, true), has_ignored: true)
+}
+
+// Between the list and its check, some ignored files go, and others come as new files or hard
+// links.
+test "ignored files that come or go change no row, in 200 practices" with scenarios {
+  var rng = random.new(u64(each(0..200)))
+  var practice = practices.draw_for_disposal(edit rng, has_outside: false)
+  practices.add_ignored(edit rng, edit practice)
+  with_records([], () => {
+    write_file("s", practices.schedule_text(practice) + "\nignore: ~$*")
+    practices.make_items(practice)
+    if practice.has_doubtful_hold() { return }
+    approve()
+
+    folders = practice.items.filter(item => item.shape is :folder).map(item => item.path)
+    for number, item in practice.items {
+      name = "{folders[rng.below(folders.size)]}/~${number}"
+      if rng.chance(0.3) {
+        make_tree([if item.shape is :file(_) { "{name} = {item.path}" } else { name }])
+      }
+
+      if practice.is_ignored(item) and rng.chance(0.5) { io.remove(in_tree(item.path)) }
+    }
+
+    checked = run_check().stdout
+    expect checked.starts_with("path,status,detail\n")
+    expect not checked.contains(",changed,") and not checked.contains(",gone,")
+  })
 }
 
 // README.md gives this among the limits.

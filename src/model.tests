@@ -16,8 +16,13 @@ pub type Order = after_year_end(years: Int) | after_closing(years: Int) | foreve
 pub data Line { order: Order, steps: List<Text> }
 
 // The surveyed folder has the path "", and isn't among the items. The paths of what's `outside` it
-// start with "../".
-pub data Practice { items: List<Item> = [], outside: List<Item> = [], lines: List<Line> = [] }
+// start with "../". `ignores` has the names on the ignore lines, with no wildcards.
+pub data Practice {
+  items: List<Item> = [],
+  outside: List<Item> = [],
+  lines: List<Line> = [],
+  ignores: List<Text> = [],
+}
 
 pub fn Practice.everything(self) -> List<Item> { @items + @outside }
 
@@ -45,6 +50,16 @@ fn is_at_or_in(path: Str, folder: Str) -> Bool { path == folder or path.starts_w
 
 pub fn Practice.items_in(self, folder: Str) -> List<Item> {
   @items.filter(item => folder_of(item.path) == folder)
+}
+
+pub fn Practice.is_ignored(self, item: Item) -> Bool {
+  item.shape is :file(_)
+    and @ignores.any(name => "/{item.path}".lower_ascii().ends_with("/{name.lower_ascii()}"))
+}
+
+// Whether this is a file, a link or a folder with nothing but ignored files.
+pub fn Practice.is_leaf(self, item: Item) -> Bool {
+  @items_in(item.path).all(inner => @is_ignored(inner))
 }
 
 // Where a path ends, once any links are followed.
@@ -155,14 +170,13 @@ fn Practice.is_unreadable(self, item: Item) -> Bool {
   item.is_denied or item.shape is :pipe or @is_broken(item) or @cannot_be_followed(item)
 }
 
-// The files, links and empty folders that no line covers by their own paths.
+// The files, links and empty folders that no line covers by their own paths, ignored files aside.
 fn Practice.unclassified(self) -> List<Text> {
   matched = @lines.flat_map(line => @matches(line.steps)).filter(path => path.link is none)
   @items
+    .filter(item => @is_leaf(item) and not @is_ignored(item))
     .map(item => item.path)
-    .filter(
-      path => @items_in(path).is_empty() and not matched.any(above => is_at_or_in(path, above.at))
-    )
+    .filter(path => not matched.any(above => is_at_or_in(path, above.at)))
 }
 
 // The first day on which each item can be removed, with all that's in it.
@@ -189,6 +203,10 @@ pub fn Practice.due_days(self) -> Map<Text, Text> {
         days[item.path] = day
       }
     }
+  }
+
+  for item in @items.filter(item => @is_ignored(item)) {
+    days[item.path] = days.get(folder_of(item.path)) else no_day
   }
 
   days
@@ -227,7 +245,9 @@ pub fn Practice.problems(self) -> List<Text> {
 
 // The files and bytes at or in this path.
 pub fn Practice.amount(self, path: Str) -> (Int, Int) {
-  files = @items.filter(item => is_at_or_in(item.path, path) and item.shape is not :folder)
+  files = @items.filter(
+    item => is_at_or_in(item.path, path) and item.shape is not :folder and not @is_ignored(item)
+  )
   originals = files.filter_map(item => if item.shape is :file(original) { original } else { none })
   (files.size, Set.of(originals).keys().sum(original => original.size))
 }

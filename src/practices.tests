@@ -56,6 +56,27 @@ pub fn draw_for_disposal(edit rng: Rng, has_outside: Bool) -> Practice {
   practice
 }
 
+// Adds ignore lines, and things of every shape by the names on them. Other items have two of those
+// names, and so do the rules' steps.
+pub fn add_ignored(edit rng: Rng, edit practice: Practice) {
+  practice.ignores = ["thumbs.db", one_of(edit rng, [".DS_Store", "misc", "deeds", "n1"])]
+  homes = practice.items
+    .filter(item => item.shape is :folder and not item.is_denied)
+    .map(item => item.path)
+  readable = practice.items.filter(item => not item.is_denied)
+  for folder in homes + [Text("")] {
+    path = if folder == "" { "Thumbs.db" } else { "{folder}/Thumbs.db" }
+    if rng.chance(0.5) { continue }
+    shape = if homes.is_empty() or rng.chance(0.5) {
+      :file(path)
+    } else {
+      draw_shape(edit rng, readable, homes, path)
+    }
+
+    practice.items.push(Item { path, shape })
+  }
+}
+
 // Their names are ones that the rules would match, if they were in the tree.
 const outside_folders = ["../A", "../A/2010", "../A/2010/Deeds", "../B", "../B/misc", "../C"]
 
@@ -179,5 +200,8 @@ pub fn schedule_text(practice: Practice) -> Text {
     "{head}: {line.steps.join("/")}"
   })
 
-  rules.join("\n") + "\n" + model.client_lines.join("\n")
+  rules.join("\n")
+    + "\n"
+    + model.client_lines.join("\n")
+    + practice.ignores.map(name => "\nignore: {name}").join("")
 }
