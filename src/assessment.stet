@@ -3,6 +3,7 @@
 import time { Date }
 import ./classify { classify, has_no_rule, is_classified, satisfies }
 import ./holds { Doubt }
+import ./ignoring { marks_ignored }
 import ./matching { Attempt, gets_to, is_match }
 import ./schedule { Mistake, Schedule }
 import ./searches { matches_below }
@@ -30,6 +31,9 @@ pub type Assessment {
   claim every id in 0..@survey.own.size {
     if has_hold(@survey.tree, @schedule, id) { @survey.own[id].term is :held }
   }
+
+  // Nothing is overlooked but a file whose own name matches an ignore line, and each of those is.
+  claim marks_ignored(@survey.tree, @schedule, @survey.is_ignored)
 
   // No hold has reached a broken link, or a place that could have links the survey doesn't know of.
   claim every id, entry in @survey.tree.entries {

@@ -1,5 +1,5 @@
 // Works out what each entry has to be kept for on its own account, from its path.
-import ./ignoring
+import ./ignoring { is_overlooked, marks_ignored }
 import ./matching { Attempt, advance, gets_to, is_match, presumed_holds }
 import ./obligations { Obligation }
 import ./patterns { Progress }
@@ -67,10 +67,14 @@ pub spec fn has_linked_rules(tree: Tree, schedule: Schedule, id: Id, term: Term)
   }
 }
 
-// Whether this is a file, a link or an empty folder that no rule covers.
+// Whether no rule covers this, and it's a link, a file that isn't ignored, or a folder with nothing
+// but ignored files.
 pub spec fn has_no_rule(tree: Tree, schedule: Schedule, id: Id) -> Bool {
   entry = tree.entries.get(id) else return false
-  id != top and entry.children.is_empty() and not is_covered(tree, schedule, id)
+  id != top
+    and not is_overlooked(schedule, entry)
+    and (every child in entry.children { is_overlooked(schedule, tree.entries[child]) })
+    and not is_covered(tree, schedule, id)
 }
 
 // What has no rule is never due. Nothing else is unclassified.
@@ -99,6 +103,7 @@ spec fn is_position(tree: Tree, schedule: Schedule, id: Id, position: Position) 
 pub fn classify(tree: Tree, schedule: Schedule) -> Classification {
   claim result.own.size == tree.entries.size
   claim every id, obligation in result.own { is_classified(tree, schedule, id, obligation.term) }
+  claim marks_ignored(tree, schedule, result.is_ignored)
   claim result.is_unclassified.size == tree.entries.size
   claim every id, marked in result.is_unclassified { marked == has_no_rule(tree, schedule, id) }
 
@@ -164,9 +169,10 @@ fn visit(
   proved require id < tree.entries.size
     and tree.entries[id].parent is some(parent)
     and is_position(tree, schedule, parent, above)
-  proved require cache.are_right(tree, schedule)
+  proved require cache.are_right(tree, schedule), marks_ignored(tree, schedule, is_ignored)
   claim cache.are_right(tree, schedule)
   claim is_position(tree, schedule, id, result.position)
+  claim result.is_unclassified == has_no_rule(tree, schedule, id)
   claim is_classified(tree, schedule, id, result.obligation.term)
   claim if tree.entries[id].trouble is not none {
     result.obligation.term is :unreadable | :forever | :held

@@ -25,8 +25,23 @@ pub fn judge(survey: Survey, day: Date, rows: [Row]) -> List<Status> {
     if status is :clear(id) {
       is_named(survey.tree, id, rows[at].path.split('/').list())
         and survey.is_due(id, day)
+        and not survey.is_ignored[id]
         and rows[at].is_folder == (survey.tree.entries[id].kind is :folder)
         and rows[at].amount == survey.measure(survey.tree.subtree(id))
+    }
+  }
+
+  // A row is changed only by what isn't ignored.
+  claim every at, status in result {
+    if status is :changed {
+      any id in 0..survey.own.size {
+        is_named(survey.tree, id, rows[at].path.split('/').list())
+          and not survey.is_ignored[id]
+          and (rows[at].is_folder != (survey.tree.entries[id].kind is :folder)
+            or rows[at].amount != survey.tree.measure(
+              survey.tree.subtree(id).filter(inner => not survey.is_ignored[inner])
+            ))
+      }
     }
   }
 

@@ -1,15 +1,34 @@
 // Finds the files that the schedule says to overlook, such as Thumbs.db.
 import ./patterns { untrimmed_key }
-import ./schedule { Schedule }
+import ./schedule { Ignore, Schedule }
 import ./tree { Entry, Tree }
+
+// Whether this is a file whose own name matches an ignore line.
+pub spec fn is_overlooked(schedule: Schedule, entry: Entry) -> Bool {
+  entry.kind is :file and any ignore in schedule.ignores { matches(ignore, entry) }
+}
+
+spec fn matches(ignore: Ignore, entry: Entry) -> Bool {
+  ignore.name.matches(untrimmed_key(entry.name)) returns _
+    and ignore.name.matches(untrimmed_key(entry.name))
+}
+
+pub spec fn marks_ignored(tree: Tree, schedule: Schedule, is_ignored: [Bool]) -> Bool {
+  is_ignored.size == tree.entries.size
+    and every id, entry in tree.entries { is_ignored[id] == is_overlooked(schedule, entry) }
+}
 
 // Whether each entry is ignored.
 pub fn ignored_files(tree: Tree, schedule: Schedule) -> List<Bool> {
+  claim marks_ignored(tree, schedule, result)
+
   tree.entries.map(entry => first_line(schedule, entry) is not none)
 }
 
 // The number of the first line that ignores this entry.
 pub fn first_line(schedule: Schedule, entry: Entry) -> Int? {
+  claim (result is not none) == is_overlooked(schedule, entry)
+
   if entry.kind is not :file or schedule.ignores.is_empty() { return none }
 
   key = untrimmed_key(entry.name)

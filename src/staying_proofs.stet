@@ -178,7 +178,7 @@ pub proof fn no_link_is_broken(
   require marks_what_stays(survey, day, rows, links),
     every row in rows { row < survey.own.size and survey.is_due(row, day) }
   require link < survey.own.size,
-    survey.tree.entries[link].kind is not :folder,
+    survey.tree.entries[link].kind is :link,
     goes_by(survey.tree, link, passed)
   claim goes(survey.tree, rows, links, link) or not goes(survey.tree, rows, links, passed)
 

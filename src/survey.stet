@@ -13,7 +13,8 @@ pub type Survey {
   pub readonly kept: List<Obligation>,     // the longest that its removal would break
   pub readonly is_ignored: List<Bool>,
 }
-  claim @own.size == @tree.entries.size and @is_ignored.size == @own.size
+  claim @own.size == @tree.entries.size
+  claim are_files(@tree, @is_ignored)
   claim @carried.size == @own.size + @tree.outside.size and @kept.size == @carried.size
   claim every id in 0..@own.size { @own[id].term.rank() <= @carried[id].term.rank() }
   claim every id in 0..@kept.size { @carried[id].term.rank() <= @kept[id].term.rank() }
@@ -27,6 +28,12 @@ pub type Survey {
       and (every next in folder.onward { passes(@carried, @own.size + at, @own.size + next) })
       and every passed in folder.way { passes(@kept, @own.size + at, passed) }
   }
+
+pub spec fn are_files(tree: Tree, is_marked: [Bool]) -> Bool {
+  is_marked.size == tree.entries.size and every id, entry in tree.entries {
+    if is_marked[id] { entry.kind is :file }
+  }
+}
 
 pub spec fn passes(obligations: [Obligation], from: Int, to: Int) -> Bool {
   0 <= from < obligations.size
@@ -51,7 +58,8 @@ pub fn Survey.new(
   take own: List<Obligation>,
   take is_ignored: List<Bool>,
 ) -> Survey {
-  require own.size == tree.entries.size, is_ignored.size == own.size
+  require own.size == tree.entries.size
+  proved require are_files(tree, is_ignored)
   claim result.tree == old tree and result.own == old own and result.is_ignored == old is_ignored
 
   count = tree.entries.size + tree.outside.size
@@ -194,9 +202,20 @@ pub fn Survey.is_kept(self, id: Id, day: Date) -> Bool { @kept[id].term.binds_on
 // Whether the entry can be removed on that day, with all that's in it. An ignored file goes only
 // when its folder does, and the top never goes.
 pub fn Survey.is_due(self, id: Id, day: Date) -> Bool {
+  claim if result { not @is_kept(id, day) }
+  claim if id < @own.size and not @is_ignored[id] { result == not @is_kept(id, day) }
+  claim if id < @own.size
+      and @is_ignored[id]
+      and @tree.entries[id].parent is some(parent)
+      and @tree.entries[parent].kind is :folder {
+    result == (parent != top and not @is_kept(parent, day))
+  }
+
   if @is_kept(id, day) { return false }
   if @is_ignored.get(id) != true { return true }
-  @tree.entries[id].parent is some(parent) and parent != top and not @is_kept(parent, day)
+
+  parent = @tree.entries[id].parent else return false
+  parent != top and @tree.entries[parent].kind is :folder and not @is_kept(parent, day)
 }
 
 // Adds up those of these entries that aren't ignored.
@@ -220,7 +239,9 @@ pub fn Survey.due_folders(self, day: Date) -> List<Id> {
 
 // Those folders, and the due files and links outside them, in the tree's order.
 pub fn Survey.due_entries(self, day: Date) -> List<Id> {
-  claim every id in result { top < id < @own.size and @is_due(id, day) }
+  claim every id in result {
+    top < id < @own.size and @is_due(id, day) and not @is_ignored[id]
+  }
 
   // Everything that's due is listed, or else its folder is due too.
   claim every id, entry in @tree.entries {
