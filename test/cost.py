@@ -82,7 +82,7 @@ for client in range(CLIENTS):
     for year in YEARS[:4]:
         make_files(f"many/client #{client}/{year}", 2)
 
-# Each kind of line, and how many clients have one. A ** line has to be tried on every name.
+# Each kind of line, and how many clients have one. A ** or ignore line is tried on every name.
 KINDS = [
     ("year end 31 March: client #N", CLIENTS),
     ("year end 31 March, closed 2019-06-30: client #N", CLIENTS),
@@ -91,6 +91,7 @@ KINDS = [
     ("hold: client #N", 1000),
     ("keep forever: **/client #N/2007", 100),
     ("hold: **/client #N", 100),
+    ("ignore: document N.*", 100),
 ]
 cases = [[line.replace("N", str(client)) for client in range(count)] for line, count in KINDS]
 expect_cheap("many", [], cases)

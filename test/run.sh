@@ -84,6 +84,18 @@ expect_exit 1 "$PROGRAM" "$office" schedule --on 2024-06-01 --check list.csv
 expect_text out './Acme/2010/,needed,./Acme/2012/prior'
 [ "$(grep -c ',gone,$' out)" = 6 ]
 
+# Ignored files come and go after the list is made, and those in a cleared folder go with it.
+{ cat schedule; printf '%s\n' 'ignore: thumbs.db' 'ignore: ~$*' 'ignore: Icon?'; } > ignoring
+mkdir -p viewed/Acme/2010 viewed/Acme/2023
+echo old | tee viewed/Acme/2010/accounts viewed/Acme/2010/Thumbs.db > viewed/Acme/Thumbs.db
+expect_exit 0 "$PROGRAM" viewed ignoring --on 2024-06-01 --list
+mv out list.csv
+rm viewed/Acme/2010/Thumbs.db
+echo new | tee "viewed/Acme/2010/~\$$odd_name" > "viewed/Acme/2010/$(printf 'Icon\r')"
+expect_exit 0 "$PROGRAM" viewed ignoring --on 2024-06-01 --check list.csv --paths
+xargs -0 -r rm -r -- < out
+[ "$(cd viewed/Acme && echo *)" = '2023 Thumbs.db' ]
+
 # A report that can't be written isn't a success.
 code=0
 "$PROGRAM" copy schedule > /dev/full 2> err || code=$?
