@@ -26,14 +26,22 @@ pub fn upcoming(survey: Survey, day: Date) -> List<Event> {
 
   claim every at in 1..result.size { result[at - 1].date <= result[at].date }
 
-  events = survey.tree.ids().filter_map(id => {
-    date = try survey.kept[id].term.due_date()
-    if date > day and survey.is_outermost_due_folder(id, date) {
-      Event { date, folder: id }
-    } else {
-      none
+  var events = List<Event>()
+  for id in 0..survey.own.size {
+    // No folder so far is left out. The prover finds this only by a long search.
+    invariant every folder in 0..id {
+      if survey.kept[folder].term.due_date() is some(date)
+          and day < date
+          and survey.is_outermost_due_folder(folder, date) {
+        events.has(Event { date, folder })
+      }
     }
-  })
+
+    date = survey.kept[id].term.due_date() else continue
+    if date > day and survey.is_outermost_due_folder(id, date) {
+      events.push(Event { date, folder: id })
+    }
+  }
 
   events.sorted_by(event => event.date)
 }
