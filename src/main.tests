@@ -1225,6 +1225,7 @@ test "the list and its check are the model's and break no link, in any practice"
 
 test "the list and its check are the model's too in 400 practices with ignored files"
     with scenarios {
+  set_time_limit(120s)
   expect_disposal(u64(each(0..200)), has_outside: each(false, true), has_ignored: true)
 }
 
