@@ -51,7 +51,7 @@ slower if a rule names a link before its `**`, and many such links reach one lar
    | Status | The first that applies |
    |-|-|
    | `gone` | Nothing of exactly that name is there. |
-   | `not due` | The detail says why, as in `on hold` or `due 2031-04-01`. |
+   | `not due` | The detail says why, as in `on hold`, `due 2031-04-01` or `ignored`. |
    | `changed` | Its files or bytes differ, or a folder has become something else, or the reverse. |
    | `needed` | The link in the detail is due but isn't cleared, so it stays, and it keeps some of this row. |
    | `clear` | It may be deleted. |
@@ -84,6 +84,10 @@ of the same length.
 
     hold for tax enquiry 4471: Acme Ltd/2014
 
+    ignore: Thumbs.db
+    ignore: .DS_Store
+    ignore: ~$*
+
 These periods are only an example. A period is in years or months, and a record is due on the day
 after it ends. The words after `hold` are your own. A line that starts with # is a comment.
 Nothing may follow a path on its line, and names and paths take no quotes. A closing date before 1900
@@ -105,10 +109,21 @@ which count as its own. The names of a hard-linked file are all kept for the lon
 Holds travel in the same way. A hold stops the survey if it matches nothing, or reaches a broken link
 or a folder that can't be listed. NOTES.md has the finer rules.
 
+An `ignore` line gives one name, with `*` and `?` as in a path, capitals aside. It matches files of
+that name at any depth, but no folder or symbolic link. The name can't have `/` or `{`, or be nothing
+but `*`, `?` and dots. For a mark such as `#`, write `?`, or the line is a mistake once it matches nothing.
+
+An ignored file is never unclassified, and goes when its folder does. It's counted only in the last row
+of "All files", has no row in `--list`, and reads `ignored` in `--why`. So it may come or go between a
+list and its check, but make the list afresh if you change these lines. A folder with only ignored files
+is classified as an empty one is. **An ignored file still keeps its folder** if it can't be opened, or
+if a hold, a longer period or a kept link reaches it.
+
 ## Limits
 
 Each of these can leave something listed as due that you meant to keep:
 - A misspelled `keep` line protects nothing. If it matches nothing, it gets a warning at the top.
+- An `ignore` line that's too wide, such as `*.pdf`, lets documents go uncounted with their folders.
 - A folder that can't be listed, and that no hold reaches, may hide links to anything. It gets a
   warning at the top, and needs attention.
 - A broken link that no hold reaches doesn't keep its document, if that has moved or its folder has
@@ -123,14 +138,19 @@ Each of these can leave something listed as due that you meant to keep:
 Proved, for any tree and any schedule as they were read:
 - Every rule or hold whose steps match a path gives that entry at least its term, however the rules
   overlap and whatever `**` passes over. If the path goes through links, the first of them gets the
-  term. A file, a link or an empty folder that no rule covers is never due, and nothing else is
-  marked as unclassified.
+  term. A link, a file that isn't ignored, or a folder that's empty but for ignored files, is never
+  due if no rule covers it. Nothing else is marked as unclassified.
+- An entry is ignored just if it's a file whose own name matches an `ignore` line. It's then due just
+  when its folder is, unless that's the surveyed one, and is never listed or cleared by itself.
 - Nothing is due while anything in it is held, unreadable, unclassified or within its period, or can
   be reached from such an entry through folders and links, or lies on the way of such a link. That
   goes for ways that leave the tree too, and for the list of due folders, the entries that `--list`
   chooses and the verdict line of `--why`.
 - The check clears only what's at exactly a row's path, is due, is a folder just if the row says so,
   and has the row's files and bytes. Reading the list, and counting those, are only tested.
+- A row is `changed` only if what's at its path isn't ignored, and differs from the row in kind, or in
+  its count with the ignored files left out. That this count stays the same when they come or go is
+  only tested.
 - Nothing that's cleared lies on the way of a link that stays, or can be reached through folders and
   links from a due file or link that stays.
 - No row is `needed` if every due file and link is in a row that was found due and unchanged. That a
@@ -141,14 +161,14 @@ Proved, for any tree and any schedule as they were read:
 - No report is made while a hold reaches, through any folders and links, anything in the tree that's
   a broken link, or a folder that couldn't be listed, or that may hide a link in some other way.
 - A tree's parents, children and order agree. The entries found below a folder are just those in it.
-- Reading a schedule skips no line. Each that isn't blank or a comment adds a rule or a client, or
-  else the schedule is refused. No client that's read has a closing date before 1900.
+- Reading a schedule skips no line. Each that isn't blank or a comment adds a rule, a client or a
+  name to ignore, or else the schedule is refused. No client that's read has a closing date before 1900.
 
 The compiler checks that the program changes no file and starts no other program.
 
 The proofs stop at these jobs, which are only tested:
-- What a line of the schedule means, and whether one name matches one step of a path: capitals,
-  wildcards, clients' names and the year in a name.
+- What a line of the schedule means, and whether one name matches one step of a path or an `ignore`
+  line: capitals, wildcards, clients' names and the year in a name.
 - Reading the disk, and following its links. That includes that files' dates make no difference.
 - Searching the folders outside the tree, and taking a fault there as one of the link in the tree.
 - Stopping for a line that matches nothing, or for a hold that might match inside an unlisted folder
@@ -161,11 +181,12 @@ The proofs stop at these jobs, which are only tested:
 
 Nothing can tell that a well-formed schedule says what she meant.
 
-A slow model is compared with the due list, the calendar, `--why`, the sizes, what needs attention
-and the exit code, on drawn trees and schedules, with and without folders outside. Another test
-deletes the due folders, and looks for anything lost. The model is also compared with `--list`, and
-with `--check` on drawn lists, whose clear rows are then deleted. test/cost.py checks that long
-schedules and webs of links don't multiply the time or memory, and test/check.py that a long list
-doesn't multiply the time. Denied permissions are tried on a simulated disk and on a real one. Under
-root, that script gives up the capabilities that override a file's mode. A disk that ignores capitals
-and a folder that's mounted twice are only simulated, and access lists and network shares aren't tried.
+A slow model is compared with the due list, the calendar, `--why`, the sizes, what needs attention and
+the exit code, on drawn trees and schedules, with and without folders outside and ignored files.
+Another test deletes the due folders, and looks for anything lost. The model is also compared with
+`--list`, and with `--check` on drawn lists, whose clear rows are then deleted. test/cost.py checks
+that long schedules and webs of links don't multiply the time or memory, and test/check.py that a long
+list doesn't multiply the time. Denied permissions are tried on a simulated disk and on a real one.
+Under root, that script gives up the capabilities that override a file's mode. A disk that ignores
+capitals and a folder that's mounted twice are only simulated, and access lists and network shares
+aren't tried.
