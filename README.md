@@ -136,33 +136,36 @@ Each of these can leave something listed as due that you meant to keep:
 ## What's proved, and what's tested
 
 Proved, for any tree and any schedule as they were read:
-- Every rule or hold whose steps match a path gives that entry at least its term, however the rules
-  overlap and whatever `**` passes over. If the path goes through links, the first of them gets the
-  term. A link, a file that isn't ignored, or a folder that's empty but for ignored files, is never
-  due if no rule covers it. Nothing else is marked as unclassified.
-- An entry is ignored just if it's a file whose own name matches an `ignore` line. It's then due just
-  when its folder is, unless that's the surveyed one, and is never listed or cleared by itself.
-- Nothing is due while anything in it is held, unreadable, unclassified or within its period, or can
-  be reached from such an entry through folders and links, or lies on the way of such a link. That
-  goes for ways that leave the tree too, and for the list of due folders, the entries that `--list`
-  chooses and the verdict line of `--why`.
+- Reading a schedule skips no line. Each that isn't blank or a comment adds a rule, a client or a
+  name to ignore, or else the schedule is refused. No client that's read has a closing date before 1900.
+- A period runs its whole length from the client's year end or closing date. One that starts at closing
+  never ends for a client who's open.
+- Whatever a `keep` or `hold` line matches is kept for at least as long as that line says, however the
+  lines overlap. If the path goes through links to folders in the tree, the first link is kept that
+  long too. A path through an outside folder matches nothing.
+- If no line covers it, a link, a file that isn't ignored, or a folder that's empty but for ignored
+  files is unclassified, and never due. Nothing else is unclassified on its own account, though what
+  one of these keeps can read `unclassified` too.
+- Just those files are ignored whose own names match an `ignore` line. Each is due just when its folder
+  is, unless that's the surveyed one, and is never listed or cleared by itself.
+- Nothing is due while anything in it is held, unreadable, unclassified or within its period on its own
+  account, or can be reached from such an entry through folders and links, even by way of outside
+  folders. What those links pass on their way isn't due either, but **a link that's only passed doesn't
+  keep the rest of the folder that it leads to**, in the tree or outside. All this goes for the list of
+  due folders, the entries that `--list` chooses and the verdict line of `--why`.
+- No date in the calendar is early: on that day and after it, all of the folder is due.
+- No report is made while a hold reaches, through any folders and links, anything in the tree that's
+  a broken link, or a folder that couldn't be listed, or that may hide a link in some other way.
 - The check clears only what's at exactly a row's path, is due, is a folder just if the row says so,
-  and has the row's files and bytes. Reading the list, and counting those, are only tested.
+  and has the row's files and bytes. A folder's count looks at all that's in it, and nothing else.
+  Reading the list, and adding up the files and bytes, are only tested.
 - A row is `changed` only if what's at its path isn't ignored, and differs from the row in kind, or in
   its count with the ignored files left out. That this count stays the same when they come or go is
   only tested.
-- Nothing that's cleared lies on the way of a link that stays, or can be reached through folders and
-  links from a due file or link that stays.
+- Nothing that's cleared lies on the way of a link that stays in the tree, or can be reached through
+  folders and links from a due file or link that stays. Links outside the tree can still be broken.
 - No row is `needed` if every due file and link is in a row that was found due and unchanged. That a
   whole list comes back like that, when nothing has changed, is only tested.
-- No date in the calendar is early: on that day and after it, the same holds of the folder.
-- A period that a rule gives runs its whole length from the client's year end or closing date. One
-  that starts at closing never ends for a client who's open.
-- No report is made while a hold reaches, through any folders and links, anything in the tree that's
-  a broken link, or a folder that couldn't be listed, or that may hide a link in some other way.
-- A tree's parents, children and order agree. The entries found below a folder are just those in it.
-- Reading a schedule skips no line. Each that isn't blank or a comment adds a rule, a client or a
-  name to ignore, or else the schedule is refused. No client that's read has a closing date before 1900.
 
 The compiler checks that the program changes no file and starts no other program.
 
@@ -170,6 +173,7 @@ The proofs stop at these jobs, which are only tested:
 - What a line of the schedule means, and whether one name matches one step of a path or an `ignore`
   line: capitals, wildcards, clients' names and the year in a name.
 - Reading the disk, and following its links. That includes that files' dates make no difference.
+- Finding today's date.
 - Searching the folders outside the tree, and taking a fault there as one of the link in the tree.
 - Stopping for a line that matches nothing, or for a hold that might match inside an unlisted folder
   or behind a broken link.
