@@ -67,3 +67,72 @@ Each of these follows README.md or NOTES.md, but could cost a record. I saw them
   a file in it is swapped for another of the same length.
 - **A misspelled `keep` line doesn't stop the check.** With `keep forever: {client}/*/deads`, the year
   that has `deeds` is cleared, with exit 0. There's a warning, but `--paths | xargs rm` won't wait for it.
+
+## 2027-01-09, at ab18be0
+
+I looked where the review above didn't, and its two bugs are still open. These held, on a real disk:
+denied permissions with and without holds, a limit of 20 open files, a full output device, time zones,
+the first and last dates, odd ways to give FOLDER, lists with CR line ends, and 45,000 odd names from
+`--list` through `--paths`. A million files took 470 MiB, and 600 MiB to check, near README.md's figures.
+
+I also took 1,389 drawn trees through three rounds of deleting, years apart. The report, its delays and
+the list agreed, and deleting made nothing that stayed due any sooner. I didn't try mounts or shares.
+
+Each case below is as of 2027-01-09.
+
+### Bugs
+
+1. **A year that's named by its first and last days is cleared a year early, with no warning.** Make the
+   file `Acme/6 Apr 2019 to 5 Apr 20/a`, and use this schedule:
+
+       keep 7 years after year end: {client}/*{year}*
+       year end 5 April: Acme
+
+   - Right: it isn't due until 2027-04-06. NOTES.md says that the next year's last two digits *always*
+     lengthen a year. `Apr 2019 to Apr 20` and `6 Apr 2019 to 5 Apr 2020` are both kept until then.
+   - Seen: it counts as 2019. It's due since 2026-04-06, and `--check` says `clear` and exits with 0.
+     So it goes for `06.04.2019-05.04.20`, `2019-04 to 20-04` and `2019 Q2-20`.
+   - Also seen: `2015 to 22` with no-break spaces counts as 2015, and is cleared. NOTES.md says that any
+     two digits after `to` lengthen a year, so it's due on 2029-04-06.
+
+2. **A folder of links to clients turns a second's survey into minutes.** Make `Library`, with 1,000
+   folders of 100 files. For N from 0 to 1999, make the file `Client N/2024/a`, link `Client N/library`
+   to `../Library`, and link `Active/Client N` to `../Client N`. Give each client a `year end` line, and:
+
+       keep 7 years after year end: {client}/{year}
+       keep forever: Library
+       keep forever: {client}/library
+       keep forever: Active
+
+   Then add `hold: **/Client N` for N from 1 to 10.
+   - Right: about a second. With `Active` renamed to `Working`, the same rows take 0.7 s. README.md warns
+     only of a rule that names a link before its `**`, and none here does.
+   - Seen: 218 s. With just `keep forever: **/deeds` in place of the holds, it's 22 s against 0.4 s.
+
+### For the owner to decide
+
+I saw each of these, and all but the last could cost a record with no warning. They start from the
+schedule at the top of this file.
+
+- **A copied tree loses what its absolute links kept.** Link `Acme/2024/lease` to `Acme/2010/lease` by
+  its absolute path, and copy the tree with `cp -a`, as when moving to a new disk. While the old tree
+  is still there, the check clears the copy's `Acme/2010/`. Only the full report notes that the link
+  leads out of the tree. Should `--list` and `--check` say so too?
+- **A date or a short span is taken for the year in which the financial year ends.** Under `{year}*`,
+  `Acme/2019-11-05 invoice.pdf` is listed as due since 2026-04-01, though its year ended on 2020-03-31.
+  A folder named `1920`, for 2019/20, has been due since 1927.
+- **A recent year inside an old one goes with it.** `Acme/2010/2026/a`, as after a slip of the mouse,
+  leaves `Acme/2010/` due. And where `keep 6 years after closing: {client}` is the only rule, a client
+  who closed in 2012 and came back is wholly due, with `Weiss/2026/a`. Should these warn?
+- **A folder that has no `year end` line can take another client's closing date.** In that last case,
+  `Weiß/` is listed as due too, since its name differs from `Weiss` only as capitals do.
+- **A hold that matches somewhere can miss its other documents.** `hold: Acme/2014/**.pdf` holds
+  `2014/a.pdf`, but `2014/x/b.pdf` is due. `hold: **/Müller*` misses that name in Latin-1, as an old zip
+  file may leave it. `hold: **/YILMAZ*` misses `Yılmaz`.
+- **Deleting can make the schedule a mistake.** List a client `Taxi #1`, or add
+  `keep 10 years after year end: {client}/{year}/Payroll (PAYE)`, and delete the last such folder once
+  it's clear. README.md says that the same check then gives `gone`. It refuses with 2 until the line is
+  edited, as NOTES.md has it, and for the client it says only "a comment needs a line of its own".
+
+A survey also asks another program to give up its write lease on a file, such as a file server may hold.
+When that program didn't answer, the survey waited 45 s for the one file, and then reported rightly.
