@@ -1553,3 +1553,43 @@ test "--why gives a hold on an ignored file at its folder" with scenarios {
     ]
   })
 }
+
+const any_year = `keep 7 years after year end: {client}/*{year}*`
+
+// Runs a scene in which a name may have more than its year. Each of these files has two bytes.
+fn with_loose_years(files: [Str], more_lines: [Str] = [], scene: fn()) {
+  with_records([], () => {
+    write_file("s", ([any_year, "year end 31 March: Acme"][..] + more_lines).join("\n"))
+    write_files(files.map(path => (path, "x\n")))
+    scene()
+  })
+}
+
+// A list of these paths and due dates, each with one file of two bytes.
+fn list_of(rows: [(Str, Str)]) -> Text {
+  list_header + rows.map(((path, due)) => "./{path},{due},{any_year},1,2\n").join("")
+}
+
+test "a range counts as its last year, however it's written" with scenarios {
+  rows = [
+    ("Acme/06.04.2019-05.04.20/", "2027-04-01"),
+    ("Acme/2015 thru 22/", "2029-04-01"),
+    ("Acme/2015-16 to 21-22/", "2029-04-01"),
+    ("Acme/2015\u{a0}to\u{a0}22/", "2029-04-01"),
+    ("Acme/2018 P60/", "2067-04-01"),
+    ("Acme/2018 Q4/", "2025-04-01"),
+    ("Acme/2018 SA100/", "2025-04-01"),
+    ("Acme/2018-03/", "2025-04-01"),
+    ("Acme/2019 Q2-20/", "2027-04-01"),
+    ("Acme/31 March 2018/", "2025-04-01"),
+    ("Acme/6 Apr 2019 to 5 Apr 20/", "2027-04-01"),
+    ("Acme/FY2015-FY22/", "2029-04-01"),
+  ]
+  files = rows.map(((folder, _)) => "{folder}a")
+  with_loose_years(files.map(path => path[..]), () => {
+    for day in ["2026-06-01", "2029-04-01"] {
+      expect run_list(day)
+        == CommandResult { stdout: list_of(rows.filter(((_, due)) => due <= day)) }
+    }
+  })
+}
