@@ -22,6 +22,7 @@ folder, and the report names it as the delay.
 12. If nothing has changed, a whole list checked on its own day is all clear, or the check refuses.
 13. Ignored files that come or go between a list and its check never make a row `changed`.
 14. Nothing is overlooked but a file whose own name matches an `ignore` line.
+15. No name counts as earlier than a year that README.md's rules for names find in it.
 
 ## Other rules
 - Readable means that a folder can be listed, a file can be opened, or a link leads to something.
@@ -62,10 +63,11 @@ folder, and the report names it as the delay.
 - A copy is a separate document, judged by its own path. So copy a tree with its links intact.
 - A year is four digits from 1900 to 2099, or a span joined by -, – or _. A name with several years
   counts as the latest.
-- Where `*` lets a name have more than its year, a short number after the year can lengthen it. The
-  next year's last two digits always do, as in `2018:19`, and so does its last digit if no letter
-  comes between. Any two digits do after a dash, `_` or `to`, as in `2015 to 18`. So a name like
-  `2018 - 31 March` is kept too long.
+- Two digits are read from every year before them, and from a span's last year too, so `1990-99 to 95`
+  counts as 2095. A date's year is from 1900 to 2099 as well, and no other digit may touch the date.
+- A short number that comes next after a year, a span or a range such as `2015 to 18` also counts if it
+  ends the following year, and so on from there. That goes for a date's day, so `2010-11-12` counts as
+  2012, and for a single digit if no letter comes between, as in `2018-9`.
 - Ignoring capitals makes `ß` the same as `ss`, so it takes `??` to match it, as it does for `İ`.
 - A client has one year end. If it has changed, give the one that's later in the calendar year.
   29 February means the last day of February.

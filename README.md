@@ -103,6 +103,12 @@ A path starts in the surveyed folder, ignores capitals, and covers everything be
 | `*`, `?` | any characters, or any one, within a name |
 | `**` | any number of folders, so `hold: **/Acme Ltd` holds each folder of that name |
 
+A name that matches `{year}` may have more in it, as with `*{year}*`. It counts as the latest year that
+it stands for:
+- Each number of exactly two digits, anywhere after a year, also stands for the first year from that one
+  on that ends in those digits, unless that's past 2099. So `FY2015-FY22` counts as 2022. `2018 P60`
+  counts as 2060, and is kept too long. The day of a real date such as `2019-03-31` is passed over.
+
 A symbolic link keeps what it leads to, and whatever it passes on the way, for as long as the link
 must be kept. If it leads to a folder outside the tree, that folder is searched for links back in,
 which count as its own. The names of a hard-linked file are all kept for the longest of their periods.
@@ -130,7 +136,6 @@ Each of these can leave something listed as due that you meant to keep:
   been renamed. The link needs attention.
 - A link to an outside folder doesn't keep all that's linked from there, if it stays only because
   another link passes through it.
-- `FY2015-FY18` counts as 2015. Write it as `FY2015-18` or `FY2015-FY2018`.
 - A line's path matches nothing by way of a folder outside the tree. Name the link to that folder.
 
 ## What's proved, and what's tested

@@ -1,7 +1,7 @@
 // Patterns for paths, such as {client}/{year}/payroll*. A pattern is matched one name at a time, so
 // that a folder's progress is shared by everything in it, and can be carried through a link.
 import glob
-import time
+import time { Date }
 import unicode
 import ./terms { Client }
 
@@ -143,12 +143,45 @@ fn match_year(name: [u8], before: Str, after: Str) -> time.Year? {
 
   if not is_match { return none }
 
-  mentions.map(mention => last_year_meant(name, mention)).max()
+  mentions
+    .map(mention => max(last_short_year(name, mention), last_year_run_on(name, mention)))
+    .max()
 }
 
-// People write a span in more ways than `years_in` reads, such as "2018 - 19" or "2018-9". Those
-// make no name match, but one that matches anyway mustn't be due early.
-fn last_year_meant(name: [u8], mention: Mention) -> RecordYear {
+// People write a range in more ways than `years_in` reads, such as "FY2015-FY22". So any two digits
+// after a year stand for a year too, unless they're a date's day. They make no name match, but one
+// that matches anyway mustn't be due early.
+fn last_short_year(name: [u8], mention: Mention) -> RecordYear {
+  var last = mention.year, at = mention.end
+  while at < name.size {
+    end = name.skip(at, digits)
+    if end - at == 2 and read_date(name, end - date_size) is none {
+      if year_ending_in(name[at..end], mention.year) is some(year) { last = max(last, year) }
+    }
+
+    at = end + 1
+  }
+
+  last
+}
+
+const date_size = 10
+
+// The real date that starts here, as in 2019-11-05. Either mark may also be _ or a dot.
+fn read_date(name: [u8], start: Int) -> Date? {
+  written = try name.slice(start, start + date_size)
+  if name.get(start - 1) is some('0'..='9') or name.get(start + date_size) is some('0'..='9') {
+    return none
+  }
+
+  if written[4] is not '-' | '_' | '.' or written[7] is not '-' | '_' | '.' { return none }
+  year = try read_year(written[..4])
+  Date.of(year, try written[5..7].parse_digits(10), try written[8..].parse_digits(10))
+}
+
+// Where short numbers run on from a year, as in "2018-9" or "2010-11-12", even a single digit or a
+// date's day may be the next year.
+fn last_year_run_on(name: [u8], mention: Mention) -> RecordYear {
   var year = mention.year, at = mention.end
   while name[at..].find_in(digits) is some(gap_size) {
     gap = name[at..at + gap_size]
@@ -203,7 +236,7 @@ fn years_in(name: [u8]) -> List<Mention> {
 
 fn read_year(number: [u8]) -> RecordYear? {
   if number.size != 4 { return none }
-  RecordYear.of(try number.to_int())
+  RecordYear.of(try number.parse_digits(10))
 }
 
 // Reads the "-19" or "-2019" that may follow a span's first year. Returns its size and its year.

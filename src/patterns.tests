@@ -12,32 +12,36 @@ fn first_step(pattern: Str, name: Str) -> Progress? {
 fn year_of(pattern: Str, name: Str) -> Int? { try (try first_step(pattern, name)).year }
 
 test year_of {
-  `{year}`, "2018"               => 2018
-  `{year}`, "2018-19"            => 2019
-  `{year}`, "2018_2019"          => 2019
-  `{year}`, "2018–19"            => 2019
-  `{year}`, "1999-00"            => 2000
-  `{year}`, "2019-2018"          => 2019
-  `{year}`, "2018-06"            => none
-  `{year}`, "2018 old"           => none
-  `{year}`, "1234"               => none
-  `{year}`, "9999"               => none
-  `FY{year}`, "fy2018"           => 2018
-  `{year}*`, "2018-19 final"     => 2019
-  `{year}*`, "2015 to 2018"      => 2018
-  `{year}`, "2018 - 19"          => none
-  `{year}*`, "2018-9"            => 2019
-  `{year}*`, "2015 - 18"         => 2018
-  `{year}*`, "2018 March 31"     => 2018
-  `{year}*`, "2018-03-31"        => 2018
-  `{year}*`, "2005-06-30"        => 2006
-  `{year}*`, "2018-3-31"         => 2018
-  `{year}*`, "2010 Q1"           => 2010
-  `{year}*`, "2018 no 190"       => 2018
-  `{year}*`, "2099 - 00"         => 2099
-  `{year}*`, "20181"             => none
-  `*{year}.pdf`, "no 12018.pdf"  => none
-  `*{year}.pdf`, "2021 2018.pdf" => 2021
+  `{year}`, "2018"                => 2018
+  `{year}`, "2018-19"             => 2019
+  `{year}`, "2018_2019"           => 2019
+  `{year}`, "2018–19"             => 2019
+  `{year}`, "1999-00"             => 2000
+  `{year}`, "2019-2018"           => 2019
+  `{year}`, "2018-06"             => none
+  `{year}`, "2018 old"            => none
+  `{year}`, "1234"                => none
+  `{year}`, "9999"                => none
+  `FY{year}`, "fy2018"            => 2018
+  `{year}*`, "2018-19 final"      => 2019
+  `{year}*`, "2015 to 2018"       => 2018
+  `{year}`, "2018 - 19"           => none
+  `{year}*`, "2018-9"             => 2019
+  `{year}*`, "2015 - 18"          => 2018
+  `{year}*`, "2018 March 31"      => 2031
+  `{year}*`, "2018-03-31"         => 2018
+  `{year}*`, "2005-06-30"         => 2006
+  `{year}*`, "2018-3-31"          => 2031
+  `{year}*`, "2019-02-30"         => 2030
+  `{year}*`, "2015 to 2019_03.31" => 2019
+  `{year}*`, "2010-11-12"         => 2012
+  `{year}*`, "1990-99 to 95"      => 2095
+  `{year}*`, "2010 Q1"            => 2010
+  `{year}*`, "2018 no 190"        => 2018
+  `{year}*`, "2099 - 00"          => 2099
+  `{year}*`, "20181"              => none
+  `*{year}.pdf`, "no 12018.pdf"   => none
+  `*{year}.pdf`, "2021 2018.pdf"  => 2021
 }
 
 test "names match whatever their capitals, and however an accent is stored" {
