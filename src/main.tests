@@ -1593,3 +1593,49 @@ test "a range counts as its last year, however it's written" with scenarios {
     }
   })
 }
+
+test "a dated name is kept with the financial year that its date is in" with scenarios {
+  files = [
+    "Acme/2010-11-12/a",
+    "Acme/2019-02-30/a",
+    "Acme/2019-03-31/a",
+    "Acme/2019-04-01 invoice.pdf",
+    "Acme/2019.11.25 invoice.pdf",
+    "Acme/bank 2019_11_05.pdf",
+    "Acme/Nov 2019/a",
+    "Birch/2019-11-25 invoice.pdf",
+    "Birch/2024/a",
+  ]
+  with_loose_years(files, ["year end 31 December: Birch"], () => {
+    expect run_list("2027-04-01") == CommandResult {
+      stdout: list_of([
+        ("Acme/2010-11-12/", "2019-04-01"),
+        ("Acme/2019-03-31/", "2026-04-01"),
+        ("Acme/2019-04-01 invoice.pdf", "2027-04-01"),
+        ("Acme/2019.11.25 invoice.pdf", "2027-04-01"),
+        ("Acme/Nov 2019/", "2026-04-01"),
+        ("Acme/bank 2019_11_05.pdf", "2027-04-01"),
+        ("Birch/2019-11-25 invoice.pdf", "2027-01-01"),
+      ]),
+    }
+  })
+}
+
+test "a range or a dated name that was listed too early isn't cleared" with scenarios {
+  files = [
+    "Acme/2015-16 to 21-22/a",
+    "Acme/2018 P60.pdf",
+    "Acme/2019-02-05 invoice.pdf",
+    "Acme/2019-11-05 invoice.pdf",
+  ]
+  with_loose_years(files, () => {
+    rows = files.map(path => "./{path.trim_suffix("a")},1,2\n")
+    write_file("list.csv", "path,files,bytes\n" + rows.join(""))
+    expect run_check(day: "2026-06-01") == verdicts(1, [
+      "./Acme/2015-16 to 21-22/,not due,due 2029-04-01",
+      "./Acme/2018 P60.pdf,not due,due 2067-04-01",
+      "./Acme/2019-02-05 invoice.pdf,clear,",
+      "./Acme/2019-11-05 invoice.pdf,not due,due 2027-04-01",
+    ])
+  })
+}
