@@ -3,6 +3,7 @@ import file_details
 import io
 import random
 import system
+import time
 import server/scenarios { CommandResult, run_command, write_file }
 import ./helpers { date, in_tree, make_tree }
 import ./model { Item, Practice, folder_of, no_day }
@@ -689,9 +690,10 @@ fn expect_why(practice: Practice, due_days: Map<Text, Text>, day: Str, path: Str
       .join(" ")
 }
 
-fn expect_model(seed: u64, has_outside: Bool, has_ignored: Bool = false) {
+fn expect_model(seed: u64, has_outside: Bool, has_ignored: Bool = false, has_dated: Bool = false) {
   var rng = random.new(seed)
   var practice = practices.draw(edit rng, has_outside)
+  if has_dated { practices.add_dated(edit rng, edit practice) }
   if has_ignored { practices.add_ignored(edit rng, edit practice) }
   due_days = practice.due_days()
 
@@ -727,12 +729,17 @@ test "they're the model's too in 300 practices with ignored files" with scenario
   expect_model(u64(each(0..150)), has_outside: each(false, true), has_ignored: true)
 }
 
+test "they're the model's too in 200 practices with dated names" with scenarios {
+  expect_model(u64(each(0..200)), has_outside: false, has_dated: true)
+}
+
 test "the due folders, the calendar and --why are the model's, in any practice" (
   seed: u64,
   has_outside: Bool,
   has_ignored: Bool,
+  has_dated: Bool,
 ) with scenarios {
-  expect_model(seed, has_outside, has_ignored)
+  expect_model(seed, has_outside, has_ignored, has_dated)
 }
 
 test "a link to a broken link keeps its folder" with scenarios {
@@ -1637,5 +1644,29 @@ test "a range or a dated name that was listed too early isn't cleared" with scen
       "./Acme/2019-02-05 invoice.pdf,clear,",
       "./Acme/2019-11-05 invoice.pdf,not due,due 2027-04-01",
     ])
+  })
+}
+
+// From 2014 on, a month's two digits stand for no later year.
+test "a dated name's period starts at the first year end on or after its date" with scenarios {
+  var rng = random.new(u64(each(0..100)))
+  dated = date("2014-01-01").plus_days(rng.below(86 * 365)) else panic("a date before 2100")
+
+  // Half of the year ends are within a day of the date. This finds the first one a day at a time.
+  shift = if rng.chance(0.5) { rng.below(3) - 1 } else { rng.below(365) }
+  year_end = dated.plus_days(shift) else panic("a near date")
+  var ended = dated
+  while ended.month != year_end.month or ended != ended.with_day(year_end.day) {
+    ended = ended.plus_days(1) else panic("a near date")
+  }
+
+  mark = ["-", "_", "."][rng.below(3)]
+  name = "bank " + "{dated}".replace("-", mark) + ".pdf"
+  (pattern, path) = each((`{client}/*{year}*`, "Cole/{name}"), (`*{year}*/{client}`, "{name}/Cole"))
+  with_records([path], () => {
+    client = "year end {year_end.day} {time.month_names[year_end.month - 1]}: Cole"
+    write_file("s", "keep 0 years after year end: {pattern}\n{client}")
+    expect run_list("2200-01-01").stdout.lines()[1].split(',').get(1)
+      == "{ended.plus_days(1) else panic("a near date")}"
   })
 }

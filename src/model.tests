@@ -42,6 +42,19 @@ table year_named(name: Str) -> Int? {
   else      => none
 }
 
+// The years that a name counts as for Acme and for Birch, if it may have more than its year.
+table years_found(name: Str) -> (Int, Int)? {
+  "2010"             => (2010, 2010)
+  "2018-19"          => (2019, 2019)
+  "2024"             => (2024, 2024)
+  "fy2015-fy19"      => (2019, 2019)
+  "2018-03-31"       => (2018, 2018)
+  "2018-04-01"       => (2019, 2018)
+  "bank_2018.12.31"  => (2019, 2018)
+  "2018-11-05_to_20" => (2020, 2020)
+  else               => none
+}
+
 pub fn folder_of(path: Str) -> Text {
   if path.cut_last('/') is (folder, some(_)) { folder } else { "" }
 }
@@ -73,7 +86,7 @@ fn Practice.resolve(self, path: Str) -> Text {
 
 // A path that matches a line's first steps. It names the item `at`, and `link` is the first
 // link that it goes through.
-data Match { at: Text = "", link: Text? = none, client: Text = "", year: Int = 0 }
+data Match { at: Text = "", link: Text? = none, client: Text = "", years: (Int, Int) = (0, 0) }
 
 // The paths that are one name longer.
 fn Practice.longer(self, shorter: Match) -> List<Match> {
@@ -90,7 +103,8 @@ fn fit(step: Str, path: Match) -> Match? {
     } else {
       none
     }
-    `{year}` => Match { ..path, year: try year_named(name) }
+    `{year}` => Match { ..path, years: (try year_named(name), try year_named(name)) }
+    `*{year}*` => Match { ..path, years: try years_found(name) }
     "*" => path
     else => if name == step.lower_ascii() { path } else { none }
   }
@@ -116,8 +130,8 @@ fn Practice.matches(self, steps: [Text]) -> List<Match> {
 
 fn due_by(order: Order, path: Match) -> Text {
   match (order, path.client[..]) {
-    (:after_year_end(years), "acme") => "{path.year + years}-04-01"
-    (:after_year_end(years), _) => "{path.year + years + 1}-01-01"
+    (:after_year_end(years), "acme") => "{path.years.0 + years}-04-01"
+    (:after_year_end(years), _) => "{path.years.1 + years + 1}-01-01"
     (:after_closing(years), "birch") => "{2020 + years}-07-01"
     else => no_day
   }

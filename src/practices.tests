@@ -77,6 +77,26 @@ pub fn add_ignored(edit rng: Rng, edit practice: Practice) {
   }
 }
 
+const dated_names = [
+  "FY2015-FY19", "2018-03-31", "2018-04-01", "bank_2018.12.31", "2018-11-05_to_20",
+]
+
+// Lets the rules match more than a year, and adds files with dates and ranges for names.
+pub fn add_dated(edit rng: Rng, edit practice: Practice) {
+  for edit line in practice.lines {
+    at = line.steps.find(`{year}`) else continue
+    line.steps[at] = `*{year}*`
+    if rng.chance(0.5) { line.steps.insert(at, "**") }
+  }
+
+  for folder in practice.items.filter(item => item.shape is :folder and not item.is_denied) {
+    for name in dated_names {
+      path = "{folder.path}/{name}"
+      if rng.chance(0.2) { practice.items.push(Item { path, shape: :file(path) }) }
+    }
+  }
+}
+
 // Their names are ones that the rules would match, if they were in the tree.
 const outside_folders = ["../A", "../A/2010", "../A/2010/Deeds", "../B", "../B/misc", "../C"]
 
