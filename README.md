@@ -107,7 +107,10 @@ A name that matches `{year}` may have more in it, as with `*{year}*`. It counts 
 it stands for:
 - Each number of exactly two digits, anywhere after a year, also stands for the first year from that one
   on that ends in those digits, unless that's past 2099. So `FY2015-FY22` counts as 2022. `2018 P60`
-  counts as 2060, and is kept too long. The day of a real date such as `2019-03-31` is passed over.
+  counts as 2060, and is kept too long.
+- A real date written as year, month and day (four, two and two digits, joined by `-`, `_` or `.`) also
+  stands for the year of the client's first year end on or after it. The rule above passes over its day.
+  So with a year end of 31 March, `2019-11-05 invoice.pdf` counts as 2020, and `2019-03-31` as 2019.
 
 A symbolic link keeps what it leads to, and whatever it passes on the way, for as long as the link
 must be kept. If it leads to a folder outside the tree, that folder is searched for links back in,
@@ -136,6 +139,7 @@ Each of these can leave something listed as due that you meant to keep:
   been renamed. The link needs attention.
 - A link to an outside folder doesn't keep all that's linked from there, if it stays only because
   another link passes through it.
+- A date is only read year first. `05.11.2019` and `Nov 2019` count as 2019, whatever the year end.
 - A line's path matches nothing by way of a folder outside the tree. Name the link to that folder.
 
 ## What's proved, and what's tested

@@ -76,12 +76,13 @@ pub fn untrimmed_key(name: Str) -> Text { unicode.name_key("/{name}/") }
 pub fn Pattern.has_client(self) -> Bool { @steps.any(step => step.test is :client) }
 pub fn Pattern.has_year(self) -> Bool { @steps.any(step => step.test is :year(..)) }
 
-// How many steps a path has matched so far, and what they found.
-pub data Progress { matched: Size = 0, client: Client? = none, year: time.Year? = none }
+// How many steps a path has matched so far, and what they found. A financial year is given by a
+// `day` in it, since when it ends depends on the client, who may come later in the path.
+pub data Progress { matched: Size = 0, client: Client? = none, day: Date? = none }
 
 // Fills in the client and the year that were found higher up the path.
 pub fn Progress.after(self, above: Progress) -> Progress {
-  Progress { ..self, client: @client else above.client, year: @year else above.year }
+  Progress { ..self, client: @client else above.client, day: @day else above.day }
 }
 
 pub fn Pattern.is_matched(self, progress: Progress) -> Bool { progress.matched == @steps.size }
@@ -100,9 +101,9 @@ pub fn Pattern.advance(
   // A step takes its client or its year from this name, and loses nothing that was found before.
   claim if result is some(next) {
     next.matched == progress.matched + 1 and match @steps[progress.matched].test {
-      :client => clients.has(key) and next.client == clients.get(key) and next.year == progress.year
-      :year(..) => next.year is not none and next.client == progress.client
-      :wildcard(_) => next.client == progress.client and next.year == progress.year
+      :client => clients.has(key) and next.client == clients.get(key) and next.day == progress.day
+      :year(..) => next.day is not none and next.client == progress.client
+      :wildcard(_) => next.client == progress.client and next.day == progress.day
     }
   }
 
@@ -114,7 +115,7 @@ pub fn Pattern.match_step(self, step: Size, key: Str, clients: Map<Text, Client>
   next = Progress { matched: step + 1 }
   match @steps[step].test {
     :client => Progress { ..next, client: try clients.get(key) }
-    :year(before, after) => Progress { ..next, year: try match_year(key, before, after) }
+    :year(before, after) => Progress { ..next, day: try match_year(key, before, after) }
     :wildcard(wildcard) => if glob.matches_wildcard(wildcard, key) { next } else { none }
   }
 }
@@ -134,7 +135,8 @@ pub spec fn Pattern.leads(
 }
 
 // A name that matches counts as the latest year in it, so "2015 to 2018" is kept as 2018 is.
-fn match_year(name: [u8], before: Str, after: Str) -> time.Year? {
+// Returns a day in that financial year.
+fn match_year(name: [u8], before: Str, after: Str) -> Date? {
   mentions = years_in(name)
   is_match = mentions.any(mention => {
     glob.matches_wildcard(before, name[..mention.start])
@@ -143,9 +145,15 @@ fn match_year(name: [u8], before: Str, after: Str) -> time.Year? {
 
   if not is_match { return none }
 
-  mentions
-    .map(mention => max(last_short_year(name, mention), last_year_run_on(name, mention)))
-    .max()
+  mentions.map(mention => last_day_meant(name, mention)).max()
+}
+
+fn last_day_meant(name: [u8], mention: Mention) -> Date {
+  year = max(last_short_year(name, mention), last_year_run_on(name, mention))
+
+  // Whatever the year end, 1 January is in the financial year that ends in that year.
+  new_year = Date { year, month: 1, day: 1 }
+  if read_date(name, mention.start) is some(date) and date > new_year { date } else { new_year }
 }
 
 // People write a range in more ways than `years_in` reads, such as "FY2015-FY22". So any two digits

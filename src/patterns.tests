@@ -9,7 +9,10 @@ fn first_step(pattern: Str, name: Str) -> Progress? {
   Pattern.read(pattern).advance(Progress {}, unicode.name_key(name), clients)
 }
 
-fn year_of(pattern: Str, name: Str) -> Int? { try (try first_step(pattern, name)).year }
+// The year that a name counts as for Acme.
+fn year_of(pattern: Str, name: Str) -> Int? {
+  acme.year_end.first_from(try (try first_step(pattern, name)).day).year
+}
 
 test year_of {
   `{year}`, "2018"                => 2018
@@ -116,8 +119,8 @@ test "a year and the next count as the next, whatever joins them" (first: FirstY
   }
 }
 
-// A slow model of the year in a name, written from README.md and NOTES.md. A name is drawn as its
-// numbers, each with the text that comes before it.
+// A slow model of the year that a name counts as for Acme, written from README.md and NOTES.md. A
+// name is drawn as its numbers, each with the text that comes before it.
 data Number { gap: Text, digits: Text }
 
 const gaps = ["-", "-", "-", "_", ".", ".", "–", " ", " - ", " to ", "\u{a0}to\u{a0}", "-FY", " Q"]
@@ -181,6 +184,8 @@ fn latest_year(numbers: [Number]) -> Int? {
   var found = List<Int>()
   for (year, next) in years_written(numbers) {
     found.push(year)
+    if date_at(numbers[next - 1..]) is some(date) and date.month > 3 { found.push(date.year + 1) }
+
     for at in next..numbers.size {
       is_day = at >= 2 and date_at(numbers[at - 2..]) is not none
       if numbers[at].digits.size == 2 and not is_day {

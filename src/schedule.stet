@@ -195,8 +195,8 @@ pub fn Retention.term(self, found: Progress) -> Term {
   // Each period has its whole length, from its own date.
   claim if self is :after_year_end(months)
       and found.client is some(client)
-      and found.year is some(year) {
-    result == terms.period(client.year_end.date_in(year), months)
+      and found.day is some(day) {
+    result == terms.period(client.year_end.first_from(day), months)
   }
 
   claim if self is :after_closing(months)
@@ -211,17 +211,15 @@ pub fn Retention.term(self, found: Progress) -> Term {
   }
 
   // No year's records are due before that year has ended, even if the client closed earlier.
-  claim if self is :after_year_end(_)
-      and found.client is some(client)
-      and found.year is some(year) {
-    result.binds_on(client.year_end.date_in(year))
+  claim if self is :after_year_end(_) and found.client is some(client) and found.day is some(day) {
+    result.binds_on(client.year_end.first_from(day))
   }
 
   match self {
     :after_year_end(months) => {
       client = found.client else panic("a year end's rule has a client in its path")
-      year = found.year else panic("a year end's rule has a year in its path")
-      terms.period(client.year_end.date_in(year), months)
+      day = found.day else panic("a year end's rule has a year in its path")
+      terms.period(client.year_end.first_from(day), months)
     }
     :after_closing(months) => {
       client = found.client else panic("a closing's rule has a client in its path")

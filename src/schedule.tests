@@ -70,7 +70,7 @@ test "a mistake in a path has its line" {
 
 test "each kind of period starts from its own date" {
   client = Client { year_end: YearEnd { month: 4, day: 5 }, closed: date("2019-06-30") }
-  found = Progress { client, year: 2018 }
+  found = Progress { client, day: date("2018-01-01") }
   expect Retention.after_year_end(72).term(found) == :through(date("2024-04-05"))
   expect Retention.after_closing(72).term(found) == :through(date("2025-06-30"))
   expect Retention.after_closing(72).term(Progress { client: Client { ..client, closed: none } })

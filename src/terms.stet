@@ -104,5 +104,19 @@ pub fn YearEnd.date_in(self, year: time.Year) -> Date {
   Date { year, month: @month, day: 1 }.with_day(@day)
 }
 
+// The end of the financial year that this day is in.
+pub fn YearEnd.first_from(self, day: Date) -> Date {
+  claim result >= day and result == @date_in(result.year)
+  claim every year: time.Year {
+    if @date_in(year) >= day { result <= @date_in(year) }
+  }
+
+  // So a name that gives just a year has its year end in that year.
+  claim if day.month == 1 and day.day == 1 { result.year == day.year }
+
+  same_year = @date_in(day.year)
+  if same_year >= day { same_year } else { @date_in(day.year + 1) }
+}
+
 // The dates that start a client's periods.
 pub data Client { year_end: YearEnd, closed: Date? }
