@@ -1,6 +1,7 @@
 #!/usr/bin/env python3
 # More lines in the schedule mustn't multiply what a survey costs. Each case is compared with a plain
 # survey of the same tree, in processor time, so a slow or busy machine makes little difference.
+import datetime
 import os
 import shutil
 import subprocess
@@ -10,6 +11,7 @@ SEARCHING_RULES = [
     "keep 40 years after year end: {client}/{year}/**/pension*",
     "keep 40 years after year end: {client}/**/{year}/**/pension*",
     "keep 40 years after closing: **/{client}/**/pension*",
+    "keep 40 years after year end: {client}/**/*{year}*",
     "hold: **/document 7.pdf",
 ]
 
@@ -41,6 +43,8 @@ def expect_cheap(tree, plain_lines, cases):
 def try_links(tree, links):
     """Every year of 100 clients has these links, and can reach one large library by them."""
     make_files(f"{tree}/library", 20_000)
+    for day in range(5000):
+        open(f"{tree}/library/{datetime.date(2014, 1, 1) + datetime.timedelta(day)}.pdf", "w").close()
     for client in range(100):
         for year in YEARS:
             folder = f"{tree}/client {client}/{year}"
