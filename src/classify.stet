@@ -34,6 +34,13 @@ pub spec fn satisfies(term: Term, schedule: Schedule, attempt: Attempt) -> Bool 
   attempt.term(schedule) returns _ and attempt.term(schedule).rank() <= term.rank()
 }
 
+// A later day never gives a shorter term.
+proof fn satisfies_covered(term: Term, schedule: Schedule, kept: Attempt, found: Attempt) {
+  claim if kept.covers(found) and satisfies(term, schedule, kept) {
+    satisfies(term, schedule, found)
+  }
+}
+
 // What the schedule asks of an entry's own term.
 pub spec fn is_classified(tree: Tree, schedule: Schedule, id: Id, term: Term) -> Bool {
   opaque
@@ -192,7 +199,9 @@ fn visit(
       invariant every done in outcome.going_on[..at] {
         every found: Attempt {
           every depth: Int {
-            if matches_below(tree, schedule, target, done, found, depth) { applying.has(found) }
+            if matches_below(tree, schedule, target, done, found, depth) {
+              any kept in applying { kept.covers(found) }
+            }
           }
         }
       }
@@ -226,6 +235,14 @@ fn longest_obligation(
   is_unclassified: Bool,
 ) -> Obligation {
   claim every attempt in applying { satisfies(result.term, schedule, attempt) }
+  claim every kept in applying {
+    every found: Attempt {
+      if kept.covers(found) { satisfies(result.term, schedule, found) }
+    }
+  } by {
+    satisfies_covered(result.term, schedule, kept, found)
+  }
+
   claim if is_unclassified {
     result.term is :unclassified | :unreadable | :forever | :held
   } else {

@@ -17,6 +17,17 @@ pub fn Attempt.after(self, above: Progress) -> Attempt {
   Attempt { ..self, progress: @progress.after(above) }
 }
 
+// Whether this is that attempt, or differs from it only by having found a later day.
+pub spec fn Attempt.covers(self, other: Attempt) -> Bool {
+  @rule == other.rule
+    and @progress.matched == other.progress.matched
+    and @progress.client == other.progress.client
+    and match other.progress.day {
+      some(day) => @progress.day is some(own) and day <= own
+      none => @progress.day is none
+    }
+}
+
 pub spec fn is_match(schedule: Schedule, attempt: Attempt) -> Bool {
   attempt.rule < schedule.rules.size
     and schedule.rules[attempt.rule].pattern.is_matched(attempt.progress)

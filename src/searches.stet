@@ -41,13 +41,13 @@ pub spec fn Searches.are_right(self, tree: Tree, schedule: Schedule) -> Bool {
   every start, found in @results { has_every_match(tree, schedule, start, found) }
 }
 
-// Whether these are all the matches below a stop, whatever was found above it.
+// Whether these cover all the matches below a stop, whatever was found above it.
 spec fn has_every_match(tree: Tree, schedule: Schedule, start: Stop, matches: [Attempt]) -> Bool {
   every above: Progress {
     every found: Attempt {
       every depth: Int {
         if matches_below(tree, schedule, start.folder, start.attempt.after(above), found, depth) {
-          any below in matches { below.after(above) == found }
+          any below in matches { below.after(above).covers(found) }
         }
       }
     }
@@ -76,16 +76,47 @@ pub fn Searches.through_link(
   claim @are_right(tree, schedule)
   claim every found: Attempt {
     every depth: Int {
-      if matches_below(tree, schedule, target, at_link, found, depth) { result.has(found) }
+      if matches_below(tree, schedule, target, at_link, found, depth) {
+        any kept in result { kept.covers(found) }
+      }
     }
   }
 
   start = Stop { folder: target, attempt: at_link }
   if @recall(tree, schedule, start) is some(matches) { return matches }
 
-  matches = @search(tree, schedule, start.without_findings())
+  matches = only_latest(@search(tree, schedule, start.without_findings()))
   @results[start.without_findings()] = matches
   matches.map(below => below.after(at_link.progress))
+}
+
+// Of the matches that differ only in their days, the latest gives the longest term. A library may
+// have thousands of dated names, and every link that reaches it would otherwise get them all.
+fn only_latest(matches: [Attempt]) -> List<Attempt> {
+  claim every found in matches {
+    any kept in result { kept.covers(found) }
+  }
+
+  var latest = Map<(Attempt, Bool), Attempt>()
+  for at, found in matches {
+    invariant every key, kept in latest { key == apart_from_day(kept) }
+    invariant every done in matches[..at] {
+      latest.get(apart_from_day(done)) is some(kept) and kept.covers(done)
+    }
+
+    edit kept = latest.get_or_insert(apart_from_day(found), found)
+    if found.progress.day is some(day) and kept.progress.day is some(known) and known < day {
+      kept = found
+    }
+  }
+
+  latest.values()
+}
+
+// The attempt without its day, and whether it has one.
+fn apart_from_day(attempt: Attempt) -> (Attempt, Bool) {
+  progress = attempt.progress
+  (Attempt { ..attempt, progress: Progress { ..progress, day: none } }, progress.day is not none)
 }
 
 fn Stop.without_findings(self) -> Stop {
@@ -140,7 +171,7 @@ fn Searches.search(self, tree: Tree, schedule: Schedule, start: Stop) -> List<At
     every wanted: Attempt {
       every depth: Int {
         if matches_below(tree, schedule, start.folder, start.attempt.after(above), wanted, depth) {
-          any below in found.keys() { below.after(above) == wanted }
+          any below in found.keys() { below.after(above).covers(wanted) }
         }
       }
     }
@@ -250,7 +281,7 @@ proof fn nothing_is_missed(
 
   require reached.has(stop)
   claim if matches_below(tree, schedule, stop.folder, stop.attempt.after(above), wanted, depth) {
-    any below in found.keys() { below.after(above) == wanted }
+    any below in found.keys() { below.after(above).covers(wanted) }
   }
 
   decreases max(depth, 0)
@@ -264,7 +295,7 @@ proof fn nothing_is_missed(
           } else {
             matches_below(tree, schedule, tree.entries[id].target else id, next, wanted, depth - 1)
           }) {
-        any below in found.keys() { below.after(above) == wanted }
+        any below in found.keys() { below.after(above).covers(wanted) }
       }
     }
   } by {
