@@ -1670,3 +1670,35 @@ test "a dated name's period starts at the first year end on or after its date" w
       == "{ended.plus_days(1) else panic("a near date")}"
   })
 }
+
+test "a hold, a rule and a client match whichever apostrophe a name has" with scenarios {
+  files = [
+    "Acme/2011/O'Brien letter",
+    "Acme/2012/O’Brien letter",
+    "Acme/2013/O‘Brien letter",
+    "Acme/2014/OBrien letter",
+    "Acme/2015/Directors' minutes/a",
+    "Acme/2016/Directors’ minutes/a",
+    "D’Arcy/2010/a",
+    "D’Arcy/2024/a",
+  ]
+  lines = [
+    "year end 5 April: D'Arcy",
+    "hold: **/O'Brien*",
+    `keep forever: {client}/*/Directors’ minutes`,
+  ]
+  with_loose_years(files, lines, () => {
+    expect run_list("2026-06-01") == CommandResult {
+      stdout: list_of([("Acme/2014/", "2021-04-01"), ("D’Arcy/2010/", "2017-04-06")]),
+    }
+  })
+}
+
+test "a path in a list or after --why needs its own apostrophe" with scenarios {
+  with_loose_years(["D’Arcy/2010/a"], ["year end 5 April: D'Arcy"], () => {
+    write_file("list.csv", "path,files,bytes\n./D'Arcy/,1,2\n./D’Arcy/,1,2\n")
+    expect run_check() == verdicts(0, ["./D'Arcy/,gone,", "./D’Arcy/,clear,"])
+    expect run_command("t s --why D’Arcy").stdout.starts_with("D’Arcy/ is due")
+    expect run_command("t s --why D‘Arcy") == refusal("D‘Arcy isn't among the surveyed paths")
+  })
+}
