@@ -23,6 +23,7 @@ folder, and the report names it as the delay.
 13. Ignored files that come or go between a list and its check never make a row `changed`.
 14. Nothing is overlooked but a file whose own name matches an `ignore` line.
 15. No name counts as earlier than a year that README.md's rules for names find in it.
+16. Swapping one kind of apostrophe for another in a name never changes which lines match it.
 
 ## Other rules
 - Readable means that a folder can be listed, a file can be opened, or a link leads to something.
@@ -69,6 +70,8 @@ folder, and the report names it as the delay.
   ends the following year, and so on from there. That goes for a date's day, so `2010-11-12` counts as
   2012, and for a single digit if no letter comes between, as in `2018-9`.
 - Ignoring capitals makes `ß` the same as `ss`, so it takes `??` to match it, as it does for `İ`.
+- Two `year end` lines whose names differ only in their apostrophes list one client twice, which is a
+  mistake. Just `'`, `‘` and `’` match each other, and not look-alikes such as `ʼ` or `´`.
 - A client has one year end. If it has changed, give the one that's later in the calendar year.
   29 February means the last day of February.
 - A closing date is the day the engagement ended. It starts the periods that are written

@@ -95,6 +95,8 @@ is refused.
 
 A path starts in the surveyed folder, ignores capitals, and covers everything below what it matches.
 **Where several lines apply, the longest wins.** What none covers is unclassified, and is never due.
+Wherever the schedule ignores capitals, the apostrophes `'`, `‘` and `’` match each other too. Paths in
+the output, in a list and after `--why` are exact.
 
 | In a path | Matches |
 |-|-|

@@ -1,6 +1,5 @@
 // Takes the schedule's rules along paths, one name at a time.
-import unicode
-import ./patterns { Progress }
+import ./patterns { Progress, name_key }
 import ./schedule { Schedule }
 import ./terms { Term }
 import ./tree { Id, Tree }
@@ -37,10 +36,10 @@ pub spec fn is_match(schedule: Schedule, attempt: Attempt) -> Bool {
 pub spec fn is_step(schedule: Schedule, name: Str, from: Attempt, to: Attempt) -> Bool {
   from.rule < schedule.rules.size
     and to.rule == from.rule
-    and unicode.name_key(name) returns _
+    and name_key(name) returns _
     and schedule.rules[from.rule].pattern.leads(
       from.progress,
-      unicode.name_key(name),
+      name_key(name),
       schedule.clients,
       to.progress,
     )
@@ -63,7 +62,7 @@ pub spec fn step_without(
 
   found = schedule.rules[from.rule].pattern.match_step(
     from.progress.matched,
-    unicode.name_key(name),
+    name_key(name),
     schedule.clients,
   ) else return from
   Attempt { ..from, progress: found.after(from.progress) }
@@ -103,7 +102,7 @@ pub fn advance(schedule: Schedule, attempts: [Attempt], name: Str) -> Outcome {
   if attempts.is_empty() { return Outcome {} }
 
   var matched = List<Attempt>(), going_on = List<Attempt>()
-  key = unicode.name_key(name)
+  key = name_key(name)
   for at, attempt in attempts {
     invariant every next: Attempt {
       matched.has(next)
@@ -144,7 +143,7 @@ pub fn presumed_holds(
 
   // A step has to match a broken link's name, or a hold with ** would reach every one of them.
   if entry.trouble is some(:broken_link) {
-    key = unicode.name_key(entry.name)
+    key = name_key(entry.name)
     return above.filter(attempt => {
       rule = schedule.rules[attempt.rule]
       rule.retention is :hold

@@ -23,7 +23,7 @@ pub table Problem  | message: Str {
 pub fn Pattern.read(text: Str) -> Pattern {
   var steps = List<Step>(), at_any_depth = false
   for name in text.trim_suffix("/").split('/') {
-    key = unicode.name_key(name)
+    key = name_key(name)
     if key == "" or key == "." or key == ".." { fail Problem.not_relative }
     if key != "**" { steps.push(Step { test: read_name_test(key), at_any_depth }) }
     at_any_depth = key == "**"
@@ -69,9 +69,16 @@ pub fn NamePattern.read(text: Str) -> NamePattern {
 // `key` comes from `untrimmed_key`.
 pub fn NamePattern.matches(self, key: Str) -> Bool { glob.matches_wildcard(@wildcard, key) }
 
-// Like `unicode.name_key`, but space at either end counts. A path that matches too much only keeps
+// What a name is compared by, in the schedule and in the tree. Besides capitals and how an accent
+// is stored, it overlooks the kind of an apostrophe, which can't be seen on a screen.
+pub fn name_key(name: Str) -> Text {
+  key = unicode.name_key(name)
+  if key.is_ascii() { key } else { key.replace("‘", "'").replace("’", "'") }
+}
+
+// Like `name_key`, but space at either end counts. A path that matches too much only keeps
 // more, but a name that did would have a document overlooked. No name has a slash of its own.
-pub fn untrimmed_key(name: Str) -> Text { unicode.name_key("/{name}/") }
+pub fn untrimmed_key(name: Str) -> Text { name_key("/{name}/") }
 
 pub fn Pattern.has_client(self) -> Bool { @steps.any(step => step.test is :client) }
 pub fn Pattern.has_year(self) -> Bool { @steps.any(step => step.test is :year(..)) }
@@ -91,7 +98,7 @@ pub fn Pattern.is_matched(self, progress: Progress) -> Bool { progress.matched =
 pub fn Pattern.can_skip(self, progress: Progress) -> Bool { @steps[progress.matched].at_any_depth }
 
 // Matches the next step against a name. `key` and the keys of `clients` come from
-// `unicode.name_key`, so that a folder can't escape a rule or a hold by its capitals.
+// `name_key`, so that a folder can't escape a rule or a hold by its capitals.
 pub fn Pattern.advance(
   self,
   progress: Progress,

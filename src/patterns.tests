@@ -5,8 +5,8 @@ const acme = Client { year_end: YearEnd { month: 3, day: 31 }, closed: none }
 
 // Matches a pattern's first step.
 fn first_step(pattern: Str, name: Str) -> Progress? {
-  clients = Map.of_pairs([(unicode.name_key("Café Acme"), acme)])
-  Pattern.read(pattern).advance(Progress {}, unicode.name_key(name), clients)
+  clients = Map.of_pairs([(name_key("Café Acme"), acme)])
+  Pattern.read(pattern).advance(Progress {}, name_key(name), clients)
 }
 
 // The year that a name counts as for Acme.

@@ -2,12 +2,11 @@
 // says something before a colon, and names what it's about after it, so names and paths never need
 // quotes.
 import time { Date }
-import unicode
-import ./patterns { NamePattern, Pattern, Progress }
+import ./patterns { NamePattern, Pattern, Progress, name_key }
 import ./slips
 import ./terms { Client, Months, Term, YearEnd }
 
-// `clients` is keyed by `unicode.name_key`.
+// `clients` is keyed by `name_key`.
 pub data Schedule {
   rules: List<Rule> = [],
   clients: Map<Text, Client> = Map(),
@@ -124,7 +123,7 @@ fn Schedule.add_rule(edit self, line: Int, text: Str, retention: Retention, path
 }
 
 fn Schedule.add_client(edit self, line: Int, name: Str, client: Client) {
-  key = unicode.name_key(name)
+  key = name_key(name)
   if key.is_empty() or key.has('/') { fail Problem.bad_client_name }
   if @clients.has(key) { fail Problem.repeated_client }
 

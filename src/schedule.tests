@@ -27,8 +27,8 @@ test "reads a file that was saved on Windows" {
 }
 
 fn problem_in(line: Str) -> Problem? {
-  _ = Schedule.read("year end 31 March: Acme\n{line}") catch mistake {
-    expect mistake.line == 2
+  _ = Schedule.read("year end 31 March: Acme\nyear end 5 April: O'Brien\n{line}") catch mistake {
+    expect mistake.line == 3
     return Problem.all.first_where(problem => problem.message == mistake.message)
   }
 
@@ -59,6 +59,7 @@ test problem_in {
   `year end 1 May: a/b`                      => :bad_client_name
   `year end 1 May:`                          => :bad_client_name
   `year end 1 May: ACME`                     => :repeated_client
+  `year end 1 May: O’Brien`                  => :repeated_client
   `Ignore : Thumbs.db`                       => none
   `ignore Thumbs.db`                         => :unknown_line
   `ignore folders: old`                      => :unknown_line

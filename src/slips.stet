@@ -1,9 +1,8 @@
 // A comment after a path, or quotes around it, would be read as part of a folder's name, and the
 // line would then protect nothing. Real names have such marks too, so the schedule alone can't
 // tell. A line that has one is a mistake unless the tree has what it names.
-import unicode
 import ./classify { Classification }
-import ./patterns { untrimmed_key }
+import ./patterns { name_key, untrimmed_key }
 import ./schedule { Mistake, Schedule }
 import ./tree { Tree }
 
@@ -42,7 +41,7 @@ pub fn find_mistake(schedule: Schedule, tree: Tree, found: Classification) -> Mi
 
   var present = Set<Text>()
   for entry in tree.entries {
-    key = unicode.name_key(entry.name)
+    key = name_key(entry.name)
     if schedule.clients.has(key) { present.add(key) }
   }
 
@@ -81,5 +80,5 @@ fn advice_on_path(path: Str, schedule: Schedule) -> Text? {
 
 // The marks in a listed client's name are meant, whether it's listed before the path or after.
 fn without_clients(path: Str, schedule: Schedule) -> Text {
-  path.split('/').filter(step => not schedule.clients.has(unicode.name_key(step))).join("/")
+  path.split('/').filter(step => not schedule.clients.has(name_key(step))).join("/")
 }
