@@ -1753,3 +1753,57 @@ test "swapping apostrophes, in the tree or the schedule, changes nothing else" w
     expect straight_report(swapped, lines.map(line => respelled(edit rng, line))) == expected
   })
 }
+
+test "the list and the check warn of a broken link, and of what needs attention" with scenarios {
+  with_loose_years(["Acme/2011/lease", "Acme/2024/a", "stray"], () => {
+    make_tree(["Acme/2024/lease -> ../2010/lease"])
+    stderr = """
+      Warning: Acme/2024/lease is a broken link, so its document may be shown as due.
+      Warning: the report has 2 rows under "Needs attention".
+
+      """
+    stdout = list_of([("Acme/2011/", "2018-04-01")])
+    cleared = verdicts(0, ["./Acme/2011/,clear,"])
+    paths = CommandResult { stdout: "t/Acme/2011\0" }
+    write_file("list.csv", stdout)
+    expect run_list("2026-06-01") == CommandResult { exit_code: 1, stdout, stderr }
+    expect run_check("", "2026-06-01") == CommandResult { ..cleared, stderr }
+    expect run_check("--paths", "2026-06-01") == CommandResult { ..paths, stderr }
+
+    io.remove("t/Acme/2024/lease")
+    expect run_check("", "2026-06-01") == CommandResult {
+      ..cleared,
+      stderr: "Warning: the report has 1 row under \"Needs attention\".\n",
+    }
+
+    io.remove("t/stray")
+    expect run_list("2026-06-01") == CommandResult { stdout }
+    expect run_check("", "2026-06-01") == cleared
+    expect run_check("--paths", "2026-06-01") == paths
+  })
+}
+
+test "broken links come after the other warnings, in the report's order and quotes" with scenarios {
+  tree = [
+    "Acme/2010/b -> b",
+    "Acme/2010/a\nb -> gone",
+    "Acme/2011/l -> /here/out",
+    "../out/l -> gone",
+  ]
+  with_records(tree, ["keep forever: wills"], () => {
+    expect run_list().stderr.lines()[2..] == [
+      "Warning: line 4 (keep forever: wills) matches nothing.",
+      "If a path there is misspelled, what it was meant to keep may be shown as due.",
+      `Warning: "Acme/2010/a\x0ab" is a broken link, so its document may be shown as due.`,
+      "Warning: Acme/2010/b is a broken link, so its document may be shown as due.",
+      `Warning: the report has 3 rows under "Needs attention".`,
+    ]
+    expect run_list().stderr.starts_with("Warning: the survey couldn't look into 1 place,")
+
+    write_file("list.csv", list_header)
+    expect run_check() == refusal(
+      "the survey couldn't look into Acme/2011/l, where a link could keep anything; "
+        + "the report says what needs attention"
+    )
+  })
+}
