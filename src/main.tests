@@ -1123,6 +1123,27 @@ fn shown(item: Item) -> Text {
   if item.shape is :folder { "./{item.path}/" } else { "./{item.path}" }
 }
 
+fn attention_warning(rows: Int) -> Text {
+  "Warning: the report has {rows} {if rows == 1 { "row" } else { "rows" }} under \"Needs attention\".\n"
+}
+
+// The report's own warnings, each of the model's broken links, and how much needs attention.
+fn expected_warnings(practice: Practice, day: Str) -> Text {
+  report = run_command("t s --on {day}").stdout
+  var text: Text = ""
+  if report.split_text("\n\n").first_where(part => part.starts_with("Warning")) is some(own) {
+    text = "{own}\n"
+  }
+
+  broken = practice.items.filter(item => practice.is_broken(item)).map(item => item.path)
+  for path in broken.sorted_by(path => path.split('/').map(name => Text(name))) {
+    text.add("Warning: {path} is a broken link, so its document may be shown as due.\n")
+  }
+
+  rows = section("Needs attention", day: day).size
+  if rows > 0 { text + attention_warning(rows) } else { text }
+}
+
 // The list is the model's, and names a rule where --why does. If it's checked whole, it's all
 // clear.
 fn expect_list(practice: Practice, due_days: Map<Text, Text>, day: Str) {
@@ -1138,6 +1159,7 @@ fn expect_list(practice: Practice, due_days: Map<Text, Text>, day: Str) {
   listed = run_list(day)
   expect listed.stdout == list_header + rows.join("")
   expect listed.exit_code == if practice.problems().is_empty() { 0 } else { 1 }
+  expect listed.stderr == expected_warnings(practice, day)
 
   write_file("list.csv", listed.stdout)
   checked = run_check(day: day)
@@ -1191,7 +1213,9 @@ fn expect_check(edit rng: random.Rng, practice: Practice, due_days: Map<Text, Te
     }
   }
 
-  expect run_check("--paths", day).stdout == cleared.map(path => "t/{path}\0").join("")
+  paths = cleared.map(path => "t/{path}\0").join("")
+  expect checked.stderr == expected_warnings(practice, day)
+  expect run_check("--paths", day) == CommandResult { ..checked, stdout: paths }
   staying = practice.items
     .filter(item => not cleared.any(row => is_at_or_in(item.path, row)))
     .filter(item => (io.stat(in_tree(item.path)) catch _ { none }) is not none)

@@ -157,7 +157,7 @@ fn Practice.covered_by(self, start: Str) -> List<Item> {
 }
 
 // A link to a broken link leads to nothing either.
-fn Practice.is_broken(self, item: Item) -> Bool {
+pub fn Practice.is_broken(self, item: Item) -> Bool {
   @everything().any(end => end.path == @resolve(item.path) and end.shape is :broken_link(_))
 }
 
