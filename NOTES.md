@@ -24,6 +24,7 @@ folder, and the report names it as the delay.
 14. Nothing is overlooked but a file whose own name matches an `ignore` line.
 15. No name counts as earlier than a year that README.md's rules for names find in it.
 16. Swapping one kind of apostrophe for another in a name never changes which lines match it.
+17. A list or a check never passes over a broken link in silence.
 
 ## Other rules
 - Readable means that a folder can be listed, a file can be opened, or a link leads to something.
@@ -95,8 +96,10 @@ folder, and the report names it as the delay.
   files meanwhile, and it's best made just before disposing.
 - A path with a control character, a byte that isn't UTF-8 or a space at either end is shown in
   quotes, with `\xNN` for each byte that can't be printed.
-- With `--list` or `--check`, the warnings go to standard error. It's a mistake to give two of
-  `--list`, `--check` and `--why`, or `--paths` without `--check`.
+- With `--list` or `--check`, the report's warnings come before those of broken links. A check that
+  refuses gives none. A broken link outside the tree has no line of its own, since the link that reaches
+  it can't be followed: the list warns of that, and the check refuses.
+- It's a mistake to give two of `--list`, `--check` and `--why`, or `--paths` without `--check`.
 - A list is sorted name by name, by the names' bytes. A path there has quotes just when it has them in
   the report, with `./` inside them. A CSV field is quoted only for a comma or a quotation mark.
 - A list that's checked may have a byte-order mark, CRLF, any field quoted, rows of any length and

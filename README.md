@@ -36,10 +36,16 @@ slower if a rule names a link before its `**`, and many such links reach one lar
        disposal clients schedule.txt --on 2027-04-01 --list > list.csv
 
    It has each folder that's due, and each due file or link in a folder that stays. It exits as the
-   report does, and any warnings go to standard error.
+   report does.
 
        path,due,rule,files,bytes
        ./Acme Ltd/2019/,2026-04-01,keep 7 years after year end: {client}/{year},2,1300000
+
+   Read any warnings, which go to standard error, here and in the check. Besides the report's, there's
+   one for each broken link, and a count of what needs attention. They don't change the check's exit code.
+
+       Warning: Acme/2024/lease is a broken link, so its document may be shown as due.
+       Warning: the report has 2 rows under "Needs attention".
 
 2. Have it signed off. In a spreadsheet you may remove or reorder rows, and add or move columns. Only
    `path`, `files` and `bytes` are read, so leave those as they are, and save it as CSV in UTF-8.
@@ -138,7 +144,7 @@ Each of these can leave something listed as due that you meant to keep:
 - A folder that can't be listed, and that no hold reaches, may hide links to anything. It gets a
   warning at the top, and needs attention.
 - A broken link that no hold reaches doesn't keep its document, if that has moved or its folder has
-  been renamed. The link needs attention.
+  been renamed. The link needs attention, and the list and the check warn of it, but still go ahead.
 - A link to an outside folder doesn't keep all that's linked from there, if it stays only because
   another link passes through it.
 - A date is only read year first. `05.11.2019` and `Nov 2019` count as 2019, whatever the year end.

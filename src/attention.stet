@@ -4,6 +4,10 @@ import ./tree { Id, top }
 
 // What's unreadable, and the outermost entries that are wholly unclassified, in the tree's order.
 pub fn needing_attention(assessment: Assessment) -> List<Id> {
+  claim every id, entry in assessment.survey.tree.entries {
+    if entry.trouble is not none { result.has(id) }
+  }
+
   tree = assessment.survey.tree
   entries = tree.entries
   var is_unclassified = List.filled(entries.size, false)

@@ -21,6 +21,10 @@ import ./wording
 claim never uses files except [files.read]
 claim never uses programs
 
+// No list is made or checked without its warnings.
+claim before listing.write(_, _) { warn returned _ }
+claim before clearance.judge(_, _, _) { warn returned _ }
+
 // Lists the client folders that are due for disposal under a retention schedule. Changes nothing.
 data Options {
   folder: cli.File,     // the folder that holds the clients' folders
@@ -68,7 +72,7 @@ fn today() -> Date {
 
 // For output that other programs read, which has no room for warnings.
 fn warn(report: Report) {
-  warnings = report.warnings()
+  warnings = report.warnings() + report.attention_warnings().join("")
   if not warnings.is_empty() { io.print_error(warnings.trim_suffix("\n")) }
 }
 

@@ -765,6 +765,10 @@ fn listed_paths(day: Str = "2024-06-01") -> List<Text> {
   run_list(day).stdout.lines()[1..].map(row => Text(row.cut(',').0))
 }
 
+fn attention_warning(rows: Int) -> Text {
+  "Warning: the report has {rows} {if rows == 1 { "row" } else { "rows" }} under \"Needs attention\".\n"
+}
+
 test "--list has the due folders, and the due files outside them" with scenarios {
   payroll = `keep 10 years after year end: {client}/{year}/payroll*`
   lines = [payroll, "year end 5 April: Smith, Jones", "hold: Acme/2011/lease.pdf"]
@@ -795,6 +799,7 @@ test "--list has the due folders, and the due files outside them" with scenarios
         "./Smith, Jones/",2016-04-06,{seven_years},1,7
 
         """,
+      stderr: attention_warning(1),
     }
   })
 }
@@ -917,11 +922,11 @@ test "a check exits with 0 if each row is clear or gone, whatever needs attentio
 
         """,
     )
-    expect run_check()
-      == verdicts(0, ["./Acme/2009/,gone,", "./Acme/2010/,clear,", "./Acme/2011/return.pdf,clear,"])
+    rows = ["./Acme/2009/,gone,", "./Acme/2010/,clear,", "./Acme/2011/return.pdf,clear,"]
+    expect run_check() == CommandResult { ..verdicts(0, rows), stderr: attention_warning(1) }
 
     write_file("list.csv", list_header)
-    expect run_check() == verdicts(0, [])
+    expect run_check() == CommandResult { ..verdicts(0, []), stderr: attention_warning(1) }
   })
 }
 
@@ -1121,10 +1126,6 @@ test "once what --paths printed is deleted, those rows are gone" with scenarios 
 
 fn shown(item: Item) -> Text {
   if item.shape is :folder { "./{item.path}/" } else { "./{item.path}" }
-}
-
-fn attention_warning(rows: Int) -> Text {
-  "Warning: the report has {rows} {if rows == 1 { "row" } else { "rows" }} under \"Needs attention\".\n"
 }
 
 // The report's own warnings, each of the model's broken links, and how much needs attention.

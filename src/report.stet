@@ -63,6 +63,25 @@ fn Report.measure(self, id: Id) -> Amount { @survey().measure(@tree().subtree(id
 
 pub fn Report.warnings(self) -> Text { @hidden_links_warning() + @idle_rules_warning() }
 
+// The lines that stand in for "Needs attention" beside a list or a check, which has no such
+// section.
+pub fn Report.attention_warnings(self) -> List<Text> {
+  claim every id, entry in @tree().entries {
+    if entry.trouble is some(:broken_link) { result.has(@broken_link_warning(id)) }
+  }
+
+  rows = attention.needing_attention(@assessment)
+  if rows.is_empty() { return [] }
+
+  broken = rows.filter(id => @tree().entries[id].trouble is some(:broken_link))
+  broken.map(id => @broken_link_warning(id))
+    + ["Warning: the report has {rows.size.with_noun("row")} under \"Needs attention\".\n"]
+}
+
+fn Report.broken_link_warning(self, id: Id) -> Text {
+  "Warning: {@path(id)} is a broken link, so its document may be shown as due.\n"
+}
+
 // A misspelled path can't be told from one whose folders have all gone, or are yet to come.
 fn Report.idle_rules_warning(self) -> Text {
   var text = ""
