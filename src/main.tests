@@ -1832,3 +1832,20 @@ test "broken links come after the other warnings, in the report's order and quot
     )
   })
 }
+
+const two_stars = "** has to be a whole name, as in **/*.pdf"
+
+test "a name with ** and more in it is a mistake, whether or not it matches" with scenarios {
+  line = "{each("hold", "keep forever")}: Acme/2014/{each("**.pdf", "**.doc", "a**", "***", "**x/b.pdf")}"
+  with_loose_years(["Acme/2014/a.pdf", "Acme/2014/x/b.pdf"], [line], () => {
+    expect run_list("2026-06-01") == refusal("s:3: {two_stars}")
+  })
+}
+
+test "**/*.pdf holds at any depth, and an ignore line may have ** in its name" with scenarios {
+  files = ["Acme/2014/a.pdf", "Acme/2014/x/b.pdf", "Acme/2014/y/c.txt", "Acme/2014/y/d.tmp"]
+  with_loose_years(files, ["hold: Acme/2014/**/*.pdf", "ignore: **.tmp"], () => {
+    expect run_list("2026-06-01")
+      == CommandResult { stdout: list_of([("Acme/2014/y/", "2021-04-01")]) }
+  })
+}
