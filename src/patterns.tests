@@ -61,6 +61,18 @@ test "** lets the next step pass over names, and adds nothing at the end" {
   expect Pattern.read("**") == Pattern.read("*")
 }
 
+test "a path that has ** passes over folders there, or else is refused" {
+  before = each("", " ", "*", "?", "a", `{year}`, `{client}`)
+  after = each("", " ", "*", "?", ".pdf", `{year}`, `{client}`)
+  is_alone = before.is_blank() and after.is_blank()
+  pattern = Pattern.read("a/{before}**{after}/b") catch problem {
+    expect not is_alone and problem.message.contains("**/*.pdf")
+    return
+  }
+
+  expect pattern.can_skip(Progress { matched: 1 })
+}
+
 test "a pattern that can't mean what it says is refused" {
   expect Pattern.read(each("", "/a", "a//b", "./a", "a/../b")) fails Problem.not_relative
   expect Pattern.read(`{clinet}`) fails Problem.unknown_braces
