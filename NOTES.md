@@ -70,6 +70,7 @@ folder, and the report names it as the delay.
 - A short number that comes next after a year, a span or a range such as `2015 to 18` also counts if it
   ends the following year, and so on from there. That goes for a date's day, so `2010-11-12` counts as
   2012, and for a single digit if no letter comes between, as in `2018-9`.
+- Space at either end of a name in a path doesn't count, so `**` may have spaces round it.
 - Ignoring capitals makes `ß` the same as `ss`, so it takes `??` to match it, as it does for `İ`.
 - Two `year end` lines whose names differ only in their apostrophes list one client twice, which is a
   mistake. Just `'`, `‘` and `’` match each other, and not look-alikes such as `ʼ` or `´`.

@@ -111,6 +111,8 @@ the output, in a list and after `--why` are exact.
 | `*`, `?` | any characters, or any one, within a name |
 | `**` | any number of folders, so `hold: **/Acme Ltd` holds each folder of that name |
 
+`**` has to be a whole name. `**.pdf` is a mistake in a `keep` or `hold` path, so write `**/*.pdf`.
+
 A name that matches `{year}` may have more in it, as with `*{year}*`. It counts as the latest year that
 it stands for:
 - Each number of exactly two digits, anywhere after a year, also stands for the first year from that one
@@ -129,6 +131,7 @@ or a folder that can't be listed. NOTES.md has the finer rules.
 An `ignore` line gives one name, with `*` and `?` as in a path, capitals aside. It matches files of
 that name at any depth, but no folder or symbolic link. The name can't have `/` or `{`, or be nothing
 but `*`, `?` and dots. For a mark such as `#`, write `?`, or the line is a mistake once it matches nothing.
+Here `**` is just the same as `*`.
 
 An ignored file is never unclassified, and goes when its folder does. It's counted only in the last row
 of "All files", has no row in `--list`, and reads `ignored` in `--why`. So it may come or go between a

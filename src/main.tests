@@ -88,6 +88,7 @@ test "a client may have closed on the first day of 1900" with scenarios {
   })
 }
 
+const two_stars = "** has to be a whole name, as in **/*.pdf"
 const use_wildcard = "; ? can stand for a mark in a name that isn't there yet"
 
 test "a comment after a path or a name, or quotes around one, stops the survey" with scenarios {
@@ -144,6 +145,9 @@ test "a client's name excuses no other marks, and no hold that matches nothing" 
 test "a backslash in a path stands for itself" with scenarios {
   with_records(["Acme/2010/deeds/a", `Acme/2011/scans\a`, "Acme/2012/a", "Office deeds/a"], () => {
     write_file("s", usual_lines.join("\n") + "\n" + `keep forever: **\deeds`)
+    expect run_command("t s") == refusal("s:4: {two_stars}")
+
+    write_file("s", usual_lines.join("\n") + "\n" + `keep forever: *\deeds`)
     expect run_command("t s") == refusal(
       "s:4: this line matches nothing: the names in a path are joined by /{use_wildcard}"
     )
@@ -1832,8 +1836,6 @@ test "broken links come after the other warnings, in the report's order and quot
     )
   })
 }
-
-const two_stars = "** has to be a whole name, as in **/*.pdf"
 
 test "a name with ** and more in it is a mistake, whether or not it matches" with scenarios {
   line = "{each("hold", "keep forever")}: Acme/2014/{each("**.pdf", "**.doc", "a**", "***", "**x/b.pdf")}"

@@ -15,6 +15,7 @@ pub table Problem  | message: Str {
   not_relative     | "a path starts in the surveyed folder, and has no empty name, . or .."
   unknown_braces   | "only \{client} and \{year} may be in braces"
   client_not_alone | "\{client} has to be a whole name"
+  stars_not_alone  | "** has to be a whole name, as in **/*.pdf"
   repeated         | "a path may have \{client} and \{year} only once each"
   not_one_name     | "expected one file's name, with no / or \{ in it"
   only_wildcards   | "expected a name that has more than *, ? and dots"
@@ -44,6 +45,7 @@ pub fn Pattern.read(text: Str) -> Pattern {
 
 fn read_name_test(key: Str) -> NameTest {
   if key == "\{client}" { return :client }
+  if key.contains("**") { fail Problem.stars_not_alone }
   if key.contains("\{client}") { fail Problem.client_not_alone }
   if key.count("\{year}") > 1 { fail Problem.repeated }
   if key.replace("\{year}", "").bytes.any(byte => byte is '{' | '}') { fail Problem.unknown_braces }

@@ -106,6 +106,11 @@ test "every mark but * and ? stands for itself, beside a year too" {
     "{mark}?",
     "x{mark}{mark}",
   ] {
+    if step.contains("**") {
+      expect Pattern.read(step) fails Problem.stars_not_alone
+      continue
+    }
+
     for name in ["x", "xx", "x*", "?", "x{mark}", "{mark}x", "x{mark}x", "x{mark}{mark}"] {
       expected = fits(step.char_list(), name.char_list())
       expect (first_step(step, name) is not none) == expected
