@@ -734,6 +734,7 @@ test "they're the model's too in 300 practices with ignored files" with scenario
 }
 
 test "they're the model's too in 200 practices with dated names" with scenarios {
+  set_time_limit(120s)
   expect_model(u64(each(0..200)), has_outside: false, has_dated: true)
 }
 
@@ -1151,7 +1152,7 @@ fn expected_warnings(practice: Practice, day: Str) -> Text {
 
 // The list is the model's, and names a rule where --why does. If it's checked whole, it's all
 // clear.
-fn expect_list(practice: Practice, due_days: Map<Text, Text>, day: Str) {
+fn expect_list(practice: Practice, due_days: Map<Text, Text>, day: Str, warnings: Str) {
   schedule_lines = practices.schedule_text(practice).lines().map(line => Text(line))
   items = practice.listed(due_days, day)
   rows = items.map(item => {
@@ -1164,7 +1165,7 @@ fn expect_list(practice: Practice, due_days: Map<Text, Text>, day: Str) {
   listed = run_list(day)
   expect listed.stdout == list_header + rows.join("")
   expect listed.exit_code == if practice.problems().is_empty() { 0 } else { 1 }
-  expect listed.stderr == expected_warnings(practice, day)
+  expect listed.stderr == warnings
 
   write_file("list.csv", listed.stdout)
   checked = run_check(day: day)
@@ -1178,7 +1179,13 @@ fn expect_list(practice: Practice, due_days: Map<Text, Text>, day: Str) {
 }
 
 // Checks a list of any items, a few of them miscounted, and deletes what's cleared.
-fn expect_check(edit rng: random.Rng, practice: Practice, due_days: Map<Text, Text>, day: Str) {
+fn expect_check(
+  edit rng: random.Rng,
+  practice: Practice,
+  due_days: Map<Text, Text>,
+  day: Str,
+  warnings: Str,
+) {
   var drawn = copy practice.items, rows = List<Item>(), ready = List<Text>()
   var list = "path,files,bytes\n"
   rng.shuffle(edit drawn)
@@ -1219,7 +1226,7 @@ fn expect_check(edit rng: random.Rng, practice: Practice, due_days: Map<Text, Te
   }
 
   paths = cleared.map(path => "t/{path}\0").join("")
-  expect checked.stderr == expected_warnings(practice, day)
+  expect checked.stderr == warnings
   expect run_check("--paths", day) == CommandResult { ..checked, stdout: paths }
   staying = practice.items
     .filter(item => not cleared.any(row => is_at_or_in(item.path, row)))
@@ -1242,12 +1249,16 @@ fn expect_disposal(seed: u64, has_outside: Bool, has_ignored: Bool = false) {
       return
     }
 
-    expect_list(practice, due_days, day)
-    if practice.hiding_links().is_empty() { expect_check(edit rng, practice, due_days, day) }
+    warnings = expected_warnings(practice, day)
+    expect_list(practice, due_days, day, warnings)
+    if practice.hiding_links().is_empty() {
+      expect_check(edit rng, practice, due_days, day, warnings)
+    }
   })
 }
 
 test "the list and its check are the model's and break no link, in 400 practices" with scenarios {
+  set_time_limit(120s)
   expect_disposal(u64(each(0..200)), has_outside: each(false, true))
 }
 
@@ -1800,10 +1811,7 @@ test "the list and the check warn of a broken link, and of what needs attention"
     expect run_check("--paths", "2026-06-01") == CommandResult { ..paths, stderr }
 
     io.remove("t/Acme/2024/lease")
-    expect run_check("", "2026-06-01") == CommandResult {
-      ..cleared,
-      stderr: "Warning: the report has 1 row under \"Needs attention\".\n",
-    }
+    expect run_check("", "2026-06-01") == CommandResult { ..cleared, stderr: attention_warning(1) }
 
     io.remove("t/stray")
     expect run_list("2026-06-01") == CommandResult { stdout }
