@@ -1,9 +1,11 @@
 # Notes
 
-## Open question
-Should a `keep` line pass over ignored files? Today it doesn't, since by rule 1 everything in a due
-folder is past its period. So with `keep forever: **/*.docx`, a leftover `~$draft.docx` keeps its
-folder, and the report names it as the delay.
+## Open questions
+- Should a date need the same mark twice? Today its two marks may differ. So `04.2019-03.20`, meant as
+  April 2019 to March 2020, has the date 2019-03-20 in it. Its `20` is passed over, and with a year end
+  of 31 March it counts as 2019, a year early.
+- Is a span a year that two digits can follow? Today it is, since that keeps longer. It only matters for
+  a span that starts before 2000: `1990-99 to 95` counts as 2095, and would otherwise count as 1999.
 
 ## Rules that must always hold
 1. A folder is listed as due only when everything inside is readable, classified and past its period.
@@ -65,8 +67,8 @@ folder, and the report names it as the delay.
 - A copy is a separate document, judged by its own path. So copy a tree with its links intact.
 - A year is four digits from 1900 to 2099, or a span joined by -, – or _. A name with several years
   counts as the latest.
-- Two digits are read from every year before them, and from a span's last year too, so `1990-99 to 95`
-  counts as 2095. A date's year is from 1900 to 2099 as well, and no other digit may touch the date.
+- Two digits are read from every year and span before them. A date's year is from 1900 to 2099 too, and
+  no other digit may touch the date. Its month is two digits like any other, so `2005.09.30` counts as 2009.
 - A short number that comes next after a year, a span or a range such as `2015 to 18` also counts if it
   ends the following year, and so on from there. That goes for a date's day, so `2010-11-12` counts as
   2012, and for a single digit if no letter comes between, as in `2018-9`.
@@ -122,6 +124,8 @@ folder, and the report names it as the delay.
 - Only a plain file is ignored, and no folder, symbolic link, pipe, socket or device. Space at either
   end of its name counts, so `Thumbs.db` doesn't match `Thumbs.db `. A hard link goes by its own name.
 - An ignored file is due just when its folder is, and so never if it's directly in the surveyed folder.
+- A `keep` line doesn't pass over ignored files. So with `keep forever: **/*.docx`, a leftover
+  `~$draft.docx` keeps its folder.
 - Rules 1 to 3 and 8 hold for ignored files too. One that can't be opened needs attention. That, or a
   rule, hold or link that reaches it, keeps its folder, and its hard links are kept with it. It's then
   named among the delays and holds, but is still counted as `ignored`, and reads so in `--why`.

@@ -27,7 +27,8 @@ A report begins like this, and goes on to the holds, the totals and what needs a
 
 It exits with 0, or with 1 if anything is unreadable or unclassified, or with 2 if there's no report.
 A million files take 4 to 9 seconds and 450 MB once the disk's cache is warm. It can be much
-slower if a rule names a link before its `**`, and many such links reach one large folder.
+slower if a rule names a link before its `**`, and many such links reach one large folder, or if
+it has `**` after `{year}`, and many dated folders link to one.
 
 ## From listing to deleting
 
@@ -151,6 +152,7 @@ Each of these can leave something listed as due that you meant to keep:
 - A link to an outside folder doesn't keep all that's linked from there, if it stays only because
   another link passes through it.
 - A date is only read year first. `05.11.2019` and `Nov 2019` count as 2019, whatever the year end.
+  And a range that looks like a date is read as one, so `04.2019-03.20` is taken for 20 March 2019.
 - A line's path matches nothing by way of a folder outside the tree. Name the link to that folder.
 
 ## What's proved, and what's tested
@@ -159,7 +161,8 @@ Proved, for any tree and any schedule as they were read:
 - Reading a schedule skips no line. Each that isn't blank or a comment adds a rule, a client or a
   name to ignore, or else the schedule is refused. No client that's read has a closing date before 1900.
 - A period runs its whole length from the client's year end or closing date. One that starts at closing
-  never ends for a client who's open.
+  never ends for a client who's open. The year end is the client's first on or after the day that was
+  read from the name, where a plain year is read as its 1 January.
 - Whatever a `keep` or `hold` line matches is kept for at least as long as that line says, however the
   lines overlap. If the path goes through links to folders in the tree, the first link is kept that
   long too. A path through an outside folder matches nothing.
@@ -186,12 +189,14 @@ Proved, for any tree and any schedule as they were read:
   folders and links from a due file or link that stays. Links outside the tree can still be broken.
 - No row is `needed` if every due file and link is in a row that was found due and unchanged. That a
   whole list comes back like that, when nothing has changed, is only tested.
+- Each link in the tree that was found broken has a line among the warnings for a list or a check.
+  Their words, their order and that they're printed are only tested.
 
 The compiler checks that the program changes no file and starts no other program.
 
 The proofs stop at these jobs, which are only tested:
 - What a line of the schedule means, and whether one name matches one step of a path or an `ignore`
-  line: capitals, wildcards, clients' names and the year in a name.
+  line: capitals, apostrophes, wildcards, clients' names, and the years and dates in a name.
 - Reading the disk, and following its links. That includes that files' dates make no difference.
 - Finding today's date.
 - Searching the folders outside the tree, and taking a fault there as one of the link in the tree.
@@ -199,18 +204,18 @@ The proofs stop at these jobs, which are only tested:
   or behind a broken link.
 - That nothing is kept longer than it need be, and that a good schedule gets a report.
 - The rest of the report's text: printing those lists, with their paths and dates, the sums of sizes,
-  the delays, how far the calendar looks, what needs attention, the warnings and the exit code.
+  the delays, how far the calendar looks, what needs attention, its own warnings and the exit code.
 - Printing the disposal list, the check's statuses and details, and `--paths`. The check's refusals,
   and which status a row gets if it isn't clear.
 
 Nothing can tell that a well-formed schedule says what she meant.
 
 A slow model is compared with the due list, the calendar, `--why`, the sizes, what needs attention and
-the exit code, on drawn trees and schedules, with and without folders outside and ignored files.
-Another test deletes the due folders, and looks for anything lost. The model is also compared with
-`--list`, and with `--check` on drawn lists, whose clear rows are then deleted. test/cost.py checks
-that long schedules and webs of links don't multiply the time or memory, and test/check.py that a long
-list doesn't multiply the time. Denied permissions are tried on a simulated disk and on a real one.
-Under root, that script gives up the capabilities that override a file's mode. A disk that ignores
-capitals and a folder that's mounted twice are only simulated, and access lists and network shares
-aren't tried.
+the exit code, on drawn trees and schedules, with and without folders outside, ignored files and dated
+names. Another test deletes the due folders, and looks for anything lost. The model is also compared
+with `--list` and its warnings, and with `--check` on drawn lists, whose clear rows are then deleted.
+A second model is compared with the year in drawn names. test/cost.py checks that long schedules and
+webs of links don't multiply the time or memory, and test/check.py that a long list doesn't multiply
+the time. Denied permissions are tried on a simulated disk and on a real one. Under root, that script
+gives up the capabilities that override a file's mode. A disk that ignores capitals and a folder
+that's mounted twice are only simulated, and access lists and network shares aren't tried.
