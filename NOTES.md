@@ -1,12 +1,5 @@
 # Notes
 
-## Open questions
-- Should a date need the same mark twice? Today its two marks may differ. So `04.2019-03.20`, meant as
-  April 2019 to March 2020, has the date 2019-03-20 in it. Its `20` is passed over, and with a year end
-  of 31 March it counts as 2019, a year early.
-- Is a span a year that two digits can follow? Today it is, since that keeps longer. It only matters for
-  a span that starts before 2000: `1990-99 to 95` counts as 2095, and would otherwise count as 1999.
-
 ## Rules that must always hold
 1. A folder is listed as due only when everything inside is readable, classified and past its period.
 2. A shared document is kept for the longest obligation of any place that links to it, and so is
@@ -17,7 +10,8 @@
 6. A mistake in the schedule stops the survey. No line is skipped or guessed at.
 7. The program never changes or removes a file, even with `--check` and `--paths`.
 8. Nothing in the tree that can be opened through a kept or held link is listed as due, even if the
-   way to it leaves the tree.
+   way to it leaves the tree. The exception is a link that stays only because another passes through
+   it, which doesn't keep the rest of its folder, in the tree or outside.
 9. There's no report while a hold reaches a broken link.
 10. Nothing is cleared unless it's on the list, is due, and has the files and bytes that were approved.
 11. Deleting all that's cleared breaks no link that stays in the tree.
@@ -67,8 +61,9 @@
 - A copy is a separate document, judged by its own path. So copy a tree with its links intact.
 - A year is four digits from 1900 to 2099, or a span joined by -, – or _. A name with several years
   counts as the latest.
-- Two digits are read from every year and span before them. A date's year is from 1900 to 2099 too, and
-  no other digit may touch the date. Its month is two digits like any other, so `2005.09.30` counts as 2009.
+- Two digits are read from every year and span before them, so `1990-99 to 95` counts as 2095.
+- A date's two marks may differ. Its year is from 1900 to 2099 too, and no other digit may touch the
+  date. Its month is two digits like any other, so `2005.09.30` counts as 2009.
 - A short number that comes next after a year, a span or a range such as `2015 to 18` also counts if it
   ends the following year, and so on from there. That goes for a date's day, so `2010-11-12` counts as
   2012, and for a single digit if no letter comes between, as in `2018-9`.
