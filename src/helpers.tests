@@ -6,6 +6,14 @@ import time { Date }
 
 pub fn date(text: Str) -> Date { Date.parse(text) else panic("a test's date is valid") }
 
+pub const seven_years = `keep 7 years after year end: {client}/{year}`
+
+// The schedule that most tests use. Any further lines are numbered from 4.
+pub fn usual_schedule(more_lines: [Str] = []) -> Text {
+  clients = ["year end 31 March: Acme", "year end 31 December, closed 2020-06-30: Birch"]
+  ([seven_years][..] + clients + more_lines).join("\n")
+}
+
 // Makes files below the folder t, from lines of these forms:
 //
 //     a/file             a file that holds its own path

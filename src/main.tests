@@ -5,21 +5,22 @@ import random
 import system
 import time
 import server/scenarios { CommandResult, run_command, write_file }
-import ./helpers { date, in_tree, make_tree }
+import ./helpers { date, in_tree, make_tree, seven_years, usual_schedule }
 import ./model { Item, Practice, folder_of, no_day }
 import ./practices
 
-const usual_lines = [
-  `keep 7 years after year end: {client}/{year}`,
-  `year end 31 March: Acme`,
-  `year end 31 December, closed 2020-06-30: Birch`,
-]
-
-// Runs a scene with a tree in the folder t, and a schedule of the usual lines and more in the file
-// s.
-fn with_records(tree: [Str], more_lines: [Str] = [], scene: fn()) {
+// Runs a scene with this schedule in the file s, and an empty folder t to survey.
+fn with_schedule(text: Str, scene: fn()) {
   scenarios.run(main, autostart: false, () => {
-    write_file("s", usual_lines.join("\n") + "\n" + more_lines.join("\n"))
+    write_file("s", text)
+    io.make_folders("t")
+    scene()
+  })
+}
+
+// Runs a scene with this tree in t, and the usual schedule with these further lines.
+fn with_records(tree: [Str], more_lines: [Str] = [], scene: fn()) {
+  with_schedule(usual_schedule(more_lines), () => {
     make_tree(tree)
     scene()
   })
@@ -144,15 +145,15 @@ test "a client's name excuses no other marks, and no hold that matches nothing" 
 
 test "a backslash in a path stands for itself" with scenarios {
   with_records(["Acme/2010/deeds/a", `Acme/2011/scans\a`, "Acme/2012/a", "Office deeds/a"], () => {
-    write_file("s", usual_lines.join("\n") + "\n" + `keep forever: **\deeds`)
+    write_file("s", usual_schedule([`keep forever: **\deeds`]))
     expect run_command("t s") == refusal("s:4: {two_stars}")
 
-    write_file("s", usual_lines.join("\n") + "\n" + `keep forever: *\deeds`)
+    write_file("s", usual_schedule([`keep forever: *\deeds`]))
     expect run_command("t s") == refusal(
       "s:4: this line matches nothing: the names in a path are joined by /{use_wildcard}"
     )
 
-    write_file("s", usual_lines.join("\n") + "\n" + `hold: **/scans\a`)
+    write_file("s", usual_schedule([`hold: **/scans\a`]))
     expect section("Folders") == ["17 B  1 file  Acme/2010/", "11 B  1 file  Acme/2012/"]
   })
 }
@@ -613,7 +614,7 @@ test "the due folders are the model's, and disposing of them loses nothing that 
   changes: Changes,
   day: Day,
 ) with scenarios {
-  with_records([], () => {
+  with_schedule("", () => {
     var world = World {}
     for folder in Folder.all {
       make_tree(["{folder.path}/x/a", "{folder.path}/b"])
@@ -621,7 +622,7 @@ test "the due folders are the model's, and disposing of them loses nothing that 
     }
 
     for change in changes { world.apply(change) }
-    write_file("s", usual_lines.join("\n") + "\n" + world.holds.join("\n"))
+    write_file("s", usual_schedule(world.holds.map(line => line[..])))
 
     listed = listed_as_due(day)
     expect listed.sorted() == world.due_folders(day).sorted()
@@ -705,8 +706,7 @@ fn expect_model(seed: u64, has_outside: Bool, has_ignored: Bool = false, has_dat
   near = rng.choice(due_days.values().filter(day => day != no_day)) else "2027-01-08"
   day = "{date(near).plus_days(-rng.below(2)) else panic("a recent date")}"
 
-  with_records([], () => {
-    write_file("s", practices.schedule_text(practice))
+  with_schedule(practices.schedule_text(practice), () => {
     practices.make_items(practice)
     exit_code = run_command("t s --on {day}").exit_code
     if practice.has_doubtful_hold() {
@@ -761,7 +761,6 @@ fn write_files(files: [(Str, Str)]) {
   }
 }
 
-const seven_years = `keep 7 years after year end: {client}/{year}`
 const list_header = "path,due,rule,files,bytes\n"
 
 fn run_list(day: Str = "2024-06-01") -> CommandResult { run_command("t s --on {day} --list") }
@@ -1241,8 +1240,7 @@ fn expect_disposal(seed: u64, has_outside: Bool, has_ignored: Bool = false) {
   if has_ignored { practices.add_ignored(edit rng, edit practice) }
   due_days = practice.due_days()
   day = if rng.chance(0.5) { "2027-01-08" } else { "2024-06-01" }
-  with_records([], () => {
-    write_file("s", practices.schedule_text(practice))
+  with_schedule(practices.schedule_text(practice), () => {
     practices.make_items(practice)
     if practice.has_doubtful_hold() {
       expect run_list(day).exit_code == 2
@@ -1282,8 +1280,7 @@ test "ignored files that come or go change no row, in 200 practices" with scenar
   var rng = random.new(u64(each(0..200)))
   var practice = practices.draw_for_disposal(edit rng, has_outside: false)
   practices.add_ignored(edit rng, edit practice)
-  with_records([], () => {
-    write_file("s", practices.schedule_text(practice) + "\nignore: ~$*")
+  with_schedule(practices.schedule_text(practice) + "\nignore: ~$*", () => {
     practices.make_items(practice)
     if practice.has_doubtful_hold() { return }
     approve()
@@ -1353,12 +1350,9 @@ const ignore_lines = ["ignore: .DS_Store", "ignore: thumbs.db", "ignore: ~$*", "
 
 // Runs a scene in which Birch has closed and is wholly due. The files have these contents.
 fn with_closed_client(files: [(Str, Str)], more_lines: [Str] = [], scene: fn()) {
-  with_records([], () => {
-    clients = ["year end 31 March: Acme", "year end 5 April, closed 2012-06-30: Birch"]
-    write_file(
-      "s",
-      ([seven_years, letters_rule][..] + clients + more_lines + ignore_lines).join("\n"),
-    )
+  clients = ["year end 31 March: Acme", "year end 5 April, closed 2012-06-30: Birch"]
+  lines = [seven_years, letters_rule][..] + clients + more_lines + ignore_lines
+  with_schedule(lines.join("\n"), () => {
     for year in ["Acme/2010", "Acme/2023", "Birch/2009"] {
       write_files([("{year}/return.pdf", "return\n")])
     }
@@ -1605,8 +1599,7 @@ const any_year = `keep 7 years after year end: {client}/*{year}*`
 
 // Runs a scene in which a name may have more than its year. Each of these files has two bytes.
 fn with_loose_years(files: [Str], more_lines: [Str] = [], scene: fn()) {
-  with_records([], () => {
-    write_file("s", ([any_year, "year end 31 March: Acme"][..] + more_lines).join("\n"))
+  with_schedule(([any_year, "year end 31 March: Acme"][..] + more_lines).join("\n"), () => {
     write_files(files.map(path => (path, "x\n")))
     scene()
   })
@@ -1703,9 +1696,9 @@ test "a dated name's period starts at the first year end on or after its date" w
   mark = ["-", "_", "."][rng.below(3)]
   name = "bank " + "{dated}".replace("-", mark) + ".pdf"
   (pattern, path) = each((`{client}/*{year}*`, "Cole/{name}"), (`*{year}*/{client}`, "{name}/Cole"))
-  with_records([path], () => {
-    client = "year end {year_end.day} {time.month_names[year_end.month - 1]}: Cole"
-    write_file("s", "keep 0 years after year end: {pattern}\n{client}")
+  client = "year end {year_end.day} {time.month_names[year_end.month - 1]}: Cole"
+  with_schedule("keep 0 years after year end: {pattern}\n{client}", () => {
+    make_tree([path])
     expect run_list("2200-01-01").stdout.lines()[1].split(',').get(1)
       == "{ended.plus_days(1) else panic("a near date")}"
   })
@@ -1787,7 +1780,7 @@ test "swapping apostrophes, in the tree or the schedule, changes nothing else" w
     swapped.push("{darcy}/year's {respelled(edit rng, path)}")
   }
 
-  with_records([], () => {
+  with_schedule("", () => {
     expected = straight_report(plain, lines.map(line => Text(line)))
     expect expected.exit_code == 0
     expect straight_report(swapped, lines.map(line => respelled(edit rng, line))) == expected

@@ -1,21 +1,15 @@
 import system { FakeDisk }
 import ./classify { classify }
 import ./disk
-import ./helpers { date, make_tree }
+import ./helpers { date, make_tree, usual_schedule }
 import ./schedule { Schedule }
 
 with Fs, Disk, FileInfo, FileControl = FakeDisk.new()
 
-const usual_lines = [
-  `keep 7 years after year end: {client}/{year}`,
-  `year end 31 March: Acme`,
-  `year end 31 December, closed 2020-06-30: Birch`,
-]
-
 // Surveys the folder t, by the usual schedule and these further lines.
 fn survey_by(lines: [Str]) -> Survey {
   scanned = disk.read_tree("t")
-  written = Schedule.read(usual_lines.join("\n") + "\n" + lines.join("\n"))
+  written = Schedule.read(usual_schedule(lines))
   found = classify(scanned, written)
   Survey.new(scanned, found.own, found.is_ignored)
 }
