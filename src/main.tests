@@ -2,15 +2,18 @@
 import file_details
 import io
 import random
-import system
 import time
 import server/scenarios { CommandResult, run_command, write_file }
 import ./helpers { date, in_tree, make_tree, seven_years, usual_schedule }
-import ./model { Item, Practice, folder_of, no_day }
+import ./model { Item, Practice, folder_of, is_at_or_in, no_day }
 import ./practices
+import ./scenes/commands {
+  approve, attention_warning, list_header, listed_paths, refusal, run_check, run_list, section,
+  verdicts,
+}
 
 // Runs a scene with this schedule in the file s, and an empty folder t to survey.
-fn with_schedule(text: Str, scene: fn()) {
+pub fn with_schedule(text: Str, scene: fn()) {
   scenarios.run(main, autostart: false, () => {
     write_file("s", text)
     io.make_folders("t")
@@ -19,22 +22,11 @@ fn with_schedule(text: Str, scene: fn()) {
 }
 
 // Runs a scene with this tree in t, and the usual schedule with these further lines.
-fn with_records(tree: [Str], more_lines: [Str] = [], scene: fn()) {
+pub fn with_records(tree: [Str], more_lines: [Str] = [], scene: fn()) {
   with_schedule(usual_schedule(more_lines), () => {
     make_tree(tree)
     scene()
   })
-}
-
-// The lines below a heading of the report, without their indent.
-fn section(heading: Str, options: Str = "", day: Str = "2027-01-08") -> List<Text> {
-  report = run_command("t s --on {day} {options}").stdout
-  found = report.split_text("\n\n").first_where(part => part.starts_with(heading)) else return []
-  found.lines()[1..].map(line => Text(line.trim_prefix("  ")))
-}
-
-fn refusal(message: Str) -> CommandResult {
-  CommandResult { exit_code: 2, stderr: "disposal: {message}\n" }
 }
 
 test "due folders are listed, largest first" with scenarios {
@@ -507,132 +499,6 @@ test "a period that ends with the calendar is never due" with scenarios {
   })
 }
 
-// A slow model of the spec, on paths as text. Its small world has few places, so that links meet.
-table Folder | path: Str    | due_from: Str {
-  oldest     | "Acme/2010"  | "2017-04-01"
-  old        | "Acme/2019"  | "2026-04-01"
-  recent     | "Acme/2024"  | "2031-04-01"
-  other      | "Birch/2019" | "2027-01-01"
-  misc       | "Birch/misc" | "never"
-}
-
-// What's in each of those folders. The last is made only by a hard link or a symbolic one.
-table Part | suffix: Str {
-  whole    | ""
-  inner    | "/x"
-  deep     | "/x/a"
-  loose    | "/b"
-  linked   | "/l"
-}
-
-type Change =
-  | hard_link(Folder, to: Folder)
-  | symbolic_link(Folder, to: Folder, Part)
-  | hold(Folder, is_whole: Bool)
-  | deny(Folder)
-  | touch(Folder, Part)
-
-type Changes = List<Change> where it.size <= 8
-
-table Day | text: Str {
-  early   | "2026-03-31"
-  soon    | "2026-04-01"
-  now     | "2027-01-08"
-  late    | "2031-04-01"
-}
-
-data World {
-  paths: List<Text> = ["Acme", "Birch"],
-  shares: List<(Text, Text)> = [],  // Whoever must keep the first must keep the second.
-  protected: List<Text> = [],
-  holds: List<Text> = [],
-}
-
-fn World.apply(edit self, change: Change) {
-  match change {
-    :hard_link(folder, to) => {
-      (link, target) = ("{folder.path}/l", "{to.path}/b")
-      if @paths.has(link) { return }
-      make_tree(["{link} = {target}"])
-      @paths.push(link)
-      @shares.extend([(link, target), (target, link)])
-    }
-    :symbolic_link(folder, to, part) => {
-      (link, target) = ("{folder.path}/l", "{to.path}{part.suffix}")
-      if @paths.has(link) or not @paths.has(target) { return }
-      make_tree(["{link} -> ../../{target}"])
-      @paths.push(link)
-      @shares.push((link, target))
-    }
-    :hold(folder, is_whole) => {
-      path = if is_whole { "{folder.path}" } else { "{folder.path}/b" }
-      @holds.push("hold: {path}")
-      @protected.push(path)
-    }
-    :deny(folder) => {
-      make_tree(["{folder.path}/b!"])
-      @protected.push("{folder.path}/b")
-    }
-    :touch(folder, part) => if part is not :linked {
-      long_ago = system.FileTime.of(Moment.epoch())
-      file_details.set_times(in_tree("{folder.path}{part.suffix}"), long_ago, long_ago)
-    }
-  }
-}
-
-fn is_at_or_in(path: Str, folder: Str) -> Bool { path == folder or path.starts_with("{folder}/") }
-
-fn World.must_keep(self, day: Day) -> List<Text> {
-  var kept = copy @protected
-  for folder in Folder.all {
-    if day.text < folder.due_from { kept.push(folder.path) }
-  }
-
-  for _ in @shares {
-    for (link, target) in @shares {
-      if kept.any(above => is_at_or_in(link, above)) { kept.push_unique(target) }
-    }
-  }
-
-  @paths.filter(path => kept.any(above => is_at_or_in(path, above)))
-}
-
-fn World.due_folders(self, day: Day) -> List<Text> {
-  kept = @must_keep(day)
-  due = @paths.filter(path => not kept.any(inner => is_at_or_in(inner, path)))
-  due
-    .filter(path => not ["/a", "/b", "/l"].any(file => path.ends_with(file)))
-    .filter(path => not due.any(above => above != path and is_at_or_in(path, above)))
-}
-
-fn listed_as_due(day: Day) -> List<Text> {
-  rows = section("Folders", day: day.text)
-  rows.filter_map(row => Text(try (try row.cut_last(' ').1).strip_suffix("/")))
-}
-
-test "the due folders are the model's, and disposing of them loses nothing that must be kept" (
-  changes: Changes,
-  day: Day,
-) with scenarios {
-  with_schedule("", () => {
-    var world = World {}
-    for folder in Folder.all {
-      make_tree(["{folder.path}/x/a", "{folder.path}/b"])
-      world.paths.extend(["", "/x", "/x/a", "/b"].map(suffix => "{folder.path}{suffix}"))
-    }
-
-    for change in changes { world.apply(change) }
-    write_file("s", usual_schedule(world.holds.map(line => line[..])))
-
-    listed = listed_as_due(day)
-    expect listed.sorted() == world.due_folders(day).sorted()
-
-    for path in listed { io.remove_tree(in_tree(path)) }
-    for path in world.must_keep(day) { expect io.stat(in_tree(path)) is not none }
-    expect listed_as_due(day) == []
-  })
-}
-
 // The rows below a heading, with one space between their words.
 fn rows_of(heading: Str, day: Str) -> List<Text> {
   rows = section(heading, "--months 119988", day).filter(row => row != "none")
@@ -761,18 +627,6 @@ fn write_files(files: [(Str, Str)]) {
   }
 }
 
-const list_header = "path,due,rule,files,bytes\n"
-
-fn run_list(day: Str = "2024-06-01") -> CommandResult { run_command("t s --on {day} --list") }
-
-fn listed_paths(day: Str = "2024-06-01") -> List<Text> {
-  run_list(day).stdout.lines()[1..].map(row => Text(row.cut(',').0))
-}
-
-fn attention_warning(rows: Int) -> Text {
-  "Warning: the report has {rows} {if rows == 1 { "row" } else { "rows" }} under \"Needs attention\".\n"
-}
-
 test "--list has the due folders, and the due files outside them" with scenarios {
   payroll = `keep 10 years after year end: {client}/{year}/payroll*`
   lines = [payroll, "year end 5 April: Smith, Jones", "hold: Acme/2011/lease.pdf"]
@@ -861,15 +715,6 @@ test "options that ask for two kinds of output are a mistake" with scenarios {
     result = run_command("t s {each("--list --why Acme", "--list --check s", "--check s --why .")}")
     expect result.exit_code == 2 and result.stdout == "" and result.stderr.contains("only one of")
   })
-}
-
-// Checks the list in the file list.csv.
-fn run_check(options: Str = "", day: Str = "2024-06-01") -> CommandResult {
-  run_command("t s --on {day} --check list.csv {options}")
-}
-
-fn verdicts(exit_code: Int, rows: [Str]) -> CommandResult {
-  CommandResult { exit_code, stdout: "path,status,detail\n" + rows.map(row => "{row}\n").join("") }
 }
 
 test "--check judges each row of a list that has been through a spreadsheet" with scenarios {
@@ -999,12 +844,6 @@ const chain = [
   "Acme/2012/prior -> ../2011/a.pdf",
   "Acme/2011/prior -> ../2010/a.pdf",
 ]
-
-// Makes the list, and takes out the rows for these paths.
-fn approve(except: [Str] = []) {
-  rows = run_list().stdout.lines().map(row => Text(row))
-  write_file("list.csv", rows.filter(row => not except.has(row.cut(',').0)).join("\n"))
-}
 
 const needed_rows = [
   "./Acme/2010/,needed,./Acme/2011/prior", "./Acme/2011/,needed,./Acme/2012/prior",

@@ -59,7 +59,9 @@ pub fn folder_of(path: Str) -> Text {
   if path.cut_last('/') is (folder, some(_)) { folder } else { "" }
 }
 
-fn is_at_or_in(path: Str, folder: Str) -> Bool { path == folder or path.starts_with("{folder}/") }
+pub fn is_at_or_in(path: Str, folder: Str) -> Bool {
+  path == folder or path.starts_with("{folder}/")
+}
 
 pub fn Practice.items_in(self, folder: Str) -> List<Item> {
   @items.filter(item => folder_of(item.path) == folder)
