@@ -5,8 +5,6 @@ import random
 import time
 import server/scenarios { CommandResult, run_command, write_file }
 import ./helpers { date, in_tree, make_tree, seven_years, usual_schedule }
-import ./model { Item, Practice, folder_of, is_at_or_in, no_day }
-import ./practices
 import ./scenes/commands {
   approve, attention_warning, list_header, listed_paths, refusal, run_check, run_list, section,
   verdicts,
@@ -499,120 +497,6 @@ test "a period that ends with the calendar is never due" with scenarios {
   })
 }
 
-// The rows below a heading, with one space between their words.
-fn rows_of(heading: Str, day: Str) -> List<Text> {
-  rows = section(heading, "--months 119988", day).filter(row => row != "none")
-  rows.map(row => row.words().list().join(" "))
-}
-
-fn expect_report(practice: Practice, due_days: Map<Text, Text>, day: Str) {
-  var due = List<Text>(), coming = List<Text>()
-  for item in practice.items.filter(item => item.shape is :folder) {
-    own = due_days[item.path]
-    above = due_days.get(folder_of(item.path)) else no_day
-    if own <= day and day < above { due.push(practice.row(item.path)) }
-    if day < own and own < above { coming.push("{own} {practice.row(item.path)}") }
-  }
-
-  listed = rows_of("Folders", day)
-  expect listed.sorted() == due.sorted()
-  expect listed.map(row => row.cut(' ').0.to_int() else panic("a size")).reversed().is_sorted()
-
-  events = rows_of("Coming", day)
-  expect events.sorted() == coming.sorted()
-  expect events.map(row => row.cut(' ').0).is_sorted()
-}
-
-// Each problem is listed, or is in a folder that's listed for having nothing else.
-fn expect_attention(practice: Practice, day: Str) {
-  problems = practice.problems()
-  listed = rows_of("Needs attention", day).map(row => Text(row.words().last() else panic("a path")))
-  for item in practice.items.filter(item => practice.is_leaf(item)) {
-    is_listed = if practice.is_ignored(item) {
-      listed.has(item.path)
-    } else {
-      listed.any(above => is_at_or_in(item.path, above.trim_suffix("/")))
-    }
-
-    expect is_listed == problems.has(item.path)
-  }
-}
-
-fn expect_why(practice: Practice, due_days: Map<Text, Text>, day: Str, path: Str) {
-  printed = run_command("t s --on {day} --why {path}").stdout.lines()
-  verdict = if due_days[path] <= day { "is due" } else { "isn't due" }
-  expect printed.any(line => line.replace("/ ", " ") == "{path} {verdict} on {day}")
-
-  shown = printed
-    .filter(line => line.starts_with("  "))
-    .map(row => if row.strip_prefix("  due ") is some(rest) {
-      rest.cut(' ').0
-    } else if row.starts_with("  ignored ") {
-      "ignored"
-    } else {
-      no_day
-    })
-
-  ignored = practice.items.filter(item => practice.is_ignored(item)).map(item => item.path)
-  inside = practice.items_in(path).map(item => item.path).sorted()
-  expect shown.join(" ")
-    == ([Text(path)] + inside)
-      .map(each => if ignored.has(each) { Text("ignored") } else { due_days[each] })
-      .join(" ")
-}
-
-fn expect_model(seed: u64, has_outside: Bool, has_ignored: Bool = false, has_dated: Bool = false) {
-  var rng = random.new(seed)
-  var practice = practices.draw(edit rng, has_outside)
-  if has_dated { practices.add_dated(edit rng, edit practice) }
-  if has_ignored { practices.add_ignored(edit rng, edit practice) }
-  due_days = practice.due_days()
-
-  // Most days are ones on which something comes due, or the day before.
-  near = rng.choice(due_days.values().filter(day => day != no_day)) else "2027-01-08"
-  day = "{date(near).plus_days(-rng.below(2)) else panic("a recent date")}"
-
-  with_schedule(practices.schedule_text(practice), () => {
-    practices.make_items(practice)
-    exit_code = run_command("t s --on {day}").exit_code
-    if practice.has_doubtful_hold() {
-      expect exit_code == 2
-      return
-    }
-
-    expect exit_code == if practice.problems().is_empty() { 0 } else { 1 }
-    expect_attention(practice, day)
-    expect_report(practice, due_days, day)
-    for item in practice.items { expect_why(practice, due_days, day, item.path) }
-  })
-}
-
-test "the due folders, the calendar and --why are the model's, in 300 practices" with scenarios {
-  expect_model(u64(each(0..300)), has_outside: false)
-}
-
-test "they're the model's too in 300 practices whose links leave the tree" with scenarios {
-  expect_model(u64(each(0..300)), has_outside: true)
-}
-
-test "they're the model's too in 300 practices with ignored files" with scenarios {
-  expect_model(u64(each(0..150)), has_outside: each(false, true), has_ignored: true)
-}
-
-test "they're the model's too in 200 practices with dated names" with scenarios {
-  set_time_limit(120s)
-  expect_model(u64(each(0..200)), has_outside: false, has_dated: true)
-}
-
-test "the due folders, the calendar and --why are the model's, in any practice" (
-  seed: u64,
-  has_outside: Bool,
-  has_ignored: Bool,
-  has_dated: Bool,
-) with scenarios {
-  expect_model(seed, has_outside, has_ignored, has_dated)
-}
-
 test "a link to a broken link keeps its folder" with scenarios {
   with_records(["Acme/2010/l -> ../2011/l", "Acme/2011/l -> gone", "Acme/2012/a"], () => {
     expect section("Folders") == ["11 B  1 file  Acme/2012/"]
@@ -964,179 +848,6 @@ test "once what --paths printed is deleted, those rows are gone" with scenarios 
     expect run_check("--paths") == CommandResult { exit_code: 1, stdout: "t/Acme/2009\0" }
     io.remove_tree("t/Acme/2009")
     expect run_check() == verdicts(1, ["./Acme/2009/,gone,", needed_rows[0], needed_rows[1]])
-  })
-}
-
-fn shown(item: Item) -> Text {
-  if item.shape is :folder { "./{item.path}/" } else { "./{item.path}" }
-}
-
-// The report's own warnings, each of the model's broken links, and how much needs attention.
-fn expected_warnings(practice: Practice, day: Str) -> Text {
-  report = run_command("t s --on {day}").stdout
-  var text: Text = ""
-  if report.split_text("\n\n").first_where(part => part.starts_with("Warning")) is some(own) {
-    text = "{own}\n"
-  }
-
-  broken = practice.items.filter(item => practice.is_broken(item)).map(item => item.path)
-  for path in broken.sorted_by(path => path.split('/').map(name => Text(name))) {
-    text.add("Warning: {path} is a broken link, so its document may be shown as due.\n")
-  }
-
-  rows = section("Needs attention", day: day).size
-  if rows > 0 { text + attention_warning(rows) } else { text }
-}
-
-// The list is the model's, and names a rule where --why does. If it's checked whole, it's all
-// clear.
-fn expect_list(practice: Practice, due_days: Map<Text, Text>, day: Str, warnings: Str) {
-  schedule_lines = practices.schedule_text(practice).lines().map(line => Text(line))
-  items = practice.listed(due_days, day)
-  rows = items.map(item => {
-    why = run_command("t s --on {day} --why {item.path}").stdout.cut_text("\n  due ").1 else ""
-    line = why.words().get(2)?.to_int() else panic("--why gives a line")
-    (files, bytes) = practice.amount(item.path)
-    "{shown(item)},{due_days[item.path]},{schedule_lines[line - 1]},{files},{bytes}\n"
-  })
-
-  listed = run_list(day)
-  expect listed.stdout == list_header + rows.join("")
-  expect listed.exit_code == if practice.problems().is_empty() { 0 } else { 1 }
-  expect listed.stderr == warnings
-
-  write_file("list.csv", listed.stdout)
-  checked = run_check(day: day)
-  if practice.hiding_links().is_empty() {
-    lines = items.map(item => "{shown(item)},clear,")
-    expect checked
-      == CommandResult { ..verdicts(0, lines.map(line => line[..])), stderr: listed.stderr }
-  } else {
-    expect checked.exit_code == 2 and checked.stdout == ""
-  }
-}
-
-// Checks a list of any items, a few of them miscounted, and deletes what's cleared.
-fn expect_check(
-  edit rng: random.Rng,
-  practice: Practice,
-  due_days: Map<Text, Text>,
-  day: Str,
-  warnings: Str,
-) {
-  var drawn = copy practice.items, rows = List<Item>(), ready = List<Text>()
-  var list = "path,files,bytes\n"
-  rng.shuffle(edit drawn)
-  for item in drawn {
-    overlaps = rows.any(row => is_at_or_in(row.path, item.path) or is_at_or_in(item.path, row.path))
-    if overlaps or rng.chance(if due_days[item.path] <= day { 0.3 } else { 0.9 }) { continue }
-    (files, bytes) = practice.amount(item.path)
-    is_miscounted = rng.chance(0.1)
-    list.add("{shown(item)},{files},{bytes + Int(is_miscounted)}\n")
-    rows.push(item)
-    if due_days[item.path] <= day and not is_miscounted and not practice.is_ignored(item) {
-      ready.push(item.path)
-    }
-  }
-
-  write_file("list.csv", list)
-  due = practice.items.filter(item => due_days[item.path] <= day)
-  cleared = practice.cleared(due, ready)
-  checked = run_check(day: day)
-  expect checked.exit_code == if cleared.size == rows.size { 0 } else { 1 }
-  printed = checked.stdout.lines()[1..]
-  expect printed.size == rows.size
-  for at, row in rows {
-    verdict = printed[at].strip_prefix("{shown(row)},") else panic("the rows keep their order")
-    if practice.is_ignored(row) {
-      expect verdict == "not due,ignored"
-    } else if due_days[row.path] == no_day {
-      expect verdict.starts_with("not due,") and not verdict.contains(",due ")
-    } else if due_days[row.path] > day {
-      expect verdict == "not due,due {due_days[row.path]}"
-    } else if not ready.has(row.path) {
-      expect verdict == "changed,"
-    } else if cleared.has(row.path) {
-      expect verdict == "clear,"
-    } else {
-      expect practice.keepers(due, cleared, row.path).any(link => verdict == "needed,./{link}")
-    }
-  }
-
-  paths = cleared.map(path => "t/{path}\0").join("")
-  expect checked.stderr == warnings
-  expect run_check("--paths", day) == CommandResult { ..checked, stdout: paths }
-  staying = practice.items
-    .filter(item => not cleared.any(row => is_at_or_in(item.path, row)))
-    .filter(item => (io.stat(in_tree(item.path)) catch _ { none }) is not none)
-  for path in cleared { io.remove_tree(in_tree(path)) }
-  for item in staying { expect io.stat(in_tree(item.path)) is not none }
-}
-
-fn expect_disposal(seed: u64, has_outside: Bool, has_ignored: Bool = false) {
-  var rng = random.new(seed)
-  var practice = practices.draw_for_disposal(edit rng, has_outside)
-  if has_ignored { practices.add_ignored(edit rng, edit practice) }
-  due_days = practice.due_days()
-  day = if rng.chance(0.5) { "2027-01-08" } else { "2024-06-01" }
-  with_schedule(practices.schedule_text(practice), () => {
-    practices.make_items(practice)
-    if practice.has_doubtful_hold() {
-      expect run_list(day).exit_code == 2
-      return
-    }
-
-    warnings = expected_warnings(practice, day)
-    expect_list(practice, due_days, day, warnings)
-    if practice.hiding_links().is_empty() {
-      expect_check(edit rng, practice, due_days, day, warnings)
-    }
-  })
-}
-
-test "the list and its check are the model's and break no link, in 400 practices" with scenarios {
-  set_time_limit(120s)
-  expect_disposal(u64(each(0..200)), has_outside: each(false, true))
-}
-
-test "the list and its check are the model's and break no link, in any practice" (
-  seed: u64,
-  has_outside: Bool,
-  has_ignored: Bool,
-) with scenarios {
-  expect_disposal(seed, has_outside, has_ignored)
-}
-
-test "the list and its check are the model's too in 400 practices with ignored files"
-    with scenarios {
-  set_time_limit(120s)
-  expect_disposal(u64(each(0..200)), has_outside: each(false, true), has_ignored: true)
-}
-
-// Between the list and its check, some ignored files go, and others come as new files or hard
-// links.
-test "ignored files that come or go change no row, in 200 practices" with scenarios {
-  var rng = random.new(u64(each(0..200)))
-  var practice = practices.draw_for_disposal(edit rng, has_outside: false)
-  practices.add_ignored(edit rng, edit practice)
-  with_schedule(practices.schedule_text(practice) + "\nignore: ~$*", () => {
-    practices.make_items(practice)
-    if practice.has_doubtful_hold() { return }
-    approve()
-
-    folders = practice.items.filter(item => item.shape is :folder).map(item => item.path)
-    for number, item in practice.items {
-      name = "{folders[rng.below(folders.size)]}/~${number}"
-      if rng.chance(0.3) {
-        make_tree([if item.shape is :file(_) { "{name} = {item.path}" } else { name }])
-      }
-
-      if practice.is_ignored(item) and rng.chance(0.5) { io.remove(in_tree(item.path)) }
-    }
-
-    checked = run_check().stdout
-    expect checked.starts_with("path,status,detail\n")
-    expect not checked.contains(",changed,") and not checked.contains(",gone,")
   })
 }
 

@@ -4,9 +4,9 @@ import file_details
 import io
 import system
 import server/scenarios { write_file }
-import /src/helpers { in_tree, make_tree, usual_schedule }
-import /src/main { with_schedule }
-import /src/scenes/commands { section }
+import ../helpers { in_tree, make_tree, usual_schedule }
+import ../main { with_schedule }
+import ../scenes/commands { section }
 
 table Folder | path: Str    | due_from: Str {
   oldest     | "Acme/2010"  | "2017-04-01"

@@ -1,8 +1,8 @@
 // Draws small practices for the model. Names and steps are few, so that rules overlap and links
 // meet.
 import random { Rng }
-import ./helpers { make_tree }
-import ./model { Item, Line, Order, Practice, Shape }
+import ../helpers { make_tree }
+import ./survey_model { Item, Line, Order, Practice, Shape }
 
 const clients = ["Acme", "BIRCH", "Acme", "BIRCH", "Cole"]
 const years = ["2010", "2018-19", "2024", "2010", "2018-19", "Deeds"]
@@ -222,6 +222,6 @@ pub fn schedule_text(practice: Practice) -> Text {
 
   rules.join("\n")
     + "\n"
-    + model.client_lines.join("\n")
+    + survey_model.client_lines.join("\n")
     + practice.ignores.map(name => "\nignore: {name}").join("")
 }
