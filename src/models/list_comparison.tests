@@ -4,7 +4,7 @@ import random
 import server/scenarios { CommandResult, run_command, write_file }
 import ../helpers { in_tree, make_tree }
 import ../main { with_schedule }
-import ./practices
+import ./practices { Feature, Mix }
 import ./survey_model { Item, Practice, is_at_or_in, no_day }
 import ../scenes/commands {
   approve, attention_warning, list_header, run_check, run_list, section, verdicts,
@@ -116,10 +116,9 @@ fn expect_check(
   for item in staying { expect io.stat(in_tree(item.path)) is not none }
 }
 
-fn expect_disposal(seed: u64, has_outside: Bool, has_ignored: Bool = false) {
+fn expect_disposal(seed: u64, features: [Feature]) {
   var rng = random.new(seed)
-  var practice = practices.draw_for_disposal(edit rng, has_outside)
-  if has_ignored { practices.add_ignored(edit rng, edit practice) }
+  practice = practices.draw_for_disposal(edit rng, features)
   due_days = practice.due_days()
   day = if rng.chance(0.5) { "2027-01-08" } else { "2024-06-01" }
   with_schedule(practices.schedule_text(practice), () => {
@@ -139,29 +138,27 @@ fn expect_disposal(seed: u64, has_outside: Bool, has_ignored: Bool = false) {
 
 test "the list and its check are the model's and break no link, in 400 practices" with scenarios {
   set_time_limit(120s)
-  expect_disposal(u64(each(0..200)), has_outside: each(false, true))
+  expect_disposal(u64(each(0..200)), each([], [:outside_folders]))
 }
 
 test "the list and its check are the model's too in 400 practices with ignored files"
     with scenarios {
   set_time_limit(120s)
-  expect_disposal(u64(each(0..200)), has_outside: each(false, true), has_ignored: true)
+  expect_disposal(u64(each(0..200)), each([:ignored_files], [:ignored_files, :outside_folders]))
 }
 
 test "the list and its check are the model's and break no link, in any practice" (
   seed: u64,
-  has_outside: Bool,
-  has_ignored: Bool,
+  mix: Mix,
 ) with scenarios {
-  expect_disposal(seed, has_outside, has_ignored)
+  expect_disposal(seed, practices.features_in(mix))
 }
 
 // Between the list and its check, some ignored files go, and others come as new files or hard
 // links.
 test "ignored files that come or go change no row, in 200 practices" with scenarios {
   var rng = random.new(u64(each(0..200)))
-  var practice = practices.draw_for_disposal(edit rng, has_outside: false)
-  practices.add_ignored(edit rng, edit practice)
+  practice = practices.draw_for_disposal(edit rng, [:ignored_files])
   with_schedule(practices.schedule_text(practice) + "\nignore: ~$*", () => {
     practices.make_items(practice)
     if practice.has_doubtful_hold() { return }

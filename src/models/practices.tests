@@ -11,7 +11,26 @@ const steps = ["*", "**", "**", "deeds", "misc", "2010"]
 
 fn one_of(edit rng: Rng, choices: [Str]) -> Text { choices[rng.below(choices.size)] }
 
-pub fn draw(edit rng: Rng, has_outside: Bool) -> Practice {
+// What a practice may have besides its plain folders, files, links and rules.
+pub type Feature = outside_folders | dated_names | ignored_files
+
+// The features are always added in the same order, so that a seed draws just one practice.
+fn add_features(edit rng: Rng, edit practice: Practice, features: [Feature]) {
+  for feature in Feature.all.filter(feature => features.has(feature)) {
+    match feature {
+      :outside_folders => add_outside(edit rng, edit practice)
+      :dated_names => add_dated(edit rng, edit practice)
+      :ignored_files => add_ignored(edit rng, edit practice)
+    }
+  }
+}
+
+// A test's parameter, which says of each feature whether to have it.
+pub type Mix = [Bool; Feature.all.size]
+
+pub fn features_in(mix: Mix) -> List<Feature> { Feature.all.filter(feature => mix[Int(feature)]) }
+
+pub fn draw(edit rng: Rng, features: [Feature]) -> Practice {
   var practice = Practice {}
   for _ in 0..rng.between(5, 24) { add_item(edit rng, edit practice) }
 
@@ -31,12 +50,12 @@ pub fn draw(edit rng: Rng, has_outside: Bool) -> Practice {
 
   for _ in 0..rng.between(1, 4) { practice.lines.push(draw_line(edit rng)) }
   rng.shuffle(edit practice.lines)
-  if has_outside { add_outside(edit rng, edit practice) }
+  add_features(edit rng, edit practice, features)
   practice
 }
 
 // A practice in which most things are due, and have links among them.
-pub fn draw_for_disposal(edit rng: Rng, has_outside: Bool) -> Practice {
+pub fn draw_for_disposal(edit rng: Rng, features: [Feature]) -> Practice {
   var practice = Practice {}
   var folders: List<Text> = ["Acme/2010", "Acme/2018-19", "BIRCH/2010", "BIRCH/2018-19"]
   if rng.chance(0.4) { folders.push("Acme/2024") }
@@ -52,13 +71,13 @@ pub fn draw_for_disposal(edit rng: Rng, has_outside: Bool) -> Practice {
 
   practice.lines.push(Line { order: :after_year_end(7), steps: [`{client}`, `{year}`] })
   if rng.chance(0.4) { practice.lines.push(draw_line(edit rng)) }
-  if has_outside { add_outside(edit rng, edit practice) }
+  add_features(edit rng, edit practice, features)
   practice
 }
 
 // Adds ignore lines, and things of every shape by the names on them. Other items have two of those
 // names, and so do the rules' steps.
-pub fn add_ignored(edit rng: Rng, edit practice: Practice) {
+fn add_ignored(edit rng: Rng, edit practice: Practice) {
   practice.ignores = ["thumbs.db", one_of(edit rng, [".DS_Store", "misc", "deeds", "n1"])]
   homes = practice.items
     .filter(item => item.shape is :folder and not item.is_denied)
@@ -82,7 +101,7 @@ const dated_names = [
 ]
 
 // Lets the rules match more than a year, and adds files with dates and ranges for names.
-pub fn add_dated(edit rng: Rng, edit practice: Practice) {
+fn add_dated(edit rng: Rng, edit practice: Practice) {
   for edit line in practice.lines {
     at = line.steps.find(`{year}`) else continue
     line.steps[at] = `*{year}*`

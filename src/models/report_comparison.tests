@@ -3,7 +3,7 @@ import random
 import server/scenarios { run_command }
 import ../helpers { date }
 import ../main { with_schedule }
-import ./practices
+import ./practices { Feature, Mix }
 import ./survey_model { Practice, folder_of, is_at_or_in, no_day }
 import ../scenes/commands { section }
 
@@ -69,11 +69,9 @@ fn expect_why(practice: Practice, due_days: Map<Text, Text>, day: Str, path: Str
       .join(" ")
 }
 
-fn expect_model(seed: u64, has_outside: Bool, has_ignored: Bool = false, has_dated: Bool = false) {
+fn expect_model(seed: u64, features: [Feature]) {
   var rng = random.new(seed)
-  var practice = practices.draw(edit rng, has_outside)
-  if has_dated { practices.add_dated(edit rng, edit practice) }
-  if has_ignored { practices.add_ignored(edit rng, edit practice) }
+  practice = practices.draw(edit rng, features)
   due_days = practice.due_days()
 
   // Most days are ones on which something comes due, or the day before.
@@ -96,27 +94,25 @@ fn expect_model(seed: u64, has_outside: Bool, has_ignored: Bool = false, has_dat
 }
 
 test "the due folders, the calendar and --why are the model's, in 300 practices" with scenarios {
-  expect_model(u64(each(0..300)), has_outside: false)
+  expect_model(u64(each(0..300)), [])
 }
 
 test "they're the model's too in 300 practices whose links leave the tree" with scenarios {
-  expect_model(u64(each(0..300)), has_outside: true)
+  expect_model(u64(each(0..300)), [:outside_folders])
 }
 
 test "they're the model's too in 300 practices with ignored files" with scenarios {
-  expect_model(u64(each(0..150)), has_outside: each(false, true), has_ignored: true)
+  expect_model(u64(each(0..150)), each([:ignored_files], [:ignored_files, :outside_folders]))
 }
 
 test "they're the model's too in 200 practices with dated names" with scenarios {
   set_time_limit(120s)
-  expect_model(u64(each(0..200)), has_outside: false, has_dated: true)
+  expect_model(u64(each(0..200)), [:dated_names])
 }
 
 test "the due folders, the calendar and --why are the model's, in any practice" (
   seed: u64,
-  has_outside: Bool,
-  has_ignored: Bool,
-  has_dated: Bool,
+  mix: Mix,
 ) with scenarios {
-  expect_model(seed, has_outside, has_ignored, has_dated)
+  expect_model(seed, practices.features_in(mix))
 }
