@@ -9,6 +9,7 @@ import ./scenes/commands {
   approve, attention_warning, list_header, listed_paths, refusal, run_check, run_list, section,
   verdicts,
 }
+import ./scenes/fixtures { letters_rule, list_of, with_loose_years, write_files }
 
 // Runs a scene with this schedule in the file s, and an empty folder t to survey.
 pub fn with_schedule(text: Str, scene: fn()) {
@@ -54,97 +55,6 @@ test "a survey that can't be made prints no report" with scenarios {
     expect run_command("t s --on 2027-02-30").exit_code == 2
     write_file("s", "\nkeep forever: \{clinet}")
     expect run_command("t s") == refusal(`s:2: only {client} and {year} may be in braces`)
-  })
-}
-
-const letters_rule = `keep 6 years after closing: {client}/letters`
-
-test "a closing date before 1900 stops the survey" with scenarios {
-  client = "year end 31 March, closed {each("0224-06-30", "1899-12-31", "0000-01-01")}: Cole"
-  with_records(["Cole/letters/terms.pdf"], [letters_rule, client], () => {
-    expect run_command("t s") == refusal("s:5: expected a closing date of 1900-01-01 or later")
-  })
-}
-
-test "a client may have closed on the first day of 1900" with scenarios {
-  client = "year end 31 March, closed 1900-01-01: Cole"
-  with_records(["Cole/2010/a", "Cole/letters/terms.pdf"], [letters_rule, client], () => {
-    expect run_command("t s --on 2027-01-09 --why Cole/letters/terms.pdf") == CommandResult {
-      stdout: """
-        Cole/letters/terms.pdf is due on 2027-01-09
-          due 1906-01-02  line 4  Cole/letters/terms.pdf
-
-        """,
-    }
-  })
-}
-
-const two_stars = "** has to be a whole name, as in **/*.pdf"
-const use_wildcard = "; ? can stand for a mark in a name that isn't there yet"
-
-test "a comment after a path or a name, or quotes around one, stops the survey" with scenarios {
-  (line, advice) = each(
-    ("keep forever: **/deeds  # title deeds", "a comment needs a line of its own{use_wildcard}"),
-    (`keep forever: "Acme/2011/deeds"`, "a name or a path takes no quotes{use_wildcard}"),
-    (`keep forever: Acme\2011\deeds`, "the names in a path are joined by /{use_wildcard}"),
-    ("hold: Acme  # enquiry", "a comment needs a line of its own{use_wildcard}"),
-    ("year end 5 April: Cole  # new", "a comment needs a line of its own"),
-  )
-  with_records(["Acme/2011/deeds/title.pdf", "Cole/2011/a"], [line], () => {
-    expected = refusal("s:4: this line matches nothing: {advice}")
-    expect run_command("t s --on 2027-01-08") == expected
-    expect run_command("t s --on 2027-01-08 --why Acme/2011") == expected
-  })
-}
-
-test "names that really have such marks can be kept, and be clients" with scenarios {
-  tree = ["Acme/2011/box #1/a", `Acme/2012/"old"/a`, "Cole #2/2011/a"]
-  lines = ["keep forever: **/box #1", `keep forever: **/"old"`, "year end 5 April: cole #2"]
-  with_records(tree, lines + ["keep forever: **/box ?2"], () => {
-    expect section("Folders") == ["14 B  1 file  Cole #2/"]
-  })
-}
-
-test "marks in a listed client's name are no slip, wherever the client is listed" with scenarios {
-  name = each("Smith, Jones (UK)", "Cole #2", `"Q" Ltd`)
-  var lines: List<Text> = ["keep forever: {name.lower_ascii()}/deeds", "year end 31 March: {name}"]
-  if each(false, true) { lines.reverse() }
-  with_records(["{name}/2010/a"], lines.map(line => line[..]), () => {
-    report = run_command("t s")
-    expect report.exit_code == 0
-    expect report.stdout.lines()[2]
-      .ends_with("(keep forever: {name.lower_ascii()}/deeds) matches nothing.")
-  })
-}
-
-test "a client's name excuses no other marks, and no hold that matches nothing" with scenarios {
-  slip = "this line matches nothing: a line has one path, in which punctuation stands for itself{use_wildcard}"
-  (line, message) = each(
-    ("keep forever: Smith, Jones (UK)/deeds, wills", slip),
-    ("keep forever: Smith, Jones (UK), Acme/deeds", slip),
-    ("keep forever: Smith, Jones*/deeds", slip),
-    (
-      "hold for enquiry: Smith, Jones (UK)/2014",
-      "this hold matches nothing, so it would protect nothing",
-    ),
-  )
-  with_records(["Smith, Jones (UK)/2010/a"], [line, "year end 31 March: Smith, Jones (UK)"], () => {
-    expect run_command("t s") == refusal("s:4: {message}")
-  })
-}
-
-test "a backslash in a path stands for itself" with scenarios {
-  with_records(["Acme/2010/deeds/a", `Acme/2011/scans\a`, "Acme/2012/a", "Office deeds/a"], () => {
-    write_file("s", usual_schedule([`keep forever: **\deeds`]))
-    expect run_command("t s") == refusal("s:4: {two_stars}")
-
-    write_file("s", usual_schedule([`keep forever: *\deeds`]))
-    expect run_command("t s") == refusal(
-      "s:4: this line matches nothing: the names in a path are joined by /{use_wildcard}"
-    )
-
-    write_file("s", usual_schedule([`hold: **/scans\a`]))
-    expect section("Folders") == ["17 B  1 file  Acme/2010/", "11 B  1 file  Acme/2012/"]
   })
 }
 
@@ -503,14 +413,6 @@ test "a link to a broken link keeps its folder" with scenarios {
   })
 }
 
-// Makes these files below the folder t, with these contents.
-fn write_files(files: [(Str, Str)]) {
-  for (path, contents) in files {
-    make_tree([path])
-    io.save(in_tree(path), contents)
-  }
-}
-
 test "--list has the due folders, and the due files outside them" with scenarios {
   payroll = `keep 10 years after year end: {client}/{year}/payroll*`
   lines = [payroll, "year end 5 April: Smith, Jones", "hold: Acme/2011/lease.pdf"]
@@ -865,37 +767,6 @@ test "a link that a kept one only passes may be left with a broken link behind i
   })
 }
 
-test "an ignore line needs one name, with more than wildcards in it" with scenarios {
-  (name, message) = each(
-    (
-      each("Acme/Thumbs.db", "Thumbs.db/", "**/Thumbs.db", `{client}`, "a\{b"),
-      "expected one file's name, with no / or \{ in it",
-    ),
-    (
-      each("*.*", "*", "**", "???", "..", "", "*\u{a0}"),
-      "expected a name that has more than *, ? and dots",
-    ),
-  )
-  with_records(["Acme/Thumbs.db"], ["ignore: .DS_Store", "ignore: {name}"], () => {
-    expect run_command("t s") == refusal("s:5: {message}")
-  })
-}
-
-test "stray marks in an ignore line are a mistake, unless a file has them" with scenarios {
-  (name, advice) = each(
-    ("Thumbs.db # Windows", "a comment needs a line of its own"),
-    (`"Thumbs.db"`, "a name or a path takes no quotes"),
-    (`Acme\Thumbs.db`, "the names in a path are joined by /"),
-    ("Thumbs.db, .DS_Store", "a line has one path, in which punctuation stands for itself"),
-  )
-  tree = ["Acme/2010/Thumbs.db", "Acme/2011/{name}/a", "Acme/2012/{name} -> ../2011"]
-  with_records(tree, ["ignore: *thumbs*", "ignore: {name}"], () => {
-    expect run_command("t s") == refusal("s:5: this line matches nothing: {advice}{use_wildcard}")
-    make_tree(["Acme/2010/{name}"])
-    expect run_command("t s").exit_code == 0
-  })
-}
-
 const ignore_lines = ["ignore: .DS_Store", "ignore: thumbs.db", "ignore: ~$*", "ignore: .*_store"]
 
 // Runs a scene in which Birch has closed and is wholly due. The files have these contents.
@@ -1145,21 +1016,6 @@ test "--why gives a hold on an ignored file at its folder" with scenarios {
   })
 }
 
-const any_year = `keep 7 years after year end: {client}/*{year}*`
-
-// Runs a scene in which a name may have more than its year. Each of these files has two bytes.
-fn with_loose_years(files: [Str], more_lines: [Str] = [], scene: fn()) {
-  with_schedule(([any_year, "year end 31 March: Acme"][..] + more_lines).join("\n"), () => {
-    write_files(files.map(path => (path, "x\n")))
-    scene()
-  })
-}
-
-// A list of these paths and due dates, each with one file of two bytes.
-fn list_of(rows: [(Str, Str)]) -> Text {
-  list_header + rows.map(((path, due)) => "./{path},{due},{any_year},1,2\n").join("")
-}
-
 test "a range counts as its last year, however it's written" with scenarios {
   rows = [
     ("Acme/06.04.2019-05.04.20/", "2027-04-01"),
@@ -1385,20 +1241,5 @@ test "broken links come after the other warnings, in the report's order and quot
       "the survey couldn't look into Acme/2011/l, where a link could keep anything; "
         + "the report says what needs attention"
     )
-  })
-}
-
-test "a name with ** and more in it is a mistake, whether or not it matches" with scenarios {
-  line = "{each("hold", "keep forever")}: Acme/2014/{each("**.pdf", "**.doc", "a**", "***", "**x/b.pdf")}"
-  with_loose_years(["Acme/2014/a.pdf", "Acme/2014/x/b.pdf"], [line], () => {
-    expect run_list("2026-06-01") == refusal("s:3: {two_stars}")
-  })
-}
-
-test "**/*.pdf holds at any depth, and an ignore line may have ** in its name" with scenarios {
-  files = ["Acme/2014/a.pdf", "Acme/2014/x/b.pdf", "Acme/2014/y/c.txt", "Acme/2014/y/d.tmp"]
-  with_loose_years(files, ["hold: Acme/2014/**/*.pdf", "ignore: **.tmp"], () => {
-    expect run_list("2026-06-01")
-      == CommandResult { stdout: list_of([("Acme/2014/y/", "2021-04-01")]) }
   })
 }
