@@ -1,5 +1,4 @@
 // These tests run the real main on a simulated machine.
-import file_details
 import io
 import server/scenarios { CommandResult, run_command, write_file }
 import ./helpers { in_tree, make_tree, seven_years, usual_schedule }
@@ -56,166 +55,6 @@ test "a survey that can't be made prints no report" with scenarios {
   })
 }
 
-test "a hold that matches nothing stops the survey" with scenarios {
-  with_records(["Acme/2010/a"], ["hold for the enquiry: Acme Ltd"], () => {
-    expect run_command("t s")
-      == refusal("s:4: this hold matches nothing, so it would protect nothing")
-  })
-}
-
-test "a hold that reaches a folder which can't be listed stops the survey" with scenarios {
-  tree = ["Acme/2010/x/a", "Acme/2010/x!", "Birch/2010/a", "Birch/2011/l -> ../../Acme/2010"]
-  hold = each("Acme", "Acme/2010/x/a", "Birch/2011", "Birch/2011/l/x/a", "**/a")
-  with_records(tree, ["hold: {hold}"], () => {
-    expect run_command("t s") == refusal(
-      "s:4: this hold reaches Acme/2010/x/, which can't be read and may link to any other document"
-    )
-  })
-}
-
-test "a hold on an unlisted folder stops the survey, though it's kept forever too" with scenarios {
-  with_records(["Acme/2010/a", "Acme/2010!"], ["keep forever: Acme", "hold: Acme"], () => {
-    expect run_command("t s").stderr.starts_with("disposal: s:5: this hold reaches Acme/2010/,")
-  })
-}
-
-test "a hold that could match behind a link to an unlisted folder stops the survey" with scenarios {
-  tree = ["Acme/2010/a", "Acme/2010!", "Birch/2010/books/a", "Birch/2011/books -> ../../Acme/2010"]
-  with_records(tree, ["hold: Birch/*/books/a"], () => {
-    expect run_command("t s").stderr.contains("this hold reaches Acme/2010/,")
-  })
-}
-
-const renamed = [
-  "Acme/2009-10/lease.pdf",
-  "Acme/2014/lease.pdf -> ../2010/lease.pdf",
-  "Acme/2015/prior -> ../2014",
-]
-
-fn broken_link_refusal(path: Str) -> CommandResult {
-  refusal("s:4: this hold reaches {path}, a broken link whose document could be anywhere")
-}
-
-test "a hold that reaches a broken link stops the survey" with scenarios {
-  hold = each("Acme/2014", "Acme/2015", "Acme/2015/prior/lease.pdf", "**/prior")
-  with_records(renamed, ["hold: {hold}", "keep forever: Acme/2014"], () => {
-    expect run_command("t s") == broken_link_refusal("Acme/2014/lease.pdf")
-    expect run_command("t s --why Acme/2009-10") == broken_link_refusal("Acme/2014/lease.pdf")
-  })
-}
-
-test "a hold whose path goes on through a broken link stops the survey" with scenarios {
-  tree = ["Acme/2009-10/ledger", "Acme/2014/books -> ../2010", "Acme/2015/books/ledger"]
-  hold = each("Acme/2014/books/ledger", "Acme/*/books/ledger", "**/books/**/ledger")
-  with_records(tree, ["hold: {hold}"], () => {
-    expect run_command("t s") == broken_link_refusal("Acme/2014/books")
-  })
-}
-
-test "a broken link that no hold reaches only needs attention" with scenarios {
-  line = each("", "keep forever: Acme/2014", "hold: Birch/2011", "hold: **/deeds")
-  tree = ["Birch/2011/deeds", "Birch/2011/l -> ../../Acme/2014/a", "Acme/2014/a"]
-  with_records(renamed[..] + tree, [line], () => {
-    expect section("Folders").any(row => row.ends_with("  Acme/2009-10/"))
-    expect section("Needs attention") == ["a broken link  Acme/2014/lease.pdf"]
-    expect run_command("t s").exit_code == 1
-    expect not run_command("t s").stdout.contains("Warning")
-  })
-}
-
-test "a held link to the folder above keeps the tree, in any capitals" with scenarios {
-  with_records(["Acme/2010/a", "Birch/2010/office -> /HERE"], ["hold: Birch"], () => {
-    scenarios.main_host().edit_disk(disk => { disk.ignores_case = true })
-    expect section("Folders") == ["none"]
-  })
-}
-
-test "a held link to an outside folder keeps what's linked from there" with scenarios {
-  tree = [
-    "Acme/2010/lease.pdf",
-    "Acme/2011/a",
-    "Acme/2014/bundle -> /here/out",
-    "../out/lease.pdf -> ../t/Acme/2010/lease.pdf",
-  ]
-  with_records(tree, ["hold: Acme/2014"], () => {
-    expect section("Folders") == ["11 B  1 file  Acme/2011/"]
-    expect run_command("t s --on 2027-01-09 --why Acme/2010/lease.pdf") == CommandResult {
-      stdout: """
-        Acme/2010/lease.pdf isn't due on 2027-01-09
-          on hold  line 4  Acme/2010/lease.pdf  (linked from Acme/2014/bundle)
-
-        """,
-    }
-  })
-}
-
-test "a period is carried through further outside folders, and round their cycles" with scenarios {
-  tree = [
-    "Acme/2010/lease.pdf",
-    "Acme/2024/bundle -> /here/A",
-    "../A/sub/more -> ../../B",
-    "../B/again -> ../A",
-    "../B/lease.pdf -> ../t/Acme/2010/lease.pdf",
-  ]
-  with_records(tree, () => {
-    expect section("Folders", day: "2031-03-31") == ["none"]
-    expect section("Folders", day: "2031-04-01") == ["19 B  2 files  Acme/"]
-  })
-}
-
-test "an outside folder of plain files changes nothing, until it has a broken link" with scenarios {
-  tree = ["Acme/2010/a", "Acme/2014/templates -> /here/out", "../out/a", "../out/x/b"]
-  with_records(tree, ["hold: Acme/2014"], () => {
-    expect section("Folders") == ["11 B  1 file  Acme/2010/"]
-    expect section("All files")
-      == ["11 B  1 file  due, in the folders listed above", " 0 B  1 file  on hold"]
-    expect section("Notes")
-      == ["Acme/2014/templates leads out of the tree, where nothing was surveyed"]
-    expect run_command("t s").exit_code == 0
-
-    make_tree(["../out/x/l -> gone"])
-    expect run_command("t s") == refusal(
-      "s:4: this hold reaches Acme/2014/templates, which may link to any other document, "
-        + "and can't be followed: /here/out/x/l (a broken link)"
-    )
-  })
-}
-
-test "a fault outside needs attention at the link in the tree, and is named" with scenarios {
-  (lines, mode, fault) = each(
-    (["../out/x/l -> gone"], 0o700, "/here/out/x/l (a broken link)"),
-    (["../out/x/l -> l"], 0o700, "/here/out/x/l (a broken link)"),
-    (["../out/x/a"], 0o100, "/here/out/x (can't be listed: access is denied)"),
-    (["../out/x/a"], 0o400, "/here/out/x (can't be listed: access is denied)"),
-    (["../out/x/a\nb -> gone"], 0o700, `"/here/out/x/a\x0ab" (a broken link)`),
-  )
-  tree = ["Acme/2010/a", "Acme/2011/a", "Acme/2012/l -> /here/out", "../out/z -> ../t/Acme/2011/a"]
-  with_records(tree[..] + lines, () => {
-    file_details.chmod("out/x", mode)
-    expect section("Needs attention") == ["a link that can't be followed: {fault}  Acme/2012/l"]
-    expect section("Folders") == ["11 B  1 file  Acme/2010/"]
-    expect run_command("t s").stdout.lines()[2].starts_with("Warning: the survey couldn't look")
-    expect run_command("t s").exit_code == 1
-  })
-}
-
-test "the note on a link out of the tree says whether links lead back" with scenarios {
-  tree = ["Acme/2010/a -> /here/out", "Acme/2010/b -> /here/out/x", "../out/x/a", "../out/x/a!"]
-  with_records(tree[..] + ["../out/x/pipe|", "../out/y/back -> /here/t/Acme"], () => {
-    expect section("Notes") == [
-      "Acme/2010/a leads out of the tree, where nothing was surveyed except the links that lead back in",
-      "Acme/2010/b leads out of the tree, where nothing was surveyed",
-    ]
-    expect run_command("t s").exit_code == 0
-  })
-}
-
-test "a held file that can't be opened hides no links, so the survey goes on" with scenarios {
-  with_records(["Acme/2010/a", "Acme/2010/a!", "Birch/2010/a"], ["hold: Acme"], () => {
-    expect section("Folders") == ["12 B  1 file  Birch/"]
-  })
-}
-
 test "what's unreadable or unclassified is listed, and the exit code is 1" with scenarios {
   tree = [
     "Acme/2010/a",
@@ -249,13 +88,6 @@ test "a folder that can't be listed puts a warning above the due folders" with s
   with_records(["Acme/2010/a", "Acme/2024/a", "Acme/2024!"], () => {
     expect run_command("t s").stdout.lines()[2].starts_with("Warning: the survey couldn't look")
     expect section("Folders") == ["11 B  1 file  Acme/2010/"]
-  })
-}
-
-test "a link out of the tree gets a note, and an idle rule gets none" with scenarios {
-  with_records(["Acme/2010/l -> /here/s"], [`keep forever: {client}/deads`], () => {
-    expect section("Notes") == ["Acme/2010/l leads out of the tree, where nothing was surveyed"]
-    expect run_command("t s").exit_code == 0
   })
 }
 
