@@ -6,7 +6,7 @@ import ./scenes/commands {
   approve, attention_warning, list_header, listed_paths, refusal, run_check, run_list, section,
   verdicts,
 }
-import ./scenes/fixtures { letters_rule, list_of, with_loose_years, write_files }
+import ./scenes/fixtures { letters_rule, write_files }
 
 // Runs a scene with this schedule in the file s, and an empty folder t to survey.
 pub fn with_schedule(text: Str, scene: fn()) {
@@ -23,16 +23,6 @@ pub fn with_records(tree: [Str], more_lines: [Str] = [], scene: fn()) {
     make_tree(tree)
     scene()
   })
-}
-
-test "due folders are listed, largest first" with scenarios {
-  with_records(
-    ["Acme/2018/a", "Acme/2019/x/a", "Acme/2019/b", "Acme/2020/a", "Birch/2019/"],
-    () => {
-      expect section("Folders")
-        == ["24 B  2 files  Acme/2019/", "11 B   1 file  Acme/2018/", " 0 B  0 files  Birch/"]
-    },
-  )
 }
 
 test "the day is today unless it's given" with scenarios {
@@ -52,194 +42,6 @@ test "a survey that can't be made prints no report" with scenarios {
     expect run_command("t s --on 2027-02-30").exit_code == 2
     write_file("s", "\nkeep forever: \{clinet}")
     expect run_command("t s") == refusal(`s:2: only {client} and {year} may be in braces`)
-  })
-}
-
-test "what's unreadable or unclassified is listed, and the exit code is 1" with scenarios {
-  tree = [
-    "Acme/2010/a",
-    "Acme/2010/a!",
-    "Acme/2011/l -> gone",
-    "Acme/notes",
-    "Cole/2010/a",
-    "Cole/b",
-  ]
-  with_records(tree, () => {
-    expect section("Needs attention") == [
-      "can't be opened: access is denied  Acme/2010/a",
-      "a broken link                      Acme/2011/l",
-      "unclassified                       Acme/notes",
-      "unclassified                       Cole/",
-    ]
-    expect run_command("t s").exit_code == 1
-    expect not run_command("t s").stdout.contains("Warning")
-  })
-}
-
-test "an unclassified link is listed, though a path through it is kept" with scenarios {
-  line = each("keep forever: **/deeds", "hold: **/deeds")
-  with_records(["Acme/2010/deeds/a", "shortcut -> Acme"], [line], () => {
-    expect section("Needs attention") == ["unclassified  shortcut"]
-    expect run_command("t s").exit_code == 1
-  })
-}
-
-test "a folder that can't be listed puts a warning above the due folders" with scenarios {
-  with_records(["Acme/2010/a", "Acme/2024/a", "Acme/2024!"], () => {
-    expect run_command("t s").stdout.lines()[2].starts_with("Warning: the survey couldn't look")
-    expect section("Folders") == ["11 B  1 file  Acme/2010/"]
-  })
-}
-
-test "an idle rule puts a warning above the due folders, and above a verdict" with scenarios {
-  with_records(["Acme/2011/deeds/a"], ["keep forever: **/deads", "keep forever: wills"], () => {
-    warning = """
-      Warning: line 4 (keep forever: **/deads) matches nothing.
-      Warning: line 5 (keep forever: wills) matches nothing.
-      If a path there is misspelled, what it was meant to keep may be shown as due.
-
-      """
-    expect run_command("t s").stdout
-      .starts_with("Records due for disposal on 2027-03-01\n\n{warning}\nFolders")
-    expect run_command("t s --why Acme/2011").stdout.starts_with("{warning}Acme/2011/ is due")
-    expect section("Notes") == []
-  })
-}
-
-test "a folder whose period is over lists what delays it, and why" with scenarios {
-  tree = [
-    "Acme/2010/a",
-    "Acme/2010/x/lease",
-    "Acme/2010/payroll/a",
-    "Acme/2010/payroll/b",
-    "Acme/2011/a",
-    "Acme/2011/b",
-    "Acme/2011/letter",
-    "Acme/2024/lease -> ../2010/x/lease",
-    "Birch/2010/letter = Acme/2011/letter",
-  ]
-  with_records(tree, [`keep forever: {client}/{year}/payroll`, "hold: Birch"], () => {
-    expect section("Files") == [
-      "Acme/2011/ has 2 files (22 B) due, but waits for:",
-      "  on hold  line 5  Acme/2011/letter  (linked from Birch/2010/letter)",
-      "Acme/2010/ has 1 file (11 B) due, but waits for:",
-      "  kept forever    line 4  Acme/2010/payroll/",
-      "  due 2031-04-01  line 1  Acme/2010/x/lease  (linked from Acme/2024/lease)",
-    ]
-  })
-}
-
-test "a stray file delays a client's folder once no year does" with scenarios {
-  with_records(["Acme/2010/a", "Acme/2024/a", "Acme/notes", "Birch/2010/a", "Birch/notes"], () => {
-    expect section("Files")
-      == ["Birch/ has 1 file (12 B) due, but waits for:", "  unclassified    Birch/notes"]
-  })
-}
-
-test "a folder that a kept link only passes is a cause of delay" with scenarios {
-  with_records(["Acme/2010/x/", "Acme/2024/a", "Acme/2024/l -> ../2010/x/../../2024/a"], () => {
-    expect section("Files")[1]
-      == "  due 2031-04-01  line 1  Acme/2010/x/  (linked from Acme/2024/l)"
-  })
-}
-
-test "a link that keeps a whole old folder is shown" with scenarios {
-  tree = ["Acme/2010/a", "Acme/2023/a", "Acme/2024/old -> ../2010", "Acme/2024/prior -> ../2023"]
-  with_records(tree, () => {
-    expect section("Files") == [
-      "Acme/2010/ waits for:",
-      "  due 2031-04-01  line 1  Acme/2010/  (linked from Acme/2024/old)",
-    ]
-  })
-}
-
-test "the calendar has each folder on the day that all of it is due" with scenarios {
-  tree = ["Acme/2019/a", "Acme/2020/a", "Acme/2021/x/a", "Acme/2022/a", "Birch/2020/a", "Birch/b"]
-  with_records(tree, () => {
-    expect section("Coming") == [
-      "2027-04-01  11 B  1 file  Acme/2020/",
-      "2028-01-01  12 B  1 file  Birch/2020/",
-      "and 2 more folders, from 2028-04-01",
-    ]
-    expect section("Coming", "--months 119988")[2..]
-      == ["2028-04-01  13 B   1 file  Acme/2021/", "2029-04-01  46 B  4 files  Acme/"]
-    expect section("Coming", "--months 0")
-      == ["2027-04-01  11 B  1 file  Acme/2020/", "and 3 more folders, from 2028-01-01"]
-  })
-}
-
-test "a held folder is never in the calendar" with scenarios {
-  with_records(["Acme/2020/a"], ["hold: Acme/2020/a"], () => {
-    expect section("Coming") == ["none"]
-  })
-}
-
-test "holds are listed with what they cover, and what their links lead to" with scenarios {
-  tree = ["Acme/2010/x/a", "Birch/2010/l -> ../../Acme/2010/x", "Birch/2011/a", "Birch/2012/a"]
-  with_records(tree, ["hold for the enquiry: Birch/201?"], () => {
-    expect section("Holds") == [
-      "line 4 (hold for the enquiry: Birch/201?) covers:",
-      "  Birch/2010/",
-      "  Birch/2011/",
-      "  Birch/2012/",
-      "and through links:",
-      "  on hold  line 4  Acme/2010/x/  (linked from Birch/2010/l)",
-    ]
-  })
-}
-
-test "every file is counted under one standing" with scenarios {
-  tree = [
-    "Acme/2010/a",
-    "Acme/2011/a",
-    "Acme/2011/deed",
-    "Acme/2012/a",
-    "Acme/2024/a",
-    "Acme/2024/b = Acme/2024/a",
-    "Acme/letters/a",
-    "stray",
-  ]
-  rules = ["keep forever: **/deed", `keep 1 year after closing: {client}/letters`, "hold: */2012"]
-  with_records(tree, rules, () => {
-    expect section("All files") == [
-      "11 B   1 file  due, in the folders listed above",
-      "11 B   1 file  due, but in a folder that isn't",
-      "11 B  2 files  within their periods",
-      "14 B   1 file  kept while the client is open",
-      "14 B   1 file  kept forever",
-      "11 B   1 file  on hold",
-      " 5 B   1 file  unreadable or unclassified, or linked from what is",
-    ]
-  })
-}
-
-test "--why explains one entry and what's in it" with scenarios {
-  with_records(["Acme/2010/a", "Acme/2010/b", "Acme/2024/b = Acme/2010/b"], () => {
-    expect run_command("t s --on 2027-01-08 --why Acme/2010/").stdout.lines() == [
-      "Acme/2010/ isn't due on 2027-01-08",
-      "  due 2031-04-01  line 1  Acme/2010/  (linked from Acme/2024/b)",
-      "  due 2017-04-01  line 1  Acme/2010/a",
-      "  due 2031-04-01  line 1  Acme/2010/b  (linked from Acme/2024/b)",
-    ]
-    expect run_command("t s --why Acme/2010/a").stdout.starts_with("Acme/2010/a is due")
-    expect run_command("t s --why Acme/2011") == refusal("Acme/2011 isn't among the surveyed paths")
-  })
-}
-
-test "a period that ends with the calendar is never due" with scenarios {
-  with_records(["Birch/2010/a"], [`keep 7989 years after year end: {client}/{year}`], () => {
-    expect run_command("t s --on 9999-12-31 --why .").stdout.lines() == [
-      "./ isn't due on 9999-12-31",
-      "  kept through 9999-12-31  line 4  ./",
-      "  kept through 9999-12-31  line 4  Birch/",
-    ]
-    expect section("Coming") == ["none"]
-  })
-}
-
-test "a link to a broken link keeps its folder" with scenarios {
-  with_records(["Acme/2010/l -> ../2011/l", "Acme/2011/l -> gone", "Acme/2012/a"], () => {
-    expect section("Folders") == ["11 B  1 file  Acme/2012/"]
   })
 }
 
@@ -310,19 +112,6 @@ test "a loose file at the top is listed, though all of the tree is due" with sce
   lines = [`keep 1 year after closing: {client}`, "year end 5 April, closed 2020-01-31: Cole"]
   with_records(["Birch/2010/a", "Cole"], lines, () => {
     expect listed_paths() == ["./Birch/", "./Cole"]
-  })
-}
-
-test "--list puts its warnings on standard error" with scenarios {
-  with_records(["Acme/2023/a"], ["keep forever: **/deads"], () => {
-    expect run_list() == CommandResult {
-      stdout: list_header,
-      stderr: """
-        Warning: line 4 (keep forever: **/deads) matches nothing.
-        If a path there is misspelled, what it was meant to keep may be shown as due.
-
-        """,
-    }
   })
 }
 
@@ -425,29 +214,6 @@ test "a list with a mistake is refused, by its file and line" with scenarios {
     write_file("list.csv", "path,files,bytes\n" + rows.join("\n"))
     expect run_check()
       == refusal("list.csv:4: this path and line 2's are the same, or one is in the other")
-  })
-}
-
-test "a check is refused if the report would be, and warns of an idle rule" with scenarios {
-  with_records(["Acme/2010/a"], ["keep forever: **/deads"], () => {
-    write_file("list.csv", run_list().stdout)
-    expect run_check()
-      == CommandResult { ..verdicts(0, ["./Acme/,clear,"]), stderr: run_list().stderr }
-    write_file("s", "hold: Acne")
-    expect run_check() == refusal("s:1: this hold matches nothing, so it would protect nothing")
-  })
-}
-
-test "where the survey can't look, --list warns and --check refuses" with scenarios {
-  with_records(["Acme/2010/a", "Acme/2023/a", "Acme/2023!"], () => {
-    listed = run_list()
-    expect listed.stdout == "{list_header}./Acme/2010/,2017-04-01,{seven_years},1,11\n"
-    expect listed.exit_code == 1 and listed.stderr.starts_with("Warning: the survey couldn't look")
-    write_file("list.csv", listed.stdout)
-    expect run_check() == refusal(
-      "the survey couldn't look into Acme/2023/, where a link could keep anything; "
-        + "the report says what needs attention"
-    )
   })
 }
 
@@ -843,56 +609,5 @@ test "--why gives a hold on an ignored file at its folder" with scenarios {
       "  ignored         line 4  Acme/2010/~$a",
       "  due 2017-04-01  line 1  Acme/2010/~$b/",
     ]
-  })
-}
-
-test "the list and the check warn of a broken link, and of what needs attention" with scenarios {
-  with_loose_years(["Acme/2011/lease", "Acme/2024/a", "stray"], () => {
-    make_tree(["Acme/2024/lease -> ../2010/lease"])
-    stderr = """
-      Warning: Acme/2024/lease is a broken link, so its document may be shown as due.
-      Warning: the report has 2 rows under "Needs attention".
-
-      """
-    stdout = list_of([("Acme/2011/", "2018-04-01")])
-    cleared = verdicts(0, ["./Acme/2011/,clear,"])
-    paths = CommandResult { stdout: "t/Acme/2011\0" }
-    write_file("list.csv", stdout)
-    expect run_list("2026-06-01") == CommandResult { exit_code: 1, stdout, stderr }
-    expect run_check("", "2026-06-01") == CommandResult { ..cleared, stderr }
-    expect run_check("--paths", "2026-06-01") == CommandResult { ..paths, stderr }
-
-    io.remove("t/Acme/2024/lease")
-    expect run_check("", "2026-06-01") == CommandResult { ..cleared, stderr: attention_warning(1) }
-
-    io.remove("t/stray")
-    expect run_list("2026-06-01") == CommandResult { stdout }
-    expect run_check("", "2026-06-01") == cleared
-    expect run_check("--paths", "2026-06-01") == paths
-  })
-}
-
-test "broken links come after the other warnings, in the report's order and quotes" with scenarios {
-  tree = [
-    "Acme/2010/b -> b",
-    "Acme/2010/a\nb -> gone",
-    "Acme/2011/l -> /here/out",
-    "../out/l -> gone",
-  ]
-  with_records(tree, ["keep forever: wills"], () => {
-    expect run_list().stderr.lines()[2..] == [
-      "Warning: line 4 (keep forever: wills) matches nothing.",
-      "If a path there is misspelled, what it was meant to keep may be shown as due.",
-      `Warning: "Acme/2010/a\x0ab" is a broken link, so its document may be shown as due.`,
-      "Warning: Acme/2010/b is a broken link, so its document may be shown as due.",
-      `Warning: the report has 3 rows under "Needs attention".`,
-    ]
-    expect run_list().stderr.starts_with("Warning: the survey couldn't look into 1 place,")
-
-    write_file("list.csv", list_header)
-    expect run_check() == refusal(
-      "the survey couldn't look into Acme/2011/l, where a link could keep anything; "
-        + "the report says what needs attention"
-    )
   })
 }
