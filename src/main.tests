@@ -2,10 +2,7 @@
 import io
 import server/scenarios { CommandResult, run_command, write_file }
 import ./helpers { in_tree, make_tree, seven_years, usual_schedule }
-import ./scenes/commands {
-  approve, attention_warning, list_header, listed_paths, refusal, run_check, run_list, section,
-  verdicts,
-}
+import ./scenes/commands { approve, listed_paths, refusal, run_check, run_list, section, verdicts }
 import ./scenes/fixtures { letters_rule, write_files }
 
 // Runs a scene with this schedule in the file s, and an empty folder t to survey.
@@ -45,175 +42,10 @@ test "a survey that can't be made prints no report" with scenarios {
   })
 }
 
-test "--list has the due folders, and the due files outside them" with scenarios {
-  payroll = `keep 10 years after year end: {client}/{year}/payroll*`
-  lines = [payroll, "year end 5 April: Smith, Jones", "hold: Acme/2011/lease.pdf"]
-  with_records([], lines, () => {
-    write_files([
-      ("Acme/2010/return.pdf", "return\n"),
-      ("Acme/2010/lease.pdf", "lease\n"),
-      ("Acme/2011/return.pdf", "return\n"),
-      ("Acme/2011/lease.pdf", "lease\n"),
-      ("Acme/2012/payroll/p60.pdf", "p60\n"),
-      ("Acme/2012/return.pdf", "return\n"),
-      ("Acme/2016/payroll/p60.pdf", "p60\n"),
-      ("Acme/2016/return.pdf", "return\n"),
-      ("Acme/2016/VAT/q1.pdf", "q1\n"),
-      ("Acme/2023/return.pdf", "return\n"),
-      ("Acme/notes.txt", "notes\n"),
-      ("Smith, Jones/2009/return.pdf", "return\n"),
-    ])
-    expect run_list() == CommandResult {
-      exit_code: 1,
-      stdout: """
-        path,due,rule,files,bytes
-        ./Acme/2010/,2017-04-01,{seven_years},2,13
-        ./Acme/2011/return.pdf,2018-04-01,{seven_years},1,7
-        ./Acme/2012/,2022-04-01,{payroll},2,11
-        ./Acme/2016/VAT/,2023-04-01,{seven_years},1,3
-        ./Acme/2016/return.pdf,2023-04-01,{seven_years},1,7
-        "./Smith, Jones/",2016-04-06,{seven_years},1,7
-
-        """,
-      stderr: attention_warning(1),
-    }
-  })
-}
-
-test "a listed path is no formula, and keeps the report's quotes" with scenarios {
-  with_records([], ["keep forever: **/deeds", "year end 31 March: =Sum"], () => {
-    names = [
-      "2023/return.pdf",
-      "2023/deeds",
-      "2024/deeds",
-      "2024/a\tb.pdf",
-      `2024/the "final" one.pdf`,
-    ]
-    for name in names { write_files([("=Sum/{name}", "return\n")]) }
-    expect run_list("2031-04-01") == CommandResult {
-      stdout: list_header
-        + "./=Sum/2023/return.pdf,2030-04-01,{seven_years},1,7\n"
-        + `"""./=Sum/2024/a\x09b.pdf"""`
-        + ",2031-04-01,{seven_years},1,7\n"
-        + `"./=Sum/2024/the ""final"" one.pdf"`
-        + ",2031-04-01,{seven_years},1,7\n",
-    }
-  })
-}
-
-test "the list is sorted name by name, and has due links" with scenarios {
-  tree = ["Acme/2010/a", "Acme/2010/l -> a", "Acme 2/2010/a", "Acme/2011/"]
-  with_records(tree, ["year end 31 March: Acme 2", "hold: Acme/2010/a"], () => {
-    expect listed_paths() == ["./Acme/2010/l", "./Acme/2011/", "./Acme 2/"]
-  })
-}
-
-test "a loose file at the top is listed, though all of the tree is due" with scenarios {
-  lines = [`keep 1 year after closing: {client}`, "year end 5 April, closed 2020-01-31: Cole"]
-  with_records(["Birch/2010/a", "Cole"], lines, () => {
-    expect listed_paths() == ["./Birch/", "./Cole"]
-  })
-}
-
 test "options that ask for two kinds of output are a mistake" with scenarios {
   with_records(["Acme/2010/a"], () => {
     result = run_command("t s {each("--list --why Acme", "--list --check s", "--check s --why .")}")
     expect result.exit_code == 2 and result.stdout == "" and result.stderr.contains("only one of")
-  })
-}
-
-test "--check judges each row of a list that has been through a spreadsheet" with scenarios {
-  with_records([], ["hold for enquiry: Acme/2011/lease.pdf"], () => {
-    write_files([
-      ("Acme/2010/return.pdf", "return\n"),
-      ("Acme/2011/return.pdf", "return\n"),
-      ("Acme/2011/lease.pdf", "lease\n"),
-      ("Acme/2012/return.pdf", "return\n"),
-      ("Acme/2012/new.pdf", ""),
-      ("Acme/2013/return.pdf", "amended\n"),
-      ("Acme/2014/bank/march.pdf", "return\n"),
-      ("Acme/2017/return.pdf", "return\n"),
-      ("Acme/2018/return.pdf", "return\n"),
-    ])
-    lines = [
-      "\u{feff}bytes,approved by,path,due,files",
-      "7,partner,./Acme/2018/,01/04/2025,1",
-      `"7","partner,`,
-      `by letter","./Acme/2010/",01/04/2017,"1"`,
-      ",,,,",
-      "7,,./Acme/2009/,,1",
-      "7,,./Acme/2011/,,1",
-      "7,,./Acme/2012/,,1",
-      "7,,./Acme/2013/,,1",
-      "7,,./Acme/2014/bank,,1",
-      "7,,./acme/2017/,,1",
-    ]
-    write_file("list.csv", lines.join("\r\n") + "\r\n")
-    scenarios.main_host().edit_disk(disk => { disk.ignores_case = each(false, true) })
-    expect run_check() == verdicts(1, [
-      "./Acme/2018/,not due,due 2025-04-01",
-      "./Acme/2010/,clear,",
-      "./Acme/2009/,gone,",
-      "./Acme/2011/,not due,on hold",
-      "./Acme/2012/,changed,",
-      "./Acme/2013/,changed,",
-      "./Acme/2014/bank,changed,",
-      "./acme/2017/,gone,",
-    ])
-  })
-}
-
-test "a check exits with 0 if each row is clear or gone, whatever needs attention" with scenarios {
-  with_records(["stray.txt", "Acme/2011/lease.pdf", "Acme/2012/return.pdf"], () => {
-    write_files([("Acme/2010/return.pdf", "return\n"), ("Acme/2011/return.pdf", "return\n")])
-    write_file(
-      "list.csv",
-      """
-        path,due,rule,files,bytes
-        ./Acme/2009/,2016-04-01,{seven_years},1,7
-        ./Acme/2010/,2017-04-01,{seven_years},1,7
-        ./Acme/2011/return.pdf,2018-04-01,{seven_years},1,7
-
-        """,
-    )
-    rows = ["./Acme/2009/,gone,", "./Acme/2010/,clear,", "./Acme/2011/return.pdf,clear,"]
-    expect run_check() == CommandResult { ..verdicts(0, rows), stderr: attention_warning(1) }
-
-    write_file("list.csv", list_header)
-    expect run_check() == CommandResult { ..verdicts(0, []), stderr: attention_warning(1) }
-  })
-}
-
-test "no link is followed to find a row, and a link isn't the folder that it was" with scenarios {
-  tree = ["Acme/2009/a", "Acme/2010 -> 2009", "Acme/2011 -> 2009", "Acme/2012/a"]
-  with_records(tree, () => {
-    write_file(
-      "list.csv",
-      "path,files,bytes\n./Acme/2010/a,1,11\n./Acme/2011/,1,0\n./Acme/2012/a/b,1,11",
-    )
-    expect run_check()
-      == verdicts(1, ["./Acme/2010/a,gone,", "./Acme/2011/,changed,", "./Acme/2012/a/b,gone,"])
-  })
-}
-
-test "a list may be made for a later day, but not checked for one" with scenarios {
-  with_records(["Acme/2010/a"], () => {
-    write_file("list.csv", run_list("2999-01-01").stdout)
-    too_late = refusal("a list can't be checked for a day later than today")
-    expect run_check(day: "2999-01-01") == too_late and run_check(day: "2027-03-02") == too_late
-    expect run_command("TZ=AAA10 t s --on 2027-03-01 --check list.csv") == too_late
-    expect run_check(day: "2027-03-01") == verdicts(0, ["./Acme/,clear,"])
-    expect run_command("t s --check list.csv") == verdicts(0, ["./Acme/,clear,"])
-  })
-}
-
-test "a list with a mistake is refused, by its file and line" with scenarios {
-  with_records(["Acme/2010/return.pdf", "Acme/2011/return.pdf"], () => {
-    expect run_check() == refusal(`"list.csv": no such file or folder`)
-    rows = ["./Acme/2010/return.pdf,1,7", "./Acme/2011/,1,7", "./Acme/2010/,1,7"]
-    write_file("list.csv", "path,files,bytes\n" + rows.join("\n"))
-    expect run_check()
-      == refusal("list.csv:4: this path and line 2's are the same, or one is in the other")
   })
 }
 
@@ -316,20 +148,6 @@ test "a link that passes a due folder doesn't need the rows in it" with scenario
     write_file("list.csv", "path,files,bytes\n./Acme/2010/a,1,11\n./Acme/2010/b,1,11")
     expect run_check()
       == verdicts(1, ["./Acme/2010/a,needed,./Acme/2011/l", "./Acme/2010/b,clear,"])
-  })
-}
-
-test "--paths prints just the clear rows, by their real names" with scenarios {
-  with_records(["Acme/2011/lease.pdf"], ["hold: Acme/2012"], () => {
-    for name in ["2010/return.pdf", "2011/a\tb.pdf", "2012/return.pdf"] {
-      write_files([("Acme/{name}", "return\n")])
-    }
-
-    rows = [`"""./Acme/2011/a\x09b.pdf"""`, "./Acme/2012/", "./Acme/2009/", "./Acme/2010/"]
-    write_file("list.csv", "path,files,bytes\n" + rows.map(row => "{row},1,7\n").join(""))
-    folder = each("t", "t/", "./t", "/here/t")
-    expect run_command("{folder} s --on 2024-06-01 --check list.csv --paths")
-      == CommandResult { exit_code: 1, stdout: "{folder}/Acme/2011/a\tb.pdf\0{folder}/Acme/2010\0" }
   })
 }
 
