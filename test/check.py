@@ -4,7 +4,8 @@
 import collections
 import os
 import shutil
-import subprocess
+
+from harness import expect_time, measure
 
 COUNT = 40_000
 
@@ -14,20 +15,17 @@ with open("schedule", "w") as schedule:
 
 
 def run(*options, exit_code=0):
-    command = [os.environ["PROGRAM"], "clients", "schedule", "--on", "2024-06-01", *options]
-    with open("output", "w") as output:
-        _, status, usage = os.wait4(subprocess.Popen(command, stdout=output).pid, 0)
-    assert os.waitstatus_to_exitcode(status) == exit_code, (options, status)
+    cost = measure("clients", "schedule", "--on", "2024-06-01", *options, exit_codes=[exit_code])
     with open("output") as output:
-        return output.readlines(), usage.ru_utime + usage.ru_stime
+        return output.readlines(), cost
 
 
 def expect_check(rows, statuses, exit_code):
     with open("list.csv", "w") as approved:
         approved.writelines(rows)
-    verdicts, seconds = run("--check", "list.csv", exit_code=exit_code)
+    verdicts, cost = run("--check", "list.csv", exit_code=exit_code)
     assert collections.Counter(row.split(",")[1] for row in verdicts[1:]) == statuses
-    assert seconds < 3 * report_seconds + 1, f"{statuses}: {seconds:.1f} s, from {report_seconds:.1f}"
+    expect_time(statuses, cost, report_cost, factor=3)
 
 
 # One folder has all the rows, and each of them links into the one before it.
@@ -37,7 +35,7 @@ for number in range(COUNT):
     open(f"clients/Acme/2010/{number}/a.pdf", "w").close()
     os.symlink(f"../{max(number - 1, 0)}/a.pdf", f"clients/Acme/2010/{number}/prior")
 
-_, report_seconds = run()
+_, report_cost = run()
 listed, _ = run("--list")
 expect_check(listed, {"clear": COUNT}, 0)
 

@@ -4,7 +4,8 @@
 import datetime
 import os
 import shutil
-import subprocess
+
+from harness import expect_time, make_files, measure
 
 YEARS = range(2007, 2027)
 SEARCHING_RULES = [
@@ -16,28 +17,21 @@ SEARCHING_RULES = [
 ]
 
 
-def make_files(folder, count):
-    os.makedirs(folder)
-    for number in range(count):
-        open(f"{folder}/document {number}.pdf", "w").close()
-
-
-def cost(tree, lines):
+def survey_cost(tree, lines):
     with open("schedule", "w") as schedule:
         schedule.write("\n".join(["keep 7 years after year end: {client}/{year}", *lines]))
-    survey = subprocess.Popen([os.environ["PROGRAM"], tree, "schedule"], stdout=subprocess.DEVNULL)
-    _, status, usage = os.wait4(survey.pid, 0)
-    assert os.waitstatus_to_exitcode(status) in (0, 1), (tree, lines[-1], status)
-    return usage.ru_utime + usage.ru_stime, usage.ru_maxrss
+    return measure(tree, "schedule", exit_codes=[0, 1])
+
+
+def expect_near(case, cost, plain):
+    expect_time(case, cost, plain, factor=5)
+    assert cost.kilobytes < 3 * plain.kilobytes, f"{case}: {cost.kilobytes} kB, from {plain.kilobytes}"
 
 
 def expect_cheap(tree, plain_lines, cases):
-    plain_seconds, plain_memory = cost(tree, plain_lines)
+    plain = survey_cost(tree, plain_lines)
     for lines in cases:
-        seconds, memory = cost(tree, plain_lines + lines)
-        case = f"{tree}, with {lines[-1]}"
-        assert seconds < 5 * plain_seconds + 1, f"{case}: {seconds:.1f} s, from {plain_seconds:.1f}"
-        assert memory < 3 * plain_memory, f"{case}: {memory} kB, from {plain_memory}"
+        expect_near(f"{tree}, with {lines[-1]}", survey_cost(tree, plain_lines + lines), plain)
 
 
 def try_links(tree, links):
@@ -71,14 +65,12 @@ os.makedirs("outside/index")
 for name in os.listdir("indexed/library"):
     os.symlink(f"../../indexed/library/{name}", f"outside/index/{name}")
 os.symlink("../outside/index", "indexed/index")
-seconds_for_one, memory_for_one = cost("indexed", [])
+with_one_link = survey_cost("indexed", [])
 for number in range(2000):
     os.makedirs(f"outside/{number}")
     os.symlink("../index", f"outside/{number}/index")
     os.symlink(f"../outside/{number}", f"indexed/{number}")
-seconds, memory = cost("indexed", [])
-assert seconds < 5 * seconds_for_one + 1, f"indexed: {seconds:.1f} s, from {seconds_for_one:.1f}"
-assert memory < 3 * memory_for_one, f"indexed: {memory} kB, from {memory_for_one}"
+expect_near("indexed", survey_cost("indexed", []), with_one_link)
 
 # Many clients, each with a few small folders.
 CLIENTS = 6000

@@ -3,13 +3,9 @@
 import os
 import subprocess
 
+from harness import make_files
+
 CLIENTS, YEARS, FILES_A_YEAR, LIBRARY_FILES, DEPTH = 100, range(2007, 2027), 20, 20_000, 500
-
-
-def make_files(folder, count):
-    os.makedirs(folder)
-    for number in range(count):
-        open(f"{folder}/document {number}.pdf", "w").close()
 
 
 def open_deep_folder(above):
