@@ -2,9 +2,10 @@
 import io
 import random
 import server/scenarios { CommandResult, run_command, write_file }
+import ../helpers { seven_years }
 import ../main { with_schedule }
 import ./commands { refusal, run_check, run_list, verdicts }
-import ./fixtures { list_of, with_loose_years, write_files }
+import ./fixtures { list_of, with_loose_years, with_small_files, write_files }
 
 test "a hold, a rule and a client match whichever apostrophe a name has" with scenarios {
   files = [
@@ -86,5 +87,12 @@ test "swapping apostrophes, in the tree or the schedule, changes nothing else" w
     expected = straight_report(plain, lines.map(line => Text(line)))
     expect expected.exit_code == 0
     expect straight_report(swapped, lines.map(line => respelled(edit rng, line))) == expected
+  })
+}
+
+test "a client who's listed with two kinds of apostrophe is listed twice" with scenarios {
+  lines = [seven_years, "year end 31 March: O'Brien", "year end 5 April: O’Brien"]
+  with_small_files(["O'Brien/2010/a"], lines, () => {
+    expect run_command("t s --on 2027-01-09") == refusal("s:3: this client is already listed")
   })
 }

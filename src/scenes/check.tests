@@ -3,7 +3,7 @@ import server/scenarios { CommandResult, run_command, write_file }
 import ../helpers { seven_years }
 import ../main { with_records }
 import ./commands { attention_warning, list_header, refusal, run_check, run_list, verdicts }
-import ./fixtures { write_files }
+import ./fixtures { letters_rule, with_small_files, write_files }
 
 test "--check judges each row of a list that has been through a spreadsheet" with scenarios {
   with_records([], ["hold for enquiry: Acme/2011/lease.pdf"], () => {
@@ -111,5 +111,33 @@ test "--paths prints just the clear rows, by their real names" with scenarios {
     folder = each("t", "t/", "./t", "/here/t")
     expect run_command("{folder} s --on 2024-06-01 --check list.csv --paths")
       == CommandResult { exit_code: 1, stdout: "{folder}/Acme/2011/a\tb.pdf\0{folder}/Acme/2010\0" }
+  })
+}
+
+test "a row that isn't due says why" with scenarios {
+  files = [
+    "Acme/2010/a", "Acme/2011/a", "Acme/2011/deeds.pdf", "Acme/2012/a", "Acme/2020/a",
+    "Acme/2022/a", "Acme/letters/a", "Acme/notes", "Acme/2010/Thumbs.db",
+  ]
+  lines = [
+    seven_years,
+    letters_rule,
+    "keep forever: **/deeds.pdf",
+    "year end 31 March: Acme",
+    "hold for enquiry: Acme/2012",
+    "ignore: Thumbs.db",
+  ]
+  with_small_files(files, lines, () => {
+    expected = [
+      "./Acme/letters/,not due,client is open",
+      "./Acme/2011/deeds.pdf,not due,kept forever",
+      "./Acme/notes,not due,unclassified",
+      "./Acme/2010/Thumbs.db,not due,ignored",
+      "./Acme/2010/a,clear,",
+    ]
+    rows = expected.map(row => "{row.cut(',').0},1,2\n")
+    write_file("list.csv", "path,files,bytes\n" + rows.join(""))
+    expect run_check(day: "2026-06-01")
+      == CommandResult { ..verdicts(1, expected), stderr: attention_warning(1) }
   })
 }

@@ -1,11 +1,11 @@
 // The financial year that a name with a range or a date in it is kept with.
 import random
 import time
-import server/scenarios { CommandResult, write_file }
+import server/scenarios { CommandResult, run_command, write_file }
 import ../helpers { date, make_tree }
 import ../main { with_schedule }
 import ./commands { run_check, run_list, verdicts }
-import ./fixtures { list_of, with_loose_years }
+import ./fixtures { list_of, with_loose_years, with_small_files }
 
 test "a range counts as its last year, however it's written" with scenarios {
   rows = [
@@ -98,5 +98,40 @@ test "a dated name's period starts at the first year end on or after its date" w
     make_tree([path])
     expect run_list("2200-01-01").stdout.lines()[1].split(',').get(1)
       == "{ended.plus_days(1) else panic("a near date")}"
+  })
+}
+
+test "a date's marks may differ, and short numbers after a year or a span count" with scenarios {
+  rows = [
+    ("Acme/04.2019-03.20/", "2026-04-01"),
+    ("Acme/05.11.2019/", "2026-04-01"),
+    ("Acme/1990-99 to 95/", "2102-04-01"),
+    ("Acme/2005.09.30/", "2016-04-01"),
+    ("Acme/2015 to 18-9/", "2026-04-01"),
+    ("Acme/2018-9/", "2026-04-01"),
+  ]
+  files = rows.map(((folder, _)) => "{folder}a") + ["Acme/deeds/a"]
+  with_loose_years(files.map(path => path[..]), [`keep forever: {client}/deeds`], () => {
+    expect run_list("2110-01-01") == CommandResult { stdout: list_of(rows) }
+  })
+}
+
+test "a date above the clients' folders goes by each client's year end" with scenarios {
+  files = ["2019-11-05/Acme/a", "2019-11-05/Birch/a"]
+  lines = [
+    `keep 7 years after year end: *{year}*/{client}`,
+    "year end 31 March: Acme",
+    "year end 31 December: Birch",
+  ]
+  with_small_files(files, lines, () => {
+    expect run_command("t s --on 2027-01-09 --why 2019-11-05") == CommandResult {
+      stdout: """
+        2019-11-05/ isn't due on 2027-01-09
+          due 2027-04-01  line 1  2019-11-05/
+          due 2027-04-01  line 1  2019-11-05/Acme/
+          due 2027-01-01  line 1  2019-11-05/Birch/
+
+        """,
+    }
   })
 }

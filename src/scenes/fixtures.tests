@@ -12,16 +12,21 @@ pub fn write_files(files: [(Str, Str)]) {
   }
 }
 
+// Runs a scene with just these lines in the schedule. Each of these files has two bytes.
+pub fn with_small_files(files: [Str], lines: [Str], scene: fn()) {
+  with_schedule(lines.join("\n"), () => {
+    write_files(files.map(path => (path, "x\n")))
+    scene()
+  })
+}
+
 pub const letters_rule = `keep 6 years after closing: {client}/letters`
 
 pub const any_year = `keep 7 years after year end: {client}/*{year}*`
 
 // Runs a scene in which a name may have more than its year. Each of these files has two bytes.
 pub fn with_loose_years(files: [Str], more_lines: [Str] = [], scene: fn()) {
-  with_schedule(([any_year, "year end 31 March: Acme"][..] + more_lines).join("\n"), () => {
-    write_files(files.map(path => (path, "x\n")))
-    scene()
-  })
+  with_small_files(files, [any_year, "year end 31 March: Acme"][..] + more_lines, scene)
 }
 
 // A list of these paths and due dates, each with one file of two bytes.

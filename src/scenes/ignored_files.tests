@@ -4,7 +4,7 @@ import server/scenarios { CommandResult, run_command, write_file }
 import ../helpers { in_tree, make_tree, seven_years }
 import ../main { with_records, with_schedule }
 import ./commands { approve, run_check, run_list, section, verdicts }
-import ./fixtures { letters_rule, write_files }
+import ./fixtures { letters_rule, with_small_files, write_files }
 
 const ignore_lines = ["ignore: .DS_Store", "ignore: thumbs.db", "ignore: ~$*", "ignore: .*_store"]
 
@@ -179,6 +179,22 @@ test "--why gives a hold on an ignored file at its folder" with scenarios {
       "  ignored         line 4  Acme/2010/~$a",
       "  due 2017-04-01  line 1  Acme/2010/~$b/",
     ]
+  })
+}
+
+test "a keep line doesn't pass over an ignored file" with scenarios {
+  files = ["Acme/2010/a", "Acme/2010/~$deed.docx"]
+  lines = [seven_years, "year end 31 March: Acme", "ignore: ~$*", "keep forever: **/*.docx"]
+  with_small_files(files, lines, () => {
+    expect run_command("t s --on 2027-01-09 --why Acme/2010") == CommandResult {
+      stdout: """
+        Acme/2010/ isn't due on 2027-01-09
+          kept forever    line 4  Acme/2010/
+          due 2017-04-01  line 1  Acme/2010/a
+          ignored         line 3  Acme/2010/~$deed.docx
+
+        """,
+    }
   })
 }
 

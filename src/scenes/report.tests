@@ -1,7 +1,54 @@
 // The report's sections, in the order that they're printed, and --why.
-import server/scenarios { run_command }
+import server/scenarios { CommandResult, run_command }
+import ../helpers { seven_years }
 import ../main { with_records }
 import ./commands { refusal, section }
+import ./fixtures { letters_rule, with_small_files }
+
+test "a whole report has its sections in order" with scenarios {
+  files = [
+    "Acme/2010/a", "Acme/2011/a", "Acme/2011/deeds.pdf", "Acme/2012/a", "Acme/2020/a",
+    "Acme/2022/a", "Acme/letters/a",
+  ]
+  lines = [
+    seven_years,
+    letters_rule,
+    "keep forever: **/deeds.pdf",
+    "year end 31 March: Acme",
+    "hold for enquiry: Acme/2012",
+  ]
+  with_small_files(files, lines, () => {
+    expect run_command("t s --on 2027-01-09") == CommandResult {
+      stdout: """
+        Records due for disposal on 2027-01-09
+
+        Folders that are wholly due, largest first
+          2 B  1 file  Acme/2010/
+
+        Files that delay others
+          Acme/2011/ has 1 file (2 B) due, but waits for:
+            kept forever  line 3  Acme/2011/deeds.pdf
+
+        Coming due next
+          2027-04-01  2 B  1 file  Acme/2020/
+          and 1 more folder, from 2029-04-01
+
+        Holds
+          line 5 (hold for enquiry: Acme/2012) covers:
+            Acme/2012/
+
+        All files
+          2 B   1 file  due, in the folders listed above
+          2 B   1 file  due, but in a folder that isn't
+          4 B  2 files  within their periods
+          2 B   1 file  kept while the client is open
+          2 B   1 file  kept forever
+          2 B   1 file  on hold
+
+        """,
+    }
+  })
+}
 
 test "due folders are listed, largest first" with scenarios {
   with_records(
@@ -72,6 +119,40 @@ test "the calendar has each folder on the day that all of it is due" with scenar
       == ["2028-04-01  13 B   1 file  Acme/2021/", "2029-04-01  46 B  4 files  Acme/"]
     expect section("Coming", "--months 0")
       == ["2027-04-01  11 B  1 file  Acme/2020/", "and 3 more folders, from 2028-01-01"]
+  })
+}
+
+test "in the calendar, a period from a month's last day ends on one" with scenarios {
+  files = ["Acme/2020/a", "Birch/2020/a", "Cole/2019/a", "Dale/2020/a"]
+  lines = [
+    `keep 6 months after year end: {client}/{year}`,
+    "year end 29 February: Acme",
+    "year end 30 April: Birch",
+    "year end 30 August: Cole",
+    "year end 30 June: Dale",
+  ]
+  with_small_files(files, lines, () => {
+    expect run_command("t s --on 2020-01-01 --months 10") == CommandResult {
+      stdout: """
+        Records due for disposal on 2020-01-01
+
+        Folders that are wholly due, largest first
+          none
+
+        Files that delay others
+          none
+
+        Coming due next
+          2020-03-01  2 B  1 file  Cole/
+          2020-09-01  2 B  1 file  Acme/
+          2020-11-01  2 B  1 file  Birch/
+          and 1 more folder, from 2021-01-01
+
+        All files
+          8 B  4 files  within their periods
+
+        """,
+    }
   })
 }
 

@@ -1,9 +1,9 @@
 // Lines of the schedule that stop the survey, and lines that only look as if they should.
 import server/scenarios { CommandResult, run_command, write_file }
-import ../helpers { make_tree, usual_schedule }
+import ../helpers { make_tree, seven_years, usual_schedule }
 import ../main { with_records }
 import ./commands { refusal, run_list, section }
-import ./fixtures { letters_rule, list_of, with_loose_years }
+import ./fixtures { letters_rule, list_of, with_loose_years, with_small_files }
 
 test "a closing date before 1900 stops the survey" with scenarios {
   client = "year end 31 March, closed {each("0224-06-30", "1899-12-31", "0000-01-01")}: Cole"
@@ -138,5 +138,20 @@ test "stray marks in an ignore line are a mistake, unless a file has them" with 
     expect run_command("t s") == refusal("s:5: this line matches nothing: {advice}{use_wildcard}")
     make_tree(["Acme/2010/{name}"])
     expect run_command("t s").exit_code == 0
+  })
+}
+
+test "of several lines with slips, the first is named, whatever its kind" with scenarios {
+  slips = [
+    ("ignore: Thumbs.db # Windows", use_wildcard),
+    ("keep forever: **/deeds # title deeds", use_wildcard),
+    ("year end 5 April: Cole # new", ""),
+  ]
+  first = each(0..3)
+  ordered = slips[first..] + slips[..first]
+  lines = [seven_years, "year end 31 March: Acme"][..] + ordered.map(((line, _)) => line)
+  with_small_files(["Acme/2010/a", "Acme/2010/Thumbs.db"], lines, () => {
+    expect run_command("t s --on 2027-01-09 --list")
+      == refusal("s:3: this line matches nothing: a comment needs a line of its own{ordered[0].1}")
   })
 }
