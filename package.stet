@@ -5,5 +5,5 @@ limits src/main.stet
   // A link may leave the surveyed folder and come back into it by way of any other.
   may read anything
   only src/links may use system.any_path
-  // Names are compared by `patterns.name_key`, which overlooks more than this does.
-  only src/patterns may use unicode.name_key
+  // Names are compared by `names.name_key`, which disregards more than this does.
+  only src/names may use unicode.name_key

@@ -1,5 +1,5 @@
 // Finds the files that the schedule says to overlook, such as Thumbs.db.
-import ./patterns { untrimmed_key }
+import ./names { untrimmed_key }
 import ./schedule { Ignore, Schedule }
 import ./tree { Entry, Tree }
 

@@ -1,5 +1,6 @@
 // Takes the schedule's rules along paths, one name at a time.
-import ./patterns { Progress, name_key }
+import ./names { name_key }
+import ./patterns { Progress }
 import ./schedule { Schedule }
 import ./terms { Term }
 import ./tree { Id, Tree }

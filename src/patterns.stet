@@ -2,7 +2,7 @@
 // that a folder's progress is shared by everything in it, and can be carried through a link.
 import glob
 import time { Date }
-import unicode
+import ./names { name_key, wildcard_of }
 import ./terms { Client }
 
 pub type Pattern { steps: List<Step> } where steps.size > 0
@@ -17,8 +17,6 @@ pub table Problem  | message: Str {
   client_not_alone | "\{client} has to be a whole name"
   stars_not_alone  | "** has to be a whole name, as in **/*.pdf"
   repeated         | "a path may have \{client} and \{year} only once each"
-  not_one_name     | "expected one file's name, with no / or \{ in it"
-  only_wildcards   | "expected a name that has more than *, ? and dots"
 }
 
 pub fn Pattern.read(text: Str) -> Pattern {
@@ -54,33 +52,6 @@ fn read_name_test(key: Str) -> NameTest {
   (before, rest) = wildcard.cut_text("\{year}")
   if rest is some(after) { :year(before, after) } else { :wildcard(wildcard) }
 }
-
-// To glob, a single backslash would escape what follows it.
-fn wildcard_of(key: Str) -> Text { key.replace(`\`, `\\`) }
-
-// A pattern for a file's own name, such as ~$*.
-pub type NamePattern { wildcard: Text }
-
-pub fn NamePattern.read(text: Str) -> NamePattern {
-  name = unicode.trim(text)
-  if name.bytes.any(byte => byte is '/' | '{') { fail Problem.not_one_name }
-  if name.bytes.all(byte => byte is '*' | '?' | '.') { fail Problem.only_wildcards }
-  NamePattern { wildcard: wildcard_of(untrimmed_key(name)) }
-}
-
-// `key` comes from `untrimmed_key`.
-pub fn NamePattern.matches(self, key: Str) -> Bool { glob.matches_wildcard(@wildcard, key) }
-
-// What a name is compared by, in the schedule and in the tree. Besides capitals and how an accent
-// is stored, it overlooks the kind of an apostrophe, which can't be seen on a screen.
-pub fn name_key(name: Str) -> Text {
-  key = unicode.name_key(name)
-  if key.is_ascii() { key } else { key.replace("‘", "'").replace("’", "'") }
-}
-
-// Like `name_key`, but space at either end counts. A path that matches too much only keeps
-// more, but a name that did would have a document overlooked. No name has a slash of its own.
-pub fn untrimmed_key(name: Str) -> Text { name_key("/{name}/") }
 
 pub fn Pattern.has_client(self) -> Bool { @steps.any(step => step.test is :client) }
 pub fn Pattern.has_year(self) -> Bool { @steps.any(step => step.test is :year(..)) }

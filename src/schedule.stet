@@ -2,7 +2,9 @@
 // says something before a colon, and names what it's about after it, so names and paths never need
 // quotes.
 import time { Date }
-import ./patterns { NamePattern, Pattern, Progress, name_key }
+import ./ignore_names { NamePattern }
+import ./names { name_key }
+import ./patterns { Pattern, Progress }
 import ./slips
 import ./terms { Client, Months, Term, YearEnd }
 
@@ -64,6 +66,7 @@ pub fn Schedule.read(text: Str) -> Schedule {
       message = match e {
         Problem(problem) => problem.message
         patterns.Problem(problem) => problem.message
+        ignore_names.Problem(problem) => problem.message
       }
 
       fail Mistake { line, message }

@@ -2,7 +2,7 @@
 // line would then protect nothing. Real names have such marks too, so the schedule alone can't
 // tell. A line that has one is a mistake unless the tree has what it names.
 import ./classify { Classification }
-import ./patterns { name_key, untrimmed_key }
+import ./names { name_key, untrimmed_key }
 import ./schedule { Mistake, Schedule }
 import ./tree { Tree }
 
