@@ -4,7 +4,7 @@ import glob
 import time { Date }
 import ./names { name_key, wildcard_of }
 import ./terms { Client }
-import ./years { last_day_meant, years_in }
+import ./years
 
 pub type Pattern { steps: List<Step> } where steps.size > 0
 
@@ -96,7 +96,7 @@ pub fn Pattern.match_step(self, step: Size, key: Str, clients: Map<Text, Client>
   next = Progress { matched: step + 1 }
   match @steps[step].test {
     :client => Progress { ..next, client: try clients.get(key) }
-    :year(before, after) => Progress { ..next, day: try match_year(key, before, after) }
+    :year(before, after) => Progress { ..next, day: try day_in_year_named(key, before, after) }
     :wildcard(wildcard) => if glob.matches_wildcard(wildcard, key) { next } else { none }
   }
 }
@@ -115,16 +115,14 @@ pub spec fn Pattern.leads(
       or (@match_step(from.matched, key, clients) is some(found) and found.after(from) == to))
 }
 
-// A name that matches counts as the latest year in it, so "2015 to 2018" is kept as 2018 is.
-// Returns a day in that financial year.
-fn match_year(name: [u8], before: Str, after: Str) -> Date? {
-  mentions = years_in(name)
+// Matches a name that has a year or a span between these wildcards. The day is in the latest year
+// that the whole name stands for, so "2015 to 2018" is kept as 2018 is, whichever of them matched.
+fn day_in_year_named(name: [u8], before: Str, after: Str) -> Date? {
+  mentions = years.mentions_in(name)
   is_match = mentions.any(mention => {
     glob.matches_wildcard(before, name[..mention.start])
       and glob.matches_wildcard(after, name[mention.end..])
   })
 
-  if not is_match { return none }
-
-  mentions.map(mention => last_day_meant(name, mention)).max()
+  if is_match { years.latest_day(name, mentions) } else { none }
 }

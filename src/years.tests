@@ -41,6 +41,22 @@ test year_of {
   `*{year}.pdf`, "2021 2018.pdf"  => 2021
 }
 
+// In each of these names, the run of years decides, or else is broken.
+fn year_in(name: Str) -> Int? { year_of(`*{year}*`, name) }
+
+test year_in {
+  "2018-9-0"          => 2020
+  "2018-0"            => 2018
+  "2018 no 190-9"     => 2018
+  "2010.11.12"        => 2012
+  "2010.11.13"        => 2011
+  "2015 to 18-9"      => 2019
+  "2015—18-9"         => 2019
+  "2015 thru 18-9"    => 2018
+  "2015-16 to 18-9"   => 2018
+  "2015 to 18 - 20-1" => 2020
+}
+
 type FirstYear = Int where 1900 <= it < 2097
 
 test "a year and the next count as the next, whatever joins them" (first: FirstYear, text: Text) {
