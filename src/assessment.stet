@@ -5,10 +5,11 @@ import ./classify { classify, has_no_rule, is_classified, satisfies }
 import ./holds { Doubt }
 import ./ignoring { marks_ignored }
 import ./matching { Attempt, gets_to, is_match }
+import ./reach { leads_to }
 import ./schedule { Mistake, Schedule }
 import ./searches { matches_below }
 import ./slips
-import ./survey { Survey, leads_to }
+import ./survey { Survey }
 import ./terms
 import ./tree { Id, Tree }
 import ./wording

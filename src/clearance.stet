@@ -4,7 +4,7 @@ import system
 import time { Date }
 import ./listing { Row }
 import ./staying { goes, is_due_file, would_keep }
-import ./survey { Survey, goes_by }
+import ./survey { Survey }
 import ./terms { Term }
 import ./tree { Id, Tree, is_named, is_within }
 import ./wording

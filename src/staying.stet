@@ -4,9 +4,10 @@ part staying_proofs
 
 import time { Date }
 import ./obligations { Obligation, Tie, is_honored, spread }
+import ./reach { goes_by, leads_to, rests_on }
 import ./survey {
-  Survey, all_covering_ties, all_supporting_ties, carried_by_ties, goes_by, has_all_covering_ties,
-  has_tie, kept_around, leads_to, passes, rests_on,
+  Survey, all_covering_ties, all_supporting_ties, carried_by_ties, has_all_covering_ties, has_tie,
+  kept_around, passes,
 }
 import ./terms
 import ./tree { Id, Tree, is_within }

@@ -1,6 +1,9 @@
 // Decides how long each entry has to stay, and which folders are due.
+part survey_proofs
+
 import time { Date }
 import ./obligations { Obligation, Tie, is_honored, spread }
+import ./reach { goes_by, is_descent, leads_to, rests_on }
 import ./terms
 import ./tree { Amount, Entry, Id, OutsideFolder, Tree, is_within, top }
 
@@ -184,11 +187,6 @@ pub proof fn carried_by_ties(tree: Tree, ties: [Tie], obligations: [Obligation],
   claim if leads_to(tree, from, to) { passes(obligations, from, to) }
 }
 
-// Whether `to` is the folder of `from`, or is on its way.
-pub spec fn rests_on(tree: Tree, from: Id, to: Id) -> Bool {
-  goes_by(tree, from, to) or (from < tree.entries.size and tree.entries[from].parent == to)
-}
-
 // A document's names keep each other, by way of the first.
 fn tie_names(edit ties: List<Tie>, name: Id, first_name: Id) {
   if name == first_name { return }
@@ -260,88 +258,4 @@ pub fn Survey.is_outermost_due_folder(self, id: Id, day: Date) -> Bool {
 fn Survey.is_outermost_due(self, id: Id, day: Date) -> Bool {
   parent = @tree.entries[id].parent else return false
   @is_due(id, day) and (parent == top or not @is_due(parent, day))
-}
-
-// Whether one step leads from `from` to `to`: into a folder, along a symbolic link, or to another
-// name of the same file. Either may be an outside folder, numbered as in a Survey.
-pub spec fn leads_to(tree: Tree, from: Id, to: Id) -> Bool {
-  first_outside = tree.entries.size
-  if from >= first_outside {
-    folder = tree.outside.get(from - first_outside) else return false
-    folder.targets.has(to) or any next in folder.onward { to == first_outside + next }
-  } else if to >= first_outside {
-    tree.entries[from].exit is some(exit) and to == first_outside + exit
-  } else {
-    tree.entries[to].parent == from
-      or tree.entries[from].target == to
-      or tree.entries[from].document == tree.entries[to].document
-  }
-}
-
-// Whether this is a link that passes the entry, or an outside folder with such a link in it.
-pub spec fn goes_by(tree: Tree, from: Id, passed: Id) -> Bool {
-  if from < tree.entries.size { return tree.entries[from].way.has(passed) }
-  tree.outside.get(from - tree.entries.size) is some(folder) and folder.way.has(passed)
-}
-
-// Whether each entry after the first is directly in the one before it.
-pub spec fn is_descent(tree: Tree, ids: [Id]) -> Bool {
-  every at in 1..ids.size {
-    ids[at] < tree.entries.size and tree.entries[ids[at]].parent == ids[at - 1]
-  }
-}
-
-// Whether removing the first entry of `descent` on that day would lose something that must be kept.
-// Take any entry whose own term still binds, and follow any trail of folders and links from it, in
-// the tree or outside. The descent ends where the trail does, or at something that a link there has
-// to pass. Either may be just one entry.
-pub spec fn would_lose(survey: Survey, day: Date, trail: [Id], descent: [Id]) -> Bool {
-  trail.size > 0
-    and trail[0] < survey.own.size
-    and survey.own[trail[0]].term.binds_on(day)
-    and (every at in 1..trail.size { leads_to(survey.tree, trail[at - 1], trail[at]) })
-    and descent.size > 0
-    and is_descent(survey.tree, descent)
-    and (descent[descent.size - 1] == trail[trail.size - 1]
-      or goes_by(survey.tree, trail[trail.size - 1], descent[descent.size - 1]))
-}
-
-// Nothing that must be kept is lost, by going by the list of due folders or by a verdict on any one
-// entry.
-pub proof fn nothing_kept_is_due(survey: Survey, day: Date, trail: [Id], descent: [Id]) {
-  require would_lose(survey, day, trail, descent)
-  claim descent[0] < survey.kept.size and not survey.is_due(descent[0], day)
-  claim not survey.due_folders(day).has(descent[0])
-
-  carried_along(survey, trail, trail.size - 1)
-  kept_above(survey, descent, descent.size - 1)
-
-  // The term can only have grown on its way to the folder, so it still binds there.
-  terms.longer_term_binds(survey.own[trail[0]].term, survey.kept[descent[0]].term, day)
-}
-
-pub proof fn carried_along(survey: Survey, trail: [Id], steps: Size) {
-  require steps < trail.size, trail[0] < survey.own.size
-  require every at in 1..trail.size { leads_to(survey.tree, trail[at - 1], trail[at]) }
-  claim passes(survey.carried, trail[0], trail[steps])
-
-  if steps > 0 { carried_along(survey, trail, steps - 1) }
-}
-
-// A folder is kept for as long as anything in it.
-pub proof fn kept_around(survey: Survey, id: Id, folder: Id) {
-  require folder < survey.own.size, is_within(survey.tree, id, folder)
-  claim id < survey.own.size and passes(survey.kept, id, folder)
-  decreases id
-
-  if id != folder and survey.tree.entries[id].parent is some(parent) {
-    kept_around(survey, parent, folder)
-  }
-}
-
-proof fn kept_above(survey: Survey, descent: [Id], steps: Size) {
-  require steps < descent.size, descent[steps] < survey.kept.size, is_descent(survey.tree, descent)
-  claim passes(survey.kept, descent[steps], descent[0])
-
-  if steps > 0 { kept_above(survey, descent, steps - 1) }
 }
