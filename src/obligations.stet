@@ -25,6 +25,12 @@ pub spec fn is_honored(obligations: [Obligation], tie: Tie) -> Bool {
     and obligations[tie.from].term.rank() <= obligations[tie.to].term.rank()
 }
 
+pub spec fn passes(obligations: [Obligation], from: Int, to: Int) -> Bool {
+  0 <= from < obligations.size
+    and 0 <= to < obligations.size
+    and obligations[from].term.rank() <= obligations[to].term.rank()
+}
+
 pub spec fn is_free(obligations: [Obligation]) -> Bool {
   every obligation in obligations { obligation.term is :nothing }
 }

@@ -3,13 +3,11 @@
 part staying_proofs
 
 import time { Date }
-import ./obligations { Obligation, Tie, is_honored, spread }
+import ./obligations { Obligation, Tie, is_honored, passes, spread }
 import ./reach { goes_by, leads_to, rests_on }
-import ./survey {
-  Survey, all_covering_ties, all_supporting_ties, carried_by_ties, has_all_covering_ties, has_tie,
-  kept_around, passes,
-}
+import ./survey { Survey, kept_around }
 import ./terms
+import ./ties { carried_by_ties, covering_ties, has_all_covering_ties, has_tie, supporting_ties }
 import ./tree { Id, Tree, is_within }
 
 // `rows` are the due entries that could be cleared. At each one's id, the result has a link that
@@ -77,7 +75,7 @@ fn staying_ties(survey: Survey, day: Date, row_of: [Id?]) -> List<Tie> {
 
   // An entry's first tie is to its row, so the link that a row is needed by is never one of its
   // own.
-  ties = ties_to_rows(survey.tree, row_of) + all_covering_ties(survey.tree)
+  ties = ties_to_rows(survey.tree, row_of) + covering_ties(survey.tree)
   named = ties.map(tie => Tie { ..tie, takes_over: survey.is_due(tie.from, day) })
   prove every from: Int {
     every to: Int {
@@ -120,5 +118,5 @@ fn ties_to_rows(tree: Tree, row_of: [Id?]) -> List<Tie> {
     if row_of_any_name[entry.document] is none { row_of_any_name[entry.document] = row_of[id] }
   }
 
-  all_supporting_ties(tree).filter_map(tie => Tie { ..tie, to: try row_of_any_name[tie.to] })
+  supporting_ties(tree).filter_map(tie => Tie { ..tie, to: try row_of_any_name[tie.to] })
 }
