@@ -2,15 +2,18 @@
 // by the ties that they're used to check.
 import ./tree { Id, Tree }
 
+// The position in `tree.outside` that an id stands for. This undoes `Tree.outside_id` without
+// calling it, so that a slip there breaks a proof.
+spec fn outside_position(tree: Tree, id: Id) -> Size? { Size.of(id - tree.entries.size) }
+
 // Whether one step leads from `from` to `to`: into a folder, along a symbolic link, or to another
-// name of the same file. Either may be an outside folder, numbered as in a Survey.
+// name of the same file. Either may be an outside folder.
 pub spec fn leads_to(tree: Tree, from: Id, to: Id) -> Bool {
-  first_outside = tree.entries.size
-  if from >= first_outside {
-    folder = tree.outside.get(from - first_outside) else return false
-    folder.targets.has(to) or any next in folder.onward { to == first_outside + next }
-  } else if to >= first_outside {
-    tree.entries[from].exit is some(exit) and to == first_outside + exit
+  if outside_position(tree, from) is some(position) {
+    folder = tree.outside.get(position) else return false
+    folder.targets.has(to) or (outside_position(tree, to) is some(next) and folder.onward.has(next))
+  } else if outside_position(tree, to) is some(exit) {
+    tree.entries[from].exit == exit
   } else {
     tree.entries[to].parent == from
       or tree.entries[from].target == to
@@ -20,8 +23,8 @@ pub spec fn leads_to(tree: Tree, from: Id, to: Id) -> Bool {
 
 // Whether this is a link that passes the entry, or an outside folder with such a link in it.
 pub spec fn goes_by(tree: Tree, from: Id, passed: Id) -> Bool {
-  if from < tree.entries.size { return tree.entries[from].way.has(passed) }
-  tree.outside.get(from - tree.entries.size) is some(folder) and folder.way.has(passed)
+  position = outside_position(tree, from) else return tree.entries[from].way.has(passed)
+  tree.outside.get(position) is some(folder) and folder.way.has(passed)
 }
 
 // Whether `to` is the folder of `from`, or is on its way.

@@ -8,8 +8,7 @@ import ./terms
 import ./ties { covering_ties, supporting_ties }
 import ./tree { Amount, Entry, Id, Tree, is_within, top }
 
-// Each list has a place for each entry. In `carried` and `kept`, those of the outside folders
-// come next, so that many links to a folder with many ways back need few ties.
+// Each list has a place for each entry, and `carried` and `kept` for each outside folder too.
 pub type Survey {
   pub readonly tree: Tree,
   pub readonly own: List<Obligation>,      // what the entry's path and condition ask for
@@ -19,18 +18,20 @@ pub type Survey {
 }
   claim @own.size == @tree.entries.size
   claim are_files(@tree, @is_ignored)
-  claim @carried.size == @own.size + @tree.outside.size and @kept.size == @carried.size
+  claim @carried.size == @tree.id_count() and @kept.size == @carried.size
   claim every id in 0..@own.size { @own[id].term.rank() <= @carried[id].term.rank() }
   claim every id in 0..@kept.size { @carried[id].term.rank() <= @kept[id].term.rank() }
   claim every id, entry in @tree.entries { covers(@carried, id, entry) }
   claim every id, entry in @tree.entries { supports(@kept, id, entry) }
   claim every id, entry in @tree.entries {
-    if entry.exit is some(exit) { passes(@carried, id, @own.size + exit) }
+    if entry.exit is some(exit) { passes(@carried, id, @tree.outside_id(exit)) }
   }
-  claim every at, folder in @tree.outside {
-    (every target in folder.targets { passes(@carried, @own.size + at, target) })
-      and (every next in folder.onward { passes(@carried, @own.size + at, @own.size + next) })
-      and every passed in folder.way { passes(@kept, @own.size + at, passed) }
+  claim every position, folder in @tree.outside {
+    (every target in folder.targets { passes(@carried, @tree.outside_id(position), target) })
+      and (every next in folder.onward {
+        passes(@carried, @tree.outside_id(position), @tree.outside_id(next))
+      })
+      and every passed in folder.way { passes(@kept, @tree.outside_id(position), passed) }
   }
 
 pub spec fn are_files(tree: Tree, is_marked: [Bool]) -> Bool {
@@ -60,9 +61,8 @@ pub fn Survey.new(
   proved require are_files(tree, is_ignored)
   claim result.tree == old tree and result.own == old own and result.is_ignored == old is_ignored
 
-  count = tree.entries.size + tree.outside.size
-  carried = spread(own, covering_ties(tree), count)
-  kept = spread(carried, supporting_ties(tree), count)
+  carried = spread(own, covering_ties(tree), tree.id_count())
+  kept = spread(carried, supporting_ties(tree), tree.id_count())
   Survey { tree, own, carried, kept, is_ignored }
 }
 
@@ -82,7 +82,9 @@ pub fn Survey.is_due(self, id: Id, day: Date) -> Bool {
   }
 
   if @is_kept(id, day) { return false }
-  if @is_ignored.get(id) != true { return true }
+
+  // A tie may start at an outside folder, which has no name to be ignored by.
+  if @tree.is_outside(id) or not @is_ignored[id] { return true }
 
   parent = @tree.entries[id].parent else return false
   parent != top and @tree.entries[parent].kind is :folder and not @is_kept(parent, day)

@@ -3,7 +3,7 @@ part ties_proofs
 
 import ./obligations { Obligation, Tie, is_honored, passes }
 import ./reach { leads_to, rests_on }
-import ./tree { Entry, Id, OutsideFolder, Tree }
+import ./tree { Entry, Id, Tree }
 
 // What covers a folder covers its contents, and what covers a link covers what it leads to. For a
 // link to an outside folder, that's all that can be reached from there.
@@ -19,13 +19,13 @@ pub fn covering_ties(tree: Tree) -> List<Tie> {
 
   for id, entry in tree.entries {
     exit = entry.exit else continue
-    ties.push(Tie { from: id, to: tree.entries.size + exit, is_link: true })
+    ties.push(Tie { from: id, to: tree.outside_id(exit), is_link: true })
   }
 
   for position, folder in tree.outside {
-    from = tree.entries.size + position
+    from = tree.outside_id(position)
     ties.append(folder.targets.map(target => Tie { from, to: target }))
-    ties.append(folder.onward.map(next => Tie { from, to: tree.entries.size + next }))
+    ties.append(folder.onward.map(next => Tie { from, to: tree.outside_id(next) }))
   }
 
   ties
@@ -52,10 +52,10 @@ pub fn supporting_ties(tree: Tree) -> List<Tie> {
   for position, folder in tree.outside {
     invariant every id, entry in tree.entries { is_supported(ties, id, entry) }
     invariant every done in 0..position {
-      every passed in tree.outside[done].way { has_tie(ties, tree.entries.size + done, passed) }
+      every passed in tree.outside[done].way { has_tie(ties, tree.outside_id(done), passed) }
     }
 
-    from = tree.entries.size + position
+    from = tree.outside_id(position)
     ties.append(folder.way.map(passed => Tie { from, to: passed }))
   }
 

@@ -9,10 +9,13 @@ pub spec fn has_tie(ties: [Tie], from: Int, to: Int) -> Bool {
 pub spec fn has_all_covering_ties(ties: [Tie], tree: Tree) -> Bool {
   (every id, entry in tree.entries {
     is_entry_tied(ties, id, entry)
-      and if entry.exit is some(exit) { has_tie(ties, id, tree.entries.size + exit) }
+      and if entry.exit is some(exit) { has_tie(ties, id, tree.outside_id(exit)) }
   })
-    and every at, folder in tree.outside {
-      is_outside_folder_tied(ties, tree.entries.size, at, folder)
+    and every position, folder in tree.outside {
+      (every target in folder.targets { has_tie(ties, tree.outside_id(position), target) })
+        and every next in folder.onward {
+          has_tie(ties, tree.outside_id(position), tree.outside_id(next))
+        }
     }
 }
 
@@ -23,11 +26,6 @@ spec fn is_entry_tied(ties: [Tie], id: Int, entry: Entry) -> Bool {
       or (has_tie(ties, id, entry.document) and has_tie(ties, entry.document, id)))
 }
 
-spec fn is_outside_folder_tied(ties: [Tie], first: Int, at: Int, folder: OutsideFolder) -> Bool {
-  (every target in folder.targets { has_tie(ties, first + at, target) })
-    and every next in folder.onward { has_tie(ties, first + at, first + next) }
-}
-
 spec fn is_supported(ties: [Tie], id: Int, entry: Entry) -> Bool {
   (if entry.parent is some(parent) { has_tie(ties, id, parent) })
     and every passed in entry.way { has_tie(ties, id, passed) }
@@ -35,7 +33,7 @@ spec fn is_supported(ties: [Tie], id: Int, entry: Entry) -> Bool {
 
 // Such ties carry an obligation along any step.
 pub proof fn carried_by_ties(tree: Tree, ties: [Tie], obligations: [Obligation], from: Id, to: Id) {
-  require obligations.size == tree.entries.size + tree.outside.size
+  require obligations.size == tree.id_count()
   require has_all_covering_ties(ties, tree), every tie in ties { is_honored(obligations, tie) }
   claim if leads_to(tree, from, to) { passes(obligations, from, to) }
 }

@@ -2,7 +2,8 @@
 // come to depend on them.
 import system { FsError }
 
-// An entry's position in `Tree.entries`.
+// An entry's position in `Tree.entries`. Obligations pass through outside folders too, so where
+// they're spread, an id may also be one from `Tree.outside_id`.
 pub type Id = Size
 
 // The surveyed folder.
@@ -141,6 +142,15 @@ pub fn Tree.set_way(edit self, link: Id, take way: List<Id>) { @entries[link].wa
 pub fn Tree.set_exit(edit self, link: Id, exit: Size) { @entries[link].exit = exit }
 
 pub fn Tree.add_outside(edit self, take folder: OutsideFolder) { @outside.push(folder) }
+
+// The outside folders' ids come after the entries'. With ids of their own, many links to a folder
+// that has many ways back need few ties.
+pub fn Tree.outside_id(self, position: Size) -> Int { @entries.size + position }
+
+pub fn Tree.is_outside(self, id: Id) -> Bool { id >= @entries.size }
+
+// How many ids the entries and the outside folders have between them.
+pub fn Tree.id_count(self) -> Int { @outside_id(@outside.size) }
 
 // For each outside folder, the nearest wanted one that it reaches without entering the tree.
 pub fn Tree.nearest_outside(self, is_wanted: fn(OutsideFolder) -> Bool) -> List<Size?> {
