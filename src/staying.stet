@@ -6,7 +6,7 @@ import time { Date }
 import ./obligations { Obligation, Tie, is_honored, passes, spread }
 import ./reach { goes_by, leads_to, rests_on }
 import ./survey { Survey, kept_around }
-import ./terms
+import ./terms { Term }
 import ./ties { carried_by_ties, covering_ties, has_all_covering_ties, has_tie, supporting_ties }
 import ./tree { Id, Tree, is_within }
 
@@ -36,6 +36,10 @@ pub fn links_needing(survey: Survey, day: Date, rows: [Id]) -> List<Id?> {
   links
 }
 
+// What stays has no period, so this term is just a mark, which `spread` carries as it would any
+// other. Any but `:nothing` would do. Only the link that brought the mark is read afterward.
+const staying_mark: Term = :forever
+
 fn spread_staying(survey: Survey, day: Date, row_of: [Id?]) -> List<Id?> {
   require row_of.size == survey.own.size
   claim is_spread(survey, day, row_of, result)
@@ -48,12 +52,12 @@ fn spread_staying(survey: Survey, day: Date, row_of: [Id?]) -> List<Id?> {
   tree = survey.tree
   own = List.filled_by(tree.entries.size, id => {
     stays = row_of[id] is none and tree.entries[id].kind is not :folder and survey.is_due(id, day)
-    Obligation { term: if stays { :forever } else { :nothing }, source: id, link: id }
+    Obligation { term: if stays { staying_mark } else { :nothing }, source: id, link: id }
   })
 
   prove every id in 0..own.size {
     own[id].term
-      == if row_of[id] is none and is_due_file(survey, day, id) { :forever } else { :nothing }
+      == if row_of[id] is none and is_due_file(survey, day, id) { staying_mark } else { :nothing }
   }
 
   ties = staying_ties(survey, day, row_of)
@@ -86,6 +90,7 @@ fn staying_ties(survey: Survey, day: Date, row_of: [Id?]) -> List<Tie> {
   named
 }
 
+// The link that marked an entry as staying, if one did.
 fn link_of(obligation: Obligation) -> Id? {
   if obligation.term is :nothing { return none }
   some(obligation.link else panic("each obligation starts at a link"))
