@@ -1,15 +1,16 @@
 // Lays out a survey for the accountant to read.
 import time { Date }
-import unicode { Align }
 import ./assessment { Assessment }
 import ./attention
 import ./calendar
 import ./delays { delays }
 import ./ignoring
+import ./layout { TableRow, table_of }
 import ./schedule { Rule }
 import ./survey { Survey }
 import ./terms { Months }
-import ./tree { Amount, Id, Tree, top }
+import ./totals { totals }
+import ./tree { Amount, Id, Tree }
 import ./wording
 
 // `months` is how far the calendar looks.
@@ -39,9 +40,9 @@ pub fn Report.why(self, id: Id) -> Text {
   @warnings() + @verdict(id) + table_of(rows, [])
 }
 
-fn Report.why_row(self, id: Id) -> Row {
+fn Report.why_row(self, id: Id) -> TableRow {
   line = ignoring.first_line(@assessment.schedule, @tree().entries[id]) else return @reason_row(id)
-  Row { cells: ["ignored", "line {line}"], last: @path(id) }
+  TableRow { cells: ["ignored", "line {line}"], last: @path(id) }
 }
 
 fn Report.verdict(self, id: Id) -> Text {
@@ -110,7 +111,7 @@ fn Report.due_section(self) -> Text {
   var due = @survey().due_folders(@day).map(id => (id, @measure(id)))
   due.sort_by(((_, amount)) => -amount.bytes)
   rows = due.map(((id, amount)) => {
-    Row { cells: [wording.size(amount), wording.files(amount)], last: @path(id) }
+    TableRow { cells: [wording.size(amount), wording.files(amount)], last: @path(id) }
   })
 
   "Folders that are wholly due, largest first\n" + table_of(rows, [:right, :right])
@@ -128,11 +129,11 @@ fn Report.delays_section(self) -> Text {
 }
 
 // Says how long an entry stays, by which line of the schedule, and which link brought that to it.
-fn Report.reason_row(self, id: Id) -> Row {
+fn Report.reason_row(self, id: Id) -> TableRow {
   kept = @survey().kept[id]
   line = if kept.rule is some(rule) { "line {@rules()[rule].line}" } else { "" }
   link = if kept.link is some(from) and from != id { "  (linked from {@path(from)})" } else { "" }
-  Row { cells: [wording.term(kept.term), line], last: @path(id) + link }
+  TableRow { cells: [wording.term(kept.term), line], last: @path(id) + link }
 }
 
 fn Report.calendar_section(self) -> Text {
@@ -140,7 +141,7 @@ fn Report.calendar_section(self) -> Text {
   shown = calendar.count_within(events, @day, @months)
   rows = events[..shown].map(event => {
     amount = @measure(event.folder)
-    Row {
+    TableRow {
       cells: ["{event.date}", wording.size(amount), wording.files(amount)],
       last: @path(event.folder),
     }
@@ -179,46 +180,11 @@ fn Report.is_held_by_link(self, id: Id) -> Bool {
   carried[id].term is :held and carried[id].link is not none and not is_folder_held
 }
 
-table Standing | words: Str {
-  due          | "due, in the folders listed above"
-  due_alone    | "due, but in a folder that isn't"
-  in_period    | "within their periods"
-  until_closed | "kept while the client is open"
-  forever      | "kept forever"
-  held         | "on hold"
-  unjudged     | "unreadable or unclassified, or linked from what is"
-  ignored      | "ignored"
-}
-
-fn Report.standing(self, id: Id) -> Standing {
-  if @survey().is_ignored[id] { return :ignored }
-  if @survey().is_due(id, @day) {
-    is_listed = @tree().entries[id].parent is some(parent)
-      and parent != top
-      and @survey().is_due(parent, @day)
-    return if is_listed { :due } else { :due_alone }
-  }
-
-  match @survey().kept[id].term {
-    :nothing => panic("what has no term is due")
-    :through(_) => :in_period
-    :until_closed => :until_closed
-    :unclassified | :unreadable => :unjudged
-    :forever => :forever
-    :held => :held
-  }
-}
-
 fn Report.totals_section(self) -> Text {
-  var groups = List.filled(Standing.all.size, List<Id>())
-  for id in @tree().ids() { groups[Int(@standing(id))].push(id) }
-
-  var rows = List<Row>()
-  for standing in Standing.all {
-    amount = @tree().measure(groups[Int(standing)])
-    if amount.files == 0 { continue }
-    rows.push(Row { cells: [wording.size(amount), wording.files(amount)], last: standing.words })
-  }
+  rows = totals(@survey(), @day).map(total => {
+    cells = [wording.size(total.amount), wording.files(total.amount)]
+    TableRow { cells, last: total.standing.words }
+  })
 
   "All files\n" + table_of(rows, [:right, :right])
 }
@@ -227,7 +193,7 @@ fn Report.attention_section(self) -> Text {
   rows = attention.needing_attention(@assessment).map(id => {
     trouble = @tree().entries[id].trouble
     problem = if trouble is some(found) { wording.trouble(found) } else { "unclassified" }
-    Row { cells: [problem], last: @path(id) }
+    TableRow { cells: [problem], last: @path(id) }
   })
 
   if rows.is_empty() { "" } else { "Needs attention\n" + table_of(rows, []) }
@@ -250,20 +216,4 @@ fn Report.notes_section(self) -> Text {
 
 fn describe(rule: Rule) -> Text {
   "line {rule.line} ({wording.quoted(rule.text.replace("\t", " "))})"
-}
-
-// `last` is printed exactly as it is, and isn't padded, so it's the place for a path.
-type Row { cells: List<Text>, last: Text }
-
-fn table_of(rows: [Row], alignments: [Align], indent: Str = "  ") -> Text {
-  if rows.is_empty() { return "{indent}none\n" }
-
-  // The mark at the end of each row has its other cells padded.
-  aligned = unicode.format_table(rows.map(row => row.cells + ["|"]), alignments)
-  var text = ""
-  for index, line in aligned.lines() {
-    text.add("{indent}{line.trim_suffix("|")}{rows[index].last}\n")
-  }
-
-  text
 }
