@@ -9,12 +9,14 @@ import system
 import time { Date }
 import zone
 import ./assessment { Assessment }
+import ./attention
 import ./clearance
 import ./disk
 import ./listing
 import ./report { Report }
 import ./schedule { Mistake, Schedule }
 import ./terms { Months }
+import ./warnings
 import ./wording
 
 // The survey changes no file, and starts no program that could.
@@ -71,9 +73,9 @@ fn today() -> Date {
 }
 
 // For output that other programs read, which has no room for warnings.
-fn warn(report: Report) {
-  warnings = report.warnings() + report.attention_warnings().join("")
-  if not warnings.is_empty() { io.print_error(warnings.trim_suffix("\n")) }
+fn warn(assessment: Assessment) {
+  lines = warnings.for_list(assessment)
+  if not lines.is_empty() { io.print_error(lines.join("\n")) }
 }
 
 fn print(output: [u8]) {
@@ -82,10 +84,9 @@ fn print(output: [u8]) {
   }
 }
 
-fn survey_folder(options: Options, take schedule: Schedule, day: Date) -> Report {
+fn survey_folder(options: Options, take schedule: Schedule) -> Assessment {
   tree = disk.read_tree(options.folder.path()) catch e { fail Refusal { message: "{e}" } }
-  assessment = Assessment.new(tree, schedule) catch e { fail refusal_at(options.schedule, e) }
-  Report { assessment, day, months: options.months }
+  Assessment.new(tree, schedule) catch e { fail refusal_at(options.schedule, e) }
 }
 
 fn check_list(options: Options, take schedule: Schedule, day: Date, file: cli.File) -> u8 {
@@ -94,16 +95,11 @@ fn check_list(options: Options, take schedule: Schedule, day: Date, file: cli.Fi
   }
 
   rows = read_list(file)
-  report = survey_folder(options, schedule, day)
-  survey = report.assessment.survey
-  if survey.tree.entries.find_where(entry => entry.may_hide_links()) is some(id) {
-    fail Refusal {
-      message: "the survey couldn't look into {wording.path(survey.tree, id)}, where a link could "
-        + "keep anything; the report says what needs attention",
-    }
-  }
+  assessment = survey_folder(options, schedule)
+  survey = assessment.survey
+  if warnings.reason_not_to_check(survey.tree) is some(message) { fail Refusal { message } }
 
-  warn(report)
+  warn(assessment)
   statuses = clearance.judge(survey, day, rows)
   if options.paths {
     print(clearance.clear_paths(options.folder.text(), rows, statuses))
@@ -114,25 +110,29 @@ fn check_list(options: Options, take schedule: Schedule, day: Date, file: cli.Fi
   if statuses.all(status => status.is_settled()) { 0 } else { 1 }
 }
 
+// The whole report, or just what --why asks for.
+fn report_text(options: Options, assessment: Assessment, day: Date) -> Text {
+  report = Report { assessment, day, months: options.months }
+  path = options.why else return report.text()
+  id = assessment.survey.tree.find(path)
+    else fail Refusal { message: "{wording.quoted(path)} isn't among the surveyed paths" }
+  report.why(id)
+}
+
 fn run(options: Options) -> u8 {
   schedule = read_schedule(options.schedule)
   day = options.on else today()
   if options.check is some(file) { return check_list(options, schedule, day, file) }
 
-  report = survey_folder(options, schedule, day)
-  text = if options.list {
-    warn(report)
-    listing.write(report.assessment, day)
-  } else if options.why is some(path) {
-    id = report.assessment.survey.tree.find(path)
-      else fail Refusal { message: "{wording.quoted(path)} isn't among the surveyed paths" }
-    report.why(id)
+  assessment = survey_folder(options, schedule)
+  if options.list {
+    warn(assessment)
+    print(listing.write(assessment, day))
   } else {
-    report.text()
+    print(report_text(options, assessment, day))
   }
 
-  print(text)
-  if report.needs_attention() { 1 } else { 0 }
+  if attention.needing_attention(assessment).is_empty() { 0 } else { 1 }
 }
 
 fn main() -> u8 {

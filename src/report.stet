@@ -11,15 +11,16 @@ import ./survey { Survey }
 import ./terms { Months }
 import ./totals { totals }
 import ./tree { Amount, Id, Tree }
+import ./warnings
 import ./wording
 
 // `months` is how far the calendar looks.
-pub data Report { assessment: Assessment, day: Date, months: Months }
+pub data Report { assessment: read Assessment, day: Date, months: Months }
 
 pub fn Report.text(self) -> Text {
   sections = [
     "Records due for disposal on {@day}\n",
-    @warnings(),
+    @warnings_section(),
     @due_section(),
     @delays_section(),
     @calendar_section(),
@@ -34,10 +35,10 @@ pub fn Report.text(self) -> Text {
 
 // In place of the whole report, says how long one entry stays, and each of those directly in it.
 pub fn Report.why(self, id: Id) -> Text {
-  claim result.starts_with(@warnings() + @verdict(id))
+  claim result.starts_with(@warnings_section() + @verdict(id))
 
   rows = [@why_row(id)] + @tree().entries[id].children.map(child => @why_row(child))
-  @warnings() + @verdict(id) + table_of(rows, [])
+  @warnings_section() + @verdict(id) + table_of(rows, [])
 }
 
 fn Report.why_row(self, id: Id) -> TableRow {
@@ -52,59 +53,14 @@ fn Report.verdict(self, id: Id) -> Text {
   "{@path(id)} {words} on {@day}\n"
 }
 
-pub fn Report.needs_attention(self) -> Bool {
-  not attention.needing_attention(@assessment).is_empty()
-}
-
 fn Report.survey(self) -> read Survey { @assessment.survey }
 fn Report.rules(self) -> [Rule] { @assessment.schedule.rules }
 fn Report.tree(self) -> read Tree { @survey().tree }
 fn Report.path(self, id: Id) -> Text { wording.path(@tree(), id) }
 fn Report.measure(self, id: Id) -> Amount { @survey().measure(@tree().subtree(id)) }
 
-pub fn Report.warnings(self) -> Text { @hidden_links_warning() + @idle_rules_warning() }
-
-// The lines that stand in for "Needs attention" beside a list or a check, which has no such
-// section.
-pub fn Report.attention_warnings(self) -> List<Text> {
-  claim every id, entry in @tree().entries {
-    if entry.trouble is some(:broken_link) { result.has(@broken_link_warning(id)) }
-  }
-
-  rows = attention.needing_attention(@assessment)
-  if rows.is_empty() { return [] }
-
-  broken = rows.filter(id => @tree().entries[id].trouble is some(:broken_link))
-  broken.map(id => @broken_link_warning(id))
-    + ["Warning: the report has {rows.size.with_noun("row")} under \"Needs attention\".\n"]
-}
-
-fn Report.broken_link_warning(self, id: Id) -> Text {
-  "Warning: {@path(id)} is a broken link, so its document may be shown as due.\n"
-}
-
-// A misspelled path can't be told from one whose folders have all gone, or are yet to come.
-fn Report.idle_rules_warning(self) -> Text {
-  var text = ""
-  for position, rule in @rules() {
-    if @assessment.matches[position].is_empty() {
-      text.add("Warning: {describe(rule)} matches nothing.\n")
-    }
-  }
-
-  if text.is_empty() { return "" }
-  text + "If a path there is misspelled, what it was meant to keep may be shown as due.\n"
-}
-
-fn Report.hidden_links_warning(self) -> Text {
-  count = @tree().entries.count(entry => entry.may_hide_links())
-  if count == 0 { return "" }
-
-  """
-    Warning: the survey couldn't look into {count.with_noun("place", "places")}, where a link could keep anything below.
-    Put right what needs attention, and survey again, before you dispose of anything.
-
-    """
+fn Report.warnings_section(self) -> Text {
+  warnings.for_report(@assessment).map(line => "{line}\n").join("")
 }
 
 fn Report.due_section(self) -> Text {
@@ -160,7 +116,7 @@ fn Report.holds_section(self) -> Text {
   var text = ""
   for position, rule in @rules() {
     if rule.retention is not :hold { continue }
-    text.add("  {describe(rule)} covers:\n")
+    text.add("  {wording.rule(rule)} covers:\n")
     for id in @assessment.matches[position] { text.add("    {@path(id)}\n") }
   }
 
@@ -212,8 +168,4 @@ fn Report.notes_section(self) -> Text {
   }
 
   if notes.is_empty() { "" } else { "Notes\n" + notes }
-}
-
-fn describe(rule: Rule) -> Text {
-  "line {rule.line} ({wording.quoted(rule.text.replace("\t", " "))})"
 }

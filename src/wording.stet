@@ -1,8 +1,9 @@
-// The words for paths, sizes, terms and troubles.
+// The words for paths, sizes, terms, rules and troubles.
 import codec
 import printf
 import system
 import unicode
+import ./schedule { Rule }
 import ./terms { Term }
 import ./tree { Amount, Fault, Id, Tree, Trouble, top }
 
@@ -65,6 +66,10 @@ pub fn term(kept: Term) -> Text {
     :forever => "kept forever"
     :held => "on hold"
   }
+}
+
+pub fn rule(written: Rule) -> Text {
+  "line {written.line} ({quoted(written.text.replace("\t", " "))})"
 }
 
 pub fn trouble(found: Trouble) -> Text {
