@@ -29,8 +29,18 @@ pub fn ignored_files(tree: Tree, schedule: Schedule) -> List<Bool> {
 pub fn first_line(schedule: Schedule, entry: Entry) -> Int? {
   claim (result is not none) == is_overlooked(schedule, entry)
 
-  if entry.kind is not :file or schedule.ignores.is_empty() { return none }
+  first_match(schedule.ignores, entry)
+}
+
+// Whether a line matches any file, even one that an earlier line matches too.
+pub fn matches_any(ignore: Ignore, tree: Tree) -> Bool {
+  alone = [ignore]
+  tree.entries.any(entry => first_match(alone, entry) is not none)
+}
+
+fn first_match(ignores: [Ignore], entry: Entry) -> Int? {
+  if entry.kind is not :file or ignores.is_empty() { return none }
 
   key = untrimmed_key(entry.name)
-  schedule.ignores.first_where(ignore => ignore.name.matches(key))?.line
+  ignores.first_where(ignore => ignore.name.matches(key))?.line
 }

@@ -5,15 +5,15 @@ import time { Date }
 import ./ignore_names { NamePattern }
 import ./names { name_key }
 import ./patterns { Pattern, Progress }
-import ./slips
 import ./terms { Client, Months, Term, YearEnd }
 
-// `clients` is keyed by `name_key`.
+// `clients` is keyed by `name_key`. `subjects` has one for each rule, client and name to ignore, in
+// the order of their lines.
 pub data Schedule {
   rules: List<Rule> = [],
   clients: Map<Text, Client> = Map(),
   ignores: List<Ignore> = [],
-  suspects: List<Suspect> = [],
+  subjects: List<Subject> = [],
 }
 
 // `text` is the line as she wrote it.
@@ -23,10 +23,11 @@ pub type Retention = after_year_end(Months) | after_closing(Months) | forever | 
 
 pub data Ignore { line: Int, name: NamePattern }
 
-// A line whose path or name, as it's `written`, may have a slip in it. Its subject is a position in
-// `rules` or `ignores`, or a key of `clients`.
-pub data Suspect { line: Int, written: Text, subject: Subject }
-pub type Subject = rule(Size) | ignore(Size) | client(Text)
+// The path or the name after a line's colon, as it's `written`.
+pub data Subject { line: Int, written: Text, role: Role }
+
+// What the line added: a position in `rules` or `ignores`, or a key of `clients`.
+pub type Role = rule(Size) | ignore(Size) | client(Text)
 
 pub data Mistake { line: Int, message: Text }
 
@@ -93,16 +94,19 @@ fn Schedule.add_line(edit self, line: Int, text: Str) {
   if text.char_list().any(is_control) { fail Problem.control_char }
   if text.is_empty() or text.starts_with("#") { return }
 
-  (head, some(subject)) = text.cut(':') else fail Problem.unknown_line
+  (head, some(rest)) = text.cut(':') else fail Problem.unknown_line
+  written = rest.trim()
   plain_head = head.lower_ascii().replace(",", " ")
   words = plain_head.words().list()
-  match words[..] {
-    ["keep", ..] => @add_rule(line, text, read_retention(words[1..]), subject.trim())
-    ["hold", ..] => @add_rule(line, text, :hold, subject.trim())
-    ["year", "end", ..] => @add_client(line, subject.trim(), read_client(words[2..]))
-    ["ignore"] => @add_ignore(line, subject.trim())
+  role = match words[..] {
+    ["keep", ..] => @add_rule(line, text, read_retention(words[1..]), written)
+    ["hold", ..] => @add_rule(line, text, :hold, written)
+    ["year", "end", ..] => @add_client(written, read_client(words[2..]))
+    ["ignore"] => @add_ignore(line, written)
     else => fail Problem.unknown_line
   }
+
+  @subjects.push(Subject { line, written, role })
 }
 
 // The last three end a line in some editors.
@@ -110,7 +114,7 @@ fn is_control(char: Char) -> Bool {
   (char < ' ' and char != '\t') or char is '\u{85}' | '\u{2028}' | '\u{2029}'
 }
 
-fn Schedule.add_rule(edit self, line: Int, text: Str, retention: Retention, path: Str) {
+fn Schedule.add_rule(edit self, line: Int, text: Str, retention: Retention, path: Str) -> Role {
   pattern = Pattern.read(path)
   if retention is :after_year_end(_) | :after_closing(_) and not pattern.has_client() {
     fail Problem.needs_client
@@ -118,32 +122,22 @@ fn Schedule.add_rule(edit self, line: Int, text: Str, retention: Retention, path
 
   if retention is :after_year_end(_) and not pattern.has_year() { fail Problem.needs_year }
 
-  if slips.slip_in_path(path) is not none {
-    @suspects.push(Suspect { line, written: path, subject: :rule(@rules.size) })
-  }
-
   @rules.push(Rule { line, text, pattern, retention })
+  :rule(@rules.size - 1)
 }
 
-fn Schedule.add_client(edit self, line: Int, name: Str, client: Client) {
+fn Schedule.add_client(edit self, name: Str, client: Client) -> Role {
   key = name_key(name)
   if key.is_empty() or key.has('/') { fail Problem.bad_client_name }
   if @clients.has(key) { fail Problem.repeated_client }
 
-  if slips.slip_in_name(name) is not none {
-    @suspects.push(Suspect { line, written: name, subject: :client(key) })
-  }
-
   @clients[key] = client
+  :client(key)
 }
 
-fn Schedule.add_ignore(edit self, line: Int, written: Str) {
-  name = NamePattern.read(written)
-  if slips.slip_in_path(written) is not none {
-    @suspects.push(Suspect { line, written, subject: :ignore(@ignores.size) })
-  }
-
-  @ignores.push(Ignore { line, name })
+fn Schedule.add_ignore(edit self, line: Int, name: Str) -> Role {
+  @ignores.push(Ignore { line, name: NamePattern.read(name) })
+  :ignore(@ignores.size - 1)
 }
 
 fn read_retention(words: [Str]) -> Retention {
