@@ -17,7 +17,7 @@
 11. Deleting all that's cleared breaks no link that stays in the tree.
 12. If nothing has changed, a whole list checked on its own day is all clear, or the check refuses.
 13. Ignored files that come or go between a list and its check never make a row `changed`.
-14. Nothing is overlooked but a file whose own name matches an `ignore` line.
+14. Nothing is ignored but a file whose own name matches an `ignore` line.
 15. No name counts as earlier than a year that README.md's rules for names find in it.
 16. Swapping one kind of apostrophe for another in a name never changes which lines match it.
 17. A list or a check never passes over a broken link in silence.

@@ -14,8 +14,8 @@ import ./terms
 import ./tree { Id, Tree }
 import ./wording
 
-// `matches` lists the entries that each rule matched, and `is_unclassified` has a place for each
-// entry.
+// `matches` lists the entries that each rule matched. `is_unclassified` says of each entry whether
+// it `has_no_rule`, so it doesn't mark a folder for the sake of what's in it.
 pub type Assessment {
   pub readonly schedule: Schedule,
   pub readonly survey: Survey,
@@ -33,7 +33,7 @@ pub type Assessment {
     if has_hold(@survey.tree, @schedule, id) { @survey.own[id].term is :held }
   }
 
-  // Nothing is overlooked but a file whose own name matches an ignore line, and each of those is.
+  // Nothing is ignored but a file whose own name matches an ignore line, and each of those is.
   claim marks_ignored(@survey.tree, @schedule, @survey.is_ignored)
 
   // No hold has reached a broken link, or a place that could have links the survey doesn't know of.

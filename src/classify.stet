@@ -1,5 +1,5 @@
 // Works out what each entry has to be kept for on its own account, from its path.
-import ./ignoring { is_overlooked, marks_ignored }
+import ./ignoring { is_ignored_file, marks_ignored }
 import ./matching { Attempt, advance, gets_to, is_match, presumed_holds }
 import ./obligations { Obligation }
 import ./patterns { Progress }
@@ -79,8 +79,8 @@ pub spec fn has_linked_rules(tree: Tree, schedule: Schedule, id: Id, term: Term)
 pub spec fn has_no_rule(tree: Tree, schedule: Schedule, id: Id) -> Bool {
   entry = tree.entries.get(id) else return false
   id != top
-    and not is_overlooked(schedule, entry)
-    and (every child in entry.children { is_overlooked(schedule, tree.entries[child]) })
+    and not is_ignored_file(schedule, entry)
+    and (every child in entry.children { is_ignored_file(schedule, tree.entries[child]) })
     and not is_covered(tree, schedule, id)
 }
 

@@ -1,10 +1,10 @@
-// Finds the files that the schedule says to overlook, such as Thumbs.db.
+// Finds the files that the schedule says to ignore, such as Thumbs.db.
 import ./names { untrimmed_key }
 import ./schedule { Ignore, Schedule }
 import ./tree { Entry, Tree }
 
 // Whether this is a file whose own name matches an ignore line.
-pub spec fn is_overlooked(schedule: Schedule, entry: Entry) -> Bool {
+pub spec fn is_ignored_file(schedule: Schedule, entry: Entry) -> Bool {
   entry.kind is :file and any ignore in schedule.ignores { matches(ignore, entry) }
 }
 
@@ -15,7 +15,7 @@ spec fn matches(ignore: Ignore, entry: Entry) -> Bool {
 
 pub spec fn marks_ignored(tree: Tree, schedule: Schedule, is_ignored: [Bool]) -> Bool {
   is_ignored.size == tree.entries.size
-    and every id, entry in tree.entries { is_ignored[id] == is_overlooked(schedule, entry) }
+    and every id, entry in tree.entries { is_ignored[id] == is_ignored_file(schedule, entry) }
 }
 
 // Whether each entry is ignored.
@@ -27,7 +27,7 @@ pub fn ignored_files(tree: Tree, schedule: Schedule) -> List<Bool> {
 
 // The number of the first line that ignores this entry.
 pub fn first_line(schedule: Schedule, entry: Entry) -> Int? {
-  claim (result is not none) == is_overlooked(schedule, entry)
+  claim (result is not none) == is_ignored_file(schedule, entry)
 
   first_match(schedule.ignores, entry)
 }
