@@ -304,6 +304,9 @@ proof fn nothing_is_missed(
     prove is_match(schedule, plain) == is_match(schedule, next)
     onward = Stop { folder: tree.entries[id].target else id, attempt: plain }
     if not is_match(schedule, next) {
+      // The match is further down, so that folder isn't empty, and was queued.
+      prove not tree.entries[onward.folder].children.is_empty()
+      prove reached.keys().has(onward)
       prove reached.has(onward)
       nothing_is_missed(tree, schedule, found, reached, onward, above, wanted, depth - 1)
     }
