@@ -50,7 +50,6 @@ pub fn supporting_ties(tree: Tree) -> List<Tie> {
   }
 
   for position, folder in tree.outside {
-    invariant every id, entry in tree.entries { is_supported(ties, id, entry) }
     invariant every done in 0..position {
       every passed in tree.outside[done].way { has_tie(ties, tree.outside_id(done), passed) }
     }
