@@ -1,85 +1,130 @@
 # Records due for disposal
 
-`disposal` applies an accountant's own retention schedule to her client folders. It lists the largest
-folders that are wholly due, the files that delay others, and a calendar of what comes due next. It
-goes by paths and links, never by a file's date, and it changes nothing: the deleting is left to her.
+`disposal` helps an accountant to clear out old client files without losing anything that she must keep.
+She writes a schedule, which gives her retention periods, each client's year end and closing date, and
+any holds, which are orders to preserve records. The program surveys her client folders by that
+schedule. It reports which folders are due for disposal, which files delay others, and what comes due
+next. It goes by paths and links, and never by a file's date. It changes nothing, so the deleting is
+left to her.
 
-Build it with `stet build`, which writes tmp/main, and copy that to where you want it as `disposal`.
+## Try it
 
-    disposal clients schedule.txt                        # the report, as of today
-    disposal clients schedule.txt --on 2027-04-01        # as of another day
-    disposal clients schedule.txt --months 60            # a calendar of five years, in place of one
-    disposal clients schedule.txt --why "Acme Ltd/2016"  # one entry, and each that's directly in it
+The program runs on Linux. From the top of this project, build it and move to an empty folder:
 
-A report begins like this, and goes on to the holds, the totals and what needs attention.
+    stet build
+    cp tmp/main tmp/disposal
+    export PATH="$PWD/tmp:$PATH"
+    cd "$(mktemp -d)"
 
-    Records due for disposal on 2027-01-08
+Make a client with five years of records, of which the latest links to an old lease. Then write a schedule.
 
-    Folders that are wholly due, largest first
-      4.6 MB  2 files  O'Brien/
+```sh
+for year in 2015 2016 2017 2019 2024; do
+  mkdir -p clients/Acme/$year
+  echo accounts > clients/Acme/$year/accounts.txt
+done
+echo lease > clients/Acme/2016/lease.txt
+ln -s ../2016/lease.txt clients/Acme/2024/lease.txt
 
-    Files that delay others
-      Acme Ltd/2016/ has 1 file (2.1 MB) due, but waits for:
-        due 2031-04-01  line 1  Acme Ltd/2016/lease.pdf  (linked from Acme Ltd/2024/lease.pdf)
+cat > schedule.txt <<'END'
+keep 7 years after year end: {client}/{year}
+year end 31 March: Acme
+hold for tax enquiry: Acme/2017
+END
+```
 
-    Coming due next
-      2027-04-01    1.3 MB  2 files  Acme Ltd/2017/
+Ask for the report. Without `--on`, it would be as of today.
+
+```sh
+disposal clients schedule.txt --on 2025-06-01
+```
+```text
+Records due for disposal on 2025-06-01
+
+Folders that are wholly due, largest first
+  9 B  1 file  Acme/2015/
+
+Files that delay others
+  Acme/2016/ has 1 file (9 B) due, but waits for:
+    due 2031-04-01  line 1  Acme/2016/lease.txt  (linked from Acme/2024/lease.txt)
+
+Coming due next
+  2026-04-01  9 B  1 file  Acme/2019/
+  and 2 more folders, from 2031-04-01
+
+Holds
+  line 3 (hold for tax enquiry: Acme/2017) covers:
+    Acme/2017/
+
+All files
+   9 B   1 file  due, in the folders listed above
+   9 B   1 file  due, but in a folder that isn't
+  24 B  4 files  within their periods
+   9 B   1 file  on hold
+```
+
+Only 2015 can go as a whole, since 2016 has the lease and 2017 is on hold. Now make the list of all
+that's due, which is what gets signed off.
+
+```sh
+disposal clients schedule.txt --on 2025-06-01 --list > list.csv
+cat list.csv
+```
+```text
+path,due,rule,files,bytes
+./Acme/2015/,2022-04-01,keep 7 years after year end: {client}/{year},1,9
+./Acme/2016/accounts.txt,2023-04-01,keep 7 years after year end: {client}/{year},1,9
+```
+
+Suppose that someone files a letter under 2015 after that. Check the list just before you delete.
+
+```sh
+echo letter > clients/Acme/2015/letter.txt
+disposal clients schedule.txt --on 2025-06-01 --check list.csv
+```
+```text
+path,status,detail
+./Acme/2015/,changed,
+./Acme/2016/accounts.txt,clear,
+```
+
+The check notices that 2015 has changed, so only the second row may be deleted.
+
+## What you can rely on
+
+These promises are proved, which means that they hold for every schedule and every set of folders, as
+the program read them:
+
+- Nothing is found due while anything in it is on hold, within its period, unreadable, or a document
+  that no line of your schedule covers. Files that you've said to ignore need no such line.
+- A document isn't found due while a record that you must keep links to it.
+- No line of your schedule is skipped. Whatever a `keep` line matches is kept for that line's whole
+  period, even if another line gives a shorter one.
+- No date in the calendar is early.
+- The check clears a row only if it's due, and still counts the files and bytes that the list gives.
+  Deleting all that it clears breaks no link that stays in the surveyed folder.
+
+The compiler also checks that the program changes no file and starts no other program.
+
+Some jobs that those promises rest on are only tested. The main ones are reading the disk and the list,
+deciding which names a line matches and which year a name stands for, and printing the answers. And
+nothing can tell whether your schedule says what you meant. So read the [limits](#limits) before you
+delete anything. [The proofs and tests in detail](#the-proofs-and-tests-in-detail) has the exact terms.
+
+## The report
+
+The report is as of today, unless `--on` gives another day. Its calendar looks a year ahead, or five
+with `--months 60`. With `--why Acme/2016`, the program explains just that file or folder, and each
+entry that's directly in it.
 
 It exits with 0, or with 1 if anything is unreadable or unclassified, or with 2 if there's no report.
-A million files take 4 to 9 seconds and 450 MB once the disk's cache is warm. It can be much
-slower if a rule names a link before its `**`, and many such links reach one large folder, or if
-it has `**` after `{year}`, and many dated folders link to one.
-
-## From listing to deleting
-
-1. Make the list, for today or for the day on which you'll delete. Keep it outside the clients' folder.
-
-       disposal clients schedule.txt --on 2027-04-01 --list > list.csv
-
-   It has each folder that's due, and each due file or link in a folder that stays. It exits as the
-   report does.
-
-       path,due,rule,files,bytes
-       ./Acme Ltd/2019/,2026-04-01,keep 7 years after year end: {client}/{year},2,1300000
-
-   Read any warnings, which go to standard error, here and in the check. Besides the report's, there's
-   one for each broken link, and a count of what needs attention. They don't change the check's exit code.
-
-       Warning: Acme/2024/lease is a broken link, so its document may be shown as due.
-       Warning: the report has 2 rows under "Needs attention".
-
-2. Have it signed off. In a spreadsheet you may remove or reorder rows, and add or move columns. Only
-   `path`, `files` and `bytes` are read, so leave those as they are, and save it as CSV in UTF-8.
-
-3. On the day, check it. That surveys afresh, and prints `path,status,detail` for each row.
-
-       disposal clients schedule.txt --check list.csv
-
-   | Status | The first that applies |
-   |-|-|
-   | `gone` | Nothing of exactly that name is there. |
-   | `not due` | The detail says why, as in `on hold`, `due 2031-04-01` or `ignored`. |
-   | `changed` | Its files or bytes differ, or a folder has become something else, or the reverse. |
-   | `needed` | The link in the detail is due but isn't cleared, so it stays, and it keeps some of this row. |
-   | `clear` | It may be deleted. |
-
-   It exits with 0 if every row is clear or gone, and otherwise with 1. It refuses, with 2 and no output,
-   if the list has a mistake, if `--on` is later than today, or if the report would be refused or
-   couldn't look somewhere. It takes about as long as the report, and 550 to 650 MB for a million files.
-
-4. Delete the rows that are clear. `--paths` prints just those, even when others aren't clear.
-
-       disposal clients schedule.txt --check list.csv --paths | xargs -0 -r rm -r --
-
-   Nobody should be changing the folders meanwhile. Delete all that's clear, since those rows may link
-   to each other. The same check then gives `gone` for them. Links outside the tree can be broken by
-   this, and if the survey reaches one, the check refuses until it's removed.
-
-**Contents aren't compared.** The check goes by a row's number of files and their total bytes. It won't
-notice an edit that keeps a file's length, or a file in a folder that's renamed or swapped for another
-of the same length.
+A million files take 4 to 9 seconds and 450 MB once the disk's cache is warm, but it can be much slower if a
+rule names a link before its `**`, and many such links reach one large folder, or if it has `**` after
+`{year}`, and many dated folders link to one.
 
 ## The schedule
+
+The schedule is a text file. Each line gives a period, a client, a hold or a name to ignore.
 
     keep 7 years after year end: {client}/{year}
     keep 10 years after year end: {client}/{year}/payroll*
@@ -100,7 +145,8 @@ after it ends. The words after `hold` are your own. A line that starts with # is
 Nothing may follow a path on its line, and names and paths take no quotes. A closing date before 1900
 is refused.
 
-A path starts in the surveyed folder, ignores capitals, and covers everything below what it matches.
+A path starts in the surveyed folder, which with all that's in it is called the tree. The path
+ignores capitals, and covers everything below what it matches.
 **Where several lines apply, the longest wins.** What none covers is unclassified, and is never due.
 Wherever the schedule ignores capitals, the apostrophes `'`, `‘` and `’` match each other too. Paths in
 the output, in a list and after `--why` are exact.
@@ -140,6 +186,54 @@ list and its check, but make the list afresh if you change these lines. A folder
 is classified as an empty one is. **An ignored file still keeps its folder** if it can't be opened, or
 if a hold, a longer period or a kept link reaches it.
 
+## From listing to deleting
+
+These are the steps for your own folders, with their names in place of `clients` and `schedule.txt`.
+
+1. Make the list, for today or for the day on which you'll delete. Keep it outside the clients' folder.
+
+       disposal clients schedule.txt --on 2027-04-01 --list > list.csv
+
+   It has each folder that's due, and each due file or link in a folder that stays. It exits as the
+   report does.
+
+   Read any warnings, which go to standard error, here and in the check. Besides the report's, there's
+   one for each broken link, and a count of what needs attention. They don't change the check's exit code.
+
+       Warning: Acme/2024/lease is a broken link, so its document may be shown as due.
+       Warning: the report has 2 rows under "Needs attention".
+
+2. Have it signed off. In a spreadsheet you may remove or reorder rows, and add or move columns. Only
+   `path`, `files` and `bytes` are read, so leave those as they are, and save it as CSV in UTF-8.
+
+3. On the day, check it. That surveys afresh, and prints `path,status,detail` for each row.
+
+       disposal clients schedule.txt --check list.csv
+
+   | Status | The first that applies |
+   |-|-|
+   | `gone` | Nothing of exactly that name is there. |
+   | `not due` | The detail says why, as in `on hold`, `due 2031-04-01` or `ignored`. |
+   | `changed` | Its files or bytes differ, or a folder has become something else, or the reverse. |
+   | `needed` | The link in the detail is due but isn't cleared, so it stays, and it keeps some of this row. |
+   | `clear` | It may be deleted. |
+
+   It exits with 0 if every row is clear or gone, and otherwise with 1. It refuses, with 2 and no output,
+   if the list has a mistake, if `--on` is later than today, or if the report would be refused or
+   couldn't look somewhere. It takes about as long as the report, and 550 to 650 MB for a million files.
+
+4. Delete the rows that are clear. `--paths` prints just those, even when others aren't clear.
+
+       disposal clients schedule.txt --check list.csv --paths | xargs -0 -r rm -r --
+
+   Nobody should be changing the folders meanwhile. Delete all that's clear, since those rows may link
+   to each other. The same check then gives `gone` for them. Links outside the tree can be broken by
+   this, and if the survey reaches one, the check refuses until it's removed.
+
+**Contents aren't compared.** The check goes by a row's number of files and their total bytes. It won't
+notice an edit that keeps a file's length, or a file in a folder that's renamed or swapped for another
+of the same length.
+
 ## Limits
 
 Each of these can leave something listed as due that you meant to keep:
@@ -155,9 +249,11 @@ Each of these can leave something listed as due that you meant to keep:
   And a range that looks like a date is read as one, so `04.2019-03.20` is taken for 20 March 2019.
 - A line's path matches nothing by way of a folder outside the tree. Name the link to that folder.
 
-## What's proved, and what's tested
+## The proofs and tests in detail
 
-Proved, for any tree and any schedule as they were read:
+All that follows is proved for any tree and any schedule, as they were read.
+
+These claims are about the schedule:
 - Reading a schedule skips no line. Each that isn't blank or a comment adds a rule, a client or a
   name to ignore, or else the schedule is refused. No client that's read has a closing date before 1900.
 - A period runs its whole length from the client's year end or closing date. One that starts at closing
@@ -171,6 +267,8 @@ Proved, for any tree and any schedule as they were read:
   one of these keeps can read `unclassified` too.
 - Just those files are ignored whose own names match an `ignore` line. Each is due just when its folder
   is, unless that's the surveyed one, and is never listed or cleared by itself.
+
+These are about what's due:
 - Nothing is due while anything in it is held, unreadable, unclassified or within its period on its own
   account, or can be reached from such an entry through folders and links, even by way of outside
   folders. What those links pass on their way isn't due either, but **a link that's only passed doesn't
@@ -179,6 +277,8 @@ Proved, for any tree and any schedule as they were read:
 - No date in the calendar is early: on that day and after it, all of the folder is due.
 - No report is made while a hold reaches, through any folders and links, anything in the tree that's
   a broken link, or a folder that couldn't be listed, or that may hide a link in some other way.
+
+These are about the list and the check:
 - The check clears only what's at exactly a row's path, is due, is a folder just if the row says so,
   and has the row's files and bytes. A folder's count looks at all that's in it, and nothing else.
   Reading the list, and adding up the files and bytes, are only tested.
@@ -191,8 +291,6 @@ Proved, for any tree and any schedule as they were read:
   whole list comes back like that, when nothing has changed, is only tested.
 - Each link in the tree that was found broken has a line among the warnings for a list or a check.
   Their words, their order and that they're printed are only tested.
-
-The compiler checks that the program changes no file and starts no other program.
 
 The proofs stop at these jobs, which are only tested:
 - What a line of the schedule means, and whether one name matches one step of a path or an `ignore`
@@ -208,14 +306,22 @@ The proofs stop at these jobs, which are only tested:
 - Printing the disposal list, the check's statuses and details, and `--paths`. The check's refusals,
   and which status a row gets if it isn't clear.
 
-Nothing can tell that a well-formed schedule says what she meant.
-
 A slow model is compared with the due list, the calendar, `--why`, the sizes, what needs attention and
 the exit code, on drawn trees and schedules, with and without folders outside, ignored files and dated
-names. Another test deletes the due folders, and looks for anything lost. The model is also compared
-with `--list` and its warnings, and with `--check` on drawn lists, whose clear rows are then deleted.
-A second model is compared with the year in drawn names. test/cost.py checks that long schedules and
-webs of links don't multiply the time or memory, and test/check.py that a long list doesn't multiply
-the time. Denied permissions are tried on a simulated disk and on a real one. Under root, that script
-gives up the capabilities that override a file's mode. A disk that ignores capitals and a folder
-that's mounted twice are only simulated, and access lists and network shares aren't tried.
+names. It's also compared with `--list` and its warnings, and with `--check` on drawn lists, whose clear
+rows are then deleted. A second model's test deletes the due folders, and looks for anything lost.
+A third model is compared with the year in drawn names.
+
+test/cost.py checks that long schedules and some common webs of links don't multiply the time or
+memory, and test/check.py that a long list doesn't multiply the time. Denied permissions are tried on
+a simulated disk and on a real one. Under root, test/permissions.py gives up the capabilities that
+override a file's mode. A disk that ignores capitals and a folder that's mounted twice are only
+simulated, and access lists and network shares aren't tried.
+
+## For programmers
+
+`stet prove` proves the claims, and `stet test --scripts` runs the tests. NOTES.md has the rules that
+must always hold. A run starts in src/main.stet, and src/assessment.stet joins the steps of a survey.
+A module's own tests are beside it. The tests in src/scenes run the whole program, with a file for each
+subject. The slow models are in src/models, and share no code with the program or with each other.
+The scripts in test/ try the built program, and test/readme.py runs the example above.
