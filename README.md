@@ -97,7 +97,8 @@ the program read them:
 
 - Nothing is found due while anything in it is on hold, within its period, unreadable, or a document
   that no line of your schedule covers. Files that you've said to ignore need no such line.
-- A document isn't found due while a record that you must keep links to it.
+- A document isn't found due while a record that you must keep links to it. A link that stays only
+  because another passes through it doesn't count as such a record.
 - No line of your schedule is skipped. Whatever a `keep` line matches is kept for that line's whole
   period, even if another line gives a shorter one.
 - No date in the calendar is early.
@@ -118,9 +119,8 @@ with `--months 60`. With `--why Acme/2016`, the program explains just that file 
 entry that's directly in it.
 
 It exits with 0, or with 1 if anything is unreadable or unclassified, or with 2 if there's no report.
-A million files take 4 to 9 seconds and 450 MB once the disk's cache is warm, but it can be much slower if a
-rule names a link before its `**`, and many such links reach one large folder, or if it has `**` after
-`{year}`, and many dated folders link to one.
+A million files take 4 to 9 seconds and 450 MB once the disk's cache is warm, but the limits name some
+webs of links that take much longer.
 
 ## The schedule
 
@@ -149,7 +149,7 @@ A path starts in the surveyed folder, which with all that's in it is called the 
 ignores capitals, and covers everything below what it matches.
 **Where several lines apply, the longest wins.** What none covers is unclassified, and is never due.
 Wherever the schedule ignores capitals, the apostrophes `'`, `‘` and `’` match each other too. Paths in
-the output, in a list and after `--why` are exact.
+the output, in a list and after `--why` are exact. The limits name some spellings that catch people out.
 
 | In a path | Matches |
 |-|-|
@@ -169,22 +169,23 @@ it stands for:
   stands for the year of the client's first year end on or after it. The rule above passes over its day.
   So with a year end of 31 March, `2019-11-05 invoice.pdf` counts as 2020, and `2019-03-31` as 2019.
 
-A symbolic link keeps what it leads to, and whatever it passes on the way, for as long as the link
-must be kept. If it leads to a folder outside the tree, that folder is searched for links back in,
-which count as its own. The names of a hard-linked file are all kept for the longest of their periods.
-Holds travel in the same way. A hold stops the survey if it matches nothing, or reaches a broken link
-or a folder that can't be listed. NOTES.md has the finer rules.
+A symbolic link keeps what it leads to for as long as the link must be kept. It also keeps each folder
+and link that it passes on the way, but not the rest of what's in them. If it leads to a folder outside
+the tree, that folder is searched for links back in, which count as its own. The names of a hard-linked
+file are all kept for the longest of their periods, but a copy is judged by its own path. Holds travel
+in the same way. A hold stops the survey if it matches nothing, not even an ignored file, or reaches a
+broken link or a folder that can't be listed. NOTES.md has the finer rules.
 
 An `ignore` line gives one name, with `*` and `?` as in a path, capitals aside. It matches files of
 that name at any depth, but no folder or symbolic link. The name can't have `/` or `{`, or be nothing
 but `*`, `?` and dots. For a mark such as `#`, write `?`, or the line is a mistake once it matches nothing.
 Here `**` is just the same as `*`.
 
-An ignored file is never unclassified, and goes when its folder does. It's counted only in the last row
-of "All files", has no row in `--list`, and reads `ignored` in `--why`. So it may come or go between a
+An ignored file needs no rule of its own, and goes when its folder does. It's counted only in the last
+row of "All files", has no row in `--list`, and reads `ignored` in `--why`. So it may come or go between a
 list and its check, but make the list afresh if you change these lines. A folder with only ignored files
-is classified as an empty one is. **An ignored file still keeps its folder** if it can't be opened, or
-if a hold, a longer period or a kept link reaches it.
+is unclassified unless a line covers it. **An ignored file still keeps its folder** if it can't be
+opened, or if a hold, a longer period or a kept link reaches it, even a hard link in such a folder.
 
 ## From listing to deleting
 
@@ -227,8 +228,9 @@ These are the steps for your own folders, with their names in place of `clients`
        disposal clients schedule.txt --check list.csv --paths | xargs -0 -r rm -r --
 
    Nobody should be changing the folders meanwhile. Delete all that's clear, since those rows may link
-   to each other. The same check then gives `gone` for them. Links outside the tree can be broken by
-   this, and if the survey reaches one, the check refuses until it's removed.
+   to each other. The same check then gives `gone` for them, unless the deleting makes it refuse. That
+   happens if a line with a mark such as `#` now matches nothing. It also happens if the survey reaches
+   a link outside the tree that's now broken, until that link is removed.
 
 **Contents aren't compared.** The check goes by a row's number of files and their total bytes. It won't
 notice an edit that keeps a file's length, or a file in a folder that's renamed or swapped for another
@@ -236,18 +238,45 @@ of the same length.
 
 ## Limits
 
-Each of these can leave something listed as due that you meant to keep:
+Each of these can leave something listed as due that you meant to keep.
+
+In the schedule:
 - A misspelled `keep` line protects nothing. If it matches nothing, it gets a warning at the top.
 - An `ignore` line that's too wide, such as `*.pdf`, lets documents go uncounted with their folders.
+- An ignored file is enough for a hold to match. So a hold whose documents have moved may not stop the
+  survey.
+- A hold misses a name that's stored in Latin-1, as an old zip file may leave `Müller`. And `YILMAZ`
+  misses `Yılmaz`.
+- `Weiß` and `Weiss` count as one name, so a folder called `Weiß` takes the dates of the client `Weiss`.
+
+In years and dates:
+- A recent year inside an old one, such as `Acme/2010/2026`, goes with the old one, unless a rule has
+  `{client}/**/{year}`.
+- If a client who has closed comes back, and only an `after closing` rule covers the new years, they go
+  with the old ones too.
+- `1920` is the year 1920, and not 2019-20.
+- A date is only read year first. `05.11.2019` and `Nov 2019` count as 2019, whatever the year end.
+  And a range that looks like a date is read as one, so `04.2019-03.20` is taken for 20 March 2019.
+
+In folders and links:
+- A folder that's renamed during a check can be missed, and then its links keep nothing.
+- A copied tree loses what its absolute links kept, since they still lead to the original.
 - A folder that can't be listed, and that no hold reaches, may hide links to anything. It gets a
   warning at the top, and needs attention.
 - A broken link that no hold reaches doesn't keep its document, if that has moved or its folder has
   been renamed. The link needs attention, and the list and the check warn of it, but still go ahead.
-- A link to an outside folder doesn't keep all that's linked from there, if it stays only because
-  another link passes through it.
-- A date is only read year first. `05.11.2019` and `Nov 2019` count as 2019, whatever the year end.
-  And a range that looks like a date is read as one, so `04.2019-03.20` is taken for 20 March 2019.
+- A link that stays only because another passes through it doesn't keep the rest of the folder that it
+  leads to, in the tree or outside. That's so even if it reads `on hold`.
 - A line's path matches nothing by way of a folder outside the tree. Name the link to that folder.
+
+These lose nothing:
+- Lines with `**` can be very slow if there's a folder of links to clients who all link to one library.
+  They can also be slow if a rule names a link before its `**`, and many such links reach one large
+  folder, or if it has `**` after `{year}`, and many dated folders link to one.
+- An ignored file keeps its own folder if it's hard-linked into an unclassified folder that has only
+  ignored files. It's then given as `unclassified` among the delays.
+- Deleting the last name with a mark such as `#` makes its line a mistake. The report and the check then
+  refuse until you edit or remove that line.
 
 ## The proofs and tests in detail
 
