@@ -10,7 +10,7 @@
 7. The program never changes or removes a file, even with `--check` and `--paths`.
 8. Nothing in the tree is listed as due while a kept or held link needs it, or it can be opened through
    such a link, even by a way that leaves the tree. So a shared document, ignored or not, has the longest
-   obligation of any place that links to it. The exception is a link that stays only because another
+   period or hold of any place that links to it. The exception is a link that stays only because another
    passes through it, which doesn't keep the rest of the folder that it leads to, in the tree or outside.
 9. No broken link is passed over in silence. There's no report while a hold reaches one, and a list or a
    check warns of any other.
@@ -53,7 +53,8 @@
 
 ### Folders and links
 - Readable means that a folder can be listed, a file can be opened, or a link leads to something.
-  Pipes, sockets and devices count as unreadable. An ignored file that can't be opened needs attention.
+  Contents aren't read. Pipes, sockets and devices count as unreadable. An ignored file that can't be
+  opened needs attention.
 - A folder that no rule covers is due when all that's in it is, if that's more than ignored files.
 - A name is classified only by its own path. A link doesn't classify what it leads to, and a rule that
   matches a path through a link doesn't classify the link. An unclassified link keeps what it leads to.

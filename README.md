@@ -102,15 +102,16 @@ the program read them:
 - No line of your schedule is skipped. Whatever a `keep` line matches is kept for that line's whole
   period, even if another line gives a shorter one.
 - No date in the calendar is early.
-- The check clears a row only if it's due, and still counts the files and bytes that the list gives.
+- The check clears a row only if it's due, and still comes to the files and bytes that the list gives.
   Deleting all that it clears breaks no link that stays in the surveyed folder.
 
 The compiler also checks that the program changes no file and starts no other program.
 
 Some jobs that those promises rest on are only tested. The main ones are reading the disk and the list,
-deciding which names a line matches and which year a name stands for, and printing the answers. And
-nothing can tell whether your schedule says what you meant. So read the [limits](#limits) before you
-delete anything. [The proofs and tests in detail](#the-proofs-and-tests-in-detail) has the exact terms.
+deciding what a line means and which names it matches, finding the year in a name, adding up files and
+bytes, and printing the answers. Nothing can tell whether your schedule says what you meant. So read the
+[limits](#limits) before you delete anything.
+[The proofs and tests in detail](#the-proofs-and-tests-in-detail) has the exact terms.
 
 ## The report
 
@@ -149,7 +150,7 @@ A path starts in the surveyed folder, which with all that's in it is called the 
 ignores capitals, and covers everything below what it matches.
 **Where several lines apply, the longest wins.** What none covers is unclassified, and is never due.
 Wherever the schedule ignores capitals, the apostrophes `'`, `‘` and `’` match each other too. Paths in
-the output, in a list and after `--why` are exact. The limits name some spellings that catch people out.
+the output, in a list and after `--why` are exact. The limits name some spellings that go wrong.
 
 | In a path | Matches |
 |-|-|
@@ -185,7 +186,7 @@ An ignored file needs no rule of its own, and goes when its folder does. It's co
 row of "All files", has no row in `--list`, and reads `ignored` in `--why`. So it may come or go between a
 list and its check, but make the list afresh if you change these lines. A folder with only ignored files
 is unclassified unless a line covers it. **An ignored file still keeps its folder** if it can't be
-opened, or if a hold, a longer period or a kept link reaches it, even a hard link in such a folder.
+opened, or if a hold, a longer period or a kept link reaches it. The limits give one more case.
 
 ## From listing to deleting
 

@@ -83,7 +83,7 @@ pub fn Survey.is_due(self, id: Id, day: Date) -> Bool {
 
   if @is_kept(id, day) { return false }
 
-  // A tie may start at an outside folder, which has no name to be ignored by.
+  // The check asks this of outside folders too, which have no place in `is_ignored`.
   if @tree.is_outside(id) or not @is_ignored[id] { return true }
 
   parent = @tree.entries[id].parent else return false
